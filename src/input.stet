@@ -1,0 +1,37 @@
+// What a caller passes in, and the reasons for refusing it.
+
+import ./geometry { Point }
+
+// Distances are squared and multiplied, which would overflow for much larger numbers.
+const max_magnitude = 1e100
+
+// `from` and `to` are positions in the list of points. A heavier link pulls harder and moves less.
+pub data Link { from: Int, to: Int, weight: F64 = 1.0 }
+
+// Each case that holds a number holds the position of the item in its list.
+pub type Problem = bad_point(Int) | missing_point(Int) | bad_weight(Int)
+
+pub Problem is Shown {
+  fn text(self) -> Text {
+    match self {
+      :bad_point(i) => "point {i} needs coordinates from -1e100 to 1e100"
+      :missing_point(i) => "link {i} ends at a point that isn't in the list"
+      :bad_weight(i) => "link {i} needs a weight from 0 to 1e100"
+    }
+  }
+}
+
+// These tests are all false for NaN.
+fn is_amount(x: F64) -> Bool { 0.0 <= x <= max_magnitude }
+
+fn is_place(point: Point) -> Bool { is_amount(point.x.abs()) and is_amount(point.y.abs()) }
+
+fn Link.has_ends_in(self, points: [Point]) -> Bool {
+  0 <= @from < points.size and 0 <= @to < points.size
+}
+
+pub fn check_network(points: [Point], links: [Link]) fails Problem {
+  if points.find_where(point => not is_place(point)) is some(i) { fail :bad_point(i) }
+  if links.find_where(link => not link.has_ends_in(points)) is some(i) { fail :missing_point(i) }
+  if links.find_where(link => not is_amount(link.weight)) is some(i) { fail :bad_weight(i) }
+}

@@ -1,0 +1,29 @@
+import bundling { Link, Problem, bundle }
+import ./helpers { at }
+
+test "an empty network has no curves" { expect bundle([], []).curves.is_empty() }
+
+test "a lone link and a loop come back as their two ends" {
+  points = [at(0.0, 0.0), at(3.0, 4.0)]
+  curves = bundle(points, [Link { from: 1, to: 0 }, Link { from: 1, to: 1 }]).curves
+  expect curves.map(curve => curve.points) == [[points[1], points[0]], [points[1], points[1]]]
+  expect curves.map(curve => curve.length()) == [5.0, 0.0]
+}
+
+test "a point that's not a number or is too far out is refused" {
+  bad = each(F64.nan(), F64.infinity(), -1e101)
+  expect bundle([at(0.0, 0.0), each(at(bad, 0.0), at(0.0, bad))], []) fails :bad_point(1)
+}
+
+test "a link to a point that isn't there is refused" {
+  bad = each(-1, 1, Int.max_value())
+  links = [Link { from: 0, to: 0 }, each(Link { from: bad, to: 0 }, Link { from: 0, to: bad })]
+  expect bundle([at(0.0, 0.0)], links) fails :missing_point(1)
+}
+
+test "a weight that's negative, too large or not a number is refused" {
+  link = Link { from: 0, to: 0, weight: each(-1.0, 1e101, F64.nan()) }
+  expect bundle([at(0.0, 0.0)], [link]) fails :bad_weight(0)
+}
+
+expect "{Problem.missing_point(3)}" == "link 3 ends at a point that isn't in the list"
