@@ -2,6 +2,7 @@
 
 pub module
 
+import ./src/compatibility { Line }
 import ./src/geometry
 import ./src/input
 
@@ -22,4 +23,12 @@ pub fn bundle(points: [Point], links: [Link]) -> Drawing fails Problem {
   input.check_network(points, links)
 
   Drawing { curves: links.map(link => Curve { points: [points[link.from], points[link.to]] }) }
+}
+
+// Scores two links, each given by its two ends, from 0 to 1. The score is the product of:
+// - direction: the squared cosine of the angle between them
+// - length: the shorter length divided by the longer
+// - nearness: their mean length, divided by that plus the distance between their middles
+pub fn score(a: (Point, Point), b: (Point, Point)) -> F64 {
+  compatibility.score(Line(a.0, a.1), Line(b.0, b.1))
 }
