@@ -2,13 +2,17 @@
 
 pub module
 
+import parallel
+import ./src/attraction
 import ./src/compatibility { Line }
 import ./src/geometry
 import ./src/input
+import ./src/strand { Strand }
 
 // This is std's `Vec2<F64>`, with the fields `x` and `y`.
 pub type Point = geometry.Point
 pub type Link = input.Link
+pub type Options = input.Options
 pub type Problem = input.Problem
 
 // Draw a curve by joining its points with straight segments. A straight link has just its two ends.
@@ -19,10 +23,16 @@ pub fn Curve.length(self) -> F64 { geometry.path_length(@points) }
 // `curves` has one curve for each link, in the links' order.
 pub data Drawing { curves: List<Curve> }
 
-pub fn bundle(points: [Point], links: [Link]) -> Drawing fails Problem {
+pub fn bundle(points: [Point], links: [Link], options: Options = Options {}) -> Drawing
+    fails Problem {
   input.check_network(points, links)
+  input.check_options(options)
 
-  Drawing { curves: links.map(link => Curve { points: [points[link.from], points[link.to]] }) }
+  lines = links.map(link => Line(points[link.from], points[link.to]))
+  weights = links.map(link => link.weight)
+  strands = parallel.filled_by(links.size, i => Strand(i, lines, weights, options))
+  paths = attraction.attract(strands, options.strength)
+  Drawing { curves: paths.map(path => Curve { points: path }) }
 }
 
 // Scores two links, each given by its two ends, from 0 to 1. The score is the product of:

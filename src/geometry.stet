@@ -11,3 +11,56 @@ pub fn path_length(path: [Point]) -> F64 {
   for i in 1..path.size { total += distance(path[i - 1], path[i]) }
   total
 }
+
+// Returns the point of the segment from `a` to `b` that's nearest to `point`.
+pub fn nearest_on_segment(point: Point, a: Point, b: Point) -> Point {
+  along = (point - a).dot(b - a)
+  full = (b - a).length_squared()
+  if along <= 0.0 { a } else if along >= full { b } else { a.mix(b, along / full) }
+}
+
+// Moves `segment` forward along a path until it's beside `point`, and returns its nearest point.
+// Matching all the points of a path that runs alongside then takes just one walk.
+pub inline fn nearest_ahead(point: Point, path: [Point], edit segment: Int) -> Point {
+  while segment + 2 < path.size
+      and (point - path[segment + 1]).dot(path[segment + 2] - path[segment]) > 0.0 {
+    segment += 1
+  }
+
+  nearest_on_segment(point, path[segment], path[segment + 1])
+}
+
+// Returns a path with the same ends, whose other points are evenly spaced along this one.
+pub fn resample(path: [Point], segments: Size) -> List<Point> {
+  require path.size >= 2, segments >= 1
+
+  spacing = path_length(path) / F64(segments)
+  var out: List<Point> = [path[0]]
+  var at = 1, passed = 0.0, piece = distance(path[0], path[1])
+  for k in 1..segments {
+    wanted = spacing * F64(k)
+    while passed + piece < wanted and at + 1 < path.size {
+      passed += piece
+      at += 1
+      piece = distance(path[at - 1], path[at])
+    }
+
+    fraction = if piece > 0.0 { (wanted - passed) / piece } else { 0.0 }
+    out.push(path[at - 1].mix(path[at], fraction))
+  }
+
+  out.push(path[path.size - 1])
+  out
+}
+
+// Moves each point but the ends this fraction of the way to the middle of its two neighbors.
+pub fn smooth(edit path: [Point], fraction: F64) {
+  require path.size >= 2
+
+  var before = path[0]
+  for i in 1..path.size - 1 {
+    here = path[i]
+    path[i] = here.mix((before + path[i + 1]) / 2.0, fraction)
+    before = here
+  }
+}

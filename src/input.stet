@@ -8,15 +8,31 @@ const max_magnitude = 1e100
 // `from` and `to` are positions in the list of points. A heavier link pulls harder and moves less.
 pub data Link { from: Int, to: Int, weight: F64 = 1.0 }
 
+pub data Options {
+  // From 0, where links don't attract each other, to 1, where they do from farthest away.
+  strength: F64 = 0.6,
+  // Two links are compatible if they score at least this. It's above 0, and at most 1.
+  min_score: F64 = 0.6,
+}
+
 // Each case that holds a number holds the position of the item in its list.
-pub type Problem = bad_point(Int) | missing_point(Int) | bad_weight(Int)
+pub type Problem =
+  | bad_point(Int)
+  | missing_point(Int)
+  | bad_weight(Int)
+  | bad_strength
+  | bad_min_score
 
 pub Problem is Shown {
   fn text(self) -> Text {
     match self {
       :bad_point(i) => "point {i} needs coordinates from -1e100 to 1e100"
+      :bad_strength => "strength has to be from 0 to 1"
+      :bad_min_score => "min_score has to be above 0, and at most 1"
       :missing_point(i) => "link {i} ends at a point that isn't in the list"
       :bad_weight(i) => "link {i} needs a weight from 0 to 1e100"
+      :bad_strength => "strength has to be from 0 to 1"
+      :bad_min_score => "min_score has to be above 0, and at most 1"
     }
   }
 }
@@ -34,4 +50,9 @@ pub fn check_network(points: [Point], links: [Link]) fails Problem {
   if points.find_where(point => not is_place(point)) is some(i) { fail :bad_point(i) }
   if links.find_where(link => not link.has_ends_in(points)) is some(i) { fail :missing_point(i) }
   if links.find_where(link => not is_amount(link.weight)) is some(i) { fail :bad_weight(i) }
+}
+
+pub fn check_options(options: Options) fails Problem {
+  if not (0.0 <= options.strength <= 1.0) { fail :bad_strength }
+  if not (0.0 < options.min_score <= 1.0) { fail :bad_min_score }
 }

@@ -1,4 +1,4 @@
-import bundling { Link, Problem, bundle }
+import bundling { Link, Options, Problem, bundle }
 import ./helpers { at }
 
 test "an empty network has no curves" { expect bundle([], []).curves.is_empty() }
@@ -24,6 +24,13 @@ test "a link to a point that isn't there is refused" {
 test "a weight that's negative, too large or not a number is refused" {
   link = Link { from: 0, to: 0, weight: each(-1.0, 1e101, F64.nan()) }
   expect bundle([at(0.0, 0.0)], [link]) fails :bad_weight(0)
+}
+
+test "an option outside its range is refused" {
+  bad = each(-0.1, 1.1, F64.nan())
+  expect bundle([], [], Options { strength: bad }) fails :bad_strength
+  expect bundle([], [], Options { min_score: bad }) fails :bad_min_score
+  expect bundle([], [], Options { min_score: 0.0 }) fails :bad_min_score
 }
 
 expect "{Problem.missing_point(3)}" == "link 3 ends at a point that isn't in the list"

@@ -1,0 +1,77 @@
+// Lets partners attract each other, over several rounds.
+//
+// In each round, a point moves to a weighted mean of itself and the nearest point on each partner.
+// Unlike a step along a force, that can't overshoot, whatever the weights and the unit of length.
+// Early rounds have few segments and a long reach, and decide which links gather. Later ones have
+// many segments and a short reach, and pull each bundle tight.
+
+import parallel
+import ./geometry { Point }
+import ./strand { Strand }
+
+const segments_by_stage = [4, 8, 16, 32]
+const rounds_per_stage = 8
+const round_count = segments_by_stage.size * rounds_per_stage
+
+// The reach at full strength in the first and last rounds, as a fraction of a link's length.
+const first_reach = 0.25
+const last_reach = 0.05
+
+// This keeps the reach's square above 0, however small the strength is.
+const min_reach = 1e-6
+
+// How far a round smooths a path of 32 segments.
+const stiffness = 0.75
+
+// Returns a path for each strand.
+pub fn attract(strands: [Strand], strength: F64) -> List<List<Point>> {
+  var paths = strands.map(strand => strand.route)
+  if strength == 0.0 { return paths }
+
+  for round in 0..round_count {
+    segments = segments_by_stage[round / rounds_per_stage]
+    progress = F64(round) / F64(round_count - 1)
+    reach = max(strength * first_reach * (last_reach / first_reach).pow(progress), min_reach)
+    paths =
+      parallel.filled_by(strands.size, i => next_path(strands[i], paths[i], paths, segments, reach))
+  }
+
+  paths
+}
+
+fn next_path(
+  strand: Strand,
+  current: [Point],
+  paths: [List<Point>],
+  segments: Size,
+  reach: F64,
+) -> List<Point> {
+  if strand.partners.is_empty() { return copy current }
+
+  var path = geometry.resample(current, segments)
+  pull_toward_partners(edit path, strand, paths, reach * strand.line.length)
+
+  // Smoothing reaches farther when segments are long, so a coarse path needs less of it.
+  geometry.smooth(edit path, stiffness * (F64(segments) / 32.0).powi(2))
+  path
+}
+
+fn pull_toward_partners(edit path: [Point], strand: Strand, paths: [List<Point>], reach: F64) {
+  var moves = List.filled(path.size, Point.zero()), weights = List.filled(path.size, strand.weight)
+  for partner in strand.partners {
+    other = paths[partner.link]
+    var segment = 0
+    for step in 1..path.size - 1 {
+      k = if partner.is_opposite { path.size - 1 - step } else { step }
+      offset = geometry.nearest_ahead(path[k], other, edit segment) - path[k]
+      closeness = reach * reach / (reach * reach + offset.length_squared())
+      weight = partner.pull * closeness * closeness * closeness
+      moves[k] += offset * weight
+      weights[k] += weight
+    }
+  }
+
+  for k in 1..path.size - 1 {
+    if weights[k] > 0.0 { path[k] += moves[k] / weights[k] }
+  }
+}

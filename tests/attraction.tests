@@ -1,0 +1,57 @@
+import bundling { Options }
+import ./helpers { Stroke, at, draw, eastward, height_at_middle, westward }
+
+test "two compatible links meet halfway, whichever way they run" {
+  curves = draw([eastward(0.0), each(eastward(10.0), westward(10.0))]).curves
+  for curve in curves { expect height_at_middle(curve).is_near(5.0, 0.01) }
+}
+
+test "a light link goes most of the way to a heavy one" {
+  curves = draw([eastward(0.0, 9.0), eastward(10.0)]).curves
+  expect height_at_middle(curves[0]).is_near(height_at_middle(curves[1]), 0.01)
+  expect 0.0 < height_at_middle(curves[0]) < 2.0
+}
+
+test "a link of no weight follows others, and attracts none" {
+  curves = draw([eastward(0.0), eastward(10.0, 0.0)]).curves
+  expect curves[0].points.size == 2
+  expect height_at_middle(curves[1]).is_near(0.0, 0.01)
+}
+
+test "more strength gathers links from farther away" {
+  gaps = [0.0, 0.3, 0.6, 1.0].map(strength => {
+    curves = draw([eastward(0.0), eastward(25.0)], Options { strength }).curves
+    height_at_middle(curves[1]) - height_at_middle(curves[0])
+  })
+
+  expect gaps[0] == 25.0 and gaps[0] > gaps[1] > gaps[2] > gaps[3]
+  expect gaps[3].is_near(0.0, 0.01)
+}
+
+test "a link that crosses a bundle, or is too short or too far for it, stays straight" {
+  stranger = each(
+    Stroke { from: at(50.0, -50.0), to: at(50.0, 50.0) },
+    Stroke { from: at(40.0, 3.0), to: at(60.0, 3.0) },
+    eastward(90.0),
+  )
+
+  curves = draw([eastward(0.0), eastward(10.0), stranger], Options { strength: 1.0 }).curves
+  expect curves[2].points == [stranger.from, stranger.to]
+}
+
+test "a score of exactly min_score is enough" {
+  strokes = [eastward(0.0), eastward(100.0)]
+  expect draw(strokes, Options { min_score: 0.5 }).curves[0].points.size > 2
+  expect draw(strokes, Options { min_score: 0.501 }).curves[0].points.size == 2
+}
+
+test "the units of length and weight don't matter" {
+  unit = each(1e-90, 1e-3, 1e90)
+  strokes = [eastward(0.0, 3.0), eastward(10.0), Stroke { from: at(5.0, 20.0), to: at(90.0, 9.0) }]
+  scaled =
+    strokes.map(s => Stroke { from: s.from * unit, to: s.to * unit, weight: s.weight * unit })
+  curves = draw(scaled).curves
+  for i, curve in draw(strokes).curves {
+    for k, point in curve.points { expect (curves[i].points[k] / unit - point).length() < 1e-6 }
+  }
+}
