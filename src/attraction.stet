@@ -53,7 +53,7 @@ fn next_path(
 
   // Smoothing reaches farther when segments are long, so a coarse path needs less of it.
   geometry.smooth(edit path, stiffness * (F64(segments) / 32.0).powi(2))
-  path
+  strand.limit(path)
 }
 
 fn pull_toward_partners(edit path: [Point], strand: Strand, paths: [List<Point>], reach: F64) {

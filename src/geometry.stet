@@ -64,3 +64,12 @@ pub fn smooth(edit path: [Point], fraction: F64) {
     before = here
   }
 }
+
+// Returns the path that's this fraction of the way from one path to another with the same ends.
+pub fn blend(from: [Point], to: [Point], fraction: F64) -> List<Point> {
+  require from.size == to.size
+
+  var path = copy from
+  for i in 1..path.size - 1 { path[i] = from[i].mix(to[i], fraction) }
+  path
+}

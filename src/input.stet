@@ -11,6 +11,8 @@ pub data Link { from: Int, to: Int, weight: F64 = 1.0 }
 pub data Options {
   // From 0, where links don't attract each other, to 1, where they do from farthest away.
   strength: F64 = 0.6,
+  // No curve is longer than this multiple of its straight length. It's 1 or more.
+  max_detour: F64 = 1.5,
   // Two links are compatible if they score at least this. It's above 0, and at most 1.
   min_score: F64 = 0.6,
 }
@@ -21,17 +23,17 @@ pub type Problem =
   | missing_point(Int)
   | bad_weight(Int)
   | bad_strength
+  | bad_max_detour
   | bad_min_score
 
 pub Problem is Shown {
   fn text(self) -> Text {
     match self {
       :bad_point(i) => "point {i} needs coordinates from -1e100 to 1e100"
-      :bad_strength => "strength has to be from 0 to 1"
-      :bad_min_score => "min_score has to be above 0, and at most 1"
       :missing_point(i) => "link {i} ends at a point that isn't in the list"
       :bad_weight(i) => "link {i} needs a weight from 0 to 1e100"
       :bad_strength => "strength has to be from 0 to 1"
+      :bad_max_detour => "max_detour has to be from 1 to 1e100"
       :bad_min_score => "min_score has to be above 0, and at most 1"
     }
   }
@@ -54,5 +56,6 @@ pub fn check_network(points: [Point], links: [Link]) fails Problem {
 
 pub fn check_options(options: Options) fails Problem {
   if not (0.0 <= options.strength <= 1.0) { fail :bad_strength }
+  if not (1.0 <= options.max_detour <= max_magnitude) { fail :bad_max_detour }
   if not (0.0 < options.min_score <= 1.0) { fail :bad_min_score }
 }

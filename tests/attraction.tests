@@ -55,3 +55,8 @@ test "the units of length and weight don't matter" {
     for k, point in curve.points { expect (curves[i].points[k] / unit - point).length() < 1e-6 }
   }
 }
+
+test "a link bends as far as its detour limit allows" {
+  curves = draw([eastward(0.0), eastward(20.0)], Options { strength: 1.0, max_detour: 1.01 }).curves
+  for curve in curves { expect 100.9 < curve.length() <= 101.0 }
+}

@@ -33,4 +33,9 @@ test "an option outside its range is refused" {
   expect bundle([], [], Options { min_score: 0.0 }) fails :bad_min_score
 }
 
+test "a detour limit that even a straight link would break, or that isn't finite, is refused" {
+  max_detour = each(0.99, F64.infinity(), F64.nan())
+  expect bundle([], [], Options { max_detour }) fails :bad_max_detour
+}
+
 expect "{Problem.missing_point(3)}" == "link 3 ends at a point that isn't in the list"

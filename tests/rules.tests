@@ -1,0 +1,76 @@
+// Tries the rules in NOTES.md on generated networks. The measures here are written from the README,
+// and share no code with the package.
+
+import bundling { Drawing, Link, Options, Point, bundle }
+import random
+import ./helpers { at }
+
+data Network { points: List<Point>, links: List<Link>, options: Options }
+
+// Points lie on a coarse grid, so that loops, copies and ties are common.
+fn network_of(seed: Int) -> Network {
+  var rng = random.new(seed)
+  unit = pick(edit rng, [1.0, 1.0, 0.1, 1e-40, 1e40])
+  origin = pick(edit rng, [0.0, 0.0, -5.0, 1e6]) * unit
+  var points = List<Point>(), links = List<Link>()
+  for _ in 0..rng.between(2, 10) {
+    points.push(at(origin + F64(rng.below(12)) * unit, origin + F64(rng.below(12)) * unit))
+  }
+
+  for _ in 0..rng.between(1, 12) {
+    weight = pick(edit rng, [1.0, 1.0, 1.0, 7.0, 0.0, 1e-300, 1e100])
+    links.push(Link { from: rng.below(points.size), to: rng.below(points.size), weight })
+  }
+
+  options = Options {
+    strength: pick(edit rng, [0.0, 1e-300, 0.3, 0.6, 1.0, 1.0]),
+    max_detour: pick(edit rng, [1.0, 1.001, 1.05, 1.5, 1.5, 1e100]),
+    min_score: pick(edit rng, [1e-300, 0.3, 0.6, 1.0]),
+  }
+
+  Network { points, links, options }
+}
+
+fn pick(edit rng: random.Rng, choices: [F64]) -> F64 { choices[rng.below(choices.size)] }
+
+fn gap(a: Point, b: Point) -> F64 { (a.x - b.x).hypot(a.y - b.y) }
+
+fn plain_score(network: Network, first: Link, second: Link) -> F64 {
+  (a, b) = (network.points[first.from], network.points[first.to])
+  (c, d) = (network.points[second.from], network.points[second.to])
+  if a == b or c == d { return 0.0 }
+  angle = (b.y - a.y).atan2(b.x - a.x) - (d.y - c.y).atan2(d.x - c.x)
+  mean = (gap(a, b) + gap(c, d)) / 2.0
+  nearness = mean / (mean + gap(a + b, c + d) / 2.0)
+  angle.cos().powi(2) * min(gap(a, b), gap(c, d)) / max(gap(a, b), gap(c, d)) * nearness
+}
+
+// The 1e-9 here and below allows for these measures rounding differently from the package's.
+fn may_have_partner(network: Network, i: Int) -> Bool {
+  for j, other in network.links {
+    found = plain_score(network, network.links[i], other)
+    if j != i and found >= network.options.min_score - 1e-9 { return true }
+  }
+
+  false
+}
+
+fn expect_rules(network: Network, drawing: Drawing) {
+  expect drawing.curves.size == network.links.size
+  for i, link in network.links {
+    (from, to) = (network.points[link.from], network.points[link.to])
+    path = drawing.curves[i].points
+    expect path.size >= 2 and path[0] == from and path[path.size - 1] == to
+
+    var length = 0.0
+    for k in 1..path.size { length += gap(path[k - 1], path[k]) }
+    expect length <= network.options.max_detour * gap(from, to) * (1.0 + 1e-9)
+
+    if not may_have_partner(network, i) { expect path == [from, to] }
+  }
+}
+
+test "every drawing keeps the rules" (seed: Int) {
+  network = network_of(seed)
+  expect_rules(network, bundle(network.points, network.links, network.options))
+}
