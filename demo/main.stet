@@ -1,0 +1,66 @@
+// Bundles the trips between some made-up towns, and prints the result as an SVG picture.
+// It takes an optional strength, and an optional number of trips.
+
+import bundling { Drawing, Link, Options, Point }
+import markup
+import math { tau }
+import random
+
+const town_count = 12
+const places_per_town = 25
+
+data Network { points: List<Point>, links: List<Link> }
+
+// The towns lie on a spiral, which spreads them evenly over a square 1000 wide.
+fn town_center(town: Int) -> Point {
+  radius = 410.0 * ((F64(town) + 0.5) / F64(town_count)).sqrt()
+  angle = F64(town) * tau * 0.382
+  Point { x: 500.0 + radius * angle.cos(), y: 500.0 + radius * angle.sin() }
+}
+
+fn made_up_network(trips: Size) -> Network {
+  var rng = random.new(1), points = List<Point>(), links = List<Link>()
+  for town in 0..town_count {
+    for _ in 0..places_per_town {
+      points.push(town_center(town) + Point { x: rng.normal(), y: rng.normal() } * 30.0)
+    }
+  }
+
+  for _ in 0..trips {
+    weight = F64(rng.between(1, 5))
+    links.push(Link { from: rng.below(points.size), to: rng.below(points.size), weight })
+  }
+
+  Network { points, links }
+}
+
+fn picture(drawing: Drawing) -> Html {
+  var shapes = List<Html>()
+  for curve in drawing.curves {
+    points = curve.points.map(point => "{point.x.to_fixed(1)},{point.y.to_fixed(1)}").join(" ")
+    shapes.push("<polyline points='{points}' stroke='gray'/>\n")
+  }
+
+  """
+    <svg xmlns='http://www.w3.org/2000/svg' viewBox='0 0 1000 1000' fill='none' stroke-opacity='0.3'>
+    <rect width='1000' height='1000' fill='white'/>
+    {shapes}</svg>
+    """
+}
+
+fn usage() -> u8 {
+  Log.line("usage: demo [STRENGTH [TRIPS]]")
+  2
+}
+
+fn main() -> u8 {
+  args = Env.args()
+  if args.size > 2 { return usage() }
+  strength = (args.get(0) else "0.6").to_float() else return usage()
+  trips = (args.get(1) else "2000").to_int() else return usage()
+  network = made_up_network(Size.of(trips) else return usage())
+
+  drawing = bundling.bundle(network.points, network.links, Options { strength })
+  Console.print(picture(drawing).text())
+  0
+}
