@@ -1,0 +1,28 @@
+// Circles to keep clear, and what it means for a path to enter one.
+
+import ./geometry { Point }
+
+// A path may touch a rim. To allow for rounding, only this fraction of the radius counts as inside.
+pub const inner_fraction = 0.999999
+
+pub data Circle { center: Point, radius: F64 }
+
+pub fn Circle.holds(self, point: Point) -> Bool {
+  inner = @radius * inner_fraction
+  (point - @center).length_squared() < inner * inner
+}
+
+pub fn Circle.cuts(self, path: [Point]) -> Bool {
+  for i in 1..path.size {
+    if @holds(geometry.nearest_on_segment(@center, path[i - 1], path[i])) { return true }
+  }
+
+  false
+}
+
+// A circle that holds one of a path's ends can't be avoided, so it isn't an obstacle to that path.
+pub fn Circle.obstructs(self, path: [Point]) -> Bool {
+  require path.size >= 2
+
+  not @holds(path[0]) and not @holds(path[path.size - 1]) and @cuts(path)
+}

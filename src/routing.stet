@@ -1,0 +1,142 @@
+// Finds the shortest way around circles.
+//
+// That way is like a belt around wheels: it runs along tangents from one circle to the next, and
+// follows each one's rim in between. So this is an A* search over those tangents.
+
+import math { tau }
+import ./circles { Circle }
+import ./geometry { Point, distance }
+
+// An arc is drawn as segments that touch the rim from outside, and turn by at most this angle.
+const max_turn = tau / 32.0
+
+// A circle and a way around it: counterclockwise if the radius is positive, and otherwise
+// clockwise. Each end of a route is a wheel of radius 0.
+data Wheel { center: Point, radius: F64 }
+
+const start = 0
+const goal = 1
+
+// A route that has just reached a wheel. Its last leg went around the wheel of the stop `previous`,
+// and then along a tangent.
+data Stop { wheel: Int, heading: Point, length: F64, estimate: F64, previous: Int? }
+
+// Returns the shortest path that no circle obstructs, or none if it would be over `max_length`.
+pub fn shortest(from: Point, to: Point, all: [Circle], max_length: F64) -> List<Point>? {
+  // Most circles are nowhere near, so the search only takes in those that have got in its way.
+  var path: List<Point> = [from, to], met = List<Circle>()
+  for _ in 0..=all.size {
+    in_way = all.filter(circle => circle.obstructs(path))
+    if in_way.is_empty() { return path }
+    met.append(in_way)
+    path = try search(from, to, met, max_length)
+  }
+
+  panic("a search went through a circle that it was given")
+}
+
+fn search(from: Point, to: Point, obstacles: [Circle], max_length: F64) -> List<Point>? {
+  var wheels: List<Wheel> = [Wheel { center: from, radius: 0.0 }, Wheel { center: to, radius: 0.0 }]
+  for circle in obstacles {
+    for radius in [circle.radius, -circle.radius] {
+      wheels.push(Wheel { center: circle.center, radius })
+    }
+  }
+
+  // `stops` and `legs` hold the routes that are known to be clear, and `traveled` their tangents.
+  var stops = List<Stop>(), legs = List<List<Point>>(), traveled = Set<(Int, Int)>()
+  var queue = Heap<Stop>()
+  first = Stop { wheel: start, heading: Point.zero(), length: 0.0, estimate: 0.0, previous: none }
+  queue.push(first, is_more_promising)
+  while queue.pop(is_more_promising) is some(stop) {
+    var leg: List<Point> = [from]
+    if stop.previous is some(previous) {
+      tangent = (stops[previous].wheel, stop.wheel)
+      if traveled.has(tangent) { continue }
+      leg = leg_between(stops[previous], stop, wheels)
+      if obstacles.any(circle => circle.cuts(leg)) { continue }
+      traveled.add(tangent)
+    }
+
+    stops.push(stop)
+    legs.push(leg)
+    if stop.wheel == goal { return join_legs(stops, legs) }
+
+    for wheel in goal..wheels.size {
+      if next_stop(stops, wheel, wheels) is some(next) and next.estimate <= max_length {
+        queue.push(next, is_more_promising)
+      }
+    }
+  }
+
+  none
+}
+
+fn is_more_promising(a: Stop, b: Stop) -> Bool { a.estimate < b.estimate }
+
+// Goes on from the last stop to a wheel, if there's a tangent to it. The leg may not be clear.
+fn next_stop(stops: [Stop], wheel: Int, wheels: [Wheel]) -> Stop? {
+  stop = stops[stops.size - 1]
+  (here, there) = (wheels[stop.wheel], wheels[wheel])
+  heading = try here.heading_to(there)
+  arrival = there.touch(heading)
+  (count, turn) = here.turns(stop.heading, heading)
+  arc_length = F64(count) * 2.0 * here.radius * (turn / 2.0).tan()
+  length = stop.length + arc_length + distance(here.touch(heading), arrival)
+  estimate = length + distance(arrival, wheels[goal].center)
+  Stop { wheel, heading, length, estimate, previous: stops.size - 1 }
+}
+
+// Returns the path from where one stop arrived to where the next one does.
+fn leg_between(stop: Stop, next: Stop, wheels: [Wheel]) -> List<Point> {
+  here = wheels[stop.wheel]
+  var leg: List<Point> = [here.touch(stop.heading)]
+  (count, turn) = here.turns(stop.heading, next.heading)
+  corners = Wheel { ..here, radius: here.radius / (turn / 2.0).cos() }
+  for i in 0..count {
+    angle = (F64(i) + 0.5) * turn
+    leg.push(corners.touch(stop.heading.rotate(Point { x: angle.cos(), y: angle.sin() })))
+  }
+
+  if count > 0 { leg.push(here.touch(next.heading)) }
+  leg.push(wheels[next.wheel].touch(next.heading))
+  leg
+}
+
+// Returns the whole path to the last stop.
+fn join_legs(stops: [Stop], legs: [List<Point>]) -> List<Point> {
+  var backward = List<Point>(), at = stops.size - 1
+  while stops[at].previous is some(previous) {
+    for point in reverse legs[at][1..] { backward.push(point) }
+    at = previous
+  }
+
+  backward.push(legs[0][0])
+  backward.reversed()
+}
+
+// Returns where a line with this heading touches the wheel.
+fn Wheel.touch(self, heading: Point) -> Point { @center - heading.perpendicular() * @radius }
+
+// Returns the direction of the tangent to another wheel. There's none if their overlap rules it
+// out.
+fn Wheel.heading_to(self, other: Wheel) -> Point? {
+  apart = distance(@center, other.center)
+  if apart == 0.0 { return none }
+  sine = (@radius - other.radius) / apart
+  if sine.abs() * circles.inner_fraction > 1.0 { return none }
+
+  // A point on a rim can be just inside it, which puts the sine just past 1.
+  rotation = Point { x: max(1.0 - sine * sine, 0.0).sqrt(), y: sine.clamp(-1.0, 1.0) }
+  ((other.center - @center) / apart).rotate(rotation)
+}
+
+// Splits the way around the wheel, from one heading to another, into equal turns. Returns their
+// number, and the angle of each, which has the radius's sign.
+fn Wheel.turns(self, from: Point, to: Point) -> (Int, F64) {
+  if @radius == 0.0 { return (0, 0.0) }
+  sense = @radius.sign()
+  sweep = (sense * from.cross(to)).atan2(from.dot(to)).floor_mod(tau)
+  count = 1 + ((sweep / max_turn).floor().to_int() else panic("a heading is a unit vector"))
+  (count, sense * sweep / F64(count))
+}

@@ -1,0 +1,90 @@
+import math { pi }
+import random
+import ./geometry { path_length }
+
+fn at(x: F64, y: F64) -> Point { Point { x, y } }
+
+fn circle_at(x: F64, y: F64, radius: F64) -> Circle { Circle { center: at(x, y), radius } }
+
+fn route(all: [Circle], max_length: F64 = 1000.0) -> List<Point>? {
+  shortest(at(-10.0, 0.0), at(10.0, 0.0), all, max_length)
+}
+
+test "circles that are off the line, touch it, are empty or hold an end aren't in the way" {
+  circle = each(
+    circle_at(0.0, 9.0, 5.0),
+    circle_at(0.0, 5.0, 5.0),
+    circle_at(0.0, 0.0, 0.0),
+    circle_at(8.0, 0.0, 5.0),
+  )
+
+  expect route([circle]) == [at(-10.0, 0.0), at(10.0, 0.0)]
+}
+
+test "a route around one circle is two tangents and an arc, if the limit allows that" {
+  exact = 2.0 * 75.0.sqrt() + 5.0 * pi / 3.0
+  path = route([circle_at(0.0, 0.0, 5.0)], exact * 1.001) else panic("no route")
+  expect exact <= path_length(path) <= exact * 1.001
+  expect route([circle_at(0.0, 0.0, 5.0)], exact * 0.999) is none
+}
+
+test "a route takes the nearer side, unless another circle closes it" {
+  side = each(1.0, -1.0)
+  near = route([circle_at(0.0, side, 5.0)]) else panic("no route")
+  expect near.all(point => point.y * side <= 0.0)
+  far = route([circle_at(0.0, side, 5.0), circle_at(0.0, -7.0 * side, 4.0)]) else panic("no route")
+  expect far.all(point => point.y * side >= 0.0)
+}
+
+test "a route between two points on a rim follows it" {
+  angle = F64(each(1..30)) / 10.0
+  (from, to) = (at(0.3.cos(), 0.3.sin()), at((0.3 + angle).cos(), (0.3 + angle).sin()))
+  path = shortest(from, to, [circle_at(0.0, 0.0, 1.0)], 9.0) else panic("no route")
+  expect angle * 0.999 <= path_length(path) <= angle * 1.004
+}
+
+test "there's no route out of a ring of circles" {
+  ring =
+    [(-14.0, 0.0), (-6.0, 0.0), (-10.0, 4.0), (-10.0, -4.0)].map(((x, y)) => circle_at(x, y, 3.0))
+  expect route(ring) is none
+  expect route(ring[1..]) is not none
+}
+
+// A plain search for comparison, which tries every way between points just outside the rims.
+fn plain_length(from: Point, to: Point, all: [Circle]) -> F64 {
+  var nodes: List<Point> = [from, to]
+  for circle in all {
+    for i in 0..12 {
+      angle = F64(i) * pi / 6.0
+      nodes.push(circle.center + at(angle.cos(), angle.sin()) * (circle.radius * 1.05))
+    }
+  }
+
+  var best = List.filled(nodes.size, F64.infinity()), changed = true
+  best[0] = 0.0
+  while changed {
+    changed = false
+    for i, a in nodes {
+      for j, b in nodes {
+        length = best[i] + distance(a, b)
+        if length < best[j] and not all.any(circle => circle.cuts([a, b])) {
+          best[j] = length
+          changed = true
+        }
+      }
+    }
+  }
+
+  best[1]
+}
+
+test "a route is clear, and no longer than a plain search's" (seed: Int) {
+  var rng = random.new(seed), all = List<Circle>()
+  for _ in 0..rng.between(1, 6) {
+    all.push(circle_at(rng.float() * 12.0 - 6.0, rng.float() * 12.0 - 6.0, rng.float() * 3.9))
+  }
+
+  path = route(all) else panic("no route")
+  expect not all.any(circle => circle.cuts(path))
+  expect path_length(path) <= plain_length(at(-10.0, 0.0), at(10.0, 0.0), all) * 1.004
+}
