@@ -4,35 +4,50 @@ pub module
 
 import parallel
 import ./src/attraction
+import ./src/obstacle
 import ./src/compatibility { Line }
 import ./src/geometry
 import ./src/input
+import ./src/partners { partners_of }
 import ./src/strand { Strand }
 
 // This is std's `Vec2<F64>`, with the fields `x` and `y`.
 pub type Point = geometry.Point
 pub type Link = input.Link
+pub type Circle = obstacle.Circle
 pub type Options = input.Options
 pub type Problem = input.Problem
 
-// Draw a curve by joining its points with straight segments. A straight link has just its two ends.
-pub data Curve { points: List<Point> }
+pub data Curve {
+  // Join these with straight segments. A straight link has just its two ends.
+  points: List<Point>,
+  // There's no way around the circles within the detour limit, so the link goes straight through.
+  is_blocked: Bool,
+}
 
 pub fn Curve.length(self) -> F64 { geometry.path_length(@points) }
 
 // `curves` has one curve for each link, in the links' order.
 pub data Drawing { curves: List<Curve> }
 
-pub fn bundle(points: [Point], links: [Link], options: Options = Options {}) -> Drawing
-    fails Problem {
-  input.check_network(points, links)
+pub fn bundle(
+  points: [Point],
+  links: [Link],
+  circles: [Circle] = [],
+  options: Options = Options {},
+) -> Drawing fails Problem {
+  input.check_network(points, links, circles)
   input.check_options(options)
 
-  lines = links.map(link => Line(points[link.from], points[link.to]))
-  weights = links.map(link => link.weight)
-  strands = parallel.filled_by(links.size, i => Strand(i, lines, weights, options))
-  paths = attraction.attract(strands, options.strength)
-  Drawing { curves: paths.map(path => Curve { points: path }) }
+  strands = parallel.map(links, link => {
+    Strand(points[link.from], points[link.to], link.weight, circles, options.max_detour)
+  })
+
+  partners = parallel.filled_by(links.size, i => partners_of(i, strands, options.min_score))
+  paths = attraction.attract(strands, partners, options.strength)
+  curves =
+    List.filled_by(links.size, i => Curve { points: paths[i], is_blocked: strands[i].is_blocked })
+  Drawing { curves }
 }
 
 // Scores two links, each given by its two ends, from 0 to 1. The score is the product of:

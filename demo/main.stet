@@ -1,13 +1,20 @@
 // Bundles the trips between some made-up towns, and prints the result as an SVG picture.
 // It takes an optional strength, and an optional number of trips.
 
-import bundling { Drawing, Link, Options, Point }
+import bundling { Circle, Drawing, Link, Options, Point }
 import markup
 import math { tau }
 import random
 
 const town_count = 12
 const places_per_town = 25
+
+// No trip may cross these.
+const lakes = [
+  Circle { center: Point { x: 520.0, y: 390.0 }, radius: 45.0 },
+  Circle { center: Point { x: 490.0, y: 740.0 }, radius: 55.0 },
+  Circle { center: Point { x: 270.0, y: 520.0 }, radius: 35.0 },
+]
 
 data Network { points: List<Point>, links: List<Link> }
 
@@ -36,6 +43,12 @@ fn made_up_network(trips: Size) -> Network {
 
 fn picture(drawing: Drawing) -> Html {
   var shapes = List<Html>()
+  for lake in lakes {
+    shapes.push(
+      "<circle cx='{lake.center.x}' cy='{lake.center.y}' r='{lake.radius}' fill='lightblue'/>\n"
+    )
+  }
+
   for curve in drawing.curves {
     points = curve.points.map(point => "{point.x.to_fixed(1)},{point.y.to_fixed(1)}").join(" ")
     shapes.push("<polyline points='{points}' stroke='gray'/>\n")
@@ -60,7 +73,7 @@ fn main() -> u8 {
   trips = (args.get(1) else "2000").to_int() else return usage()
   network = made_up_network(Size.of(trips) else return usage())
 
-  drawing = bundling.bundle(network.points, network.links, Options { strength })
+  drawing = bundling.bundle(network.points, network.links, lakes, Options { strength })
   Console.print(picture(drawing).text())
   0
 }

@@ -7,6 +7,7 @@
 
 import parallel
 import ./geometry { Point }
+import ./partners { Partner }
 import ./strand { Strand }
 
 const segments_by_stage = [4, 8, 16, 32]
@@ -23,8 +24,10 @@ const min_reach = 1e-6
 // How far a round smooths a path of 32 segments.
 const stiffness = 0.75
 
-// Returns a path for each strand.
-pub fn attract(strands: [Strand], strength: F64) -> List<List<Point>> {
+// Returns a path for each strand. One that has no partners keeps its route.
+pub fn attract(strands: [Strand], partners: [List<Partner>], strength: F64) -> List<List<Point>> {
+  require partners.size == strands.size
+
   var paths = strands.map(strand => strand.route)
   if strength == 0.0 { return paths }
 
@@ -32,33 +35,31 @@ pub fn attract(strands: [Strand], strength: F64) -> List<List<Point>> {
     segments = segments_by_stage[round / rounds_per_stage]
     progress = F64(round) / F64(round_count - 1)
     reach = max(strength * first_reach * (last_reach / first_reach).pow(progress), min_reach)
-    paths =
-      parallel.filled_by(strands.size, i => next_path(strands[i], paths[i], paths, segments, reach))
+    paths = parallel.filled_by(strands.size, i => {
+      if partners[i].is_empty() { return paths[i] }
+
+      strand = strands[i]
+      var path = geometry.resample(paths[i], segments)
+      pull(edit path, strand.weight, partners[i], paths, reach * strand.line.length)
+
+      // Smoothing reaches farther when segments are long, so a coarse path needs less of it.
+      geometry.smooth(edit path, stiffness * (F64(segments) / 32.0).powi(2))
+      strand.fit(path)
+    })
   }
 
   paths
 }
 
-fn next_path(
-  strand: Strand,
-  current: [Point],
+fn pull(
+  edit path: [Point],
+  own_weight: F64,
+  partners: [Partner],
   paths: [List<Point>],
-  segments: Size,
   reach: F64,
-) -> List<Point> {
-  if strand.partners.is_empty() { return copy current }
-
-  var path = geometry.resample(current, segments)
-  pull_toward_partners(edit path, strand, paths, reach * strand.line.length)
-
-  // Smoothing reaches farther when segments are long, so a coarse path needs less of it.
-  geometry.smooth(edit path, stiffness * (F64(segments) / 32.0).powi(2))
-  strand.limit(path)
-}
-
-fn pull_toward_partners(edit path: [Point], strand: Strand, paths: [List<Point>], reach: F64) {
-  var moves = List.filled(path.size, Point.zero()), weights = List.filled(path.size, strand.weight)
-  for partner in strand.partners {
+) {
+  var moves = List.filled(path.size, Point.zero()), weights = List.filled(path.size, own_weight)
+  for partner in partners {
     other = paths[partner.link]
     var segment = 0
     for step in 1..path.size - 1 {

@@ -1,4 +1,4 @@
-// Scores how well two links would bundle, and finds each link's partners.
+// Scores how well two links would bundle.
 
 import ./geometry { Point, distance }
 
@@ -7,9 +7,6 @@ const min_length = 1e-100
 
 // A link's straight line, with the measures that each of its scores needs. A loop's direction is 0.
 pub data Line { from: Point, to: Point, middle: Point, direction: Point, length: F64 }
-
-// Another link that attracts this one. It's opposite if it runs the other way.
-pub data Partner { link: Size, pull: F64, is_opposite: Bool }
 
 pub fn Line.new(from: Point, to: Point) -> Line {
   length = distance(from, to)
@@ -30,22 +27,4 @@ pub fn score(a: Line, b: Line) -> F64 {
   mean_length = (a.length + b.length) / 2.0
   by_nearness = mean_length / (mean_length + distance(a.middle, b.middle))
   by_direction * by_length * by_nearness
-}
-
-// Returns the other links that score at least `min_score` with this one, and that have some weight.
-pub fn partners_of(link: Size, lines: [Line], weights: [F64], min_score: F64) -> List<Partner> {
-  require link < lines.size, weights.size == lines.size
-
-  own = lines[link]
-  var partners = List<Partner>()
-  for other, line in lines {
-    found = score(own, line)
-    pull = found * weights[other]
-    if found >= min_score and pull > 0.0 and other != link {
-      is_opposite = own.direction.dot(line.direction) < 0.0
-      partners.push(Partner { link: other, pull, is_opposite })
-    }
-  }
-
-  partners
 }

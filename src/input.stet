@@ -1,5 +1,6 @@
 // What a caller passes in, and the reasons for refusing it.
 
+import ./obstacle { Circle }
 import ./geometry { Point }
 
 // Distances are squared and multiplied, which would overflow for much larger numbers.
@@ -22,6 +23,7 @@ pub type Problem =
   | bad_point(Int)
   | missing_point(Int)
   | bad_weight(Int)
+  | bad_circle(Int)
   | bad_strength
   | bad_max_detour
   | bad_min_score
@@ -32,6 +34,7 @@ pub Problem is Shown {
       :bad_point(i) => "point {i} needs coordinates from -1e100 to 1e100"
       :missing_point(i) => "link {i} ends at a point that isn't in the list"
       :bad_weight(i) => "link {i} needs a weight from 0 to 1e100"
+      :bad_circle(i) => "circle {i} needs a center within 1e100 of 0, and a radius from 0 to 1e100"
       :bad_strength => "strength has to be from 0 to 1"
       :bad_max_detour => "max_detour has to be from 1 to 1e100"
       :bad_min_score => "min_score has to be above 0, and at most 1"
@@ -44,14 +47,17 @@ fn is_amount(x: F64) -> Bool { 0.0 <= x <= max_magnitude }
 
 fn is_place(point: Point) -> Bool { is_amount(point.x.abs()) and is_amount(point.y.abs()) }
 
+fn is_disk(circle: Circle) -> Bool { is_place(circle.center) and is_amount(circle.radius) }
+
 fn Link.has_ends_in(self, points: [Point]) -> Bool {
   0 <= @from < points.size and 0 <= @to < points.size
 }
 
-pub fn check_network(points: [Point], links: [Link]) fails Problem {
+pub fn check_network(points: [Point], links: [Link], circles: [Circle]) fails Problem {
   if points.find_where(point => not is_place(point)) is some(i) { fail :bad_point(i) }
   if links.find_where(link => not link.has_ends_in(points)) is some(i) { fail :missing_point(i) }
   if links.find_where(link => not is_amount(link.weight)) is some(i) { fail :bad_weight(i) }
+  if circles.find_where(circle => not is_disk(circle)) is some(i) { fail :bad_circle(i) }
 }
 
 pub fn check_options(options: Options) fails Problem {

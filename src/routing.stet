@@ -4,7 +4,7 @@
 // follows each one's rim in between. So this is an A* search over those tangents.
 
 import math { tau }
-import ./circles { Circle }
+import ./obstacle { Circle }
 import ./geometry { Point, distance }
 
 // An arc is drawn as segments that touch the rim from outside, and turn by at most this angle.
@@ -22,17 +22,30 @@ const goal = 1
 data Stop { wheel: Int, heading: Point, length: F64, estimate: F64, previous: Int? }
 
 // Returns the shortest path that no circle obstructs, or none if it would be over `max_length`.
-pub fn shortest(from: Point, to: Point, all: [Circle], max_length: F64) -> List<Point>? {
+pub fn shortest(from: Point, to: Point, circles: [Circle], max_length: F64) -> List<Point>? {
   // Most circles are nowhere near, so the search only takes in those that have got in its way.
   var path: List<Point> = [from, to], met = List<Circle>()
-  for _ in 0..=all.size {
-    in_way = all.filter(circle => circle.obstructs(path))
+  for _ in 0..=circles.size {
+    in_way = circles.filter(circle => circle.obstructs(path))
     if in_way.is_empty() { return path }
     met.append(in_way)
     path = try search(from, to, met, max_length)
   }
 
   panic("a search went through a circle that it was given")
+}
+
+// Joins the points by their shortest routes. Returns none if one of those is over `max_length`.
+pub fn through(points: [Point], circles: [Circle], max_length: F64) -> List<Point>? {
+  require points.size >= 2
+
+  var path: List<Point> = [points[0]]
+  for i in 1..points.size {
+    part = try shortest(points[i - 1], points[i], circles, max_length)
+    path.extend(part[1..])
+  }
+
+  path
 }
 
 fn search(from: Point, to: Point, obstacles: [Circle], max_length: F64) -> List<Point>? {
@@ -124,7 +137,7 @@ fn Wheel.heading_to(self, other: Wheel) -> Point? {
   apart = distance(@center, other.center)
   if apart == 0.0 { return none }
   sine = (@radius - other.radius) / apart
-  if sine.abs() * circles.inner_fraction > 1.0 { return none }
+  if sine.abs() * obstacle.inner_fraction > 1.0 { return none }
 
   // A point on a rim can be just inside it, which puts the sine just past 1.
   rotation = Point { x: max(1.0 - sine * sine, 0.0).sqrt(), y: sine.clamp(-1.0, 1.0) }

@@ -1,41 +1,56 @@
-// What's known about one link before any bundling, and stays the same through it.
+// One link's limits, and how a path is made to fit them.
 
-import ./compatibility { Line, Partner }
-import ./geometry { Point, path_length }
-import ./input { Options }
+import ./obstacle { Circle }
+import ./compatibility { Line }
+import ./geometry { Point, distance, path_length }
+import ./routing
 
 // Each try halves the range in which the most bent path that fits can lie.
 const relaxing_tries = 10
 
-// The route is the path that the link takes if nothing attracts it.
 pub data Strand {
   line: Line,
   weight: F64,
   max_length: F64,
+  // The circles that a path of that length could run into.
+  obstacles: List<Circle>,
+  // The path that the link takes if nothing attracts it. It's straight if the link is blocked.
   route: List<Point>,
-  partners: List<Partner>,
+  is_blocked: Bool,
 }
 
-pub fn Strand.new(link: Size, lines: [Line], weights: [F64], options: Options) -> Strand {
-  require link < lines.size, weights.size == lines.size
+pub fn Strand.new(
+  from: Point,
+  to: Point,
+  weight: F64,
+  circles: [Circle],
+  max_detour: F64,
+) -> Strand {
+  line = Line(from, to)
+  max_length = max_detour * line.length
+  obstacles = circles.filter(circle => {
+    by_way_of_center = distance(from, circle.center) + distance(circle.center, to)
+    by_way_of_center - 2.0 * circle.radius <= max_length
+      and not circle.holds(from)
+      and not circle.holds(to)
+  })
 
-  line = lines[link]
-  partners = compatibility.partners_of(link, lines, weights, options.min_score)
-  max_length = options.max_detour * line.length
-  Strand { line, weight: weights[link], max_length, route: [line.from, line.to], partners }
+  found = routing.shortest(from, to, obstacles, max_length)
+  is_blocked = found is none
+  Strand { line, weight, max_length, obstacles, route: found else [from, to], is_blocked }
 }
 
-// Returns the path if it's short enough. Otherwise relaxes it toward the route until it is.
-pub fn Strand.limit(self, take path: List<Point>) -> List<Point> {
-  if path_length(path) <= @max_length { return path }
+// Returns a path like this one that's clear and short enough. If steering it around the obstacles
+// doesn't give one, it's relaxed toward the route until that does.
+pub fn Strand.fit(self, path: [Point]) -> List<Point> {
+  if @steer(path) is some(fitted) { return fitted }
 
   relaxed = geometry.resample(@route, path.size - 1)
   var best = @route, low = 0.0, high = 1.0
   for _ in 0..relaxing_tries {
     fraction = (low + high) / 2.0
-    candidate = geometry.blend(relaxed, path, fraction)
-    if path_length(candidate) <= @max_length {
-      best = candidate
+    if @steer(geometry.blend(relaxed, path, fraction)) is some(fitted) {
+      best = fitted
       low = fraction
     } else {
       high = fraction
@@ -43,4 +58,21 @@ pub fn Strand.limit(self, take path: List<Point>) -> List<Point> {
   }
 
   best
+}
+
+// Drops the points that are inside obstacles, and joins the rest by their shortest routes. Returns
+// none if the result is too long.
+fn Strand.steer(self, path: [Point]) -> List<Point>? {
+  in_way = @obstacles.filter(circle => circle.cuts(path))
+  steered = if in_way.is_empty() {
+    copy path
+  } else {
+    try routing.through(
+      path.filter(point => not in_way.any(circle => circle.holds(point))),
+      @obstacles,
+      @max_length,
+    )
+  }
+
+  if path_length(steered) <= @max_length { steered } else { none }
 }

@@ -1,4 +1,4 @@
-import bundling { Curve, Drawing, Link, Options, Point, bundle }
+import bundling { Circle, Curve, Drawing, Link, Options, Point, bundle }
 
 pub fn at(x: F64, y: F64) -> Point { Point { x, y } }
 
@@ -12,14 +12,14 @@ pub fn eastward(y: F64, weight: F64 = 1.0) -> Stroke {
 
 pub fn westward(y: F64) -> Stroke { Stroke { from: at(100.0, y), to: at(0.0, y) } }
 
-pub fn draw(strokes: [Stroke], options: Options = Options {}) -> Drawing {
+pub fn draw(strokes: [Stroke], options: Options = Options {}, circles: [Circle] = []) -> Drawing {
   var points = List<Point>(), links = List<Link>()
   for stroke in strokes {
     links.push(Link { from: points.size, to: points.size + 1, weight: stroke.weight })
     points.extend([stroke.from, stroke.to])
   }
 
-  bundle(points, links, options)
+  bundle(points, links, circles, options)
 }
 
 // The curve's height where it first crosses x = 50.

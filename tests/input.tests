@@ -1,4 +1,4 @@
-import bundling { Link, Options, Problem, bundle }
+import bundling { Circle, Link, Options, Problem, bundle }
 import ./helpers { at }
 
 test "an empty network has no curves" { expect bundle([], []).curves.is_empty() }
@@ -26,16 +26,25 @@ test "a weight that's negative, too large or not a number is refused" {
   expect bundle([at(0.0, 0.0)], [link]) fails :bad_weight(0)
 }
 
+test "a circle with a bad center or radius is refused" {
+  circle = each(
+    Circle { center: at(F64.nan(), 0.0), radius: 1.0 },
+    Circle { center: at(0.0, 0.0), radius: each(-1.0, 1e101, F64.nan()) },
+  )
+
+  expect bundle([], [], [circle]) fails :bad_circle(0)
+}
+
 test "an option outside its range is refused" {
   bad = each(-0.1, 1.1, F64.nan())
-  expect bundle([], [], Options { strength: bad }) fails :bad_strength
-  expect bundle([], [], Options { min_score: bad }) fails :bad_min_score
-  expect bundle([], [], Options { min_score: 0.0 }) fails :bad_min_score
+  expect bundle([], [], options: Options { strength: bad }) fails :bad_strength
+  expect bundle([], [], options: Options { min_score: bad }) fails :bad_min_score
+  expect bundle([], [], options: Options { min_score: 0.0 }) fails :bad_min_score
 }
 
 test "a detour limit that even a straight link would break, or that isn't finite, is refused" {
   max_detour = each(0.99, F64.infinity(), F64.nan())
-  expect bundle([], [], Options { max_detour }) fails :bad_max_detour
+  expect bundle([], [], options: Options { max_detour }) fails :bad_max_detour
 }
 
 expect "{Problem.missing_point(3)}" == "link 3 ends at a point that isn't in the list"

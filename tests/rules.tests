@@ -1,11 +1,11 @@
 // Tries the rules in NOTES.md on generated networks. The measures here are written from the README,
 // and share no code with the package.
 
-import bundling { Drawing, Link, Options, Point, bundle }
+import bundling { Circle, Drawing, Link, Options, Point, bundle }
 import random
 import ./helpers { at }
 
-data Network { points: List<Point>, links: List<Link>, options: Options }
+data Network { points: List<Point>, links: List<Link>, circles: List<Circle>, options: Options }
 
 // Points lie on a coarse grid, so that loops, copies and ties are common.
 fn network_of(seed: Int) -> Network {
@@ -22,13 +22,19 @@ fn network_of(seed: Int) -> Network {
     links.push(Link { from: rng.below(points.size), to: rng.below(points.size), weight })
   }
 
+  var circles = List<Circle>()
+  for _ in 0..rng.below(5) {
+    center = at(origin + F64(rng.below(12)) * unit, origin + F64(rng.below(12)) * unit)
+    circles.push(Circle { center, radius: pick(edit rng, [0.0, 0.01, 1.0, 1.0, 2.0, 5.0]) * unit })
+  }
+
   options = Options {
     strength: pick(edit rng, [0.0, 1e-300, 0.3, 0.6, 1.0, 1.0]),
     max_detour: pick(edit rng, [1.0, 1.001, 1.05, 1.5, 1.5, 1e100]),
     min_score: pick(edit rng, [1e-300, 0.3, 0.6, 1.0]),
   }
 
-  Network { points, links, options }
+  Network { points, links, circles, options }
 }
 
 fn pick(edit rng: random.Rng, choices: [F64]) -> F64 { choices[rng.below(choices.size)] }
@@ -55,6 +61,31 @@ fn may_have_partner(network: Network, i: Int) -> Bool {
   false
 }
 
+fn gap_to_segment(point: Point, a: Point, b: Point) -> F64 {
+  is_beside = (point - a).dot(b - a) > 0.0 and (point - b).dot(a - b) > 0.0
+  if is_beside {
+    (b - a).cross(point - a).abs() / gap(a, b)
+  } else {
+    min(gap(point, a), gap(point, b))
+  }
+}
+
+// Whether the path goes into a circle that holds neither of its ends.
+fn enters_any(path: [Point], circles: [Circle]) -> Bool {
+  for circle in circles {
+    inner = circle.radius * (1.0 - 1e-6)
+    if min(gap(circle.center, path[0]), gap(circle.center, path[path.size - 1])) < inner {
+      continue
+    }
+
+    for k in 1..path.size {
+      if gap_to_segment(circle.center, path[k - 1], path[k]) < inner * (1.0 - 1e-7) { return true }
+    }
+  }
+
+  false
+}
+
 fn expect_rules(network: Network, drawing: Drawing) {
   expect drawing.curves.size == network.links.size
   for i, link in network.links {
@@ -66,11 +97,18 @@ fn expect_rules(network: Network, drawing: Drawing) {
     for k in 1..path.size { length += gap(path[k - 1], path[k]) }
     expect length <= network.options.max_detour * gap(from, to) * (1.0 + 1e-9)
 
-    if not may_have_partner(network, i) { expect path == [from, to] }
+    has_obstacle = enters_any([from, to], network.circles)
+    if not has_obstacle and not may_have_partner(network, i) { expect path == [from, to] }
+
+    if drawing.curves[i].is_blocked {
+      expect has_obstacle and path == [from, to]
+    } else {
+      expect not enters_any(path, network.circles)
+    }
   }
 }
 
 test "every drawing keeps the rules" (seed: Int) {
   network = network_of(seed)
-  expect_rules(network, bundle(network.points, network.links, network.options))
+  expect_rules(network, bundle(network.points, network.links, network.circles, network.options))
 }
