@@ -8,6 +8,7 @@ import ./src/obstacle
 import ./src/compatibility { Line }
 import ./src/geometry
 import ./src/input
+import ./src/membership { Tracks }
 import ./src/partners { partners_of }
 import ./src/strand { Strand }
 
@@ -21,14 +22,20 @@ pub type Problem = input.Problem
 pub data Curve {
   // Join these with straight segments. A straight link has just its two ends.
   points: List<Point>,
+  // The position of its bundle in the drawing's list, if it's in one.
+  bundle: Int?,
   // There's no way around the circles within the detour limit, so the link goes straight through.
   is_blocked: Bool,
 }
 
 pub fn Curve.length(self) -> F64 { geometry.path_length(@points) }
 
-// `curves` has one curve for each link, in the links' order.
-pub data Drawing { curves: List<Curve> }
+pub data Drawing {
+  // One curve for each link, in the links' order.
+  curves: List<Curve>,
+  // Each bundle lists the positions of two or more links that run together, in order.
+  bundles: List<List<Int>>,
+}
 
 pub fn bundle(
   points: [Point],
@@ -45,9 +52,19 @@ pub fn bundle(
 
   partners = parallel.filled_by(links.size, i => partners_of(i, strands, options.min_score))
   paths = attraction.attract(strands, partners, options.strength)
-  curves =
-    List.filled_by(links.size, i => Curve { points: paths[i], is_blocked: strands[i].is_blocked })
-  Drawing { curves }
+  bundles = Tracks(strands, paths, options.min_score).bundles()
+
+  var curves = List.filled_by(links.size, i => Curve {
+    points: paths[i],
+    bundle: none,
+    is_blocked: strands[i].is_blocked,
+  })
+
+  for at, members in bundles {
+    for link in members { curves[link].bundle = at }
+  }
+
+  Drawing { curves, bundles }
 }
 
 // Scores two links, each given by its two ends, from 0 to 1. The score is the product of:

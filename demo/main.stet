@@ -29,7 +29,8 @@ fn made_up_network(trips: Size) -> Network {
   var rng = random.new(1), points = List<Point>(), links = List<Link>()
   for town in 0..town_count {
     for _ in 0..places_per_town {
-      points.push(town_center(town) + Point { x: rng.normal(), y: rng.normal() } * 30.0)
+      place = town_center(town) + Point { x: rng.normal(), y: rng.normal() } * 30.0
+      if lakes.all(lake => (place - lake.center).length() > lake.radius) { points.push(place) }
     }
   }
 
@@ -51,7 +52,13 @@ fn picture(drawing: Drawing) -> Html {
 
   for curve in drawing.curves {
     points = curve.points.map(point => "{point.x.to_fixed(1)},{point.y.to_fixed(1)}").join(" ")
-    shapes.push("<polyline points='{points}' stroke='gray'/>\n")
+    color = if curve.bundle is some(number) {
+      "hsl({number * 137 % 360}, 80%, 35%)"
+    } else {
+      "gray"
+    }
+
+    shapes.push("<polyline points='{points}' stroke='{color}'/>\n")
   }
 
   """
@@ -74,6 +81,8 @@ fn main() -> u8 {
   network = made_up_network(Size.of(trips) else return usage())
 
   drawing = bundling.bundle(network.points, network.links, lakes, Options { strength })
+  bundled = drawing.bundles.sum(links => links.size)
+  Log.line("{bundled} of {trips} trips are in {drawing.bundles.size} bundles")
   Console.print(picture(drawing).text())
   0
 }

@@ -14,6 +14,9 @@ pub fn Line.new(from: Point, to: Point) -> Line {
   Line { from, to, middle: (from + to) / 2.0, direction, length }
 }
 
+// Whether the two lines' directions are more than a right angle apart.
+pub fn Line.opposes(self, other: Line) -> Bool { @direction.dot(other.direction) < 0.0 }
+
 // Returns a score from 0 to 1, which doesn't depend on which way either link runs, or on the unit
 // of length. A loop scores 0 with everything.
 pub fn score(a: Line, b: Line) -> F64 {

@@ -108,7 +108,20 @@ fn expect_rules(network: Network, drawing: Drawing) {
   }
 }
 
+fn expect_sound_bundles(network: Network, drawing: Drawing) {
+  for i, curve in drawing.curves {
+    expect curve.bundle == drawing.bundles.find_where(links => links.has(i))
+    expect drawing.bundles.sum(links => links.count(link => link == i)) <= 1
+    if curve.bundle is not none { expect may_have_partner(network, i) and not curve.is_blocked }
+  }
+
+  expect drawing.bundles.is_sorted()
+  for links in drawing.bundles { expect links.size >= 2 and links.is_sorted() }
+}
+
 test "every drawing keeps the rules" (seed: Int) {
   network = network_of(seed)
-  expect_rules(network, bundle(network.points, network.links, network.circles, network.options))
+  drawing = bundle(network.points, network.links, network.circles, network.options)
+  expect_rules(network, drawing)
+  expect_sound_bundles(network, drawing)
 }
