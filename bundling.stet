@@ -8,6 +8,7 @@ import ./src/obstacle
 import ./src/compatibility { Line }
 import ./src/geometry
 import ./src/input
+import ./src/lanes
 import ./src/membership { Tracks }
 import ./src/partners { partners_of }
 import ./src/strand { Strand }
@@ -51,8 +52,13 @@ pub fn bundle(
   })
 
   partners = parallel.filled_by(links.size, i => partners_of(i, strands, options.min_score))
-  paths = attraction.attract(strands, partners, options.strength)
-  bundles = Tracks(strands, paths, options.min_score).bundles()
+  var paths = attraction.attract(strands, partners, options.strength)
+  has_lanes = options.lane_gap > 0.0
+  if has_lanes {
+    paths = lanes.separate(strands, paths, options.min_score, options.lane_gap)
+  }
+
+  bundles = Tracks(strands, paths, options.min_score).bundles(has_lanes)
 
   var curves = List.filled_by(links.size, i => Curve {
     points: paths[i],

@@ -1,5 +1,5 @@
 // Bundles the trips between some made-up towns, and prints the result as an SVG picture.
-// It takes an optional strength, and an optional number of trips.
+// It takes a strength, a number of trips and a gap between lanes, which are all optional.
 
 import bundling { Circle, Drawing, Link, Options, Point }
 import markup
@@ -69,18 +69,19 @@ fn picture(drawing: Drawing) -> Html {
 }
 
 fn usage() -> u8 {
-  Log.line("usage: demo [STRENGTH [TRIPS]]")
+  Log.line("usage: demo [STRENGTH [TRIPS [LANE_GAP]]]")
   2
 }
 
 fn main() -> u8 {
   args = Env.args()
-  if args.size > 2 { return usage() }
+  if args.size > 3 { return usage() }
   strength = (args.get(0) else "0.6").to_float() else return usage()
   trips = (args.get(1) else "2000").to_int() else return usage()
+  lane_gap = (args.get(2) else "0").to_float() else return usage()
   network = made_up_network(Size.of(trips) else return usage())
 
-  drawing = bundling.bundle(network.points, network.links, lakes, Options { strength })
+  drawing = bundling.bundle(network.points, network.links, lakes, Options { strength, lane_gap })
   bundled = drawing.bundles.sum(links => links.size)
   Log.line("{bundled} of {trips} trips are in {drawing.bundles.size} bundles")
   Console.print(picture(drawing).text())

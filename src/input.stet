@@ -16,6 +16,8 @@ pub data Options {
   max_detour: F64 = 1.5,
   // Two links are compatible if they score at least this. It's above 0, and at most 1.
   min_score: F64 = 0.6,
+  // If this is above 0, opposite directions run in separate lanes, this far apart.
+  lane_gap: F64 = 0.0,
 }
 
 // Each case that holds a number holds the position of the item in its list.
@@ -27,6 +29,7 @@ pub type Problem =
   | bad_strength
   | bad_max_detour
   | bad_min_score
+  | bad_lane_gap
 
 pub Problem is Shown {
   fn text(self) -> Text {
@@ -38,6 +41,7 @@ pub Problem is Shown {
       :bad_strength => "strength has to be from 0 to 1"
       :bad_max_detour => "max_detour has to be from 1 to 1e100"
       :bad_min_score => "min_score has to be above 0, and at most 1"
+      :bad_lane_gap => "lane_gap has to be from 0 to 1e100"
     }
   }
 }
@@ -64,4 +68,5 @@ pub fn check_options(options: Options) fails Problem {
   if not (0.0 <= options.strength <= 1.0) { fail :bad_strength }
   if not (1.0 <= options.max_detour <= max_magnitude) { fail :bad_max_detour }
   if not (0.0 < options.min_score <= 1.0) { fail :bad_min_score }
+  if not is_amount(options.lane_gap) { fail :bad_lane_gap }
 }

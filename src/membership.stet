@@ -49,13 +49,22 @@ fn Tracks.shared(self, a: Int, b: Int) -> F64 {
   F64(beside) / F64(sample_segments - 1)
 }
 
+// Whether any part of this link is beside a compatible one.
+pub fn Tracks.meets_another(self, link: Int) -> Bool {
+  for other in 0..@strands.size {
+    if @shared(link, other) > 0.0 { return true }
+  }
+
+  false
+}
+
 // Returns groups of two or more links. A group's links are in order, as are the groups' first
-// links.
-pub fn Tracks.bundles(self) -> List<List<Int>> {
+// links. If they're one-way, no two links in a group run in opposite directions.
+pub fn Tracks.bundles(self, are_one_way: Bool) -> List<List<Int>> {
   // The heaviest links go first, and each that finds no leader to run with becomes one.
   var groups = List<List<Int>>()
   for link in List.filled_by(@strands.size, i => i).sorted_by(i => -@strands[i].weight) {
-    match @closest_group(link, groups, 1) {
+    match @closest_group(link, groups, 1, are_one_way) {
       some(at) => groups[at].push(link)
       none => groups.push([link])
     }
@@ -64,7 +73,8 @@ pub fn Tracks.bundles(self) -> List<List<Int>> {
   // A link that's left alone may still run with a link that isn't a leader.
   var bundles = groups.filter(group => group.size > 1)
   for group in groups {
-    if group.size == 1 and @closest_group(group[0], bundles, @strands.size) is some(at) {
+    if group.size == 1
+        and @closest_group(group[0], bundles, @strands.size, are_one_way) is some(at) {
       bundles[at].push(group[0])
     }
   }
@@ -74,14 +84,26 @@ pub fn Tracks.bundles(self) -> List<List<Int>> {
 }
 
 // Finds the group whose first `depth` links include the one that this link runs with the most.
-fn Tracks.closest_group(self, link: Int, groups: [List<Int>], depth: Size) -> Int? {
+fn Tracks.closest_group(
+  self,
+  link: Int,
+  groups: [List<Int>],
+  depth: Size,
+  are_one_way: Bool,
+) -> Int? {
   var closest: Int? = none, most = 0.0
   for at, group in groups {
     for other in group.first_items(depth) {
       shared = @shared(link, other)
-      if shared >= min_shared and shared > most { (closest, most) = (at, shared) }
+      if shared < min_shared or shared <= most { continue }
+      if are_one_way and @opposes_any(link, group) { break }
+      (closest, most) = (at, shared)
     }
   }
 
   closest
+}
+
+fn Tracks.opposes_any(self, link: Int, group: [Int]) -> Bool {
+  group.any(other => @strands[link].line.opposes(@strands[other].line))
 }

@@ -42,6 +42,11 @@ test "an option outside its range is refused" {
   expect bundle([], [], options: Options { min_score: 0.0 }) fails :bad_min_score
 }
 
+test "a lane gap that's negative or isn't finite is refused" {
+  lane_gap = each(-1.0, F64.infinity(), F64.nan())
+  expect bundle([], [], options: Options { lane_gap }) fails :bad_lane_gap
+}
+
 test "a detour limit that even a straight link would break, or that isn't finite, is refused" {
   max_detour = each(0.99, F64.infinity(), F64.nan())
   expect bundle([], [], options: Options { max_detour }) fails :bad_max_detour

@@ -32,6 +32,7 @@ fn network_of(seed: Int) -> Network {
     strength: pick(edit rng, [0.0, 1e-300, 0.3, 0.6, 1.0, 1.0]),
     max_detour: pick(edit rng, [1.0, 1.001, 1.05, 1.5, 1.5, 1e100]),
     min_score: pick(edit rng, [1e-300, 0.3, 0.6, 1.0]),
+    lane_gap: pick(edit rng, [0.0, 0.0, 1e-9, 0.3, 50.0]) * unit,
   }
 
   Network { points, links, circles, options }
@@ -117,6 +118,13 @@ fn expect_sound_bundles(network: Network, drawing: Drawing) {
 
   expect drawing.bundles.is_sorted()
   for links in drawing.bundles { expect links.size >= 2 and links.is_sorted() }
+
+  if network.options.lane_gap == 0.0 { return }
+  for links in drawing.bundles {
+    spans =
+      links.map(i => network.points[network.links[i].to] - network.points[network.links[i].from])
+    expect spans.all(a => spans.all(b => a.dot(b) >= -1e-9 * a.length() * b.length()))
+  }
 }
 
 test "every drawing keeps the rules" (seed: Int) {

@@ -1,0 +1,41 @@
+// Parts the two directions of a bundle into lanes.
+//
+// Both directions are bundled together first. Then each link that meets another keeps to its right,
+// as traffic does, so that the lanes run side by side with an even gap.
+
+import math { pi }
+import parallel
+import ./geometry { Point }
+import ./membership { Tracks }
+import ./strand { Strand }
+
+const segments = 32
+
+// A link moves over into its lane during this many segments at each end.
+const merging_segments = 4
+
+pub fn separate(
+  strands: [Strand],
+  paths: [List<Point>],
+  min_score: F64,
+  gap: F64,
+) -> List<List<Point>> {
+  require paths.size == strands.size
+
+  tracks = Tracks(strands, paths, min_score)
+  parallel.filled_by(strands.size, i => {
+    if tracks.meets_another(i) { strands[i].fit(keep_right(paths[i], gap / 2.0)) } else { paths[i] }
+  })
+}
+
+fn keep_right(path: [Point], offset: F64) -> List<Point> {
+  even = geometry.resample(path, segments)
+  var moved = copy even
+  for k in 1..segments {
+    left = (even[k + 1] - even[k - 1]).normalize_or_zero().perpendicular()
+    merged = F64(min(min(k, segments - k), merging_segments)) / F64(merging_segments)
+    moved[k] -= left * (offset * (merged * pi / 2.0).sin())
+  }
+
+  moved
+}
