@@ -7,6 +7,7 @@ import ./src/attraction
 import ./src/obstacle
 import ./src/compatibility { Line }
 import ./src/geometry
+import ./src/ink
 import ./src/input
 import ./src/lanes
 import ./src/membership { Tracks }
@@ -18,6 +19,7 @@ pub type Point = geometry.Point
 pub type Link = input.Link
 pub type Circle = obstacle.Circle
 pub type Options = input.Options
+pub type Ink = ink.Ink
 pub type Problem = input.Problem
 
 pub data Curve {
@@ -36,6 +38,8 @@ pub data Drawing {
   curves: List<Curve>,
   // Each bundle lists the positions of two or more links that run together, in order.
   bundles: List<List<Int>>,
+  // `ink.saved()` is the fraction of the straight links' ink that the curves save.
+  ink: Ink,
 }
 
 pub fn bundle(
@@ -70,7 +74,7 @@ pub fn bundle(
     for link in members { curves[link].bundle = at }
   }
 
-  Drawing { curves, bundles }
+  Drawing { curves, bundles, ink: ink.estimate(paths) }
 }
 
 // Scores two links, each given by its two ends, from 0 to 1. The score is the product of:

@@ -83,7 +83,8 @@ fn main() -> u8 {
 
   drawing = bundling.bundle(network.points, network.links, lakes, Options { strength, lane_gap })
   bundled = drawing.bundles.sum(links => links.size)
-  Log.line("{bundled} of {trips} trips are in {drawing.bundles.size} bundles")
+  percent = (drawing.ink.saved() * 100.0).round()
+  Log.line("{bundled} trips are in {drawing.bundles.size} bundles, saving {percent}% of the ink")
   Console.print(picture(drawing).text())
   0
 }

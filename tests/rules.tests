@@ -132,4 +132,5 @@ test "every drawing keeps the rules" (seed: Int) {
   drawing = bundle(network.points, network.links, network.circles, network.options)
   expect_rules(network, drawing)
   expect_sound_bundles(network, drawing)
+  expect drawing.ink.saved() <= 1.0 and drawing.ink.saved().is_finite()
 }

@@ -1,0 +1,30 @@
+import bundling { Circle, Ink, Options }
+import ./helpers { Stroke, at, draw, eastward, westward }
+
+test "a lone link's ink is its length, at any angle" {
+  angle = F64(each(0..24) * 15).to_radians()
+  ink = draw([Stroke { from: at(0.0, 0.0), to: at(angle.cos(), angle.sin()) * 100.0 }]).ink
+  expect ink.straight.is_near(100.0, 0.01) and ink.saved() == 0.0
+}
+
+test "links that already coincide count once" {
+  expect draw([eastward(0.0), westward(0.0)]).ink == Ink { straight: 100.0, curved: 100.0 }
+}
+
+test "a drawing with no length has no ink, and saves none" {
+  dot = Stroke { from: at(1.0, 1.0), to: at(1.0, 1.0) }
+  ink = draw(List.filled(each(0, 2), dot)).ink
+  expect ink == Ink { straight: 0.0, curved: 0.0 } and ink.saved() == 0.0
+}
+
+test "ten links that share most of their way save most of their ink" {
+  ink = draw(List.filled_by(10, i => eastward(F64(i) * 0.77))).ink
+  expect ink.straight == 1000.0
+  expect 0.7 < ink.saved() < 0.9
+}
+
+test "a detour alone costs ink" {
+  drawing = draw([eastward(0.0)], Options {}, [Circle { center: at(50.0, 0.0), radius: 25.0 }])
+  expect drawing.ink.curved.is_near(drawing.curves[0].length(), 0.2)
+  expect drawing.ink.saved() < -0.1
+}
