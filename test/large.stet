@@ -1,0 +1,78 @@
+// Bundles networks of the size that SPEC.md speaks of, in shapes that are hard in different ways.
+// It prints how long each takes, and fails if one isn't bundled well.
+
+import bundling { Circle, Link, Options, Point }
+import random
+
+const link_count = 5000
+
+data Case {
+  name: Text,
+  points: List<Point>,
+  links: List<Link>,
+  circles: List<Circle> = [],
+  options: Options = Options {},
+  min_saved: F64,
+}
+
+fn anywhere(edit rng: random.Rng) -> Point { Point { x: rng.float(), y: rng.float() } * 1000.0 }
+
+fn scattered() -> Case {
+  var rng = random.new(1)
+  points = List.filled_by(300, _ => anywhere(edit rng))
+  links = List.filled_by(link_count, _ => Link {
+    from: rng.below(300),
+    to: rng.below(300),
+    weight: 1.0 / (rng.float() + 0.001),
+  })
+
+  Case { name: "scattered", points, links, min_saved: 0.5 }
+}
+
+fn all_compatible() -> Case {
+  var rng = random.new(2)
+  points =
+    List.filled_by(2 * link_count, i => Point { x: F64(i % 2) * 1000.0, y: rng.float() * 200.0 })
+  links = List.filled_by(link_count, i => Link { from: 2 * i, to: 2 * i + 1 })
+  Case { name: "all compatible", points, links, min_saved: 0.8 }
+}
+
+fn ringed_points() -> Case {
+  base = scattered()
+  circles = base.points.map(center => Circle { center, radius: 6.0 })
+  Case {
+    ..base,
+    name: "a circle on each point, and lanes",
+    circles,
+    options: Options { lane_gap: 3.0 },
+    min_saved: 0.4,
+  }
+}
+
+// The circles overlap, so they form walls, and shut some of the points in.
+fn thicket() -> Case {
+  var rng = random.new(3)
+  circles = List.filled_by(500, _ => Circle {
+    center: anywhere(edit rng),
+    radius: 5.0 + rng.float() * 20.0,
+  })
+
+  Case { ..scattered(), name: "a thicket of circles", circles, min_saved: 0.4 }
+}
+
+fn main() -> u8 {
+  var code: u8 = 0
+  for case in [scattered(), all_compatible(), ringed_points(), thicket()] {
+    start = Clock.monotonic()
+    drawing = bundling.bundle(case.points, case.links, case.circles, case.options)
+    elapsed = Clock.monotonic() - start
+    blocked = drawing.curves.count(curve => curve.is_blocked)
+    saved = drawing.ink.saved()
+    Console.print(
+      "{case.name}: {elapsed}, {drawing.bundles.size} bundles, {blocked} blocked, {saved.to_fixed(3)} saved"
+    )
+    if saved < case.min_saved { code = 1 }
+  }
+
+  code
+}
