@@ -3,6 +3,12 @@
 import ./compatibility
 import ./strand { Strand }
 
+// A link with more partners than this is attracted by a sample of about this many.
+const sample_size = 96
+
+// The multiples of this number, without their whole parts, spread evenly from 0 to 1.
+const golden_ratio = 1.618033988749895
+
 // Another link that attracts this one. It's opposite if it runs the other way.
 pub data Partner { link: Size, pull: F64, is_opposite: Bool }
 
@@ -12,6 +18,7 @@ pub inline fn are_compatible(a: Strand, b: Strand, min_score: F64) -> Bool {
 }
 
 // Returns the other links that are compatible with this one, and that have some weight.
+// If there are many, it returns a sample that pulls about as they all would.
 pub fn partners_of(link: Size, strands: [Strand], min_score: F64) -> List<Partner> {
   require link < strands.size
 
@@ -25,5 +32,18 @@ pub fn partners_of(link: Size, strands: [Strand], min_score: F64) -> List<Partne
     }
   }
 
-  partners
+  if partners.size > sample_size { sample(partners) } else { partners }
+}
+
+// Half of the chances go by pull, so that a heavy partner isn't missed. The other half are even, so
+// that it doesn't crowd out the rest. A partner that's kept also pulls for those that aren't. Its
+// draw depends only on its position, so similar links keep the same partners, and stay together.
+fn sample(partners: [Partner]) -> List<Partner> {
+  total = partners.sum(partner => partner.pull)
+  partners.filter_map(partner => {
+    share = (partner.pull / total + 1.0 / F64(partners.size)) / 2.0
+    chance = min(share * F64(sample_size), 1.0)
+    draw = (F64(partner.link + 1) * golden_ratio).floor_mod(1.0)
+    if draw < chance { Partner { ..partner, pull: partner.pull / chance } } else { none }
+  })
 }
