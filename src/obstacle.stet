@@ -26,3 +26,15 @@ pub fn Circle.obstructs(self, path: [Point]) -> Bool {
 
   not @holds(path[0]) and not @holds(path[path.size - 1]) and @cuts(path)
 }
+
+// Returns the circles that obstruct a path. Most are ruled out by the box around it.
+pub fn obstructing(circles: [Circle], path: [Point]) -> List<Circle> {
+  require path.size >= 2
+
+  var low = path[0], high = path[0]
+  for point in path { (low, high) = (low.min(point), high.max(point)) }
+  circles.filter(circle => {
+    outside = (low - circle.center).max(circle.center - high)
+    max(outside.x, outside.y) < circle.radius and circle.obstructs(path)
+  })
+}

@@ -26,22 +26,38 @@ pub fn shortest(from: Point, to: Point, circles: [Circle], max_length: F64) -> L
   // Most circles are nowhere near, so the search only takes in those that have got in its way.
   var path: List<Point> = [from, to], met = List<Circle>()
   for _ in 0..=circles.size {
-    in_way = circles.filter(circle => circle.obstructs(path))
+    in_way = obstacle.obstructing(circles, path)
     if in_way.is_empty() { return path }
+    wanted = 2 * met.size
     met.append(in_way)
+    add_neighbors(edit met, circles, wanted)
     path = try search(from, to, met, max_length)
   }
 
   panic("a search went through a circle that it was given")
 }
 
-// Joins the points by their shortest routes. Returns none if one of those is over `max_length`.
+// Adds circles that overlap those that were met, until there are as many as wanted. A long wall
+// then takes a few searches, and not one for each of its circles.
+fn add_neighbors(edit met: List<Circle>, circles: [Circle], wanted: Int) {
+  for at in 0..wanted {
+    if at >= met.size or met.size >= wanted { return }
+    for circle in circles {
+      overlaps = distance(circle.center, met[at].center) < circle.radius + met[at].radius
+      if overlaps { met.push_unique(circle) }
+    }
+  }
+}
+
+// Joins the points by their shortest routes. Returns none if that would be over `max_length`.
 pub fn through(points: [Point], circles: [Circle], max_length: F64) -> List<Point>? {
   require points.size >= 2
 
-  var path: List<Point> = [points[0]]
+  var path: List<Point> = [points[0]], spare = max_length - geometry.path_length(points)
   for i in 1..points.size {
-    part = try shortest(points[i - 1], points[i], circles, max_length)
+    direct = distance(points[i - 1], points[i])
+    part = try shortest(points[i - 1], points[i], circles, direct + spare)
+    spare -= geometry.path_length(part) - direct
     path.extend(part[1..])
   }
 
@@ -58,7 +74,7 @@ fn search(from: Point, to: Point, obstacles: [Circle], max_length: F64) -> List<
 
   // `stops` and `legs` hold the routes that are known to be clear, and `traveled` their tangents.
   var stops = List<Stop>(), legs = List<List<Point>>(), traveled = Set<(Int, Int)>()
-  var queue = Heap<Stop>()
+  var visits = List.filled(wheels.size, List<Int>()), queue = Heap<Stop>()
   first = Stop { wheel: start, heading: Point.zero(), length: 0.0, estimate: 0.0, previous: none }
   queue.push(first, is_more_promising)
   while queue.pop(is_more_promising) is some(stop) {
@@ -66,11 +82,16 @@ fn search(from: Point, to: Point, obstacles: [Circle], max_length: F64) -> List<
     if stop.previous is some(previous) {
       tangent = (stops[previous].wheel, stop.wheel)
       if traveled.has(tangent) { continue }
+      if visits[stop.wheel].any(at => outruns(stops[at], stop, wheels[stop.wheel], obstacles)) {
+        continue
+      }
+
       leg = leg_between(stops[previous], stop, wheels)
       if obstacles.any(circle => circle.cuts(leg)) { continue }
       traveled.add(tangent)
     }
 
+    visits[stop.wheel].push(stops.size)
     stops.push(stop)
     legs.push(leg)
     if stop.wheel == goal { return join_legs(stops, legs) }
@@ -87,6 +108,18 @@ fn search(from: Point, to: Point, obstacles: [Circle], max_length: F64) -> List<
 
 fn is_more_promising(a: Stop, b: Stop) -> Bool { a.estimate < b.estimate }
 
+// Whether one stop can get to another on the same wheel, along its rim, as soon as that one does.
+// Without this test, a wall of circles would have a stop for every pair of them.
+fn outruns(stop: Stop, other: Stop, wheel: Wheel, obstacles: [Circle]) -> Bool {
+  cross = stop.heading.cross(other.heading)
+  angle = cross.atan2(stop.heading.dot(other.heading))
+  if stop.length + (angle * wheel.radius).abs() > other.length * (1.0 + 1e-12) { return false }
+
+  (from, to) = if cross * wheel.radius >= 0.0 { (stop, other) } else { (other, stop) }
+  arc = wheel.arc(from.heading, to.heading)
+  not obstacles.any(circle => circle.cuts(arc))
+}
+
 // Goes on from the last stop to a wheel, if there's a tangent to it. The leg may not be clear.
 fn next_stop(stops: [Stop], wheel: Int, wheels: [Wheel]) -> Stop? {
   stop = stops[stops.size - 1]
@@ -102,16 +135,7 @@ fn next_stop(stops: [Stop], wheel: Int, wheels: [Wheel]) -> Stop? {
 
 // Returns the path from where one stop arrived to where the next one does.
 fn leg_between(stop: Stop, next: Stop, wheels: [Wheel]) -> List<Point> {
-  here = wheels[stop.wheel]
-  var leg: List<Point> = [here.touch(stop.heading)]
-  (count, turn) = here.turns(stop.heading, next.heading)
-  corners = Wheel { ..here, radius: here.radius / (turn / 2.0).cos() }
-  for i in 0..count {
-    angle = (F64(i) + 0.5) * turn
-    leg.push(corners.touch(stop.heading.rotate(Point { x: angle.cos(), y: angle.sin() })))
-  }
-
-  if count > 0 { leg.push(here.touch(next.heading)) }
+  var leg = wheels[stop.wheel].arc(stop.heading, next.heading)
   leg.push(wheels[next.wheel].touch(next.heading))
   leg
 }
@@ -144,12 +168,27 @@ fn Wheel.heading_to(self, other: Wheel) -> Point? {
   ((other.center - @center) / apart).rotate(rotation)
 }
 
+// Returns the path around the wheel from one heading to another. A wheel of radius 0 gives a point.
+fn Wheel.arc(self, from: Point, to: Point) -> List<Point> {
+  var arc: List<Point> = [@touch(from)]
+  (count, turn) = @turns(from, to)
+  corners = Wheel { ..self, radius: @radius / (turn / 2.0).cos() }
+  for i in 0..count {
+    angle = (F64(i) + 0.5) * turn
+    arc.push(corners.touch(from.rotate(Point { x: angle.cos(), y: angle.sin() })))
+  }
+
+  if count > 0 { arc.push(@touch(to)) }
+  arc
+}
+
 // Splits the way around the wheel, from one heading to another, into equal turns. Returns their
 // number, and the angle of each, which has the radius's sign.
 fn Wheel.turns(self, from: Point, to: Point) -> (Int, F64) {
   if @radius == 0.0 { return (0, 0.0) }
   sense = @radius.sign()
-  sweep = (sense * from.cross(to)).atan2(from.dot(to)).floor_mod(tau)
+  angle = (sense * from.cross(to)).atan2(from.dot(to))
+  sweep = if angle < 0.0 { angle + tau } else { angle }
   count = 1 + ((sweep / max_turn).floor().to_int() else panic("a heading is a unit vector"))
   (count, sense * sweep / F64(count))
 }

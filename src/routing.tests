@@ -88,3 +88,22 @@ test "a route is clear, and no longer than a plain search's" (seed: Int) {
   expect not all.any(circle => circle.cuts(path))
   expect path_length(path) <= plain_length(at(-10.0, 0.0), at(10.0, 0.0), all) * 1.004
 }
+
+test "that also holds for circles that touch, coincide and line up" (seed: Int) {
+  var rng = random.new(seed), all = List<Circle>()
+  for _ in 0..rng.between(4, 12) {
+    (x, y) = (2 * rng.between(-3, 3), 2 * rng.between(-3, 3))
+    all.push(circle_at(F64(x), F64(y), F64(rng.between(1, 3))))
+  }
+
+  path = route(all) else panic("no route")
+  expect not all.any(circle => circle.cuts(path))
+  expect path_length(path) <= plain_length(at(-10.0, 0.0), at(10.0, 0.0), all) * 1.004
+}
+
+test "a route follows a long wall to its nearer end" {
+  wall = List.filled_by(60, i => circle_at(0.0, F64(i) - 25.0, 0.6))
+  path = route(wall) else panic("no route")
+  expect path.all(point => point.y <= 0.0)
+  expect path_length(path).is_near(2.0 * 25.0.hypot(10.0) + 1.44, 0.02)
+}

@@ -63,7 +63,7 @@ pub fn Strand.fit(self, path: [Point]) -> List<Point> {
 // Drops the points that are inside obstacles, and joins the rest by their shortest routes. Returns
 // none if the result is too long.
 fn Strand.steer(self, path: [Point]) -> List<Point>? {
-  in_way = @obstacles.filter(circle => circle.cuts(path))
+  in_way = obstacle.obstructing(@obstacles, path)
   steered = if in_way.is_empty() {
     copy path
   } else {

@@ -60,9 +60,19 @@ fn thicket() -> Case {
   Case { ..scattered(), name: "a thicket of circles", circles, min_saved: 0.4 }
 }
 
+// Links that cross the wall have to go all the way to one of its ends, if they can.
+fn wall() -> Case {
+  circles = List.filled_by(100, i => Circle {
+    center: Point { x: 500.0, y: 250.0 + 5.0 * F64(i) },
+    radius: 4.0,
+  })
+
+  Case { ..scattered(), name: "a wall of circles", circles, min_saved: 0.4 }
+}
+
 fn main() -> u8 {
   var code: u8 = 0
-  for case in [scattered(), all_compatible(), ringed_points(), thicket()] {
+  for case in [scattered(), all_compatible(), ringed_points(), thicket(), wall()] {
     start = Clock.monotonic()
     drawing = bundling.bundle(case.points, case.links, case.circles, case.options)
     elapsed = Clock.monotonic() - start
