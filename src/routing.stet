@@ -3,17 +3,11 @@
 // That way is like a belt around wheels: it runs along tangents from one circle to the next, and
 // follows each one's rim in between. So this is an A* search over those tangents.
 
-import math { tau }
 import ./obstacle { Circle }
-import ./geometry { Point, distance }
+import ./geometry { Point, distance, path_length }
+import ./wheel { Wheel }
 
-// An arc is drawn as segments that touch the rim from outside, and turn by at most this angle.
-const max_turn = tau / 32.0
-
-// A circle and a way around it: counterclockwise if the radius is positive, and otherwise
-// clockwise. Each end of a route is a wheel of radius 0.
-data Wheel { center: Point, radius: F64 }
-
+// The first two wheels are the route's ends.
 const start = 0
 const goal = 1
 
@@ -32,6 +26,9 @@ pub fn shortest(from: Point, to: Point, circles: [Circle], max_length: F64) -> L
     met.append(in_way)
     add_neighbors(edit met, circles, wanted)
     path = try search(from, to, met, max_length)
+
+    // The search measures true arcs, and the segments that stand for them are slightly longer.
+    if not (path_length(path) <= max_length) { return none }
   }
 
   panic("a search went through a circle that it was given")
@@ -53,11 +50,11 @@ fn add_neighbors(edit met: List<Circle>, circles: [Circle], wanted: Int) {
 pub fn through(points: [Point], circles: [Circle], max_length: F64) -> List<Point>? {
   require points.size >= 2
 
-  var path: List<Point> = [points[0]], spare = max_length - geometry.path_length(points)
+  var path: List<Point> = [points[0]], spare = max_length - path_length(points)
   for i in 1..points.size {
     direct = distance(points[i - 1], points[i])
     part = try shortest(points[i - 1], points[i], circles, direct + spare)
-    spare -= geometry.path_length(part) - direct
+    spare -= path_length(part) - direct
     path.extend(part[1..])
   }
 
@@ -65,12 +62,8 @@ pub fn through(points: [Point], circles: [Circle], max_length: F64) -> List<Poin
 }
 
 fn search(from: Point, to: Point, obstacles: [Circle], max_length: F64) -> List<Point>? {
-  var wheels: List<Wheel> = [Wheel { center: from, radius: 0.0 }, Wheel { center: to, radius: 0.0 }]
-  for circle in obstacles {
-    for radius in [circle.radius, -circle.radius] {
-      wheels.push(Wheel { center: circle.center, radius })
-    }
-  }
+  var wheels: List<Wheel> = [Wheel.at_point(from), Wheel.at_point(to)]
+  for circle in obstacles { wheels.extend(Wheel.both_ways(circle, obstacles)) }
 
   // `stops` and `legs` hold the routes that are known to be clear, and `traveled` their tangents.
   var stops = List<Stop>(), legs = List<List<Point>>(), traveled = Set<(Int, Int)>()
@@ -123,11 +116,11 @@ fn outruns(stop: Stop, other: Stop, wheel: Wheel, obstacles: [Circle]) -> Bool {
 // Goes on from the last stop to a wheel, if there's a tangent to it. The leg may not be clear.
 fn next_stop(stops: [Stop], wheel: Int, wheels: [Wheel]) -> Stop? {
   stop = stops[stops.size - 1]
-  (here, there) = (wheels[stop.wheel], wheels[wheel])
+  here = wheels[stop.wheel]
+  there = wheels[wheel]
   heading = try here.heading_to(there)
   arrival = there.touch(heading)
-  (count, turn) = here.turns(stop.heading, heading)
-  arc_length = F64(count) * 2.0 * here.radius * (turn / 2.0).tan()
+  arc_length = here.radius.abs() * here.sweep(stop.heading, heading)
   length = stop.length + arc_length + distance(here.touch(heading), arrival)
   estimate = length + distance(arrival, wheels[goal].center)
   Stop { wheel, heading, length, estimate, previous: stops.size - 1 }
@@ -150,45 +143,4 @@ fn join_legs(stops: [Stop], legs: [List<Point>]) -> List<Point> {
 
   backward.push(legs[0][0])
   backward.reversed()
-}
-
-// Returns where a line with this heading touches the wheel.
-fn Wheel.touch(self, heading: Point) -> Point { @center - heading.perpendicular() * @radius }
-
-// Returns the direction of the tangent to another wheel. There's none if their overlap rules it
-// out.
-fn Wheel.heading_to(self, other: Wheel) -> Point? {
-  apart = distance(@center, other.center)
-  if apart == 0.0 { return none }
-  sine = (@radius - other.radius) / apart
-  if sine.abs() * obstacle.inner_fraction > 1.0 { return none }
-
-  // A point on a rim can be just inside it, which puts the sine just past 1.
-  rotation = Point { x: max(1.0 - sine * sine, 0.0).sqrt(), y: sine.clamp(-1.0, 1.0) }
-  ((other.center - @center) / apart).rotate(rotation)
-}
-
-// Returns the path around the wheel from one heading to another. A wheel of radius 0 gives a point.
-fn Wheel.arc(self, from: Point, to: Point) -> List<Point> {
-  var arc: List<Point> = [@touch(from)]
-  (count, turn) = @turns(from, to)
-  corners = Wheel { ..self, radius: @radius / (turn / 2.0).cos() }
-  for i in 0..count {
-    angle = (F64(i) + 0.5) * turn
-    arc.push(corners.touch(from.rotate(Point { x: angle.cos(), y: angle.sin() })))
-  }
-
-  if count > 0 { arc.push(@touch(to)) }
-  arc
-}
-
-// Splits the way around the wheel, from one heading to another, into equal turns. Returns their
-// number, and the angle of each, which has the radius's sign.
-fn Wheel.turns(self, from: Point, to: Point) -> (Int, F64) {
-  if @radius == 0.0 { return (0, 0.0) }
-  sense = @radius.sign()
-  angle = (sense * from.cross(to)).atan2(from.dot(to))
-  sweep = if angle < 0.0 { angle + tau } else { angle }
-  count = 1 + ((sweep / max_turn).floor().to_int() else panic("a heading is a unit vector"))
-  (count, sense * sweep / F64(count))
 }

@@ -1,6 +1,5 @@
 import math { pi }
 import random
-import ./geometry { path_length }
 
 fn at(x: F64, y: F64) -> Point { Point { x, y } }
 
@@ -41,6 +40,41 @@ test "a route between two points on a rim follows it" {
   (from, to) = (at(0.3.cos(), 0.3.sin()), at((0.3 + angle).cos(), (0.3 + angle).sin()))
   path = shortest(from, to, [circle_at(0.0, 0.0, 1.0)], 9.0) else panic("no route")
   expect angle * 0.999 <= path_length(path) <= angle * 1.004
+}
+
+test "a route can curve through the place where two circles touch" {
+  all = [circle_at(-6.0, 0.0, 2.0), circle_at(-6.0, 4.0, 2.0), circle_at(-6.0, -3.0, 2.0)]
+  path = route(all) else panic("no route")
+  expect path.all(point => 0.0 <= point.y < 2.01)
+}
+
+// A generated case, in which the route was too long while arcs couldn't pass such a place.
+test "touching circles don't hide the shortest route" {
+  all = [
+    (-2, -2, 3),
+    (0, 4, 2),
+    (4, -4, 2),
+    (-6, 4, 2),
+    (0, -6, 3),
+    (-6, 0, 2),
+    (4, 4, 3),
+    (-6, -4, 2),
+  ]
+  path = route(all.map(((x, y, r)) => circle_at(F64(x), F64(y), F64(r)))) else panic("no route")
+  expect path_length(path) < 21.0
+}
+
+// Another, in which one arc stepped over the small circle and the next ran into it.
+test "a circle that barely sticks out of another doesn't hide the shortest route" {
+  all = [
+    (-0.293, 4.412, 3.224),
+    (2.845, 3.316, 2.979),
+    (4.584, -4.229, 0.865),
+    (-1.159, -5.582, 3.343),
+    (4.663, -1.908, 3.178),
+  ]
+  path = route(all.map(((x, y, r)) => circle_at(x, y, r))) else panic("no route")
+  expect path_length(path) < 23.8
 }
 
 test "there's no route out of a ring of circles" {
