@@ -6,7 +6,7 @@ import parallel
 import ./src/attraction
 import ./src/obstacle
 import ./src/compatibility { Line }
-import ./src/geometry
+import ./src/geometry { distance, joins }
 import ./src/ink
 import ./src/input
 import ./src/lanes
@@ -48,6 +48,23 @@ pub fn bundle(
   circles: [Circle] = [],
   options: Options = Options {},
 ) -> Drawing fails Problem {
+  // Every link comes back as exactly one curve, and its endpoints don't move.
+  claim if succeeds { result.curves.size == links.size }
+  claim if succeeds {
+    every i, link in links {
+      joins(result.curves[i].points, points[link.from], points[link.to])
+    }
+  }
+
+  // A curve is the straight line itself, or else within the detour limit.
+  claim if succeeds {
+    every i, link in links {
+      result.curves[i].points.size == 2
+        or result.curves[i].length()
+          <= options.max_detour * distance(points[link.from], points[link.to])
+    }
+  }
+
   input.check_network(points, links, circles)
   input.check_options(options)
 

@@ -6,7 +6,7 @@
 // many segments and a short reach, and pull each bundle tight.
 
 import parallel
-import ./geometry { Point }
+import ./geometry { Point, joins }
 import ./partners { Partner }
 import ./strand { Strand }
 
@@ -27,11 +27,18 @@ const stiffness = 0.75
 // Returns a path for each strand. One that has no partners keeps its route.
 pub fn attract(strands: [Strand], partners: [List<Partner>], strength: F64) -> List<List<Point>> {
   require partners.size == strands.size
+  proved require every strand in strands { strand.allows(strand.route) }
+
+  claim result.size == strands.size
+  claim every i, strand in strands { strand.allows(result[i]) }
 
   var paths = strands.map(strand => strand.route)
   if strength == 0.0 { return paths }
 
   for round in 0..round_count {
+    invariant paths.size == strands.size
+    invariant every i, strand in strands { strand.allows(paths[i]) }
+
     segments = segments_by_stage[round / rounds_per_stage]
     progress = F64(round) / F64(round_count - 1)
     reach = max(strength * first_reach * (last_reach / first_reach).pow(progress), min_reach)
@@ -58,6 +65,10 @@ fn pull(
   paths: [List<Point>],
   reach: F64,
 ) {
+  require path.size >= 2
+
+  claim joins(path, old path[0], old path[path.size - 1])
+
   var moves = List.filled(path.size, Point.zero()), weights = List.filled(path.size, own_weight)
   for partner in partners {
     other = paths[partner.link]

@@ -4,6 +4,11 @@ import vectors
 
 pub type Point = vectors.Vec2<F64>
 
+// Whether this is a path from exactly one point to exactly another.
+pub spec fn joins(path: [Point], from: Point, to: Point) -> Bool {
+  path.size >= 2 and identical(path[0], from) and identical(path[path.size - 1], to)
+}
+
 pub fn distance(a: Point, b: Point) -> F64 { (b - a).length() }
 
 pub fn path_length(path: [Point]) -> F64 {
@@ -34,6 +39,8 @@ pub inline fn nearest_ahead(point: Point, path: [Point], edit segment: Int) -> P
 pub fn resample(path: [Point], segments: Size) -> List<Point> {
   require path.size >= 2, segments >= 1
 
+  claim result.size == segments + 1 and joins(result, path[0], path[path.size - 1])
+
   spacing = path_length(path) / F64(segments)
   var out: List<Point> = [path[0]]
   var at = 1, passed = 0.0, piece = distance(path[0], path[1])
@@ -57,6 +64,8 @@ pub fn resample(path: [Point], segments: Size) -> List<Point> {
 pub fn smooth(edit path: [Point], fraction: F64) {
   require path.size >= 2
 
+  claim joins(path, old path[0], old path[path.size - 1])
+
   var before = path[0]
   for i in 1..path.size - 1 {
     here = path[i]
@@ -67,7 +76,9 @@ pub fn smooth(edit path: [Point], fraction: F64) {
 
 // Returns the path that's this fraction of the way from one path to another with the same ends.
 pub fn blend(from: [Point], to: [Point], fraction: F64) -> List<Point> {
-  require from.size == to.size
+  require from.size == to.size, from.size >= 2
+
+  claim joins(result, from[0], from[from.size - 1])
 
   var path = copy from
   for i in 1..path.size - 1 { path[i] = from[i].mix(to[i], fraction) }

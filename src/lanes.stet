@@ -5,7 +5,7 @@
 
 import math { pi }
 import parallel
-import ./geometry { Point }
+import ./geometry { Point, joins }
 import ./membership { Tracks }
 import ./strand { Strand }
 
@@ -21,6 +21,12 @@ pub fn separate(
   gap: F64,
 ) -> List<List<Point>> {
   require paths.size == strands.size
+  proved require every i, strand in strands {
+    strand.allows(strand.route) and strand.allows(paths[i])
+  }
+
+  claim result.size == strands.size
+  claim every i, strand in strands { strand.allows(result[i]) }
 
   tracks = Tracks(strands, paths, min_score)
   parallel.filled_by(strands.size, i => {
@@ -29,6 +35,10 @@ pub fn separate(
 }
 
 fn keep_right(path: [Point], offset: F64) -> List<Point> {
+  require path.size >= 2
+
+  claim joins(result, path[0], path[path.size - 1])
+
   even = geometry.resample(path, segments)
   var moved = copy even
   for k in 1..segments {

@@ -4,7 +4,7 @@
 // follows each one's rim in between. So this is an A* search over those tangents.
 
 import ./obstacle { Circle }
-import ./geometry { Point, distance, path_length }
+import ./geometry { Point, distance, joins, path_length }
 import ./wheel { Wheel }
 
 // The first two wheels are the route's ends.
@@ -17,6 +17,10 @@ data Stop { wheel: Int, heading: Point, length: F64, estimate: F64, previous: In
 
 // Returns the shortest path that no circle obstructs, or none if it would be over `max_length`.
 pub fn shortest(from: Point, to: Point, circles: [Circle], max_length: F64) -> List<Point>? {
+  claim if result is some(path) {
+    joins(path, from, to) and (path.size == 2 or path_length(path) <= max_length)
+  }
+
   // Most circles are nowhere near, so the search only takes in those that have got in its way.
   var path: List<Point> = [from, to], met = List<Circle>()
   for _ in 0..=circles.size {
@@ -25,7 +29,7 @@ pub fn shortest(from: Point, to: Point, circles: [Circle], max_length: F64) -> L
     wanted = 2 * met.size
     met.append(in_way)
     add_neighbors(edit met, circles, wanted)
-    path = try search(from, to, met, max_length)
+    path = [from] + (try search(from, to, met, max_length)) + [to]
 
     // The search measures true arcs, and the segments that stand for them are slightly longer.
     if not (path_length(path) <= max_length) { return none }
@@ -50,8 +54,13 @@ fn add_neighbors(edit met: List<Circle>, circles: [Circle], wanted: Int) {
 pub fn through(points: [Point], circles: [Circle], max_length: F64) -> List<Point>? {
   require points.size >= 2
 
+  claim if result is some(path) { joins(path, points[0], points[points.size - 1]) }
+
   var path: List<Point> = [points[0]], spare = max_length - path_length(points)
   for i in 1..points.size {
+    invariant path.size >= i and identical(path[0], points[0])
+    invariant identical(path[path.size - 1], points[i - 1])
+
     direct = distance(points[i - 1], points[i])
     part = try shortest(points[i - 1], points[i], circles, direct + spare)
     spare -= path_length(part) - direct
@@ -61,6 +70,7 @@ pub fn through(points: [Point], circles: [Circle], max_length: F64) -> List<Poin
   path
 }
 
+// Returns the points of the shortest route, without its ends.
 fn search(from: Point, to: Point, obstacles: [Circle], max_length: F64) -> List<Point>? {
   var wheels: List<Wheel> = [Wheel.at_point(from), Wheel.at_point(to)]
   for circle in obstacles { wheels.extend(Wheel.both_ways(circle, obstacles)) }
@@ -87,7 +97,7 @@ fn search(from: Point, to: Point, obstacles: [Circle], max_length: F64) -> List<
     visits[stop.wheel].push(stops.size)
     stops.push(stop)
     legs.push(leg)
-    if stop.wheel == goal { return join_legs(stops, legs) }
+    if stop.wheel == goal { return points_between(stops, legs) }
 
     for wheel in goal..wheels.size {
       if next_stop(stops, wheel, wheels) is some(next) and next.estimate <= max_length {
@@ -133,14 +143,13 @@ fn leg_between(stop: Stop, next: Stop, wheels: [Wheel]) -> List<Point> {
   leg
 }
 
-// Returns the whole path to the last stop.
-fn join_legs(stops: [Stop], legs: [List<Point>]) -> List<Point> {
+// Returns the points that lie between the first stop and the last.
+fn points_between(stops: [Stop], legs: [List<Point>]) -> List<Point> {
   var backward = List<Point>(), at = stops.size - 1
   while stops[at].previous is some(previous) {
     for point in reverse legs[at][1..] { backward.push(point) }
     at = previous
   }
 
-  backward.push(legs[0][0])
-  backward.reversed()
+  backward[1..].reversed()
 }

@@ -2,7 +2,7 @@
 
 import ./obstacle { Circle }
 import ./compatibility { Line }
-import ./geometry { Point, distance, path_length }
+import ./geometry { Point, distance, joins, path_length }
 import ./routing
 
 // Each try halves the range in which the most bent path that fits can lie.
@@ -19,6 +19,11 @@ pub data Strand {
   is_blocked: Bool,
 }
 
+// Whether the path has the link's ends, and is straight or else within the detour limit.
+pub spec fn Strand.allows(self, path: [Point]) -> Bool {
+  joins(path, @line.from, @line.to) and (path.size == 2 or path_length(path) <= @max_length)
+}
+
 pub fn Strand.new(
   from: Point,
   to: Point,
@@ -26,6 +31,9 @@ pub fn Strand.new(
   circles: [Circle],
   max_detour: F64,
 ) -> Strand {
+  claim identical(result.line, Line(from, to)) and result.allows(result.route)
+  claim identical(result.max_length, max_detour * distance(from, to))
+
   line = Line(from, to)
   max_length = max_detour * line.length
   obstacles = circles.filter(circle => {
@@ -43,6 +51,10 @@ pub fn Strand.new(
 // Returns a path like this one that's clear and short enough. If steering it around the obstacles
 // doesn't give one, it's relaxed toward the route until that does.
 pub fn Strand.fit(self, path: [Point]) -> List<Point> {
+  proved require joins(path, @line.from, @line.to), @allows(@route)
+
+  claim @allows(result)
+
   if @steer(path) is some(fitted) { return fitted }
 
   relaxed = geometry.resample(@route, path.size - 1)
@@ -63,15 +75,16 @@ pub fn Strand.fit(self, path: [Point]) -> List<Point> {
 // Drops the points that are inside obstacles, and joins the rest by their shortest routes. Returns
 // none if the result is too long.
 fn Strand.steer(self, path: [Point]) -> List<Point>? {
+  proved require joins(path, @line.from, @line.to)
+
+  claim if result is some(steered) { @allows(steered) }
+
   in_way = obstacle.obstructing(@obstacles, path)
   steered = if in_way.is_empty() {
     copy path
   } else {
-    try routing.through(
-      path.filter(point => not in_way.any(circle => circle.holds(point))),
-      @obstacles,
-      @max_length,
-    )
+    kept = path[1..path.size - 1].filter(point => not in_way.any(circle => circle.holds(point)))
+    try routing.through([@line.from] + kept + [@line.to], @obstacles, @max_length)
   }
 
   if path_length(steered) <= @max_length { steered } else { none }
