@@ -65,6 +65,16 @@ pub fn bundle(
     }
   }
 
+  // A link with no compatible partner and no obstacle in its way stays straight.
+  claim if succeeds {
+    every i, link in links {
+      if not has_partner(i, points, links, options.min_score)
+          and not circles.any(circle => circle.obstructs([points[link.from], points[link.to]])) {
+        result.curves[i].points.size == 2
+      }
+    }
+  }
+
   input.check_network(points, links, circles)
   input.check_options(options)
 
@@ -100,4 +110,11 @@ pub fn bundle(
 // - nearness: their mean length, divided by that plus the distance between their middles
 pub fn score(a: (Point, Point), b: (Point, Point)) -> F64 {
   compatibility.score(Line(a.0, a.1), Line(b.0, b.1))
+}
+
+spec fn has_partner(link: Int, points: [Point], links: [Link], min_score: F64) -> Bool {
+  own = (points[links[link].from], points[links[link].to])
+  any i, other in links {
+    i != link and score(own, (points[other.from], points[other.to])) >= min_score
+  }
 }

@@ -31,6 +31,9 @@ pub fn attract(strands: [Strand], partners: [List<Partner>], strength: F64) -> L
 
   claim result.size == strands.size
   claim every i, strand in strands { strand.allows(result[i]) }
+  claim every i, strand in strands {
+    if partners[i].is_empty() { identical(result[i], strand.route) }
+  }
 
   var paths = strands.map(strand => strand.route)
   if strength == 0.0 { return paths }
@@ -38,6 +41,9 @@ pub fn attract(strands: [Strand], partners: [List<Partner>], strength: F64) -> L
   for round in 0..round_count {
     invariant paths.size == strands.size
     invariant every i, strand in strands { strand.allows(paths[i]) }
+    invariant every i, strand in strands {
+      if partners[i].is_empty() { identical(paths[i], strand.route) }
+    }
 
     segments = segments_by_stage[round / rounds_per_stage]
     progress = F64(round) / F64(round_count - 1)

@@ -7,6 +7,7 @@ import math { pi }
 import parallel
 import ./geometry { Point, joins }
 import ./membership { Tracks }
+import ./partners { is_alone }
 import ./strand { Strand }
 
 const segments = 32
@@ -27,6 +28,9 @@ pub fn separate(
 
   claim result.size == strands.size
   claim every i, strand in strands { strand.allows(result[i]) }
+  claim every i, path in paths {
+    if is_alone(i, strands, min_score) { identical(result[i], path) }
+  }
 
   tracks = Tracks(strands, paths, min_score)
   parallel.filled_by(strands.size, i => {

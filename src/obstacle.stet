@@ -31,6 +31,8 @@ pub fn Circle.obstructs(self, path: [Point]) -> Bool {
 pub fn obstructing(circles: [Circle], path: [Point]) -> List<Circle> {
   require path.size >= 2
 
+  claim if not circles.any(circle => circle.obstructs(path)) { result.is_empty() }
+
   var low = path[0], high = path[0]
   for point in path { (low, high) = (low.min(point), high.max(point)) }
   circles.filter(circle => {

@@ -17,10 +17,19 @@ pub inline fn are_compatible(a: Strand, b: Strand, min_score: F64) -> Bool {
   compatibility.score(a.line, b.line) >= min_score and not a.is_blocked and not b.is_blocked
 }
 
+// Whether no other link is compatible with this one.
+pub spec fn is_alone(link: Int, strands: [Strand], min_score: F64) -> Bool {
+  every i, other in strands {
+    i == link or not are_compatible(strands[link], other, min_score)
+  }
+}
+
 // Returns the other links that are compatible with this one, and that have some weight.
 // If there are many, it returns a sample that pulls about as they all would.
 pub fn partners_of(link: Size, strands: [Strand], min_score: F64) -> List<Partner> {
   require link < strands.size
+
+  claim if is_alone(link, strands, min_score) { result.is_empty() }
 
   own = strands[link]
   var partners = List<Partner>()

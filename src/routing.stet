@@ -21,6 +21,10 @@ pub fn shortest(from: Point, to: Point, circles: [Circle], max_length: F64) -> L
     joins(path, from, to) and (path.size == 2 or path_length(path) <= max_length)
   }
 
+  claim if not circles.any(circle => circle.obstructs([from, to])) {
+    result is some(path) and path.size == 2
+  }
+
   // Most circles are nowhere near, so the search only takes in those that have got in its way.
   var path: List<Point> = [from, to], met = List<Circle>()
   for _ in 0..=circles.size {

@@ -33,6 +33,7 @@ pub fn Strand.new(
 ) -> Strand {
   claim identical(result.line, Line(from, to)) and result.allows(result.route)
   claim identical(result.max_length, max_detour * distance(from, to))
+  claim if not circles.any(circle => circle.obstructs([from, to])) { result.route.size == 2 }
 
   line = Line(from, to)
   max_length = max_detour * line.length
