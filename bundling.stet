@@ -48,6 +48,9 @@ pub fn bundle(
   circles: [Circle] = [],
   options: Options = Options {},
 ) -> Drawing fails Problem {
+  // It only refuses input that's out of range.
+  claim succeeds == (input.is_network(points, links, circles) and input.are_in_range(options))
+
   // Every link comes back as exactly one curve, and its endpoints don't move.
   claim if succeeds { result.curves.size == links.size }
   claim if succeeds {
@@ -75,6 +78,13 @@ pub fn bundle(
     }
   }
 
+  // No curve enters a circle without my being told, unless it ends there.
+  claim if succeeds {
+    every curve in result.curves {
+      curve.is_blocked == circles.any(circle => circle.obstructs(curve.points))
+    }
+  }
+
   input.check_network(points, links, circles)
   input.check_options(options)
 
@@ -91,10 +101,11 @@ pub fn bundle(
 
   bundles = Tracks(strands, paths, options.min_score).bundles(has_lanes)
 
-  var curves = List.filled_by(links.size, i => Curve {
-    points: paths[i],
+  // Each finished path is tested against every circle, so this doesn't rely on the routing.
+  var curves = parallel.map(paths, path => Curve {
+    points: path,
     bundle: none,
-    is_blocked: strands[i].is_blocked,
+    is_blocked: circles.any(circle => circle.obstructs(path)),
   })
 
   for at, members in bundles {

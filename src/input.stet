@@ -57,6 +57,22 @@ fn Link.has_ends_in(self, points: [Point]) -> Bool {
   0 <= @from < points.size and 0 <= @to < points.size
 }
 
+// These two state the ranges for claims, apart from the code that checks them.
+pub spec fn is_network(points: [Point], links: [Link], circles: [Circle]) -> Bool {
+  points.all(point => point.x.abs() <= 1e100 and point.y.abs() <= 1e100)
+    and links.all(link => 0 <= link.from < points.size and 0 <= link.to < points.size)
+    and links.all(link => 0.0 <= link.weight <= 1e100)
+    and circles.all(circle => circle.center.x.abs() <= 1e100 and circle.center.y.abs() <= 1e100)
+    and circles.all(circle => 0.0 <= circle.radius <= 1e100)
+}
+
+pub spec fn are_in_range(options: Options) -> Bool {
+  0.0 <= options.strength <= 1.0
+    and 1.0 <= options.max_detour <= 1e100
+    and 0.0 < options.min_score <= 1.0
+    and 0.0 <= options.lane_gap <= 1e100
+}
+
 pub fn check_network(points: [Point], links: [Link], circles: [Circle]) fails Problem {
   if points.find_where(point => not is_place(point)) is some(i) { fail :bad_point(i) }
   if links.find_where(link => not link.has_ends_in(points)) is some(i) { fail :missing_point(i) }
