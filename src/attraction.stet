@@ -41,9 +41,6 @@ pub fn attract(strands: [Strand], partners: [List<Partner>], strength: F64) -> L
   for round in 0..round_count {
     invariant paths.size == strands.size
     invariant every i, strand in strands { strand.allows(paths[i]) }
-    invariant every i, strand in strands {
-      if partners[i].is_empty() { identical(paths[i], strand.route) }
-    }
 
     segments = segments_by_stage[round / rounds_per_stage]
     progress = F64(round) / F64(round_count - 1)

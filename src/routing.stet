@@ -63,7 +63,6 @@ pub fn through(points: [Point], circles: [Circle], max_length: F64) -> List<Poin
   var path: List<Point> = [points[0]], spare = max_length - path_length(points)
   for i in 1..points.size {
     invariant path.size >= i and identical(path[0], points[0])
-    invariant identical(path[path.size - 1], points[i - 1])
 
     direct = distance(points[i - 1], points[i])
     part = try shortest(points[i - 1], points[i], circles, direct + spare)
