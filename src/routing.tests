@@ -25,6 +25,9 @@ test "a route around one circle is two tangents and an arc, if the limit allows 
   path = route([circle_at(0.0, 0.0, 5.0)], exact * 1.001) else panic("no route")
   expect exact <= path_length(path) <= exact * 1.001
   expect route([circle_at(0.0, 0.0, 5.0)], exact * 0.999) is none
+
+  // The true arc would fit here, but the segments that are drawn for it don't.
+  expect route([circle_at(0.0, 0.0, 5.0)], exact * 1.00001) is none
 }
 
 test "a route takes the nearer side, unless another circle closes it" {

@@ -60,3 +60,9 @@ test "a link bends as far as its detour limit allows" {
   curves = draw([eastward(0.0), eastward(20.0)], Options { strength: 1.0, max_detour: 1.01 }).curves
   for curve in curves { expect 100.9 < curve.length() <= 101.0 }
 }
+
+test "a crowd that's too large to use every partner still gathers into one bundle" {
+  drawing = draw(List.filled_by(120, i => eastward(F64(i) / 10.0)))
+  expect drawing.bundles.map(links => links.size) == [120]
+  for curve in drawing.curves { expect height_at_middle(curve).is_near(5.95, 0.3) }
+}

@@ -27,3 +27,8 @@ test "lanes keep half their gap where they pass a circle" {
   curves = draw([eastward(0.0), westward(0.0)], Options { lane_gap: 2.0 }, [circle]).curves
   expect curves.map(curve => height_at_middle(curve).round_to(1)) == [9.0, 10.0]
 }
+
+test "opposite directions don't share a bundle, even if they have no room to part" {
+  strokes = [eastward(0.0), westward(0.0), eastward(0.0), westward(0.0)]
+  expect draw(strokes, Options { lane_gap: 2.0, max_detour: 1.0 }).bundles == [[0, 2], [1, 3]]
+}

@@ -134,3 +134,34 @@ test "every drawing keeps the rules" (seed: Int) {
   expect_sound_bundles(network, drawing)
   expect drawing.ink.saved() <= 1.0 and drawing.ink.saved().is_finite()
 }
+
+fn wild_number(edit rng: random.Rng) -> F64 {
+  pick(edit rng, [0.0, 5e-324, 1e-160, 1e-100, 1e-8, 1.0, 1.0, 1.0, 1e16, 1e100]) * rng.float()
+}
+
+fn wild_point(edit rng: random.Rng) -> Point {
+  at(wild_number(edit rng), wild_number(edit rng)) * pick(edit rng, [1.0, -1.0])
+}
+
+test "sizes that are wildly apart in one network still give finite curves" (seed: Int) {
+  var rng = random.new(seed)
+  points = List.filled_by(6, _ => wild_point(edit rng))
+  links = List.filled_by(8, _ => Link {
+    from: rng.below(6),
+    to: rng.below(6),
+    weight: wild_number(edit rng),
+  })
+
+  circles =
+    List.filled_by(4, _ => Circle { center: wild_point(edit rng), radius: wild_number(edit rng) })
+  options = Options {
+    strength: rng.float(),
+    max_detour: 1.0 + wild_number(edit rng),
+    min_score: 0.1,
+    lane_gap: wild_number(edit rng),
+  }
+
+  drawing = bundle(points, links, circles, options)
+  expect drawing.curves.all(curve => curve.points.all(point => point.is_finite()))
+  expect drawing.ink.saved().is_finite()
+}
