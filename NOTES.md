@@ -15,3 +15,20 @@
 5. No curve enters a circle that I asked to keep clear, unless it ends there or I'm told that it's
    blocked.
 6. When I ask for lanes, links that run in opposite directions never share a bundle.
+
+## Other rules that a user would notice
+- The same input gives the same drawing. Reordering the links can change it a little.
+- A curve may touch a circle's rim, and to allow for rounding, dip a millionth of the radius inside.
+  A point on a rim counts as outside. For a margin, pass a larger circle.
+- Arcs are drawn as segments, which are up to 0.4% longer, and that counts against the detour limit.
+- Links go around circles even at strength 0, so the ink saved can be negative.
+- A blocked link attracts no others, and is in no bundle. The exception is a circle too small for
+  floats to resolve at its place, which can leave a bent or bundled curve marked as blocked.
+- A link of weight 0 follows others and attracts none. Weights don't count toward the ink.
+- A link from a point to itself, or shorter than 1e-100, is compatible with nothing.
+- A link with more than 96 partners is attracted by a sample of about that many.
+- Two links are opposite if their directions are more than a right angle apart.
+- With lanes, each link that meets a compatible one keeps to its right when y points up, which is
+  its left on a screen. Lanes narrow toward their ends, to half the gap beside a circle, and to
+  nothing if the detour limit leaves no room.
+- Links that already lie along each other are reported as a bundle, even at strength 0.

@@ -27,7 +27,7 @@ pub data Curve {
   points: List<Point>,
   // The position of its bundle in the drawing's list, if it's in one.
   bundle: Int?,
-  // There's no way around the circles within the detour limit, so the link goes straight through.
+  // It enters a circle, since there's no way around within the detour limit.
   is_blocked: Bool,
 }
 
@@ -42,6 +42,7 @@ pub data Drawing {
   ink: Ink,
 }
 
+// Bends compatible links toward each other, and all links around the circles.
 pub fn bundle(
   points: [Point],
   links: [Link],
