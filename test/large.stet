@@ -1,23 +1,17 @@
 // Bundles networks of the size that SPEC.md speaks of, in shapes that are hard in different ways.
-// It prints how long each takes, and fails if one isn't bundled well.
+// It prints how long each takes, and fails if one breaks a rule or isn't bundled well.
 
 import bundling { Circle, Link, Options, Point }
 import random
+import /tests/audit { Network }
 
 const link_count = 5000
 
-data Case {
-  name: Text,
-  points: List<Point>,
-  links: List<Link>,
-  circles: List<Circle> = [],
-  options: Options = Options {},
-  min_saved: F64,
-}
+data Case { name: Text, network: Network, min_saved: F64 }
 
 fn anywhere(edit rng: random.Rng) -> Point { Point { x: rng.float(), y: rng.float() } * 1000.0 }
 
-fn scattered() -> Case {
+fn scattered_links() -> Network {
   var rng = random.new(1)
   points = List.filled_by(300, _ => anywhere(edit rng))
   links = List.filled_by(link_count, _ => Link {
@@ -26,7 +20,11 @@ fn scattered() -> Case {
     weight: 1.0 / (rng.float() + 0.001),
   })
 
-  Case { name: "scattered", points, links, min_saved: 0.5 }
+  Network { points, links }
+}
+
+fn scattered() -> Case {
+  Case { name: "scattered", network: scattered_links(), min_saved: 0.5 }
 }
 
 fn all_compatible() -> Case {
@@ -34,19 +32,14 @@ fn all_compatible() -> Case {
   points =
     List.filled_by(2 * link_count, i => Point { x: F64(i % 2) * 1000.0, y: rng.float() * 200.0 })
   links = List.filled_by(link_count, i => Link { from: 2 * i, to: 2 * i + 1 })
-  Case { name: "all compatible", points, links, min_saved: 0.8 }
+  Case { name: "all compatible", network: Network { points, links }, min_saved: 0.8 }
 }
 
 fn ringed_points() -> Case {
-  base = scattered()
+  base = scattered_links()
   circles = base.points.map(center => Circle { center, radius: 6.0 })
-  Case {
-    ..base,
-    name: "a circle on each point, and lanes",
-    circles,
-    options: Options { lane_gap: 3.0 },
-    min_saved: 0.4,
-  }
+  network = Network { ..base, circles, options: Options { lane_gap: 3.0 } }
+  Case { name: "a circle on each point, and lanes", network, min_saved: 0.4 }
 }
 
 // The circles overlap, so they form walls, and shut some of the points in.
@@ -57,7 +50,8 @@ fn thicket() -> Case {
     radius: 5.0 + rng.float() * 20.0,
   })
 
-  Case { ..scattered(), name: "a thicket of circles", circles, min_saved: 0.4 }
+  network = Network { ..scattered_links(), circles }
+  Case { name: "a thicket of circles", network, min_saved: 0.4 }
 }
 
 // Links that cross the wall have to go all the way to one of its ends, if they can.
@@ -67,14 +61,15 @@ fn wall() -> Case {
     radius: 4.0,
   })
 
-  Case { ..scattered(), name: "a wall of circles", circles, min_saved: 0.4 }
+  network = Network { ..scattered_links(), circles }
+  Case { name: "a wall of circles", network, min_saved: 0.4 }
 }
 
 fn main() -> u8 {
   var code: u8 = 0
   for case in [scattered(), all_compatible(), ringed_points(), thicket(), wall()] {
     start = Clock.monotonic()
-    drawing = bundling.bundle(case.points, case.links, case.circles, case.options)
+    drawing = case.network.draw()
     elapsed = Clock.monotonic() - start
     blocked = drawing.curves.count(curve => curve.is_blocked)
     saved = drawing.ink.saved()
@@ -82,6 +77,10 @@ fn main() -> u8 {
       "{case.name}: {elapsed}, {drawing.bundles.size} bundles, {blocked} blocked, {saved.to_fixed(3)} saved"
     )
     if saved < case.min_saved { code = 1 }
+    audit.check(case.network, drawing) catch rule {
+      Console.print("{case.name} breaks the rule {rule}")
+      code = 1
+    }
   }
 
   code

@@ -1,4 +1,5 @@
 import bundling { Point, score }
+import ./audit
 import ./helpers { at }
 
 const level = (Point { x: 0.0, y: 0.0 }, Point { x: 10.0, y: 0.0 })
@@ -20,6 +21,7 @@ test "a score is from 0 to 1, and ignores order, sense and scale" (xs: [i8; 4], 
   [a, b, c, d] = List.filled_by(4, i => at(F64(xs[i]), F64(ys[i]))) else panic("there are four")
   found = score((a, b), (c, d))
   expect 0.0 <= found <= 1.0
+  expect found.is_near(audit.plain_score((a, b), (c, d)), 1e-12)
   expect score((c, d), (a, b)) == found
   expect score((b, a), (c, d)) == found
   expect score((a * 1024.0, b * 1024.0), (c * 1024.0, d * 1024.0)) == found

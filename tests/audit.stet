@@ -1,0 +1,146 @@
+// Checks a drawing against the rules in NOTES.md and README.md, for the tests and for
+// test/large.stet. The measures here are written from those pages, and share no code with the
+// package.
+
+import bundling { Circle, Drawing, Link, Options, Point }
+import parallel
+
+pub data Network {
+  points: List<Point>,
+  links: List<Link>,
+  circles: List<Circle> = [],
+  options: Options = Options {},
+}
+
+pub fn Network.draw(self) -> Drawing { bundling.bundle(@points, @links, @circles, @options) }
+
+pub fn Network.ends(self, link: Int) -> (Point, Point) {
+  (@points[@links[link].from], @points[@links[link].to])
+}
+
+pub type Rule =
+  | one_curve_each
+  | fixed_ends
+  | within_detour
+  | lone_link_straight
+  | clear_of_circles
+  | blocked_by_circle
+  | blocked_link_straight
+  | blocked_link_unbundled
+  | bundles_in_order
+  | bundles_match_curves
+  | members_compatible
+  | bundles_one_way
+
+// Fails with the first rule that the drawing breaks.
+pub fn check(network: Network, drawing: Drawing) fails Rule {
+  if drawing.curves.size != network.links.size { fail :one_curve_each }
+  parallel.each_index(network.links.size, link => check_curve(network, drawing, link))
+  check_bundles(network, drawing)
+  parallel.each_index(network.links.size, link => check_membership(network, drawing, link))
+}
+
+fn check_curve(network: Network, drawing: Drawing, link: Int) fails Rule {
+  (from, to) = network.ends(link)
+  curve = drawing.curves[link]
+  path = curve.points
+  if path.size < 2 or path[0] != from or path[path.size - 1] != to { fail :fixed_ends }
+
+  // The 1e-9 here and below allows for these measures rounding differently from the package's.
+  max_length = network.options.max_detour * gap(from, to)
+  if not (length_of(path) <= max_length * (1.0 + 1e-9)) { fail :within_detour }
+
+  obstacles = obstacles_of(from, to, network.circles)
+  has_obstacle = enters_any([from, to], obstacles)
+  if path.size > 2 and not has_obstacle and not may_have_partner(network, link) {
+    fail :lone_link_straight
+  }
+
+  if curve.is_blocked {
+    if not has_obstacle { fail :blocked_by_circle }
+    if path.size > 2 { fail :blocked_link_straight }
+    if curve.bundle is not none { fail :blocked_link_unbundled }
+  } else if enters_any(path, obstacles) {
+    fail :clear_of_circles
+  }
+}
+
+fn check_bundles(network: Network, drawing: Drawing) fails Rule {
+  if not drawing.bundles.is_sorted() { fail :bundles_in_order }
+  for at, links in drawing.bundles {
+    if links.size < 2 or not links.is_sorted() { fail :bundles_in_order }
+    if Set.of(links).size < links.size { fail :bundles_match_curves }
+    if links.any(link => drawing.curves[link].bundle != at) { fail :bundles_match_curves }
+
+    spans = links.map(link => network.ends(link)).map(((from, to)) => to - from)
+    if network.options.lane_gap > 0.0
+        and spans.any(a => spans.any(b => a.dot(b) < -1e-9 * a.length() * b.length())) {
+      fail :bundles_one_way
+    }
+  }
+}
+
+fn check_membership(network: Network, drawing: Drawing, link: Int) fails Rule {
+  at = drawing.curves[link].bundle else return
+  members = drawing.bundles.get(at) else fail :bundles_match_curves
+  if not members.has(link) { fail :bundles_match_curves }
+  if not members.any(other => may_be_partners(network, link, other)) { fail :members_compatible }
+}
+
+pub fn gap(a: Point, b: Point) -> F64 { (a.x - b.x).hypot(a.y - b.y) }
+
+pub fn length_of(path: [Point]) -> F64 {
+  var length = 0.0
+  for k in 1..path.size { length += gap(path[k - 1], path[k]) }
+  length
+}
+
+pub fn plain_score(first: (Point, Point), second: (Point, Point)) -> F64 {
+  ((a, b), (c, d)) = (first, second)
+  if a == b or c == d { return 0.0 }
+  angle = (b.y - a.y).atan2(b.x - a.x) - (d.y - c.y).atan2(d.x - c.x)
+  mean = (gap(a, b) + gap(c, d)) / 2.0
+  nearness = mean / (mean + gap(a + b, c + d) / 2.0)
+  angle.cos().powi(2) * min(gap(a, b), gap(c, d)) / max(gap(a, b), gap(c, d)) * nearness
+}
+
+fn may_be_partners(network: Network, a: Int, b: Int) -> Bool {
+  a != b and plain_score(network.ends(a), network.ends(b)) >= network.options.min_score - 1e-9
+}
+
+fn may_have_partner(network: Network, link: Int) -> Bool {
+  for other in 0..network.links.size {
+    if may_be_partners(network, link, other) { return true }
+  }
+
+  false
+}
+
+fn gap_to_segment(point: Point, a: Point, b: Point) -> F64 {
+  is_beside = (point - a).dot(b - a) > 0.0 and (point - b).dot(a - b) > 0.0
+  if is_beside {
+    (b - a).cross(point - a).abs() / gap(a, b)
+  } else {
+    min(gap(point, a), gap(point, b))
+  }
+}
+
+fn inner_radius(circle: Circle) -> F64 { circle.radius * (1.0 - 1e-6) }
+
+// Returns the circles that hold neither of a link's ends.
+fn obstacles_of(from: Point, to: Point, circles: [Circle]) -> List<Circle> {
+  circles.filter(circle => {
+    min(gap(circle.center, from), gap(circle.center, to)) >= inner_radius(circle)
+  })
+}
+
+fn enters_any(path: [Point], circles: [Circle]) -> Bool {
+  for circle in circles {
+    limit = inner_radius(circle) * (1.0 - 1e-7)
+    for k in 1..path.size {
+      if gap_to_segment(circle.center, path[k - 1], path[k]) < limit { return true }
+    }
+  }
+
+  false
+}
