@@ -3,7 +3,11 @@
 // package.
 
 import bundling { Circle, Drawing, Link, Options, Point }
+import math { tau }
 import parallel
+
+// Arcs are drawn as segments, which may be this much longer.
+pub const arc_allowance = 1.004
 
 pub data Network {
   points: List<Point>,
@@ -25,6 +29,7 @@ pub type Rule =
   | lone_link_straight
   | clear_of_circles
   | blocked_by_circle
+  | blocked_only_without_a_way
   | blocked_link_straight
   | blocked_link_unbundled
   | bundles_in_order
@@ -60,6 +65,9 @@ fn check_curve(network: Network, drawing: Drawing, link: Int) fails Rule {
     if not has_obstacle { fail :blocked_by_circle }
     if path.size > 2 { fail :blocked_link_straight }
     if curve.bundle is not none { fail :blocked_link_unbundled }
+    if plain_way_around(from, to, obstacles, max_length / arc_allowance) is not none {
+      fail :blocked_only_without_a_way
+    }
   } else if enters_any(path, obstacles) {
     fail :clear_of_circles
   }
@@ -128,7 +136,7 @@ fn gap_to_segment(point: Point, a: Point, b: Point) -> F64 {
 fn inner_radius(circle: Circle) -> F64 { circle.radius * (1.0 - 1e-6) }
 
 // Returns the circles that hold neither of a link's ends.
-fn obstacles_of(from: Point, to: Point, circles: [Circle]) -> List<Circle> {
+pub fn obstacles_of(from: Point, to: Point, circles: [Circle]) -> List<Circle> {
   circles.filter(circle => {
     min(gap(circle.center, from), gap(circle.center, to)) >= inner_radius(circle)
   })
@@ -143,4 +151,33 @@ fn enters_any(path: [Point], circles: [Circle]) -> Bool {
   }
 
   false
+}
+
+// Returns the length of a clear path of at most `max_length`, if it finds one. This is Dijkstra's
+// search over twelve points just outside each rim, so its path is a little longer than the best.
+pub fn plain_way_around(from: Point, to: Point, obstacles: [Circle], max_length: F64) -> F64? {
+  var unvisited: List<(Point, F64)> = [(from, 0.0), (to, F64.infinity())]
+  for circle in obstacles {
+    for i in 0..12 {
+      angle = F64(i) * tau / 12.0
+      point = circle.center + Point { x: angle.cos(), y: angle.sin() } * (circle.radius * 1.04)
+      if not enters_any([point, point], obstacles) { unvisited.push((point, F64.infinity())) }
+    }
+  }
+
+  while unvisited.find_min_by(((point, length)) => length + gap(point, to)) is some(at) {
+    (here, so_far) = unvisited.swap_remove(at)
+    if not (so_far + gap(here, to) <= max_length) { return none }
+    if here == to { return so_far }
+    for edit next in unvisited {
+      length = so_far + gap(here, next.0)
+      if length < next.1
+          and length + gap(next.0, to) <= max_length
+          and not enters_any([here, next.0], obstacles) {
+        next.1 = length
+      }
+    }
+  }
+
+  none
 }
