@@ -1,4 +1,6 @@
 import bundling { Circle, Curve, Drawing, Link, Options, Point, bundle }
+import random
+import ./audit { Network }
 
 pub fn at(x: F64, y: F64) -> Point { Point { x, y } }
 
@@ -30,4 +32,15 @@ pub fn height_at_middle(curve: Curve) -> F64 {
   }
 
   panic("the curve doesn't cross the middle")
+}
+
+// Links of equal weight between places near a few hubs, in a square about 1000 wide.
+pub fn hub_network(seed: Int, hub_count: Size, link_count: Size) -> Network {
+  var rng = random.new(seed)
+  hubs = List.filled_by(hub_count, _ => at(rng.float(), rng.float()) * 900.0)
+  points = List.filled_by(2 * link_count, _ => {
+    hubs[rng.below(hub_count)] + at(rng.normal(), rng.normal()) * 30.0
+  })
+
+  Network { points, links: List.filled_by(link_count, i => Link { from: 2 * i, to: 2 * i + 1 }) }
 }
