@@ -17,7 +17,12 @@
 6. When I ask for lanes, links that run in opposite directions never share a bundle.
 
 ## Other rules that a user would notice
-- The same input gives the same drawing. Reordering the links can change it a little.
+- The same input gives the same drawing, on any number of cores.
+- The order of the links is part of that input. It settles ties in weight when bundles are formed,
+  and picks the sample of partners in a crowd. So reordering can regroup the bundles, and move a
+  crowd's curves far: reversing 2000 links in a network 1000 wide moved a fifth of them by over 20,
+  and one by 180. With no sampling, curves differ only by rounding, unless that tips a tie, such as
+  which side of a circle to take.
 - A curve may touch a circle's rim, and to allow for rounding, dip a millionth of the radius inside.
   A point on a rim counts as outside. For a margin, pass a larger circle.
 - Arcs are drawn as segments, which are up to 0.4% longer, and that counts against the detour limit.

@@ -3,7 +3,7 @@
 import bundling { Circle, Link, Options, Point, bundle }
 import random
 import ./audit { Network }
-import ./helpers { at }
+import ./helpers { at, crowd_of, pick }
 
 // Points lie on a coarse grid, so that loops, copies and ties are common.
 fn network_of(seed: Int) -> Network {
@@ -36,43 +36,11 @@ fn network_of(seed: Int) -> Network {
   Network { points, links, circles, options }
 }
 
-fn pick(edit rng: random.Rng, choices: [F64]) -> F64 { choices[rng.below(choices.size)] }
-
 test "every drawing keeps the rules" (seed: Int) {
   network = network_of(seed)
   drawing = network.draw()
   expect audit.check(network, drawing) succeeds
   expect drawing.ink.saved() <= 1.0 and drawing.ink.saved().is_finite()
-}
-
-// Links run both ways between two towns, so most have over 96 partners, which are then sampled.
-// A few others go anywhere.
-fn crowd_of(seed: Int) -> Network {
-  var rng = random.new(seed), points = List<Point>(), links = List<Link>()
-  for i in 0..140 {
-    (a, b) = (at(rng.float(), rng.float()), at(rng.float(), rng.float()))
-    (from, to) = if i % 14 == 0 {
-      (a * 100.0, b * 100.0)
-    } else {
-      (a * 12.0, b * 12.0 + at(90.0, 0.0))
-    }
-
-    points.extend(if rng.below(2) == 0 { [from, to] } else { [to, from] })
-    links.push(Link { from: 2 * i, to: 2 * i + 1, weight: pick(edit rng, [1.0, 1.0, 1.0, 30.0]) })
-  }
-
-  circles = List.filled_by(rng.below(4), _ => Circle {
-    center: at(rng.float() * 100.0, rng.float() * 12.0),
-    radius: rng.float() * 8.0,
-  })
-
-  options = Options {
-    strength: pick(edit rng, [0.3, 0.6, 1.0]),
-    max_detour: pick(edit rng, [1.005, 1.05, 1.5]),
-    lane_gap: pick(edit rng, [0.0, 0.3, 3.0]),
-  }
-
-  Network { points, links, circles, options }
 }
 
 test "a crowd whose partners are sampled keeps the rules" {

@@ -1,0 +1,12 @@
+#!/bin/sh
+# Checks that separate runs draw the same picture, however many cores share the work.
+set -eu
+
+work=$(mktemp -d)
+trap 'rm -rf "$work"' EXIT
+
+stet build demo/main.stet -o "$work/demo"
+for cores in 1 3 8; do
+  STET_CORES=$cores "$work/demo" 0.6 2000 4 > "$work/$cores.svg"
+  cmp "$work/1.svg" "$work/$cores.svg"
+done
