@@ -4,6 +4,9 @@ import vectors
 
 pub type Point = vectors.Vec2<F64>
 
+// `fraction_beside` cuts a path into about this many pieces.
+const beside_pieces = 256
+
 // Whether this is a path from exactly one point to exactly another.
 pub spec fn joins(path: [Point], from: Point, to: Point) -> Bool {
   path.size >= 2 and identical(path[0], from) and identical(path[path.size - 1], to)
@@ -33,6 +36,29 @@ pub inline fn nearest_ahead(point: Point, path: [Point], edit segment: Int) -> P
   }
 
   nearest_on_segment(point, path[segment], path[segment + 1])
+}
+
+// Returns the fraction of a path that's within `gap` of another that runs the same way, or a little
+// less. A piece counts if both its ends are that near one segment, since all of it then is.
+pub fn fraction_beside(path: [Point], other: [Point], gap: F64) -> F64 {
+  total = path_length(path)
+  var beside = 0.0, segment = 0
+  for i in 1..path.size {
+    share = distance(path[i - 1], path[i]) / total
+    count = (share * F64(beside_pieces)).ceil().to_int_clamped(1, beside_pieces)
+    for k in 0..count {
+      start = path[i - 1].mix(path[i], F64(k) / F64(count))
+      if (nearest_ahead(start, other, edit segment) - start).length_squared() > gap * gap {
+        continue
+      }
+
+      end = path[i - 1].mix(path[i], F64(k + 1) / F64(count))
+      nearest = nearest_on_segment(end, other[segment], other[segment + 1])
+      if (nearest - end).length_squared() <= gap * gap { beside += share / F64(count) }
+    }
+  }
+
+  beside
 }
 
 // Returns a path with the same ends, whose other points are evenly spaced along this one.

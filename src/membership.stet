@@ -31,12 +31,16 @@ pub fn Tracks.new(strands: [Strand], paths: [List<Point>], min_score: F64) -> Tr
   Tracks { strands, paths, samples, min_score }
 }
 
-// Returns the fraction of the shorter link that's beside the other, or 0 if they aren't compatible.
+fn Tracks.shorter_first(self, a: Int, b: Int) -> (Int, Int) {
+  if (@strands[a].line.length, a) < (@strands[b].line.length, b) { (a, b) } else { (b, a) }
+}
+
+// Estimates the fraction of the shorter link that's beside the other, from a few places along it.
+// It's 0 if they aren't compatible.
 fn Tracks.shared(self, a: Int, b: Int) -> F64 {
   if a == b or not are_compatible(@strands[a], @strands[b], @min_score) { return 0.0 }
 
-  is_a_shorter = (@strands[a].line.length, a) < (@strands[b].line.length, b)
-  (short, long) = if is_a_shorter { (a, b) } else { (b, a) }
+  (short, long) = @shorter_first(a, b)
   is_opposite = @strands[a].line.opposes(@strands[b].line)
   gap = max_gap * @strands[short].line.length
   var beside = 0, segment = 0
@@ -47,6 +51,15 @@ fn Tracks.shared(self, a: Int, b: Int) -> F64 {
   }
 
   F64(beside) / F64(sample_segments - 1)
+}
+
+// Whether enough of the shorter link is surely beside the other. This is slower than the estimate,
+// which can take a quarter of the way for a third.
+fn Tracks.stay_beside(self, a: Int, b: Int) -> Bool {
+  (short, long) = @shorter_first(a, b)
+  is_opposite = @strands[a].line.opposes(@strands[b].line)
+  path = if is_opposite { @paths[short].reversed() } else { @paths[short] }
+  geometry.fraction_beside(path, @paths[long], max_gap * @strands[short].line.length) >= min_shared
 }
 
 // Whether any part of this link is beside a compatible one.
@@ -97,7 +110,7 @@ fn Tracks.closest_group(
       shared = @shared(link, other)
       if shared < min_shared or shared <= most { continue }
       if are_one_way and @opposes_any(link, group) { break }
-      (closest, most) = (at, shared)
+      if @stay_beside(link, other) { (closest, most) = (at, shared) }
     }
   }
 

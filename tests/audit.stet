@@ -22,6 +22,11 @@ pub fn Network.ends(self, link: Int) -> (Point, Point) {
   (@points[@links[link].from], @points[@links[link].to])
 }
 
+fn Network.straight_length(self, link: Int) -> F64 {
+  (from, to) = @ends(link)
+  gap(from, to)
+}
+
 pub type Rule =
   | one_curve_each
   | fixed_ends
@@ -34,7 +39,7 @@ pub type Rule =
   | blocked_link_unbundled
   | bundles_in_order
   | bundles_match_curves
-  | members_compatible
+  | members_run_together
   | bundles_one_way
 
 // Fails with the first rule that the drawing breaks.
@@ -92,7 +97,38 @@ fn check_membership(network: Network, drawing: Drawing, link: Int) fails Rule {
   at = drawing.curves[link].bundle else return
   members = drawing.bundles.get(at) else fail :bundles_match_curves
   if not members.has(link) { fail :bundles_match_curves }
-  if not members.any(other => may_be_partners(network, link, other)) { fail :members_compatible }
+  if not members.any(other => may_run_together(network, drawing, link, other)) {
+    fail :members_run_together
+  }
+}
+
+// Whether the links are compatible, and a third of the shorter one is within 1% of its length of
+// the other. If they're equally long, either may count as the shorter.
+fn may_run_together(network: Network, drawing: Drawing, a: Int, b: Int) -> Bool {
+  may_be_partners(network, a, b) and [(a, b), (b, a)].any(((short, long)) => {
+    length = network.straight_length(short)
+    length <= network.straight_length(long) * (1.0 + 1e-9)
+      and most_beside(drawing.curves[short].points, drawing.curves[long].points, 0.01 * length)
+        >= 1.0 / 3.0
+  })
+}
+
+// Returns the fraction of a path that's within `reach` of another, or slightly more. It counts each
+// small piece whose middle is near enough that some of the piece could be.
+fn most_beside(path: [Point], other: [Point], reach: F64) -> F64 {
+  total = length_of(path)
+  var beside = 0.0
+  for k in 1..path.size {
+    length = gap(path[k - 1], path[k])
+    count = 1 + (length / total * 500.0).to_int_clamped(0, 500)
+    piece = length / F64(count)
+    for i in 0..count {
+      middle = path[k - 1].mix(path[k], (F64(i) + 0.5) / F64(count))
+      if comes_within(other, middle, reach + piece / 2.0) { beside += piece }
+    }
+  }
+
+  beside / total
 }
 
 pub fn gap(a: Point, b: Point) -> F64 { (a.x - b.x).hypot(a.y - b.y) }
@@ -143,11 +179,12 @@ pub fn obstacles_of(from: Point, to: Point, circles: [Circle]) -> List<Circle> {
 }
 
 fn enters_any(path: [Point], circles: [Circle]) -> Bool {
-  for circle in circles {
-    limit = inner_radius(circle) * (1.0 - 1e-7)
-    for k in 1..path.size {
-      if gap_to_segment(circle.center, path[k - 1], path[k]) < limit { return true }
-    }
+  circles.any(circle => comes_within(path, circle.center, inner_radius(circle) * (1.0 - 1e-7)))
+}
+
+fn comes_within(path: [Point], point: Point, reach: F64) -> Bool {
+  for k in 1..path.size {
+    if gap_to_segment(point, path[k - 1], path[k]) < reach { return true }
   }
 
   false

@@ -17,3 +17,33 @@ test "a link joins through a member, but a row of neighbors doesn't chain into o
   row = List.filled_by(5, i => eastward(0.9 * F64(i)))
   expect draw(row, Options { strength: 0.0 }).bundles == [[0, 1], [2, 3, 4]]
 }
+
+fn are_bundled(a: Stroke, b: Stroke) -> Bool {
+  drawing = draw([a, b], Options { strength: 0.0, min_score: 0.1 })
+  drawing.bundles == [[0, 1]]
+}
+
+test "links are beside each other within 1% of the shorter one's length" {
+  long = Stroke { from: at(-each(0.0, 50.0), 0.0), to: at(100.0, 0.0) }
+  expect are_bundled(long, each(eastward(0.99), westward(0.99)))
+  expect not are_bundled(long, each(eastward(1.01), westward(1.01)))
+}
+
+// These two found that comparing only 15 places could take a quarter of the way for a third.
+// third.
+test "links that overlap at their ends are a bundle if that's for a third of the way" {
+  overlap = F64(each(2..50))
+  next = Stroke { from: at(100.0 - overlap, 0.0), to: at(200.0 - overlap, 0.0) }
+
+  // They're also beside each other for 1 past the overlap.
+  if overlap + 1.0 < 100.0 / 3.0 { expect not are_bundled(eastward(0.0), next) }
+  if overlap >= 34.0 { expect are_bundled(eastward(0.0), next) }
+}
+
+test "links that cross at a slight angle are a bundle if they're close for a third of the way" {
+  close = F64(each(10..50))
+  rise = 100.0 / close
+  crossing = Stroke { from: at(0.0, -rise), to: at(100.0, rise) }
+  if close <= 33.0 { expect not are_bundled(eastward(0.0), crossing) }
+  if close >= 35.0 { expect are_bundled(eastward(0.0), crossing) }
+}

@@ -86,3 +86,8 @@ test "sizes that are wildly apart in one network still give finite curves" (seed
   expect drawing.curves.all(curve => curve.points.all(point => point.is_finite()))
   expect drawing.ink.saved().is_finite()
 }
+
+test "a network whose links were once bundled for under a third of the way" {
+  network = network_of(65667074)
+  expect audit.check(network, network.draw()) succeeds
+}
