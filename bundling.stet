@@ -86,12 +86,56 @@ pub fn bundle(
     }
   }
 
+  // A bundle lists two or more links, and no link is listed twice, in one bundle or in two.
+  claim if succeeds {
+    every members in result.bundles {
+      members.size >= 2 and every link in members { 0 <= link < links.size }
+    }
+  }
+
+  claim if succeeds {
+    every link: Int { membership.times_listed(link, result.bundles) <= 1 }
+  }
+
+  // A curve names a bundle exactly if that bundle lists its link.
+  claim if succeeds {
+    every link, curve in result.curves {
+      every at: Int {
+        (curve.bundle == at) == (0 <= at < result.bundles.size and result.bundles[at].has(link))
+      }
+    }
+  }
+
+  // No link is bundled only with links that it isn't compatible with.
+  claim if succeeds {
+    every members in result.bundles {
+      every a in members {
+        any b in members {
+          a != b and are_partners(links[a], links[b], points, options.min_score)
+        }
+      }
+    }
+  }
+
+  // With lanes, links that run in opposite directions never share a bundle.
+  claim if succeeds and options.lane_gap > 0.0 {
+    every members in result.bundles {
+      every a in members {
+        every b in members {
+          a == b or not line_of(links[a], points).opposes(line_of(links[b], points))
+        }
+      }
+    }
+  }
+
   input.check_network(points, links, circles)
   input.check_options(options)
 
   strands = parallel.map(links, link => {
     Strand(points[link.from], points[link.to], link.weight, circles, options.max_detour)
   })
+
+  prove every i, link in links { identical(strands[i].line, line_of(link, points)) }
 
   partners = parallel.filled_by(links.size, i => partners_of(i, strands, options.min_score))
   var paths = attraction.attract(strands, partners, options.strength)
@@ -101,17 +145,22 @@ pub fn bundle(
   }
 
   bundles = Tracks(strands, paths, options.min_score).bundles(has_lanes)
+  prove if has_lanes {
+    every members in bundles {
+      every a in members {
+        every b in members { a == b or not strands[a].line.opposes(strands[b].line) }
+      }
+    }
+  }
+
+  places = membership.places_in(bundles, links.size)
 
   // Each finished path is tested against every circle, so this doesn't rely on the routing.
-  var curves = parallel.map(paths, path => Curve {
-    points: path,
-    bundle: none,
-    is_blocked: circles.any(circle => circle.obstructs(path)),
+  curves = parallel.filled_by(links.size, i => Curve {
+    points: paths[i],
+    bundle: places[i],
+    is_blocked: circles.any(circle => circle.obstructs(paths[i])),
   })
-
-  for at, members in bundles {
-    for link in members { curves[link].bundle = at }
-  }
 
   Drawing { curves, bundles, ink: ink.estimate(paths) }
 }
@@ -129,4 +178,11 @@ spec fn has_partner(link: Int, points: [Point], links: [Link], min_score: F64) -
   any i, other in links {
     i != link and score(own, (points[other.from], points[other.to])) >= min_score
   }
+}
+
+spec fn line_of(link: Link, points: [Point]) -> Line { Line(points[link.from], points[link.to]) }
+
+spec fn are_partners(a: Link, b: Link, points: [Point], min_score: F64) -> Bool {
+  (first, second) = ((points[a.from], points[a.to]), (points[b.from], points[b.to]))
+  score(first, second) >= min_score or score(second, first) >= min_score
 }

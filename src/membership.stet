@@ -3,6 +3,7 @@
 // Bundles touch and merge all over a crowded network, so joining every two links that run together
 // would make one bundle of nearly everything. Instead, each bundle forms around one leading link.
 
+import ./compatibility
 import ./geometry { Point }
 import ./partners { are_compatible }
 import ./strand { Strand }
@@ -23,9 +24,13 @@ pub type Tracks {
   samples: List<List<Point>>,
   min_score: F64,
 }
+  claim @paths.size == @strands.size and @samples.size == @strands.size
+  claim every path in @paths { path.size >= 2 }
+  claim every places in @samples { places.size == sample_segments + 1 }
 
 pub fn Tracks.new(strands: [Strand], paths: [List<Point>], min_score: F64) -> Tracks {
   require paths.size == strands.size
+  proved require every path in paths { path.size >= 2 }
 
   samples = paths.map(path => geometry.resample(path, sample_segments))
   Tracks { strands, paths, samples, min_score }
@@ -74,26 +79,83 @@ pub fn Tracks.meets_another(self, link: Int) -> Bool {
 // Returns groups of two or more links. A group's links are in order, as are the groups' first
 // links. If they're one-way, no two links in a group run in opposite directions.
 pub fn Tracks.bundles(self, are_one_way: Bool) -> List<List<Int>> {
-  // The heaviest links go first, and each that finds no leader to run with becomes one.
+  claim every links in result { links.size >= 2 and @is_group(links, are_one_way) }
+  claim every link: Int { times_listed(link, result) <= 1 }
+
+  in_order(@place_loners(@around_leaders(are_one_way), are_one_way))
+}
+
+fn in_order(take bundles: List<List<Int>>) -> List<List<Int>> {
+  proved require every links in bundles { links.size >= 2 }
+
+  claim every links in result {
+    any unsorted in old bundles { is_permutation(links, unsorted) }
+  }
+
+  claim every link: Int {
+    times_listed(link, result) == times_listed(link, old bundles)
+  }
+
+  for at in 0..bundles.size {
+    invariant bundles.size == (old bundles).size
+    invariant every i, links in bundles { is_permutation(links, (old bundles)[i]) }
+    invariant every link: Int {
+      times_listed(link, bundles) == times_listed(link, old bundles)
+    }
+
+    bundles[at].sort()
+  }
+
+  bundles.sorted_by(links => links[0])
+}
+
+// The heaviest links go first, and each that finds no leader to run with becomes one.
+fn Tracks.around_leaders(self, are_one_way: Bool) -> List<List<Int>> {
+  claim every group in result { @is_group(group, are_one_way) }
+  claim every link: Int { times_listed(link, result) <= 1 }
+
+  order = List.filled_by(@strands.size, i => i).sorted_by(i => -@strands[i].weight)
   var groups = List<List<Int>>()
-  for link in List.filled_by(@strands.size, i => i).sorted_by(i => -@strands[i].weight) {
+  for done, link in order {
+    invariant every group in groups { @is_group(group, are_one_way) }
+    invariant every other: Int { times_listed(other, groups) == order[..done].count_of(other) }
+
     match @closest_group(link, groups, 1, are_one_way) {
-      some(at) => groups[at].push(link)
+      some(at) => {
+        proof @joining_keeps_a_group(link, groups[at], are_one_way)
+        groups[at].push(link)
+      }
       none => groups.push([link])
     }
   }
 
-  // A link that's left alone may still run with a link that isn't a leader.
+  groups
+}
+
+// A link that's left alone may still run with a link that isn't a leader. If not, it's left out.
+fn Tracks.place_loners(self, groups: [List<Int>], are_one_way: Bool) -> List<List<Int>> {
+  proved require every group in groups { @is_group(group, are_one_way) }
+
+  claim every links in result { links.size >= 2 and @is_group(links, are_one_way) }
+  claim every link: Int { times_listed(link, result) <= times_listed(link, groups) }
+
   var bundles = groups.filter(group => group.size > 1)
-  for group in groups {
+  for done, group in groups {
+    invariant every links in bundles { links.size >= 2 and @is_group(links, are_one_way) }
+    invariant every link: Int {
+      times_listed(link, bundles)
+          + groups[done..].sum(rest => if rest.size > 1 { 0 } else { rest.count_of(link) })
+        <= times_listed(link, groups)
+    }
+
     if group.size == 1
         and @closest_group(group[0], bundles, @strands.size, are_one_way) is some(at) {
+      proof @joining_keeps_a_group(group[0], bundles[at], are_one_way)
       bundles[at].push(group[0])
     }
   }
 
-  for edit links in bundles { links.sort() }
-  bundles.sorted_by(links => links[0])
+  bundles
 }
 
 // Finds the group whose first `depth` links include the one that this link runs with the most.
@@ -104,9 +166,24 @@ fn Tracks.closest_group(
   depth: Size,
   are_one_way: Bool,
 ) -> Int? {
+  proved require 0 <= link < @strands.size
+  proved require every group in groups { @is_group(group, are_one_way) }
+
+  claim if result is some(at) {
+    0 <= at < groups.size and @may_join(link, groups[at], are_one_way)
+  }
+
   var closest: Int? = none, most = 0.0
   for at, group in groups {
+    invariant if closest is some(best) {
+      0 <= best < groups.size and @may_join(link, groups[best], are_one_way)
+    }
+
     for other in group.first_items(depth) {
+      invariant if closest is some(best) {
+        0 <= best < groups.size and @may_join(link, groups[best], are_one_way)
+      }
+
       shared = @shared(link, other)
       if shared < min_shared or shared <= most { continue }
       if are_one_way and @opposes_any(link, group) { break }
@@ -119,4 +196,106 @@ fn Tracks.closest_group(
 
 fn Tracks.opposes_any(self, link: Int, group: [Int]) -> Bool {
   group.any(other => @strands[link].line.opposes(@strands[other].line))
+}
+
+// Returns the position of each link's bundle, if it's in one.
+pub fn places_in(bundles: [List<Int>], link_count: Size) -> List<Int?> {
+  proved require every links in bundles {
+    every link in links { 0 <= link < link_count }
+  }
+
+  proved require every link: Int { times_listed(link, bundles) <= 1 }
+
+  claim result.size == link_count
+  claim every link, place in result {
+    every at: Int {
+      (place == at) == (0 <= at < bundles.size and bundles[at].has(link))
+    }
+  }
+
+  var places = List<Int?>.filled(link_count, none)
+  for at, links in bundles {
+    invariant every link, place in places {
+      if place is some(found) {
+        0 <= found < at and bundles[found].has(link)
+      } else {
+        every i in 0..at { not bundles[i].has(link) }
+      }
+    }
+
+    for done, member in links {
+      invariant every link, place in places {
+        if place is some(found) {
+          0 <= found <= at and bundles[found].has(link)
+        } else {
+          not links[..done].has(link) and every i in 0..at { not bundles[i].has(link) }
+        }
+      }
+
+      places[member] = at
+    }
+  }
+
+  prove every link in 0..link_count {
+    every a in 0..bundles.size {
+      every b in 0..a { not (bundles[a].has(link) and bundles[b].has(link)) }
+    }
+  } by {
+    listed_once(link, bundles)
+  }
+
+  places
+}
+
+proof fn listed_once(link: Int, groups: [List<Int>]) {
+  require times_listed(link, groups) <= 1
+
+  claim every a in 0..groups.size {
+    every b in 0..a { not (groups[a].has(link) and groups[b].has(link)) }
+  }
+}
+
+pub spec fn times_listed(link: Int, groups: [List<Int>]) -> Int {
+  groups.sum(group => group.count_of(link))
+}
+
+// Whether one link was found to run with another.
+spec fn Tracks.follows(self, a: Int, b: Int) -> Bool {
+  0 <= a < @strands.size
+    and 0 <= b < @strands.size
+    and a != b
+    and are_compatible(@strands[a], @strands[b], @min_score)
+    and @stay_beside(a, b)
+}
+
+pub spec fn Tracks.is_group(self, group: [Int], are_one_way: Bool) -> Bool {
+  group.size >= 1
+    and (every a in group { 0 <= a < @strands.size })
+    and (group.size == 1 or every a in group {
+      any b in group { @follows(a, b) or @follows(b, a) }
+    })
+    and (not are_one_way or every a in group {
+      every b in group { a == b or not @strands[a].line.opposes(@strands[b].line) }
+    })
+}
+
+spec fn Tracks.may_join(self, link: Int, group: [Int], are_one_way: Bool) -> Bool {
+  0 <= link < @strands.size
+    and (any other in group { @follows(link, other) })
+    and (not are_one_way or every other in group {
+      0 <= other < @strands.size and not @strands[link].line.opposes(@strands[other].line)
+    })
+}
+
+proof fn Tracks.joining_keeps_a_group(self, link: Int, group: [Int], are_one_way: Bool) {
+  require @is_group(group, are_one_way), @may_join(link, group, are_one_way)
+
+  claim @is_group(group + [link], are_one_way)
+
+  line = @strands[link].line
+  prove every other in group {
+    line.opposes(@strands[other].line) == @strands[other].line.opposes(line)
+  } by {
+    compatibility.opposing_is_mutual(line, @strands[other].line)
+  }
 }
