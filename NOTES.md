@@ -27,8 +27,9 @@
   A point on a rim counts as outside. For a margin, pass a larger circle.
 - Arcs are drawn as segments, which are up to 0.4% longer, and that counts against the detour limit.
 - Links go around circles even at strength 0, so the ink saved can be negative.
-- A blocked link attracts no others, and is in no bundle. The exception is a circle too small for
-  floats to resolve at its place, which can leave a bent or bundled curve marked as blocked.
+- A blocked link is straight, attracts no others, and is in no bundle.
+- A circle that's too small for floats to resolve at its place can block a link that had room to go
+  around it, or keep a link from bending toward its partners.
 - A link of weight 0 follows others and attracts none. Weights don't count toward the ink.
 - A link from a point to itself, or shorter than 1e-100, is compatible with nothing.
 - A link with more than 96 partners is attracted by a sample of about that many.

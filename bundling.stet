@@ -4,15 +4,15 @@ pub module
 
 import parallel
 import ./src/attraction
-import ./src/obstacle
+import ./src/obstacle { is_clear }
 import ./src/compatibility { Line }
 import ./src/geometry { distance, joins }
 import ./src/ink
 import ./src/input
 import ./src/lanes
 import ./src/membership { Tracks }
-import ./src/partners { partners_of }
-import ./src/strand { Strand }
+import ./src/partners { is_alone, partners_of }
+import ./src/strand { Strand, way_around }
 
 // This is std's `Vec2<F64>`, with the fields `x` and `y`.
 pub type Point = geometry.Point
@@ -86,6 +86,27 @@ pub fn bundle(
     }
   }
 
+  // A link is blocked exactly if a search, with its whole detour limit, finds no way around. So
+  // other links never block it.
+  claim if succeeds {
+    every i, link in links {
+      result.curves[i].is_blocked
+        == (way_around(
+          points[link.from],
+          points[link.to],
+          circles,
+          options.max_detour * distance(points[link.from], points[link.to]),
+        ) is none)
+    }
+  }
+
+  // A blocked link is straight, and in no bundle.
+  claim if succeeds {
+    every curve in result.curves {
+      if curve.is_blocked { curve.points.size == 2 and curve.bundle is none }
+    }
+  }
+
   // A bundle lists two or more links, and no link is listed twice, in one bundle or in two.
   claim if succeeds {
     every members in result.bundles {
@@ -137,13 +158,8 @@ pub fn bundle(
 
   prove every i, link in links { identical(strands[i].line, line_of(link, points)) }
 
-  partners = parallel.filled_by(links.size, i => partners_of(i, strands, options.min_score))
-  var paths = attraction.attract(strands, partners, options.strength)
+  paths = bend(strands, circles, options)
   has_lanes = options.lane_gap > 0.0
-  if has_lanes {
-    paths = lanes.separate(strands, paths, options.min_score, options.lane_gap)
-  }
-
   bundles = Tracks(strands, paths, options.min_score).bundles(has_lanes)
   prove if has_lanes {
     every members in bundles {
@@ -153,16 +169,44 @@ pub fn bundle(
     }
   }
 
-  places = membership.places_in(bundles, links.size)
+  prove every members in bundles {
+    every link in members { not strands[link].is_blocked }
+  }
 
-  // Each finished path is tested against every circle, so this doesn't rely on the routing.
-  curves = parallel.filled_by(links.size, i => Curve {
+  places = membership.places_in(bundles, links.size)
+  curves = List.filled_by(links.size, i => Curve {
     points: paths[i],
     bundle: places[i],
-    is_blocked: circles.any(circle => circle.obstructs(paths[i])),
+    is_blocked: strands[i].is_blocked,
   })
 
   Drawing { curves, bundles, ink: ink.estimate(paths) }
+}
+
+// Returns each link's finished path.
+fn bend(strands: [Strand], circles: [Circle], options: Options) -> List<List<Point>> {
+  proved require every strand in strands { strand.allows(strand.route) }
+
+  claim result.size == strands.size
+  claim every i, strand in strands { strand.allows(result[i]) }
+  claim every i, strand in strands {
+    is_clear(result[i], circles) or identical(result[i], strand.route)
+  }
+
+  claim every i, strand in strands {
+    if is_alone(i, strands, options.min_score) { identical(result[i], strand.route) }
+  }
+
+  partners = parallel.filled_by(strands.size, i => partners_of(i, strands, options.min_score))
+  var paths = attraction.attract(strands, partners, options.strength)
+  if options.lane_gap > 0.0 {
+    paths = lanes.separate(strands, paths, options.min_score, options.lane_gap)
+  }
+
+  // Rounding can let a bent path into a circle that's tiny for its place. Its route was tested.
+  parallel.filled_by(strands.size, i => {
+    if is_clear(paths[i], circles) { paths[i] } else { strands[i].route }
+  })
 }
 
 // Scores two links, each given by its two ends, from 0 to 1. The score is the product of:

@@ -1,6 +1,6 @@
 // Circles to keep clear, and what it means for a path to enter one.
 
-import ./geometry { Point }
+import ./geometry { Point, distance }
 
 // A path may touch a rim. To allow for rounding, only this fraction of the radius counts as inside.
 pub const inner_fraction = 0.999999
@@ -25,6 +25,24 @@ pub fn Circle.obstructs(self, path: [Point]) -> Bool {
   require path.size >= 2
 
   not @holds(path[0]) and not @holds(path[path.size - 1]) and @cuts(path)
+}
+
+// This tests every circle, so unlike the shortcuts that routing takes, it can't miss one by
+// rounding.
+pub fn is_clear(path: [Point], circles: [Circle]) -> Bool {
+  require path.size >= 2
+
+  not circles.any(circle => circle.obstructs(path))
+}
+
+// Returns the circles that a path between two points, of at most this length, could run into.
+pub fn within_reach(circles: [Circle], from: Point, to: Point, max_length: F64) -> List<Circle> {
+  circles.filter(circle => {
+    by_way_of_center = distance(from, circle.center) + distance(circle.center, to)
+    by_way_of_center - 2.0 * circle.radius <= max_length
+      and not circle.holds(from)
+      and not circle.holds(to)
+  })
 }
 
 // Returns the circles that obstruct a path. Most are ruled out by the box around it.

@@ -1,6 +1,6 @@
 // One link's limits, and how a path is made to fit them.
 
-import ./obstacle { Circle }
+import ./obstacle { Circle, is_clear }
 import ./compatibility { Line }
 import ./geometry { Point, distance, joins, path_length }
 import ./routing
@@ -34,19 +34,34 @@ pub fn Strand.new(
   claim identical(result.line, Line(from, to)) and result.allows(result.route)
   claim identical(result.max_length, max_detour * distance(from, to))
   claim if not circles.any(circle => circle.obstructs([from, to])) { result.route.size == 2 }
+  claim result.is_blocked == not is_clear(result.route, circles)
+  claim result.is_blocked
+    == (way_around(from, to, circles, max_detour * distance(from, to)) is none)
+  claim if result.is_blocked { result.route.size == 2 }
 
   line = Line(from, to)
   max_length = max_detour * line.length
-  obstacles = circles.filter(circle => {
-    by_way_of_center = distance(from, circle.center) + distance(circle.center, to)
-    by_way_of_center - 2.0 * circle.radius <= max_length
-      and not circle.holds(from)
-      and not circle.holds(to)
-  })
+  obstacles = obstacle.within_reach(circles, from, to, max_length)
+  found = way_around(from, to, circles, max_length)
+  Strand {
+    line,
+    weight,
+    max_length,
+    obstacles,
+    route: found else [from, to],
+    is_blocked: found is none,
+  }
+}
 
-  found = routing.shortest(from, to, obstacles, max_length)
-  is_blocked = found is none
-  Strand { line, weight, max_length, obstacles, route: found else [from, to], is_blocked }
+// Returns the shortest clear path, or none if that would be over `max_length`.
+pub fn way_around(from: Point, to: Point, circles: [Circle], max_length: F64) -> List<Point>? {
+  claim if result is some(path) { joins(path, from, to) and is_clear(path, circles) }
+  claim if result is some(path) { path.size == 2 or path_length(path) <= max_length }
+  claim if is_clear([from, to], circles) { result is some(path) and path.size == 2 }
+
+  obstacles = obstacle.within_reach(circles, from, to, max_length)
+  path = try routing.shortest(from, to, obstacles, max_length)
+  if is_clear(path, circles) { path } else { none }
 }
 
 // Returns a path like this one that's clear and short enough. If steering it around the obstacles

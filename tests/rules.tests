@@ -1,6 +1,6 @@
 // Tries the rules in NOTES.md on generated networks.
 
-import bundling { Circle, Link, Options, Point, bundle }
+import bundling { Circle, Drawing, Link, Options, Point, bundle }
 import random
 import ./audit { Network }
 import ./helpers { at, crowd_of, pick }
@@ -64,7 +64,7 @@ fn wild_point(edit rng: random.Rng) -> Point {
   at(wild_number(edit rng), wild_number(edit rng)) * pick(edit rng, [1.0, -1.0])
 }
 
-test "sizes that are wildly apart in one network still give finite curves" (seed: Int) {
+fn wild_drawing(seed: Int) -> Drawing {
   var rng = random.new(seed)
   points = List.filled_by(6, _ => wild_point(edit rng))
   links = List.filled_by(8, _ => Link {
@@ -82,7 +82,18 @@ test "sizes that are wildly apart in one network still give finite curves" (seed
     lane_gap: wild_number(edit rng),
   }
 
-  drawing = bundle(points, links, circles, options)
+  bundle(points, links, circles, options)
+}
+
+fn are_blocked_links_left_alone(drawing: Drawing) -> Bool {
+  drawing.curves.all(
+    curve => not curve.is_blocked or (curve.points.size == 2 and curve.bundle is none)
+  )
+}
+
+test "sizes that are wildly apart in one network still give finite curves" (seed: Int) {
+  drawing = wild_drawing(seed)
+  expect are_blocked_links_left_alone(drawing)
   expect drawing.curves.all(curve => curve.points.all(point => point.is_finite()))
   expect drawing.ink.saved().is_finite()
 }
@@ -90,4 +101,8 @@ test "sizes that are wildly apart in one network still give finite curves" (seed
 test "a network whose links were once bundled for under a third of the way" {
   network = network_of(65667074)
   expect audit.check(network, network.draw()) succeeds
+}
+
+test "a network in which rounding once left a blocked link bent or bundled" {
+  expect are_blocked_links_left_alone(wild_drawing(1379016495259))
 }
