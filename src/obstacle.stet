@@ -13,11 +13,19 @@ pub fn Circle.holds(self, point: Point) -> Bool {
 }
 
 pub fn Circle.cuts(self, path: [Point]) -> Bool {
+  claim result == not @misses(path)
+
   for i in 1..path.size {
     if @holds(geometry.nearest_on_segment(@center, path[i - 1], path[i])) { return true }
   }
 
   false
+}
+
+pub spec fn Circle.misses(self, path: [Point]) -> Bool {
+  every i in 1..path.size {
+    not @holds(geometry.nearest_on_segment(@center, path[i - 1], path[i]))
+  }
 }
 
 // A circle that holds one of a path's ends can't be avoided, so it isn't an obstacle to that path.
@@ -50,6 +58,7 @@ pub fn obstructing(circles: [Circle], path: [Point]) -> List<Circle> {
   require path.size >= 2
 
   claim if not circles.any(circle => circle.obstructs(path)) { result.is_empty() }
+  claim every circle in result { not circle.misses(path) and is_among(circle, circles) }
 
   var low = path[0], high = path[0]
   for point in path { (low, high) = (low.min(point), high.max(point)) }
@@ -57,4 +66,8 @@ pub fn obstructing(circles: [Circle], path: [Point]) -> List<Circle> {
     outside = (low - circle.center).max(circle.center - high)
     max(outside.x, outside.y) < circle.radius and circle.obstructs(path)
   })
+}
+
+pub spec fn is_among(circle: Circle, circles: [Circle]) -> Bool {
+  any other in circles { identical(other, circle) }
 }

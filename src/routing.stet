@@ -3,7 +3,9 @@
 // That way is like a belt around wheels: it runs along tangents from one circle to the next, and
 // follows each one's rim in between. So this is an A* search over those tangents.
 
-import ./obstacle { Circle }
+part proofs/routing
+
+import ./obstacle { Circle, is_among }
 import ./geometry { Point, distance, joins, path_length }
 import ./wheel { Wheel }
 
@@ -17,6 +19,8 @@ data Stop { wheel: Int, heading: Point, length: F64, estimate: F64, previous: In
 
 // Returns the shortest path that no circle obstructs, or none if it would be over `max_length`.
 pub fn shortest(from: Point, to: Point, circles: [Circle], max_length: F64) -> List<Point>? {
+  claim never panics
+  claim terminates
   claim if result is some(path) {
     joins(path, from, to) and (path.size == 2 or path_length(path) <= max_length)
   }
@@ -27,24 +31,31 @@ pub fn shortest(from: Point, to: Point, circles: [Circle], max_length: F64) -> L
 
   // Most circles are nowhere near, so the search only takes in those that have got in its way.
   var path: List<Point> = [from, to], met = List<Circle>()
-  for _ in 0..=circles.size {
+  loop {
+    // A search avoids the circles that it's given, so each pass meets a new one.
+    decreases circles.count(circle => not is_among(circle, met))
+    invariant avoids(path, met)
+
     in_way = obstacle.obstructing(circles, path)
     if in_way.is_empty() { return path }
+    spec before = met
+    spec new = in_way[0]
     wanted = 2 * met.size
     met.append(in_way)
     add_neighbors(edit met, circles, wanted)
-    path = [from] + (try search(from, to, met, max_length)) + [to]
+    proof fewer_are_unmet(circles, before, met, new)
+    path = try search(from, to, met, max_length)
 
     // The search measures true arcs, and the segments that stand for them are slightly longer.
     if not (path_length(path) <= max_length) { return none }
   }
-
-  panic("a search went through a circle that it was given")
 }
 
 // Adds circles that overlap those that were met, until there are as many as wanted. A long wall
 // then takes a few searches, and not one for each of its circles.
 fn add_neighbors(edit met: List<Circle>, circles: [Circle], wanted: Int) {
+  claim met.size >= (old met).size and identical(met[..(old met).size], old met)
+
   for at in 0..wanted {
     if at >= met.size or met.size >= wanted { return }
     for circle in circles {
@@ -73,10 +84,18 @@ pub fn through(points: [Point], circles: [Circle], max_length: F64) -> List<Poin
   path
 }
 
-// Returns the points of the shortest route, without its ends.
+// Returns the shortest route around all of these circles.
 fn search(from: Point, to: Point, obstacles: [Circle], max_length: F64) -> List<Point>? {
+  claim never panics
+  claim terminates
+  claim if result is some(path) { joins(path, from, to) and avoids(path, obstacles) }
+
   var wheels: List<Wheel> = [Wheel.at_point(from), Wheel.at_point(to)]
-  for circle in obstacles { wheels.extend(Wheel.both_ways(circle, obstacles)) }
+  for circle in obstacles {
+    invariant wheels.size > goal and wheels[start].is_point(from) and wheels[goal].is_point(to)
+
+    wheels.extend(Wheel.both_ways(circle, obstacles))
+  }
 
   // `stops` and `legs` hold the routes that are known to be clear, and `traveled` their tangents.
   var stops = List<Stop>(), legs = List<List<Point>>(), traveled = Set<(Int, Int)>()
@@ -84,6 +103,31 @@ fn search(from: Point, to: Point, obstacles: [Circle], max_length: F64) -> List<
   first = Stop { wheel: start, heading: Point.zero(), length: 0.0, estimate: 0.0, previous: none }
   queue.push(first, is_more_promising)
   while queue.pop(is_more_promising) is some(stop) {
+    decreases (untraveled(traveled, wheels.size) + if stops.is_empty() { 1 } else { 0 }, queue.size)
+    invariant visits.size == wheels.size and legs.size == stops.size
+    invariant every visited in visits {
+      every at in visited { 0 <= at < stops.size }
+    }
+
+    invariant every known in stops { 0 <= known.wheel < wheels.size }
+    invariant every next in queue.items() {
+      0 <= next.wheel < wheels.size
+        and if next.previous is some(at) {
+          0 <= at < stops.size
+        } else {
+          stops.is_empty() and next.wheel == start
+        }
+    }
+
+    invariant if stops.is_empty() { queue.size <= 1 }
+    invariant every at, known in stops {
+      identical(end_of(legs[at]), wheels[known.wheel].touch(known.heading))
+    }
+
+    invariant are_chained(stops, legs)
+    invariant if legs.size > 0 { identical(legs[0][0], from) }
+    invariant every known in legs { avoids(known, obstacles) }
+
     var leg: List<Point> = [from]
     if stop.previous is some(previous) {
       tangent = (stops[previous].wheel, stop.wheel)
@@ -94,13 +138,15 @@ fn search(from: Point, to: Point, obstacles: [Circle], max_length: F64) -> List<
 
       leg = leg_between(stops[previous], stop, wheels)
       if obstacles.any(circle => circle.cuts(leg)) { continue }
+      spec before = traveled
       traveled.add(tangent)
+      proof fewer_are_untraveled(before, traveled, tangent, wheels.size)
     }
 
     visits[stop.wheel].push(stops.size)
     stops.push(stop)
     legs.push(leg)
-    if stop.wheel == goal { return points_between(stops, legs) }
+    if stop.wheel == goal { return route_to_last(stops, legs) }
 
     for wheel in goal..wheels.size {
       if next_stop(stops, wheel, wheels) is some(next) and next.estimate <= max_length {
@@ -146,13 +192,29 @@ fn leg_between(stop: Stop, next: Stop, wheels: [Wheel]) -> List<Point> {
   leg
 }
 
-// Returns the points that lie between the first stop and the last.
-fn points_between(stops: [Stop], legs: [List<Point>]) -> List<Point> {
-  var backward = List<Point>(), at = stops.size - 1
+// Joins the legs that lead from the first stop to the last.
+fn route_to_last(stops: [Stop], legs: [List<Point>]) -> List<Point> {
+  proved require stops.size >= 1, are_chained(stops, legs)
+
+  claim result.size >= legs[legs.size - 1].size
+  claim identical(result[0], legs[0][0]) and identical(end_of(result), end_of(legs[legs.size - 1]))
+  claim every circle: Circle {
+    if every leg in legs { circle.misses(leg) } { circle.misses(result) }
+  }
+
+  var at = stops.size - 1, path = copy legs[at]
   while stops[at].previous is some(previous) {
-    for point in reverse legs[at][1..] { backward.push(point) }
+    decreases at
+    invariant 0 <= at < stops.size and path.size >= legs[legs.size - 1].size
+    invariant identical(path[0], legs[at][0])
+      and identical(end_of(path), end_of(legs[legs.size - 1]))
+    invariant every circle: Circle {
+      if every leg in legs { circle.misses(leg) } { circle.misses(path) }
+    }
+
+    path = legs[previous] + path[1..]
     at = previous
   }
 
-  backward[1..].reversed()
+  path
 }

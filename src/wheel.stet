@@ -4,8 +4,10 @@ import math { tau }
 import ./geometry { Point, distance }
 import ./obstacle { Circle }
 
-// An arc is drawn as segments that touch the rim from outside, and turn by at most this angle.
-const max_turn = tau / 32.0
+// An arc is drawn as segments that touch the rim from outside, with this many corners in a full
+// turn.
+const max_corners = 32
+const max_turn = tau / F64(max_corners)
 
 // The corners between those segments stick out by less than this fraction of the radius.
 const max_bulge = 0.005
@@ -17,6 +19,10 @@ const max_bulge = 0.005
 pub type Wheel { pub readonly center: Point, pub readonly radius: F64, pinches: List<Point> }
 
 pub fn Wheel.at_point(center: Point) -> Wheel { Wheel { center, radius: 0.0, pinches: [] } }
+
+pub spec fn Wheel.is_point(self, point: Point) -> Bool {
+  @radius == 0.0 and identical(@center, point)
+}
 
 // Returns the two ways around a circle.
 pub fn Wheel.both_ways(circle: Circle, others: [Circle]) -> [Wheel; 2] {
@@ -33,7 +39,9 @@ pub fn Wheel.both_ways(circle: Circle, others: [Circle]) -> [Wheel; 2] {
 }
 
 // Returns where a line with this heading touches the wheel.
-pub fn Wheel.touch(self, heading: Point) -> Point { @center - heading.perpendicular() * @radius }
+pub fn Wheel.touch(self, heading: Point) -> Point {
+  if @radius == 0.0 { @center } else { @center - heading.perpendicular() * @radius }
+}
 
 // Returns the direction of the tangent to another wheel. There's none if their overlap rules it
 // out.
@@ -56,6 +64,8 @@ pub fn Wheel.sweep(self, from: Point, to: Point) -> F64 {
 
 // Returns the path around the wheel from one heading to another. It touches the rim at each pinch.
 pub fn Wheel.arc(self, from: Point, to: Point) -> List<Point> {
+  claim result.size >= 1 and identical(result[0], @touch(from))
+
   var arc: List<Point> = [@touch(from)]
   if @radius == 0.0 { return arc }
 
@@ -63,7 +73,9 @@ pub fn Wheel.arc(self, from: Point, to: Point) -> List<Point> {
   pinches = @pinches.map(pinch => @sweep(from, pinch)).filter(angle => angle < sweep)
   var done = 0.0
   for end in pinches.sorted_by(angle => angle) + [sweep] {
-    count = ((end - done) / max_turn).ceil().to_int() else panic("a heading is a unit vector")
+    // A sweep is at most a full turn, so this clamps nothing. It tells the prover, which can't see
+    // that.
+    count = ((end - done) / max_turn).ceil().to_int_clamped(0, max_corners)
     turn = (end - done) / F64(count)
     for i in 0..count {
       angle = @radius.sign() * (done + (F64(i) + 0.5) * turn)

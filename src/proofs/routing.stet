@@ -1,0 +1,62 @@
+// The terms and lemmas which show that a search is clear, and that it ends.
+
+part of routing
+
+spec fn avoids(path: [Point], circles: [Circle]) -> Bool {
+  every circle in circles { circle.misses(path) }
+}
+
+spec fn end_of(path: [Point]) -> Point { path.last() else Point.zero() }
+
+// Whether each stop but the first follows an earlier one, by a leg that starts where that one's
+// ends.
+spec fn are_chained(stops: [Stop], legs: [List<Point>]) -> Bool {
+  legs.size == stops.size and every at, stop in stops {
+    if stop.previous is some(previous) {
+      0 <= previous < at and legs[at].size >= 2 and identical(legs[at][0], end_of(legs[previous]))
+    } else {
+      at == 0 and legs[at].size == 1
+    }
+  }
+}
+
+// Counts the pairs of wheels whose tangent the search hasn't taken.
+spec fn untraveled(traveled: Set<(Int, Int)>, wheel_count: Size) -> Int {
+  claim result >= 0
+
+  range_list(0, wheel_count).sum(a => untraveled_from(a, traveled, wheel_count))
+}
+
+proof fn fewer_are_untraveled(
+  before: Set<(Int, Int)>,
+  after: Set<(Int, Int)>,
+  tangent: (Int, Int),
+  wheel_count: Size,
+) {
+  require 0 <= tangent.0 < wheel_count, 0 <= tangent.1 < wheel_count
+  require not before.has(tangent), after.has(tangent), every known in before { after.has(known) }
+
+  claim untraveled(after, wheel_count) < untraveled(before, wheel_count)
+
+  all = range_list(0, wheel_count)
+  prove every a in 0..wheel_count {
+    untraveled_from(a, after, wheel_count) <= untraveled_from(a, before, wheel_count)
+  }
+
+  prove identical(all[tangent.1], tangent.1)
+  prove untraveled_from(tangent.0, after, wheel_count)
+    < untraveled_from(tangent.0, before, wheel_count)
+  prove identical(all[tangent.0], tangent.0)
+}
+
+proof fn fewer_are_unmet(circles: [Circle], before: [Circle], after: [Circle], new: Circle) {
+  require is_among(new, circles), not is_among(new, before), is_among(new, after)
+  require every circle in before { is_among(circle, after) }
+
+  claim circles.count(circle => not is_among(circle, after))
+    < circles.count(circle => not is_among(circle, before))
+}
+
+spec fn untraveled_from(wheel: Int, traveled: Set<(Int, Int)>, wheel_count: Size) -> Int {
+  range_list(0, wheel_count).count(other => not traveled.has((wheel, other)))
+}
