@@ -11,7 +11,7 @@ import ./src/ink
 import ./src/input
 import ./src/lanes
 import ./src/membership { Tracks }
-import ./src/partners { is_alone, partners_of }
+import ./src/partners { are_compatible, is_alone, partners_of }
 import ./src/strand { Strand, way_around }
 
 // This is std's `Vec2<F64>`, with the fields `x` and `y`.
@@ -49,6 +49,10 @@ pub fn bundle(
   circles: [Circle] = [],
   options: Options = Options {},
 ) -> Drawing fails Problem {
+  // Whatever the input, it returns or is refused.
+  claim never panics
+  claim terminates
+
   // It only refuses input that's out of range.
   claim succeeds == (input.is_network(points, links, circles) and input.are_in_range(options))
 
@@ -152,15 +156,22 @@ pub fn bundle(
   input.check_network(points, links, circles)
   input.check_options(options)
 
-  strands = parallel.map(links, link => {
-    Strand(points[link.from], points[link.to], link.weight, circles, options.max_detour)
-  })
-
+  strands = strands_of(points, links, circles, options.max_detour)
   prove every i, link in links { identical(strands[i].line, line_of(link, points)) }
 
   paths = bend(strands, circles, options)
   has_lanes = options.lane_gap > 0.0
   bundles = Tracks(strands, paths, options.min_score).bundles(has_lanes)
+  prove every members in bundles {
+    every a in members {
+      any b in members {
+        a != b
+          and (are_compatible(strands[a], strands[b], options.min_score)
+            or are_compatible(strands[b], strands[a], options.min_score))
+      }
+    }
+  }
+
   prove if has_lanes {
     every members in bundles {
       every a in members {
@@ -169,18 +180,38 @@ pub fn bundle(
     }
   }
 
-  prove every members in bundles {
-    every link in members { not strands[link].is_blocked }
+  Drawing { curves: curves_of(strands, paths, bundles), bundles, ink: ink.estimate(paths) }
+}
+
+fn strands_of(points: [Point], links: [Link], circles: [Circle], max_detour: F64) -> List<Strand> {
+  proved require every link in links { 0 <= link.from < points.size and 0 <= link.to < points.size }
+
+  claim never panics
+
+  parallel.map(links, link => {
+    Strand(points[link.from], points[link.to], link.weight, circles, max_detour)
+  })
+}
+
+fn curves_of(strands: [Strand], paths: [List<Point>], bundles: [List<Int>]) -> List<Curve> {
+  proved require paths.size == strands.size
+  proved require every members in bundles {
+    every link in members { 0 <= link < strands.size and not strands[link].is_blocked }
   }
 
-  places = membership.places_in(bundles, links.size)
-  curves = List.filled_by(links.size, i => Curve {
+  proved require every link: Int { membership.times_listed(link, bundles) <= 1 }
+
+  claim never panics
+  claim every curve in result {
+    if curve.is_blocked { curve.bundle is none }
+  }
+
+  places = membership.places_in(bundles, strands.size)
+  List.filled_by(strands.size, i => Curve {
     points: paths[i],
     bundle: places[i],
     is_blocked: strands[i].is_blocked,
   })
-
-  Drawing { curves, bundles, ink: ink.estimate(paths) }
 }
 
 // Returns each link's finished path.

@@ -28,7 +28,11 @@ const stiffness = 0.75
 pub fn attract(strands: [Strand], partners: [List<Partner>], strength: F64) -> List<List<Point>> {
   require partners.size == strands.size
   proved require every strand in strands { strand.allows(strand.route) }
+  proved require every list in partners {
+    every partner in list { partner.link < strands.size }
+  }
 
+  claim never panics
   claim result.size == strands.size
   claim every i, strand in strands { strand.allows(result[i]) }
   claim every i, strand in strands {
@@ -69,7 +73,11 @@ fn pull(
   reach: F64,
 ) {
   require path.size >= 2
+  proved require every partner in partners {
+    partner.link < paths.size and paths[partner.link].size >= 2
+  }
 
+  claim never panics
   claim joins(path, old path[0], old path[path.size - 1])
 
   var moves = List.filled(path.size, Point.zero()), weights = List.filled(path.size, own_weight)

@@ -14,6 +14,10 @@ pub fn Ink.saved(self) -> F64 {
 }
 
 pub fn estimate(paths: [List<Point>]) -> Ink {
+  proved require every path in paths { path.size >= 2 }
+
+  claim never panics
+
   if paths.is_empty() { return Ink { straight: 0.0, curved: 0.0 } }
 
   var low = paths[0][0], high = low
@@ -36,6 +40,7 @@ pub fn estimate(paths: [List<Point>]) -> Ink {
 // Each cell holds the longest piece of line that was drawn in it, and `total` is their sum. Both
 // are in cells. The far edges of the square fall in an extra row and column.
 type Grid { corner: Point, side: F64, pieces: List<F32>, total: F64 }
+  claim @pieces.size == (cells + 1) * (cells + 1)
 
 fn Grid.new(corner: Point, side: F64) -> Grid {
   Grid { corner, side, pieces: List.filled((cells + 1) * (cells + 1), F32(0)), total: 0.0 }

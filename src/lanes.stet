@@ -26,6 +26,7 @@ pub fn separate(
     strand.allows(strand.route) and strand.allows(paths[i])
   }
 
+  claim never panics
   claim result.size == strands.size
   claim every i, strand in strands { strand.allows(result[i]) }
   claim every i, path in paths {

@@ -61,6 +61,11 @@ fn Tracks.shared(self, a: Int, b: Int) -> F64 {
 // Whether enough of the shorter link is surely beside the other. This is slower than the estimate,
 // which can take a quarter of the way for a third.
 fn Tracks.stay_beside(self, a: Int, b: Int) -> Bool {
+  require 0 <= a < @strands.size, 0 <= b < @strands.size
+
+  claim never panics
+  claim terminates
+
   (short, long) = @shorter_first(a, b)
   is_opposite = @strands[a].line.opposes(@strands[b].line)
   path = if is_opposite { @paths[short].reversed() } else { @paths[short] }
@@ -79,6 +84,8 @@ pub fn Tracks.meets_another(self, link: Int) -> Bool {
 // Returns groups of two or more links. A group's links are in order, as are the groups' first
 // links. If they're one-way, no two links in a group run in opposite directions.
 pub fn Tracks.bundles(self, are_one_way: Bool) -> List<List<Int>> {
+  claim never panics
+  claim terminates
   claim every links in result { links.size >= 2 and @is_group(links, are_one_way) }
   claim every link: Int { times_listed(link, result) <= 1 }
 

@@ -30,6 +30,7 @@ pub fn partners_of(link: Size, strands: [Strand], min_score: F64) -> List<Partne
   require link < strands.size
 
   claim if is_alone(link, strands, min_score) { result.is_empty() }
+  claim every partner in result { partner.link < strands.size }
 
   own = strands[link]
   var partners = List<Partner>()

@@ -69,6 +69,7 @@ pub fn way_around(from: Point, to: Point, circles: [Circle], max_length: F64) ->
 pub fn Strand.fit(self, path: [Point]) -> List<Point> {
   proved require joins(path, @line.from, @line.to), @allows(@route)
 
+  claim never panics
   claim @allows(result)
 
   if @steer(path) is some(fitted) { return fitted }
