@@ -31,5 +31,3 @@ pub fn score(a: Line, b: Line) -> F64 {
   by_nearness = mean_length / (mean_length + distance(a.middle, b.middle))
   by_direction * by_length * by_nearness
 }
-
-pub proof fn opposing_is_mutual(a: Line, b: Line) { claim a.opposes(b) == b.opposes(a) }

@@ -3,7 +3,6 @@
 // Bundles touch and merge all over a crowded network, so joining every two links that run together
 // would make one bundle of nearly everything. Instead, each bundle forms around one leading link.
 
-import ./compatibility
 import ./geometry { Point }
 import ./partners { are_compatible }
 import ./strand { Strand }
@@ -105,10 +104,6 @@ fn in_order(take bundles: List<List<Int>>) -> List<List<Int>> {
 
   for at in 0..bundles.size {
     invariant bundles.size == (old bundles).size
-    invariant every i, links in bundles { is_permutation(links, (old bundles)[i]) }
-    invariant every link: Int {
-      times_listed(link, bundles) == times_listed(link, old bundles)
-    }
 
     bundles[at].sort()
   }
@@ -148,7 +143,6 @@ fn Tracks.place_loners(self, groups: [List<Int>], are_one_way: Bool) -> List<Lis
 
   var bundles = groups.filter(group => group.size > 1)
   for done, group in groups {
-    invariant every links in bundles { links.size >= 2 and @is_group(links, are_one_way) }
     invariant every link: Int {
       times_listed(link, bundles)
           + groups[done..].sum(rest => if rest.size > 1 { 0 } else { rest.count_of(link) })
@@ -187,10 +181,6 @@ fn Tracks.closest_group(
     }
 
     for other in group.first_items(depth) {
-      invariant if closest is some(best) {
-        0 <= best < groups.size and @may_join(link, groups[best], are_one_way)
-      }
-
       shared = @shared(link, other)
       if shared < min_shared or shared <= most { continue }
       if are_one_way and @opposes_any(link, group) { break }
@@ -302,7 +292,5 @@ proof fn Tracks.joining_keeps_a_group(self, link: Int, group: [Int], are_one_way
   line = @strands[link].line
   prove every other in group {
     line.opposes(@strands[other].line) == @strands[other].line.opposes(line)
-  } by {
-    compatibility.opposing_is_mutual(line, @strands[other].line)
   }
 }

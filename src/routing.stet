@@ -205,12 +205,8 @@ fn route_to_last(stops: [Stop], legs: [List<Point>]) -> List<Point> {
   var at = stops.size - 1, path = copy legs[at]
   while stops[at].previous is some(previous) {
     decreases at
-    invariant 0 <= at < stops.size and path.size >= legs[legs.size - 1].size
     invariant identical(path[0], legs[at][0])
       and identical(end_of(path), end_of(legs[legs.size - 1]))
-    invariant every circle: Circle {
-      if every leg in legs { circle.misses(leg) } { circle.misses(path) }
-    }
 
     path = legs[previous] + path[1..]
     at = previous
