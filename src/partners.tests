@@ -1,3 +1,5 @@
+import ./geometry { Point }
+
 fn crowd(size: Size) -> List<Partner> {
   List.filled_by(size, link => Partner { link, pull: 1.0, is_opposite: false })
 }
@@ -24,4 +26,11 @@ test "a heavy partner is always kept, and doesn't crowd out the rest" {
     .filter(partner => partner.link != heavy)
     .sum(partner => partner.pull)
     .is_near(999.0, 60.0)
+}
+
+test "a link uses all of 96 partners, and a sample of any more" {
+  line = Strand(Point.zero(), Point { x: 1.0, y: 0.0 }, 1.0, [], 1.5)
+  expect partners_of(96, List.filled(97, line), 0.6) == crowd(96)
+  expect partners_of(97, List.filled(98, line), 0.6) == sample(crowd(97))
+  expect sample(crowd(97)) != crowd(97)
 }

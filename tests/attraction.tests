@@ -66,3 +66,8 @@ test "a crowd that's too large to use every partner still gathers into one bundl
   expect drawing.bundles.map(links => links.size) == [120]
   for curve in drawing.curves { expect height_at_middle(curve).is_near(5.95, 0.3) }
 }
+
+test "links that are half their length apart don't gather, even at full strength" {
+  curves = draw([eastward(0.0), eastward(50.0)], Options { strength: 1.0 }).curves
+  expect height_at_middle(curves[1]) - height_at_middle(curves[0]) > 40.0
+}

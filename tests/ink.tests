@@ -28,3 +28,9 @@ test "a detour alone costs ink" {
   expect drawing.ink.curved.is_near(drawing.curves[0].length(), 0.2)
   expect drawing.ink.saved() < -0.1
 }
+
+test "lines overlap if they share a cell of a grid that's 1000 across" {
+  options = Options { strength: 0.0 }
+  expect draw([eastward(0.0), eastward(0.09)], options).ink.straight == 100.0
+  expect draw([eastward(0.0), eastward(0.11)], options).ink.straight == 200.0
+}

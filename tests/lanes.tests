@@ -1,5 +1,5 @@
 import bundling { Circle, Options }
-import ./helpers { at, draw, eastward, height_at_middle, westward }
+import ./helpers { Stroke, at, draw, eastward, height_at_middle, westward }
 
 test "each direction keeps to its right, in a bundle of its own" {
   strokes = [eastward(0.0), westward(2.0), eastward(10.0), westward(8.0)]
@@ -31,4 +31,19 @@ test "lanes keep half their gap where they pass a circle" {
 test "opposite directions don't share a bundle, even if they have no room to part" {
   strokes = [eastward(0.0), westward(0.0), eastward(0.0), westward(0.0)]
   expect draw(strokes, Options { lane_gap: 2.0, max_detour: 1.0 }).bundles == [[0, 2], [1, 3]]
+}
+
+test "links that only cross keep to their right too" {
+  crossing = Stroke { from: at(100.0, 10.0), to: at(0.0, -10.0) }
+  curves = draw([eastward(0.0), crossing], Options { strength: 0.0, lane_gap: 2.0 }).curves
+  expect curves.map(curve => height_at_middle(curve).round_to(1)) == [-1.0, 1.0]
+}
+
+test "a lane narrows toward its ends" {
+  options = Options { strength: 0.0, lane_gap: 2.0 }
+  path = draw([eastward(0.0), westward(0.0)], options).curves[1].points
+  for point in path {
+    if point.x < 5.0 or point.x > 95.0 { expect 0.0 <= point.y < 0.5 }
+    if 15.0 < point.x < 85.0 { expect point.y.is_near(1.0, 1e-9) }
+  }
 }

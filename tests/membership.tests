@@ -47,3 +47,14 @@ test "links that cross at a slight angle are a bundle if they're close for a thi
   if close <= 33.0 { expect not are_bundled(eastward(0.0), crossing) }
   if close >= 35.0 { expect are_bundled(eastward(0.0), crossing) }
 }
+
+test "the heaviest link leads its bundle" {
+  row = List.filled_by(4, i => eastward(0.9 * F64(i), if i == 1 { 2.0 } else { 1.0 }))
+  expect draw(row, Options { strength: 0.0 }).bundles == [[0, 1, 2, 3]]
+}
+
+test "a link between two bundles joins the one that it runs with for longer" {
+  behind = Stroke { from: at(-50.0, -0.9), to: at(50.0, -0.9) }
+  strokes = [behind, behind, eastward(0.9), eastward(0.0)]
+  expect draw(strokes, Options { strength: 0.0 }).bundles == [[0, 1], [2, 3]]
+}
