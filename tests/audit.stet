@@ -31,6 +31,7 @@ pub type Rule =
   | one_curve_each
   | fixed_ends
   | within_detour
+  | true_length
   | lone_link_straight
   | clear_of_circles
   | blocked_by_circle
@@ -59,6 +60,7 @@ fn check_curve(network: Network, drawing: Drawing, link: Int) fails Rule {
   // The 1e-9 here and below allows for these measures rounding differently from the package's.
   max_length = network.options.max_detour * gap(from, to)
   if not (length_of(path) <= max_length * (1.0 + 1e-9)) { fail :within_detour }
+  if not curve.length().is_near(length_of(path), length_of(path) * 1e-9) { fail :true_length }
 
   obstacles = obstacles_of(from, to, network.circles)
   has_obstacle = enters_any([from, to], obstacles)
