@@ -30,6 +30,8 @@
 - A blocked link is straight, attracts no others, and is in no bundle.
 - A circle that's too small for floats to resolve at its place can block a link that had room to go
   around it, or keep a link from bending toward its partners.
+- The third of the way that bundled links share is measured cautiously, so two that only just reach
+  it may not be reported as a bundle.
 - A link of weight 0 follows others and attracts none. Weights don't count toward the ink.
 - A link from a point to itself, or shorter than 1e-100, is compatible with nothing.
 - A link with more than 96 partners is attracted by a sample of about that many.

@@ -67,17 +67,34 @@ On four cores, 5000 links take about a second, and 2 to 5 seconds among hundreds
 (test/large.stet). Every pair is scored, so far larger networks take time by the square.
 
 ## What's proved
-For every call of `bundle` that returns:
+These hold for every call of `bundle`, given enough memory and time, and that Stet's own library
+works as it says:
+- The call ends, and never panics. It fails exactly when its input is out of range.
 - Every link comes back as exactly one curve, which starts and ends exactly at the link's points.
 - Each curve is the straight line, or else its `length()` is at most `max_detour` times that line's.
 - A link stays straight if no other link scores `min_score` with it, and no circle obstructs it.
-- The call fails exactly when its input is out of range.
+- A link is blocked exactly if the search for a way around, given the link's whole detour limit,
+  finds none. It's then straight, and in no bundle.
+- A bundle has two or more links, and no link is listed twice. A curve's `bundle` names a bundle
+  exactly if that bundle lists its link.
+- Each member of a bundle scores `min_score` with another member.
+- With lanes, no two links in a bundle run in opposite directions.
 
-The measures in those rules (length, score and whether a circle obstructs a path) are only tested,
-against separate versions. It isn't proved that a call always ends, or never panics.
+**Where the proofs stop.** The measures in those rules are only tested, against separate versions:
+length, score, whether two links are opposite, and whether a circle obstructs a path. That the
+search finds a way around when there is one is only tested, against a plain search. The rules on
+bundles would also hold if there were none, so that bundles do form is only tested too.
 
-**Checked on every call:** each finished curve is tested against every circle, and is marked as
-blocked exactly if it enters one that holds neither of its ends.
+**Checked on every call:** each route and each bent path is tested against every circle, and one
+that fails isn't used. So a curve is marked as blocked exactly if it enters a circle that holds
+neither of its ends. A link also joins a bundle only after it's measured against a member.
 
-**Only tested:** that links do gather, that a way around the circles is found when there is one,
-bundle membership, lanes (including that opposite directions never share a bundle), and the ink.
+**Only tested:**
+- that links gather, and that the members of a bundle run together for a third of the way
+- that curves are smooth. The tests hold pairs of links to turns of 21 degrees, and small networks
+  to 35. No limit is promised, and a crowd has sharper corners.
+- where lanes lie, the order within `bundles`, and the ink
+- that the same input gives the same drawing, in separate runs and on 1, 3 or 8 cores
+
+tests/audit.stet checks drawings against the rules, with measures of its own. It's run on generated
+networks, on crowds whose partners are sampled, and on the five networks of 5000 links.
