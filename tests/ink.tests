@@ -34,3 +34,9 @@ test "lines overlap if they share a cell of a grid that's 1000 across" {
   expect draw([eastward(0.0), eastward(0.09)], options).ink.straight == 100.0
   expect draw([eastward(0.0), eastward(0.11)], options).ink.straight == 200.0
 }
+
+test "two links that meet on a line of the grid save about as much as two that meet beside it" {
+  on_line = draw([eastward(0.0), eastward(15.0)]).ink.saved()
+  beside = draw([eastward(0.0), eastward(15.1)]).ink.saved()
+  expect beside > 0.25 and on_line.is_near(beside, 0.05)
+}
