@@ -133,6 +133,24 @@ fn most_beside(path: [Point], other: [Point], reach: F64) -> F64 {
   beside / total
 }
 
+// Returns the length of the paths, without the parts that are within `reach` of an earlier path.
+pub fn visible_length(paths: [List<Point>], reach: F64) -> F64 {
+  var visible = 0.0
+  for at, path in paths {
+    for k in 1..path.size {
+      count = 1 + (gap(path[k - 1], path[k]) / length_of(path) * 500.0).to_int_clamped(0, 500)
+      for i in 0..count {
+        middle = path[k - 1].mix(path[k], (F64(i) + 0.5) / F64(count))
+        if not paths[..at].any(earlier => comes_within(earlier, middle, reach)) {
+          visible += gap(path[k - 1], path[k]) / F64(count)
+        }
+      }
+    }
+  }
+
+  visible
+}
+
 pub fn gap(a: Point, b: Point) -> F64 { (a.x - b.x).hypot(a.y - b.y) }
 
 pub fn length_of(path: [Point]) -> F64 {

@@ -1,4 +1,6 @@
 import bundling { Circle, Ink, Options }
+import random
+import ./audit { visible_length }
 import ./helpers { Stroke, at, draw, eastward, westward }
 
 test "a lone link's ink is its length, at any angle" {
@@ -39,4 +41,27 @@ test "two links that meet on a line of the grid save about as much as two that m
   on_line = draw([eastward(0.0), eastward(15.0)]).ink.saved()
   beside = draw([eastward(0.0), eastward(15.1)]).ink.saved()
   expect beside > 0.25 and on_line.is_near(beside, 0.05)
+}
+
+// Round coordinates put bundles on the grid's lines, and along its diagonals.
+test "the ink is the length of line that can be seen, wherever the grid falls" (seed: Int) {
+  var rng = random.new(seed)
+  slope = F64(rng.between(-2, 2)) / 2.0
+  is_upright = rng.below(2) == 0
+  strokes = List.filled_by(rng.between(2, 4), _ => {
+    y = F64(rng.below(21))
+    (from, to) = (at(0.0, y), at(100.0, y + 100.0 * slope))
+    if is_upright {
+      Stroke { from: at(from.y, from.x), to: at(to.y, to.x) }
+    } else {
+      Stroke { from, to }
+    }
+  })
+
+  // A cell is 0.1 to 0.12 wide. Lines two cells apart are surely distinct, and lines a quarter of a
+  // cell apart surely aren't.
+  drawing = draw(strokes)
+  paths = drawing.curves.map(curve => curve.points)
+  expect drawing.ink.curved >= visible_length(paths, 0.24) * 0.99
+  expect drawing.ink.curved <= visible_length(paths, 0.025) * 1.01
 }
