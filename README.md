@@ -61,7 +61,8 @@ or a radius is negative, or a number is NaN or beyond 1e100.
 - **`bundles`** lists the links in each bundle. Each member runs beside a compatible member for at
   least a third of the shorter one's way, no farther from it than 1% of that one's length.
 - **`ink`** has the length of visible line with `straight` links and with the `curved` ones, where
-  overlaps count once, on a grid 1000 cells across. `ink.saved()` is the fraction saved.
+  overlaps count once. It's estimated on a grid 1000 cells across, and lines overlap if they share a
+  cell or are within half a cell. `ink.saved()` is the fraction saved.
 
 On four cores, 5000 links take about a second, and 2 to 5 seconds among hundreds of circles
 (test/large.stet). Every pair is scored, so far larger networks take time by the square.

@@ -37,13 +37,15 @@ pub fn estimate(paths: [List<Point>]) -> Ink {
   Ink { straight: straight.length(), curved: curved.length() }
 }
 
-// Each cell holds the longest piece of line that was drawn in it, and `total` is their sum. Both
-// are in cells. The far edges of the square fall in an extra row and column.
-type Grid { corner: Point, side: F64, pieces: List<F32>, total: F64 }
-  claim @pieces.size == (cells + 1) * (cells + 1)
+// The longest piece of line that was drawn in a cell, and a place on the first. Both are in cells.
+data Mark { piece: F32 = 0.0, x: F32 = 0.0, y: F32 = 0.0 }
+
+// `total` is the sum of the pieces. The far edges of the square fall in an extra row and column.
+type Grid { corner: Point, side: F64, marks: List<Mark>, total: F64 }
+  claim @marks.size == (cells + 1) * (cells + 1)
 
 fn Grid.new(corner: Point, side: F64) -> Grid {
-  Grid { corner, side, pieces: List.filled((cells + 1) * (cells + 1), F32(0)), total: 0.0 }
+  Grid { corner, side, marks: List.filled((cells + 1) * (cells + 1), Mark {}), total: 0.0 }
 }
 
 fn Grid.length(self) -> F64 { @total / F64(cells) * @side }
@@ -52,24 +54,47 @@ fn Grid.length(self) -> F64 { @total / F64(cells) * @side }
 fn Grid.draw(edit self, from: Point, to: Point) {
   var a = (from - @corner) / @side * F64(cells), b = (to - @corner) / @side * F64(cells)
   is_steep = (b.y - a.y).abs() > (b.x - a.x).abs()
-  if is_steep {
-    (a, b) = (Point { x: a.y, y: a.x }, Point { x: b.y, y: b.x })
-  }
-
+  (a, b) = (flipped(a, is_steep), flipped(b, is_steep))
   if a.x == b.x { return }
   if a.x > b.x { (a, b) = (b, a) }
 
   slope = (b.y - a.y) / (b.x - a.x)
   piece = F32((1.0 + slope * slope).sqrt())
   for along in cell_of(a.x + 0.5)..cell_of(b.x + 0.5) {
-    across = cell_of(a.y + (F64(along) + 0.5 - a.x) * slope)
-    at = if is_steep { along * (cells + 1) + across } else { across * (cells + 1) + along }
-    if piece > @pieces[at] {
-      @total += F64(piece - @pieces[at])
-      @pieces[at] = piece
+    place = Point { x: F64(along) + 0.5, y: a.y + (F64(along) + 0.5 - a.x) * slope }
+    edit mark = @marks[@cell_for(place, slope, is_steep)]
+    if mark.piece == 0.0 {
+      first = flipped(place, is_steep)
+      mark = Mark { x: F32(first.x), y: F32(first.y) }
+    }
+
+    if piece > mark.piece {
+      @total += F64(piece - mark.piece)
+      mark.piece = piece
     }
   }
 }
+
+// Returns the position of the cell that a line counts in, at this place. Lines that run as one can
+// fall on the two sides of an edge, so it's the next cell if only that has a line, half a cell away
+// or less.
+fn Grid.cell_for(self, place: Point, slope: F64, is_steep: Bool) -> Int {
+  own = index_of(flipped(place, is_steep))
+  if @marks[own].piece > 0.0 { return own }
+
+  step = if place.y - place.y.floor() < 0.5 { -0.5 } else { 0.5 }
+  next = index_of(flipped(Point { x: place.x, y: place.y + step }, is_steep))
+  mark = @marks[next]
+  offset = flipped(Point { x: mark.x, y: mark.y }, is_steep) - place
+  if mark.piece > 0.0 and (offset.y - offset.x * slope).abs() <= 0.5 { next } else { own }
+}
+
+// A steep segment is drawn with x and y exchanged.
+fn flipped(point: Point, is_steep: Bool) -> Point {
+  if is_steep { Point { x: point.y, y: point.x } } else { point }
+}
+
+fn index_of(place: Point) -> Int { cell_of(place.y) * (cells + 1) + cell_of(place.x) }
 
 // Rounding can put a coordinate a hair outside the square.
 fn cell_of(coordinate: F64) -> Int { coordinate.to_int_clamped(0, cells) }
