@@ -1,4 +1,4 @@
-import bundling { Options }
+import bundling { Circle, Options }
 import ./helpers { Stroke, at, draw, eastward, westward }
 
 test "links that gather in two places make two bundles, and a stray link is in neither" {
@@ -30,7 +30,6 @@ test "links are beside each other within 1% of the shorter one's length" {
 }
 
 // These two found that comparing only 15 places could take a quarter of the way for a third.
-// third.
 test "links that overlap at their ends are a bundle if that's for a third of the way" {
   overlap = F64(each(2..50))
   next = Stroke { from: at(100.0 - overlap, 0.0), to: at(200.0 - overlap, 0.0) }
@@ -57,4 +56,19 @@ test "a link between two bundles joins the one that it runs with for longer" {
   behind = Stroke { from: at(-50.0, -0.9), to: at(50.0, -0.9) }
   strokes = [behind, behind, eastward(0.9), eastward(0.0)]
   expect draw(strokes, Options { strength: 0.0 }).bundles == [[0, 1], [2, 3]]
+}
+
+// A wall in front of x = 0, whose ends lean back this far for each step along it.
+fn wall_at_start(lean: F64) -> List<Circle> {
+  List.filled_by(21, i => {
+    y = F64(i - 10) * 1.5
+    Circle { center: at(4.0 - lean * y.abs(), y), radius: 1.2 }
+  })
+}
+
+test "links that turn back to get around a wall, and then run together, are a bundle" {
+  wall = wall_at_start(each(0.0, 0.5, 1.0))
+  options = Options { lane_gap: each(0.0, 2.0) }
+  other = each(eastward(0.1), Stroke { from: at(0.0, 0.1), to: at(100.0, 8.0) })
+  expect draw([eastward(0.1), other], options, wall).bundles == [[0, 1]]
 }
