@@ -41,6 +41,7 @@ pub type Rule =
   | bundles_in_order
   | bundles_match_curves
   | members_run_together
+  | companions_are_bundled
   | bundles_one_way
 
 // Fails with the first rule that the drawing breaks.
@@ -96,12 +97,39 @@ fn check_bundles(network: Network, drawing: Drawing) fails Rule {
 }
 
 fn check_membership(network: Network, drawing: Drawing, link: Int) fails Rule {
-  at = drawing.curves[link].bundle else return
+  at = drawing.curves[link].bundle else return check_loner(network, drawing, link)
   members = drawing.bundles.get(at) else fail :bundles_match_curves
   if not members.has(link) { fail :bundles_match_curves }
   if not members.any(other => may_run_together(network, drawing, link, other)) {
     fail :members_run_together
   }
+}
+
+// A link is only left out of every bundle if it doesn't run with a link that it could join.
+fn check_loner(network: Network, drawing: Drawing, link: Int) fails Rule {
+  for other, curve in drawing.curves {
+    if not surely_run_together(network, drawing, link, other) { continue }
+    members: List<Int> = if curve.bundle is some(at) { drawing.bundles[at] } else { [other] }
+    if not members.any(member => may_be_kept_apart(network, link, member)) {
+      fail :companions_are_bundled
+    }
+  }
+}
+
+fn may_be_kept_apart(network: Network, first: Int, second: Int) -> Bool {
+  ((a, b), (c, d)) = (network.ends(first), network.ends(second))
+  network.options.lane_gap > 0.0 and (b - a).dot(d - c) < 1e-9 * gap(a, b) * gap(c, d)
+}
+
+// Whether the links are compatible, and well over a third of each is well within 1% of the other.
+fn surely_run_together(network: Network, drawing: Drawing, a: Int, b: Int) -> Bool {
+  (first, second) = (drawing.curves[a], drawing.curves[b])
+  reach = 0.008 * min(network.straight_length(a), network.straight_length(b))
+  a != b
+    and not (first.is_blocked or second.is_blocked)
+    and plain_score(network.ends(a), network.ends(b)) >= network.options.min_score + 1e-9
+    and most_beside(first.points, second.points, reach) >= 0.6
+    and most_beside(second.points, first.points, reach) >= 0.6
 }
 
 // Whether the links are compatible, and a third of the shorter one is within 1% of its length of

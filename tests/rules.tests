@@ -1,6 +1,7 @@
 // Tries the rules in NOTES.md on generated networks.
 
 import bundling { Circle, Drawing, Link, Options, Point, bundle }
+import math { pi }
 import random
 import ./audit { Network }
 import ./helpers { at, crowd_of, pick }
@@ -41,6 +42,41 @@ test "every drawing keeps the rules" (seed: Int) {
   drawing = network.draw()
   expect audit.check(network, drawing) succeeds
   expect drawing.ink.saved() <= 1.0 and drawing.ink.saved().is_finite()
+}
+
+// A few links share their ends, or nearly do. Each wall across their way has two arms, which slant
+// forward or back, so that some routes turn by far more than a right angle.
+fn maze_of(seed: Int) -> Network {
+  var rng = random.new(seed), circles = List<Circle>()
+  for _ in 0..rng.between(1, 2) {
+    middle = at(pick(edit rng, [8.0, 50.0, 92.0]), 2.0)
+    slant = (0.1 + 0.8 * rng.float()) * pi
+    for angle in [slant, -slant] {
+      for i in 0..12 {
+        center = middle + at(angle.cos(), angle.sin()) * (2.0 * F64(i))
+        circles.push(Circle { center, radius: 1.2 })
+      }
+    }
+  }
+
+  points = List.filled_by(4, i => at(100.0 * F64(i % 2), rng.float() * 4.0))
+  links = List.filled_by(rng.between(2, 4), _ => {
+    (west, east) = (2 * rng.below(2), 2 * rng.below(2) + 1)
+    if rng.below(3) == 0 { Link { from: east, to: west } } else { Link { from: west, to: east } }
+  })
+
+  options = Options {
+    strength: pick(edit rng, [0.0, 0.6]),
+    max_detour: 3.0,
+    lane_gap: pick(edit rng, [0.0, 2.0]),
+  }
+
+  Network { points, links, circles, options }
+}
+
+test "links that wind among walls keep the rules" (seed: Int) {
+  network = maze_of(seed)
+  expect audit.check(network, network.draw()) succeeds
 }
 
 test "a crowd whose partners are sampled keeps the rules" {
