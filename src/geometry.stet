@@ -28,7 +28,8 @@ pub fn nearest_on_segment(point: Point, a: Point, b: Point) -> Point {
 }
 
 // Moves `segment` forward along a path until it's beside `point`, and returns its nearest point.
-// Matching all the points of a path that runs alongside then takes just one walk.
+// Matching all the points of a path that runs alongside then takes just one walk. The walk can stop
+// short at a sharp turn, so this is only a guess.
 pub inline fn nearest_ahead(point: Point, path: [Point], edit segment: Int) -> Point {
   while segment + 2 < path.size
       and (point - path[segment + 1]).dot(path[segment + 2] - path[segment]) > 0.0 {
@@ -38,23 +39,41 @@ pub inline fn nearest_ahead(point: Point, path: [Point], edit segment: Int) -> P
   nearest_on_segment(point, path[segment], path[segment + 1])
 }
 
-// Returns the fraction of a path that's within `gap` of another that runs the same way, or a little
-// less. A piece counts if both its ends are that near one segment, since all of it then is.
+pub fn is_near_segment(point: Point, a: Point, b: Point, gap: F64) -> Bool {
+  (nearest_on_segment(point, a, b) - point).length_squared() <= gap * gap
+}
+
+// Returns the farthest that a path strays from the straight line between its ends.
+pub fn bulge(path: [Point]) -> F64 {
+  var most = 0.0
+  for point in path {
+    most = max(most, distance(point, nearest_on_segment(point, path[0], path[path.size - 1])))
+  }
+
+  most
+}
+
+// Whether some one segment of the path is within `gap` of both points, and so of all between them.
+pub fn is_beside(start: Point, end: Point, path: [Point], gap: F64) -> Bool {
+  for i in 1..path.size {
+    (a, b) = (path[i - 1], path[i])
+    if is_near_segment(start, a, b, gap) and is_near_segment(end, a, b, gap) { return true }
+  }
+
+  false
+}
+
+// Returns the fraction of a path that's within `gap` of another, or a little less.
 pub fn fraction_beside(path: [Point], other: [Point], gap: F64) -> F64 {
   total = path_length(path)
-  var beside = 0.0, segment = 0
+  var beside = 0.0
   for i in 1..path.size {
     share = distance(path[i - 1], path[i]) / total
     count = (share * F64(beside_pieces)).ceil().to_int_clamped(1, beside_pieces)
     for k in 0..count {
       start = path[i - 1].mix(path[i], F64(k) / F64(count))
-      if (nearest_ahead(start, other, edit segment) - start).length_squared() > gap * gap {
-        continue
-      }
-
       end = path[i - 1].mix(path[i], F64(k + 1) / F64(count))
-      nearest = nearest_on_segment(end, other[segment], other[segment + 1])
-      if (nearest - end).length_squared() <= gap * gap { beside += share / F64(count) }
+      if is_beside(start, end, other, gap) { beside += share / F64(count) }
     }
   }
 

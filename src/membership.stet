@@ -21,9 +21,11 @@ pub type Tracks {
   strands: [Strand],
   paths: [List<Point>],
   samples: List<List<Point>>,
+  bulges: List<F64>,
   min_score: F64,
 }
   claim @paths.size == @strands.size and @samples.size == @strands.size
+  claim @bulges.size == @strands.size
   claim every path in @paths { path.size >= 2 }
   claim every places in @samples { places.size == sample_segments + 1 }
 
@@ -32,7 +34,7 @@ pub fn Tracks.new(strands: [Strand], paths: [List<Point>], min_score: F64) -> Tr
   proved require every path in paths { path.size >= 2 }
 
   samples = paths.map(path => geometry.resample(path, sample_segments))
-  Tracks { strands, paths, samples, min_score }
+  Tracks { strands, paths, samples, bulges: paths.map(geometry.bulge), min_score }
 }
 
 fn Tracks.shorter_first(self, a: Int, b: Int) -> (Int, Int) {
@@ -45,14 +47,14 @@ fn Tracks.shared(self, a: Int, b: Int) -> F64 {
   if a == b or not are_compatible(@strands[a], @strands[b], @min_score) { return 0.0 }
 
   (short, long) = @shorter_first(a, b)
-  is_opposite = @strands[a].line.opposes(@strands[b].line)
   gap = max_gap * @strands[short].line.length
-  var beside = 0, segment = 0
-  for step in 1..sample_segments {
-    point = @samples[short][if is_opposite { sample_segments - step } else { step }]
-    nearest = geometry.nearest_ahead(point, @paths[long], edit segment)
-    if (nearest - point).length_squared() <= gap * gap { beside += 1 }
-  }
+  line = @strands[long].line
+
+  // The first test only saves time, since most places are nowhere near.
+  beside = @samples[short][1..sample_segments].count(place => {
+    geometry.is_near_segment(place, line.from, line.to, @bulges[long] + gap)
+      and geometry.is_beside(place, place, @paths[long], gap)
+  })
 
   F64(beside) / F64(sample_segments - 1)
 }
@@ -66,9 +68,8 @@ fn Tracks.stay_beside(self, a: Int, b: Int) -> Bool {
   claim terminates
 
   (short, long) = @shorter_first(a, b)
-  is_opposite = @strands[a].line.opposes(@strands[b].line)
-  path = if is_opposite { @paths[short].reversed() } else { @paths[short] }
-  geometry.fraction_beside(path, @paths[long], max_gap * @strands[short].line.length) >= min_shared
+  gap = max_gap * @strands[short].line.length
+  geometry.fraction_beside(@paths[short], @paths[long], gap) >= min_shared
 }
 
 // Whether any part of this link is beside a compatible one.
