@@ -1,5 +1,5 @@
 import bundling { Options }
-import ./helpers { Stroke, at, draw, eastward, height_at_middle, westward }
+import ./helpers { Stroke, at, bent_wall, draw, eastward, height_at_middle, westward }
 
 test "two compatible links meet halfway, whichever way they run" {
   curves = draw([eastward(0.0), each(eastward(10.0), westward(10.0))]).curves
@@ -70,4 +70,10 @@ test "a crowd that's too large to use every partner still gathers into one bundl
 test "links that are half their length apart don't gather, even at full strength" {
   curves = draw([eastward(0.0), eastward(50.0)], Options { strength: 1.0 }).curves
   expect height_at_middle(curves[1]) - height_at_middle(curves[0]) > 40.0
+}
+
+test "links gather after they've turned back to get around a wall" {
+  strokes = [eastward(0.0), Stroke { from: at(0.0, 0.0), to: at(100.0, 10.0) }]
+  curves = draw(strokes, Options {}, bent_wall(at(8.0, -1.0), 2.4)).curves
+  expect height_at_middle(curves[0]).is_near(height_at_middle(curves[1]), 0.01)
 }

@@ -34,6 +34,14 @@ pub fn height_at_middle(curve: Curve) -> F64 {
   panic("the curve doesn't cross the middle")
 }
 
+// A wall with two arms, 22 long, which leave its middle at this angle to either side of east.
+pub fn bent_wall(middle: Point, slant: F64) -> List<Circle> {
+  [slant, -slant].flat_map(angle => List.filled_by(12, i => Circle {
+    center: middle + at(angle.cos(), angle.sin()) * (2.0 * F64(i)),
+    radius: 1.2,
+  }))
+}
+
 // Links of equal weight between places near a few hubs, in a square about 1000 wide.
 pub fn hub_network(seed: Int, hub_count: Size, link_count: Size) -> Network {
   var rng = random.new(seed)

@@ -4,7 +4,7 @@ import bundling { Circle, Drawing, Link, Options, Point, bundle }
 import math { pi }
 import random
 import ./audit { Network }
-import ./helpers { at, crowd_of, pick }
+import ./helpers { at, bent_wall, crowd_of, pick }
 
 // Points lie on a coarse grid, so that loops, copies and ties are common.
 fn network_of(seed: Int) -> Network {
@@ -44,19 +44,13 @@ test "every drawing keeps the rules" (seed: Int) {
   expect drawing.ink.saved() <= 1.0 and drawing.ink.saved().is_finite()
 }
 
-// A few links share their ends, or nearly do. Each wall across their way has two arms, which slant
-// forward or back, so that some routes turn by far more than a right angle.
+// A few links share their ends, or nearly do. The walls across their way slant forward or back, so
+// that some routes turn by far more than a right angle.
 fn maze_of(seed: Int) -> Network {
   var rng = random.new(seed), circles = List<Circle>()
   for _ in 0..rng.between(1, 2) {
     middle = at(pick(edit rng, [8.0, 50.0, 92.0]), 2.0)
-    slant = (0.1 + 0.8 * rng.float()) * pi
-    for angle in [slant, -slant] {
-      for i in 0..12 {
-        center = middle + at(angle.cos(), angle.sin()) * (2.0 * F64(i))
-        circles.push(Circle { center, radius: 1.2 })
-      }
-    }
+    circles.append(bent_wall(middle, (0.1 + 0.8 * rng.float()) * pi))
   }
 
   points = List.filled_by(4, i => at(100.0 * F64(i % 2), rng.float() * 4.0))
