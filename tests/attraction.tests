@@ -1,4 +1,6 @@
 import bundling { Options }
+import math { pi }
+import random
 import ./helpers { Stroke, at, bent_wall, draw, eastward, height_at_middle, westward }
 
 test "two compatible links meet halfway, whichever way they run" {
@@ -76,4 +78,20 @@ test "links gather after they've turned back to get around a wall" {
   strokes = [eastward(0.0), Stroke { from: at(0.0, 0.0), to: at(100.0, 10.0) }]
   curves = draw(strokes, Options {}, bent_wall(at(8.0, -1.0), 2.4)).curves
   expect height_at_middle(curves[0]).is_near(height_at_middle(curves[1]), 0.01)
+}
+
+test "links from one point gather beyond a wall of any slant, whichever way they run" (seed: Int) {
+  var rng = random.new(seed)
+  wall = bent_wall(at(5.0 + rng.float() * 7.0, -1.0), (0.1 + 0.8 * rng.float()) * pi)
+  strokes = [0.0, rng.float() * 15.0].map(y => {
+    (west, east) = (at(0.0, 0.0), at(100.0, y))
+    if rng.below(4) == 0 {
+      Stroke { from: east, to: west }
+    } else {
+      Stroke { from: west, to: east }
+    }
+  })
+
+  curves = draw(strokes, Options { max_detour: 3.0 }, wall).curves
+  expect height_at_middle(curves[0]).is_near(height_at_middle(curves[1]), 0.1)
 }
