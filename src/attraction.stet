@@ -6,7 +6,7 @@
 // many segments and a short reach, and pull each bundle tight.
 
 import parallel
-import ./geometry { Point, joins }
+import ./geometry { Point, Walk, joins }
 import ./partners { Partner }
 import ./strand { Strand }
 
@@ -81,12 +81,13 @@ fn pull(
   claim joins(path, old path[0], old path[path.size - 1])
 
   var moves = List.filled(path.size, Point.zero()), weights = List.filled(path.size, own_weight)
+  stride = geometry.path_length(path) / F64(path.size - 1)
   for partner in partners {
     other = paths[partner.link]
-    var segment = 0
+    var walk = Walk {}
     for step in 1..path.size - 1 {
       k = if partner.is_opposite { path.size - 1 - step } else { step }
-      offset = geometry.nearest_ahead(path[k], other, edit segment) - path[k]
+      offset = walk.nearest_ahead(path[k], other, stride) - path[k]
       closeness = reach * reach / (reach * reach + offset.length_squared())
       weight = partner.pull * closeness * closeness * closeness
       moves[k] += offset * weight

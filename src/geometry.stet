@@ -27,16 +27,32 @@ pub fn nearest_on_segment(point: Point, a: Point, b: Point) -> Point {
   if along <= 0.0 { a } else if along >= full { b } else { a.mix(b, along / full) }
 }
 
-// Moves `segment` forward along a path until it's beside `point`, and returns its nearest point.
-// Matching all the points of a path that runs alongside then takes just one walk. The walk can stop
-// short at a sharp turn, so this is only a guess.
-pub inline fn nearest_ahead(point: Point, path: [Point], edit segment: Int) -> Point {
-  while segment + 2 < path.size
-      and (point - path[segment + 1]).dot(path[segment + 2] - path[segment]) > 0.0 {
-    segment += 1
+// How far along a path its nearest points have got, and how near the last one was.
+pub data Walk { segment: Int = 0, gap_squared: F64 = F64.infinity() }
+
+// Moves forward along a path until it's beside `point`, and returns its nearest point. Matching all
+// the points of a path that runs alongside, `stride` apart, then takes just one walk.
+pub inline fn Walk.nearest_ahead(edit self, point: Point, path: [Point], stride: F64) -> Point {
+  start = @segment
+  while @segment + 2 < path.size
+      and (point - path[@segment + 1]).dot(path[@segment + 2] - path[@segment]) > 0.0 {
+    @segment += 1
   }
 
-  nearest_on_segment(point, path[segment], path[segment + 1])
+  var nearest = nearest_on_segment(point, path[@segment], path[@segment + 1])
+
+  // What's beyond a sharp turn can seem to be behind it, and the points then leave the walk there.
+  if @segment == start and distance(point, nearest) > @gap_squared.sqrt() + stride / 2.0 {
+    for later in start + 1..path.size - 1 {
+      other = nearest_on_segment(point, path[later], path[later + 1])
+      if (other - point).length_squared() < (nearest - point).length_squared() {
+        (nearest, @segment) = (other, later)
+      }
+    }
+  }
+
+  @gap_squared = (nearest - point).length_squared()
+  nearest
 }
 
 pub fn is_near_segment(point: Point, a: Point, b: Point, gap: F64) -> Bool {
