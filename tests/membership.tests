@@ -72,3 +72,10 @@ test "links that turn back to get around a wall, and then run together, are a bu
   other = each(eastward(0.1), Stroke { from: at(0.0, 0.1), to: at(100.0, 8.0) })
   expect draw([eastward(0.1), other], options, wall).bundles == [[0, 1]]
 }
+
+test "a link and its copy share a bundle, even if a closer leader comes between them" {
+  behind = Stroke { from: at(-50.0, -0.9), to: at(50.0, -0.9) }
+  strokes = [behind, eastward(0.0), eastward(0.9), each(eastward(0.0), westward(0.0))]
+  curves = draw(strokes, Options { strength: 0.0 }).curves
+  expect curves[1].bundle is not none and curves[1].bundle == curves[3].bundle
+}
