@@ -42,6 +42,7 @@ pub type Rule =
   | bundles_match_curves
   | members_run_together
   | companions_are_bundled
+  | twins_share_a_bundle
   | bundles_one_way
 
 // Fails with the first rule that the drawing breaks.
@@ -50,6 +51,7 @@ pub fn check(network: Network, drawing: Drawing) fails Rule {
   parallel.each_index(network.links.size, link => check_curve(network, drawing, link))
   check_bundles(network, drawing)
   parallel.each_index(network.links.size, link => check_membership(network, drawing, link))
+  parallel.each_index(network.links.size, link => check_twins(network, drawing, link))
 }
 
 fn check_curve(network: Network, drawing: Drawing, link: Int) fails Rule {
@@ -112,6 +114,19 @@ fn check_loner(network: Network, drawing: Drawing, link: Int) fails Rule {
     members: List<Int> = if curve.bundle is some(at) { drawing.bundles[at] } else { [other] }
     if not members.any(member => may_be_kept_apart(network, link, member)) {
       fail :companions_are_bundled
+    }
+  }
+}
+
+// Links between the same two places that are drawn as one line are in one bundle.
+fn check_twins(network: Network, drawing: Drawing, link: Int) fails Rule {
+  (from, to) = network.ends(link)
+  own = drawing.curves[link]
+  for other, curve in drawing.curves[..link] {
+    if curve.bundle == own.bundle or may_be_kept_apart(network, link, other) { continue }
+    if [(from, to), (to, from)].has(network.ends(other))
+        and most_beside(own.points, curve.points, 0.001 * gap(from, to)) > 0.99 {
+      fail :twins_share_a_bundle
     }
   }
 }

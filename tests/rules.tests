@@ -4,7 +4,7 @@ import bundling { Circle, Drawing, Link, Options, Point, bundle }
 import math { pi }
 import random
 import ./audit { Network }
-import ./helpers { at, bent_wall, crowd_of, pick }
+import ./helpers { at, bent_wall, crowd_of, hub_network, pick }
 
 // Points lie on a coarse grid, so that loops, copies and ties are common.
 fn network_of(seed: Int) -> Network {
@@ -70,6 +70,23 @@ fn maze_of(seed: Int) -> Network {
 
 test "links that wind among walls keep the rules" (seed: Int) {
   network = maze_of(seed)
+  expect audit.check(network, network.draw()) succeeds
+}
+
+test "a network in which every link is given twice keeps the rules" (seed: Int) {
+  set_time_limit(120s)
+  var rng = random.new(seed)
+  base = hub_network(seed, 2, 20)
+  again = base.links.map(link => {
+    if rng.below(2) == 0 { link } else { Link { from: link.to, to: link.from } }
+  })
+
+  options = Options {
+    strength: pick(edit rng, [0.0, 0.1, 0.6]),
+    lane_gap: pick(edit rng, [0.0, 3.0]),
+  }
+
+  network = Network { ..base, links: base.links + again, options }
   expect audit.check(network, network.draw()) succeeds
 }
 
