@@ -39,4 +39,6 @@
 - With lanes, each link that meets a compatible one keeps to its right when y points up, which is
   its left on a screen. Lanes narrow toward their ends, to half the gap beside a circle, and to
   nothing if the detour limit leaves no room.
-- Links that already lie along each other are reported as a bundle, even at strength 0.
+- Compatible links that already lie along each other are bundled, even at strength 0. A link is in
+  just one bundle, so two that run together may each be put with others. But links between the same
+  two places share a bundle if they're drawn as one line, unless lanes part them.

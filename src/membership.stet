@@ -16,6 +16,9 @@ const max_gap = 0.01
 // The places that are compared along a path split it into this many parts.
 const sample_segments = 16
 
+// The links of a group that a newcomer is compared with. Its twins join the same two places as it.
+type Among = twins | leader | everyone
+
 // The links' paths, ready to be compared.
 pub type Tracks {
   strands: [Strand],
@@ -112,7 +115,8 @@ fn in_order(take bundles: List<List<Int>>) -> List<List<Int>> {
   bundles.sorted_by(links => links[0])
 }
 
-// The heaviest links go first, and each that finds no leader to run with becomes one.
+// The heaviest links go first, and each that finds no twin or leader to run with becomes a leader.
+// Twins are tried first, since a closer leader may have appeared after one of them was placed.
 fn Tracks.around_leaders(self, are_one_way: Bool) -> List<List<Int>> {
   claim every group in result { @is_group(group, are_one_way) }
   claim every link: Int { times_listed(link, result) <= 1 }
@@ -123,7 +127,9 @@ fn Tracks.around_leaders(self, are_one_way: Bool) -> List<List<Int>> {
     invariant every group in groups { @is_group(group, are_one_way) }
     invariant every other: Int { times_listed(other, groups) == order[..done].count_of(other) }
 
-    match @closest_group(link, groups, 1, are_one_way) {
+    closest = @closest_group(link, groups, :twins, are_one_way)
+      else @closest_group(link, groups, :leader, are_one_way)
+    match closest {
       some(at) => {
         proof @joining_keeps_a_group(link, groups[at], are_one_way)
         groups[at].push(link)
@@ -150,8 +156,7 @@ fn Tracks.place_loners(self, groups: [List<Int>], are_one_way: Bool) -> List<Lis
         <= times_listed(link, groups)
     }
 
-    if group.size == 1
-        and @closest_group(group[0], bundles, @strands.size, are_one_way) is some(at) {
+    if group.size == 1 and @closest_group(group[0], bundles, :everyone, are_one_way) is some(at) {
       proof @joining_keeps_a_group(group[0], bundles[at], are_one_way)
       bundles[at].push(group[0])
     }
@@ -160,12 +165,12 @@ fn Tracks.place_loners(self, groups: [List<Int>], are_one_way: Bool) -> List<Lis
   bundles
 }
 
-// Finds the group whose first `depth` links include the one that this link runs with the most.
+// Finds the group of the link that this one runs with the most.
 fn Tracks.closest_group(
   self,
   link: Int,
   groups: [List<Int>],
-  depth: Size,
+  among: Among,
   are_one_way: Bool,
 ) -> Int? {
   proved require 0 <= link < @strands.size
@@ -181,7 +186,9 @@ fn Tracks.closest_group(
       0 <= best < groups.size and @may_join(link, groups[best], are_one_way)
     }
 
-    for other in group.first_items(depth) {
+    for other in group.first_items(if among == :leader { 1 } else { group.size }) {
+      if most == 1.0 { return closest }
+      if among == :twins and not @are_twins(link, other, are_one_way) { continue }
       shared = @shared(link, other)
       if shared < min_shared or shared <= most { continue }
       if are_one_way and @opposes_any(link, group) { break }
@@ -190,6 +197,12 @@ fn Tracks.closest_group(
   }
 
   closest
+}
+
+fn Tracks.are_twins(self, a: Int, b: Int, are_one_way: Bool) -> Bool {
+  (first, second) = (@strands[a].line, @strands[b].line)
+  (first.from == second.from and first.to == second.to)
+    or (not are_one_way and first.from == second.to and first.to == second.from)
 }
 
 fn Tracks.opposes_any(self, link: Int, group: [Int]) -> Bool {
