@@ -1,11 +1,14 @@
 // Bundles networks of the size that SPEC.md speaks of, in shapes that are hard in different ways.
-// It prints how long each takes, and fails if one breaks a rule or isn't bundled well.
+// It prints how long each takes, and fails if one breaks a rule, isn't bundled well or is slow.
 
 import bundling { Circle, Link, Options, Point }
 import random
 import /tests/audit { Network }
 
 const link_count = 5000
+
+// Times are compared with the first case's, which has no circles, so that they suit any machine.
+const max_slowdown = 25
 
 data Case { name: Text, network: Network, min_saved: F64 }
 
@@ -65,9 +68,18 @@ fn wall() -> Case {
   Case { name: "a wall of circles", network, min_saved: 0.4 }
 }
 
+// A coast or a border is traced by circles that overlap deeply, so that it has no notches.
+fn smooth_wall() -> Case {
+  circles =
+    List.filled_by(500, i => Circle { center: Point { x: 500.0, y: 250.0 + F64(i) }, radius: 4.0 })
+
+  network = Network { ..scattered_links(), circles }
+  Case { name: "a smooth wall of 500 circles", network, min_saved: 0.4 }
+}
+
 fn main() -> u8 {
-  var code: u8 = 0
-  for case in [scattered(), all_compatible(), ringed_points(), thicket(), wall()] {
+  var code: u8 = 0, time_limit: Duration? = none
+  for case in [scattered(), all_compatible(), ringed_points(), thicket(), wall(), smooth_wall()] {
     start = Clock.monotonic()
     drawing = case.network.draw()
     elapsed = Clock.monotonic() - start
@@ -77,6 +89,12 @@ fn main() -> u8 {
       "{case.name}: {elapsed}, {drawing.bundles.size} bundles, {blocked} blocked, {saved.to_fixed(3)} saved"
     )
     if saved < case.min_saved { code = 1 }
+    if time_limit is none { time_limit = elapsed * max_slowdown }
+    if time_limit is some(limit) and elapsed > limit {
+      Console.print("{case.name} should take at most {limit}")
+      code = 1
+    }
+
     audit.check(case.network, drawing) catch rule {
       Console.print("{case.name} breaks the rule {rule}")
       code = 1
