@@ -77,9 +77,28 @@ fn smooth_wall() -> Case {
   Case { name: "a smooth wall of 500 circles", network, min_saved: 0.4 }
 }
 
+// This one has bays and capes, and links meet it at every angle.
+fn winding_wall() -> Case {
+  circles = List.filled_by(400, i => Circle {
+    center: Point { x: 500.0 + 40.0 * (F64(i) / 30.0).sin(), y: 300.0 + F64(i) },
+    radius: 6.0,
+  })
+
+  network = Network { ..scattered_links(), circles }
+  Case { name: "a winding wall of 400 circles", network, min_saved: 0.4 }
+}
+
 fn main() -> u8 {
   var code: u8 = 0, time_limit: Duration? = none
-  for case in [scattered(), all_compatible(), ringed_points(), thicket(), wall(), smooth_wall()] {
+  for case in [
+    scattered(),
+    all_compatible(),
+    ringed_points(),
+    thicket(),
+    wall(),
+    smooth_wall(),
+    winding_wall(),
+  ] {
     start = Clock.monotonic()
     drawing = case.network.draw()
     elapsed = Clock.monotonic() - start
