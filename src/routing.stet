@@ -132,9 +132,7 @@ fn search(from: Point, to: Point, obstacles: [Circle], max_length: F64) -> List<
     if stop.previous is some(previous) {
       tangent = (stops[previous].wheel, stop.wheel)
       if traveled.has(tangent) { continue }
-      if visits[stop.wheel].any(at => outruns(stops[at], stop, wheels[stop.wheel], obstacles)) {
-        continue
-      }
+      if visits[stop.wheel].any(at => outruns(stops[at], stop, wheels[stop.wheel])) { continue }
 
       leg = leg_between(stops[previous], stop, wheels)
       if obstacles.any(circle => circle.cuts(leg)) { continue }
@@ -148,8 +146,9 @@ fn search(from: Point, to: Point, obstacles: [Circle], max_length: F64) -> List<
     legs.push(leg)
     if stop.wheel == goal { return route_to_last(stops, legs) }
 
+    free_sweep = wheels[stop.wheel].free_sweep(stop.heading)
     for wheel in goal..wheels.size {
-      if next_stop(stops, wheel, wheels) is some(next) and next.estimate <= max_length {
+      if next_stop(stops, wheel, wheels, free_sweep) is some(next) and next.estimate <= max_length {
         queue.push(next, is_more_promising)
       }
     }
@@ -162,25 +161,32 @@ fn is_more_promising(a: Stop, b: Stop) -> Bool { a.estimate < b.estimate }
 
 // Whether one stop can get to another on the same wheel, along its rim, as soon as that one does.
 // Without this test, a wall of circles would have a stop for every pair of them.
-fn outruns(stop: Stop, other: Stop, wheel: Wheel, obstacles: [Circle]) -> Bool {
+fn outruns(stop: Stop, other: Stop, wheel: Wheel) -> Bool {
   cross = stop.heading.cross(other.heading)
   angle = cross.atan2(stop.heading.dot(other.heading))
   if stop.length + (angle * wheel.radius).abs() > other.length * (1.0 + 1e-12) { return false }
 
   (from, to) = if cross * wheel.radius >= 0.0 { (stop, other) } else { (other, stop) }
-  arc = wheel.arc(from.heading, to.heading)
-  not obstacles.any(circle => circle.cuts(arc))
+  not wheel.neighbor_cuts(wheel.arc(from.heading, to.heading))
 }
 
-// Goes on from the last stop to a wheel, if there's a tangent to it. The leg may not be clear.
-fn next_stop(stops: [Stop], wheel: Int, wheels: [Wheel]) -> Stop? {
+// Goes on from the last stop to a wheel, if there's a tangent to it. The leg may not be clear. But
+// along a wall nearly every leg is cut by a neighbor of its wheels, so those are dropped here,
+// where that's cheap to see.
+fn next_stop(stops: [Stop], wheel: Int, wheels: [Wheel], free_sweep: F64) -> Stop? {
   stop = stops[stops.size - 1]
   here = wheels[stop.wheel]
   there = wheels[wheel]
   heading = try here.heading_to(there)
+  sweep = here.sweep(stop.heading, heading)
+  if sweep > free_sweep { return none }
+
   arrival = there.touch(heading)
-  arc_length = here.radius.abs() * here.sweep(stop.heading, heading)
-  length = stop.length + arc_length + distance(here.touch(heading), arrival)
+  tangent = [here.touch(heading), arrival]
+  if here.neighbor_cuts(tangent) or there.neighbor_cuts(tangent) { return none }
+
+  arc_length = here.radius.abs() * sweep
+  length = stop.length + arc_length + distance(tangent[0], arrival)
   estimate = length + distance(arrival, wheels[goal].center)
   Stop { wheel, heading, length, estimate, previous: stops.size - 1 }
 }

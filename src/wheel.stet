@@ -16,9 +16,17 @@ const max_bulge = 0.005
 // clockwise. A place on its rim is given by the heading there, which is a unit vector. Its pinches
 // are the places that face a circle which overlaps it, or nearly does. A corner there could stick
 // into that circle, or step over it, and an arc would be clear or not by chance.
-pub type Wheel { pub readonly center: Point, pub readonly radius: F64, pinches: List<Point> }
+pub type Wheel {
+  pub readonly center: Point,
+  pub readonly radius: F64,
+  // The circles that overlap it, or nearly do. No others can cut one of its arcs.
+  neighbors: List<Circle>,
+  pinches: List<Point>,
+}
 
-pub fn Wheel.at_point(center: Point) -> Wheel { Wheel { center, radius: 0.0, pinches: [] } }
+pub fn Wheel.at_point(center: Point) -> Wheel {
+  Wheel { center, radius: 0.0, neighbors: [], pinches: [] }
+}
 
 pub spec fn Wheel.is_point(self, point: Point) -> Bool {
   @radius == 0.0 and identical(@center, point)
@@ -26,16 +34,22 @@ pub spec fn Wheel.is_point(self, point: Point) -> Bool {
 
 // Returns the two ways around a circle.
 pub fn Wheel.both_ways(circle: Circle, others: [Circle]) -> [Wheel; 2] {
-  pinches = others.filter_map(other => {
-    gap = distance(circle.center, other.center) - circle.radius - other.radius
-    if gap > circle.radius * max_bulge { return none }
-    (other.center - circle.center).perpendicular().normalize()
+  (center, radius) = (circle.center, circle.radius)
+  neighbors = others.filter(other => {
+    reach = radius * (1.0 + max_bulge) + other.radius
+    other != circle and (other.center - center).length_squared() <= reach * reach
   })
 
+  pinches = neighbors.filter_map(other => (other.center - center).perpendicular().normalize())
   [
-    Wheel { center: circle.center, radius: circle.radius, pinches },
-    Wheel { center: circle.center, radius: -circle.radius, pinches: pinches.map(pinch => -pinch) },
+    Wheel { center, radius, neighbors, pinches },
+    Wheel { center, radius: -radius, neighbors, pinches: pinches.map(pinch => -pinch) },
   ]
+}
+
+// Whether a path runs into a circle that's next to this one.
+pub fn Wheel.neighbor_cuts(self, path: [Point]) -> Bool {
+  @neighbors.any(circle => circle.cuts(path))
 }
 
 // Returns where a line with this heading touches the wheel.
@@ -60,6 +74,18 @@ pub fn Wheel.heading_to(self, other: Wheel) -> Point? {
 pub fn Wheel.sweep(self, from: Point, to: Point) -> F64 {
   angle = (@radius.sign() * from.cross(to)).atan2(from.dot(to))
   if angle < 0.0 { angle + tau } else { angle }
+}
+
+// Returns the angle around the wheel from a heading to the first pinch that's inside a neighbor. No
+// arc from there can go farther.
+pub fn Wheel.free_sweep(self, from: Point) -> F64 {
+  var free = tau
+  for pinch in @pinches {
+    angle = @sweep(from, pinch)
+    if angle < free and @neighbors.any(circle => circle.holds(@touch(pinch))) { free = angle }
+  }
+
+  free
 }
 
 // Returns the path around the wheel from one heading to another. It touches the rim at each pinch.
