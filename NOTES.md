@@ -5,7 +5,15 @@
   a rule, and says that every link comes back. So the limit wins: the link is left straight and
   marked as blocked, and the call succeeds.
 - **What if a link ends inside a circle?** Its endpoint can't move, so that circle doesn't apply to
-  that link. This lets a caller put a circle around each point, to keep other links off it.
+  that link. This lets a caller put a circle around each point, to keep other links off it. But a
+  link that starts just inside a lake may cross all of it, and isn't marked as blocked.
+- **Should lanes part opposite links that haven't gathered?** Each link moves right from wherever it
+  is. So at strength 0, two that lie a lane gap apart, each on its left, are moved onto each other.
+  Preventing that would take a push between opposite links, even at strength 0.
+- **Should a link of weight 0 heed the strength?** Nothing holds it back, so at any strength
+  above 0 it goes all the way to its partners. It could be given a small weight instead.
+- **Should a crowd's drawing depend on the order of its links?** It does today, as described below,
+  so inserting one link can redraw it. The sample could go by where the links are instead.
 
 ## Rules that must always hold
 1. My endpoints never move.
@@ -20,20 +28,23 @@
 - The same input gives the same drawing, on any number of cores.
 - The order of the links is part of that input. It settles ties in weight when bundles are formed,
   and picks the sample of partners in a crowd. So reordering can regroup the bundles, and move a
-  crowd's curves far: reversing 2000 links in a network 1000 wide moved a fifth of them by over 20,
-  and one by 180. With no sampling, curves differ only by rounding, unless that tips a tie, such as
+  crowd's curves far: reversing 5000 links in a network 1000 wide moved half of them by over 20,
+  and one by 260. With no sampling, curves differ only by rounding, unless that tips a tie, such as
   which side of a circle to take.
 - A curve may touch a circle's rim, and to allow for rounding, dip a millionth of the radius inside.
   A point on a rim counts as outside. For a margin, pass a larger circle.
 - Arcs are drawn as segments, which are up to 0.4% longer, and that counts against the detour limit.
 - Links go around circles even at strength 0, so the ink saved can be negative.
 - A blocked link is straight, attracts no others, and is in no bundle.
-- A circle that's too small for floats to resolve at its place can block a link that had room to go
-  around it, or keep a link from bending toward its partners.
+- A circle whose radius is under about a ten-billionth of its coordinates can block a link that had
+  room to go around it, or keep a link from bending toward its partners. Coordinates as large as
+  timestamps should first be moved near 0.
 - The third of the way that bundled links share is measured cautiously, so two that only just reach
   it may not be reported as a bundle.
 - A link of weight 0 follows others and attracts none. Weights don't count toward the ink.
+- The ink's grid covers the whole drawing, so one very long link can hide what the rest save.
 - A link from a point to itself, or shorter than 1e-100, is compatible with nothing.
+- `score` doesn't check its points. For ones that `bundle` would refuse, it can return NaN.
 - A link with more than 96 partners is attracted by a sample of about that many.
 - Two links are opposite if their directions are more than a right angle apart.
 - With lanes, each link that meets a compatible one keeps to its right when y points up, which is

@@ -44,7 +44,7 @@ demo/main.stet draws 2000 trips between towns, around three lakes, with a color 
 | `strength` | 0.6 | From 0, for no attraction, to 1, where links gather from about a quarter of their length apart. |
 | `max_detour` | 1.5 | No curve is longer than this multiple of its straight length. It's 1 or more. |
 | `min_score` | 0.6 | Two links are compatible if they score at least this. It's above 0, and at most 1. |
-| `lane_gap` | 0 | If it's above 0, opposite directions run in separate lanes this far apart, and in separate bundles. |
+| `lane_gap` | 0 | If it's above 0, opposite directions that have gathered run in lanes this far apart. They never share a bundle. |
 
 `bundling.score((a, b), (c, d))` scores two links from 0 to 1. It multiplies the squared cosine of
 their angle, the ratio of their lengths, and their nearness, which is their mean length divided by
@@ -64,8 +64,9 @@ or a radius is negative, or a number is NaN or beyond 1e100.
   overlaps count once. It's estimated on a grid 1000 cells across, and lines overlap if they share a
   cell or are within half a cell. `ink.saved()` is the fraction saved.
 
-On four cores, 5000 links take about a second, and 2 to 5 seconds among hundreds of circles
-(test/large.stet). Every pair is scored, so far larger networks take time by the square.
+On four cores, 5000 links take about a second, and 2 to 8 seconds among hundreds of circles
+(test/large.stet). Among thousands they take 10 to 30, and longer the more the circles crowd. Every
+pair is scored, so far larger networks take time by the square.
 
 ## What's proved
 These hold for every call of `bundle`, given enough memory and time, and that Stet's own library
@@ -92,10 +93,12 @@ neither of its ends. A link also joins a bundle only after it's measured against
 
 **Only tested:**
 - that links gather, and that the members of a bundle run together for a third of the way
+- that links which run together are bundled, and that copies of a link share a bundle
 - that curves are smooth. The tests hold pairs of links to turns of 21 degrees, and small networks
-  to 35. No limit is promised, and a crowd has sharper corners.
+  to 35. No limit is promised, and a crowd has sharper corners. Among many circles, a few curves
+  turn by more than a right angle, or even double back.
 - where lanes lie, the order within `bundles`, and the ink
 - that the same input gives the same drawing, in separate runs and on 1, 3 or 8 cores
 
 tests/audit.stet checks drawings against the rules, with measures of its own. It's run on generated
-networks, on crowds whose partners are sampled, and on the five networks of 5000 links.
+networks, on crowds whose partners are sampled, and on the seven networks of 5000 links.
