@@ -245,7 +245,7 @@ fn enters_any(path: [Point], circles: [Circle]) -> Bool {
   circles.any(circle => comes_within(path, circle.center, inner_radius(circle) * (1.0 - 1e-7)))
 }
 
-fn comes_within(path: [Point], point: Point, reach: F64) -> Bool {
+pub fn comes_within(path: [Point], point: Point, reach: F64) -> Bool {
   for k in 1..path.size {
     if gap_to_segment(point, path[k - 1], path[k]) < reach { return true }
   }

@@ -1,7 +1,7 @@
-import bundling { Circle, Options }
+import bundling { Circle, Curve, Options, Point }
 import random
 import ./audit { arc_allowance, plain_way_around }
-import ./helpers { at, draw, eastward, height_at_middle }
+import ./helpers { Stroke, at, draw, eastward, height_at_middle }
 
 test "a lone link goes around a circle, even at no strength" {
   circle = Circle { center: at(50.0, -1.0), radius: 10.0 }
@@ -26,6 +26,60 @@ test "a link may leave a circle that it starts in" {
   circle = Circle { center: at(5.0, 0.0), radius: 10.0 }
   curve = draw([eastward(0.0)], Options {}, [circle]).curves[0]
   expect not curve.is_blocked and curve.points.size == 2
+}
+
+// The 1e-6 is the depth that's allowed for rounding.
+fn keeps_away(curve: Curve, center: Point, distance: F64) -> Bool {
+  not audit.comes_within(curve.points, center, distance * (1.0 - 1e-6))
+}
+
+test "a link that starts just inside a circle goes around the rest of it, or is blocked" {
+  lake = Circle { center: at(40.0, 0.0), radius: 40.0 }
+  (shore, town) = (at(1.0, 0.0), at(200.0, 0.0))
+  stroke = each(Stroke { from: shore, to: town }, Stroke { from: town, to: shore })
+  curve = draw([stroke], Options {}, [lake]).curves[0]
+  expect not curve.is_blocked and keeps_away(curve, lake.center, 39.0)
+  expect 226.0 < curve.length() < 227.0
+
+  blocked = draw([stroke], Options { max_detour: 1.1 }, [lake]).curves[0]
+  expect blocked.is_blocked and blocked.points == [stroke.from, stroke.to]
+}
+
+test "a link with both ends in a circle goes around its middle, or is blocked" {
+  lake = Circle { center: at(0.0, 0.0), radius: 40.0 }
+  stroke = Stroke { from: at(-30.0, 0.0), to: at(30.0, 0.0) }
+  blocked = draw([stroke], Options {}, [lake]).curves[0]
+  expect blocked.is_blocked and blocked.points == [stroke.from, stroke.to]
+
+  curve = draw([stroke], Options { max_detour: 1.6 }, [lake]).curves[0]
+  expect not curve.is_blocked and keeps_away(curve, lake.center, 30.0)
+  expect 94.2 < curve.length() < 94.7
+}
+
+fn is_left_alone(stroke: Stroke, circles: [Circle]) -> Bool {
+  curve = draw([stroke], Options {}, circles).curves[0]
+  not curve.is_blocked and curve.points == [stroke.from, stroke.to]
+}
+
+test "a link that leads out of a circle stays straight" {
+  stroke = Stroke { from: at(30.0, 0.0), to: at(200.0, 0.0) }
+  expect is_left_alone(stroke, [Circle { center: at(0.0, 0.0), radius: 40.0 }])
+}
+
+test "a ring doesn't apply to a link that ends within a hundredth of its radius from its center" {
+  rings = [0.0, 99.95].map(x => Circle { center: at(x, 0.0), radius: 10.0 })
+  expect is_left_alone(eastward(0.0), rings)
+  expect is_left_alone(eastward(0.0), [Circle { center: at(0.1, 0.0), radius: 10.0 }])
+  expect not is_left_alone(eastward(0.0), [Circle { center: at(0.1001, 0.0), radius: 10.0 }])
+}
+
+test "neither attraction nor lanes take a link deeper into a circle than its start" {
+  lake = Circle { center: at(18.0, 18.0), radius: 26.0 }
+  options = Options { strength: 1.0, lane_gap: each(0.0, 4.0) }
+  curves = draw([eastward(0.0), eastward(22.0, 50.0)], options, [lake]).curves
+  expect curves.all(curve => not curve.is_blocked)
+  expect keeps_away(curves[0], lake.center, 18.0.hypot(18.0))
+  expect keeps_away(curves[1], lake.center, 18.0.hypot(4.0))
 }
 
 fn is_blocked(circles: [Circle], max_detour: F64) -> Bool {
