@@ -234,10 +234,13 @@ fn gap_to_segment(point: Point, a: Point, b: Point) -> F64 {
 
 fn inner_radius(circle: Circle) -> F64 { circle.radius * (1.0 - 1e-6) }
 
-// Returns the circles that hold neither of a link's ends.
+// Returns what a link has to keep out of: each circle, from as deep as the link's own ends lie. One
+// that's centered on an end is exempt.
 pub fn obstacles_of(from: Point, to: Point, circles: [Circle]) -> List<Circle> {
-  circles.filter(circle => {
-    min(gap(circle.center, from), gap(circle.center, to)) >= inner_radius(circle)
+  circles.filter_map(circle => {
+    nearest = min(gap(circle.center, from), gap(circle.center, to))
+    if nearest * 100.0 <= circle.radius { return none }
+    if nearest < inner_radius(circle) { Circle { ..circle, radius: nearest } } else { circle }
   })
 }
 

@@ -73,6 +73,43 @@ test "links that wind among walls keep the rules" (seed: Int) {
   expect audit.check(network, network.draw()) succeeds
 }
 
+// Every point is in a lake, at any depth from its center to its rim. Lakes often overlap, so a
+// point may be in several, and both ends of a link may be in one.
+fn shores_of(seed: Int) -> Network {
+  var rng = random.new(seed)
+  circles = List.filled_by(rng.between(1, 5), _ => Circle {
+    center: at(rng.float() * 150.0, rng.float() * 50.0),
+    radius: 5.0 + rng.float() * 35.0,
+  })
+
+  points = List.filled_by(6, _ => {
+    lake = circles[rng.below(circles.size)]
+    fraction = pick(edit rng, [0.0, 0.009, 0.011, 0.3, 0.7, 0.7, 0.99, 0.999998, 0.9999995, 1.0])
+    angle = rng.float() * 2.0 * pi
+    lake.center + at(angle.cos(), angle.sin()) * (lake.radius * fraction)
+  })
+
+  links = List.filled_by(8, _ => Link {
+    from: rng.below(6),
+    to: rng.below(6),
+    weight: pick(edit rng, [1.0, 1.0, 50.0]),
+  })
+
+  options = Options {
+    strength: pick(edit rng, [0.0, 0.6, 1.0]),
+    max_detour: pick(edit rng, [1.05, 1.5, 3.0]),
+    min_score: pick(edit rng, [0.3, 0.6]),
+    lane_gap: pick(edit rng, [0.0, 4.0]),
+  }
+
+  Network { points, links, circles, options }
+}
+
+test "links that end inside circles keep the rules" (seed: Int) {
+  network = shores_of(seed)
+  expect audit.check(network, network.draw()) succeeds
+}
+
 test "a network in which every link is given twice keeps the rules" (seed: Int) {
   set_time_limit(120s)
   var rng = random.new(seed)
