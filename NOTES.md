@@ -4,9 +4,6 @@
 - **What if a link can't get around the circles within its detour limit?** SPEC.md makes the limit
   a rule, and says that every link comes back. So the limit wins: the link is left straight and
   marked as blocked, and the call succeeds.
-- **What if a link ends inside a circle?** Its endpoint can't move, so that circle doesn't apply to
-  that link. This lets a caller put a circle around each point, to keep other links off it. But a
-  link that starts just inside a lake may cross all of it, and isn't marked as blocked.
 - **Should lanes part opposite links that haven't gathered?** Each link moves right from wherever it
   is. So at strength 0, two that lie a lane gap apart, each on its left, are moved onto each other.
   Preventing that would take a push between opposite links, even at strength 0.
@@ -20,8 +17,8 @@
 2. Every link comes back as exactly one curve, in the order that I gave them.
 3. No curve is longer than the allowed multiple of its straight length.
 4. A link with no compatible partner and no obstacle in its way stays straight.
-5. No curve enters a circle that I asked to keep clear, unless it ends there or I'm told that it's
-   blocked.
+5. Unless I'm told that it's blocked, no curve enters a circle deeper than its own ends lie. Only a
+   circle that's centered on one of its ends, to within a hundredth of the radius, is exempt.
 6. When I ask for lanes, links that run in opposite directions never share a bundle.
 
 ## Other rules that a user would notice
@@ -33,6 +30,8 @@
   which side of a circle to take.
 - A curve may touch a circle's rim, and to allow for rounding, dip a millionth of the radius inside.
   A point on a rim counts as outside. For a margin, pass a larger circle.
+- A shrunk circle is like any other, so the rules here go by its new radius. A link that ends where
+  rings overlap heavily can be shut in by them, and is then blocked.
 - Arcs are drawn as segments, which are up to 0.4% longer, and that counts against the detour limit.
 - Links go around circles even at strength 0, so the ink saved can be negative.
 - A blocked link is straight, attracts no others, and is in no bundle.

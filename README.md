@@ -57,7 +57,10 @@ or a radius is negative, or a number is NaN or beyond 1e100.
 ## What comes back
 - **`curves`** has a curve for each link, in order, with its `points`, its `bundle` if it has one,
   and `is_blocked`. A link is blocked if it can't get around the circles within `max_detour`, and
-  it's then left straight. A circle that holds one of a link's ends doesn't apply to that link.
+  it's then left straight. A circle that holds one or both of a link's ends is shrunk about its
+  center, for that link alone, until the deeper end is on its rim. If an end is within a hundredth
+  of the radius from the center, the circle doesn't apply to that link. So a ring around each point
+  keeps only the other links off it.
 - **`bundles`** lists the links in each bundle. Each member runs beside a compatible member for at
   least a third of the shorter one's way, no farther from it than 1% of that one's length.
 - **`ink`** has the length of visible line with `straight` links and with the `curved` ones, where
@@ -88,8 +91,8 @@ search finds a way around when there is one is only tested, against a plain sear
 bundles would also hold if there were none, so that bundles do form is only tested too.
 
 **Checked on every call:** each route and each bent path is tested against every circle, and one
-that fails isn't used. So a curve is marked as blocked exactly if it enters a circle that holds
-neither of its ends. A link also joins a bundle only after it's measured against a member.
+that fails isn't used. So a curve is marked as blocked exactly if it enters a circle, as shrunk for
+that link. The shrinking is only tested. A link also joins a bundle only after it's measured against a member.
 
 **Only tested:**
 - that links gather, and that the members of a bundle run together for a third of the way

@@ -27,7 +27,7 @@ pub data Curve {
   points: List<Point>,
   // The position of its bundle in the drawing's list, if it's in one.
   bundle: Int?,
-  // It enters a circle, since there's no way around within the detour limit.
+  // It goes deeper into a circle than its ends do, as there's no way around in the detour limit.
   is_blocked: Bool,
 }
 
@@ -83,7 +83,7 @@ pub fn bundle(
     }
   }
 
-  // No curve enters a circle without my being told, unless it ends there.
+  // No curve goes deeper into a circle than its own ends lie, without my being told.
   claim if succeeds {
     every curve in result.curves {
       curve.is_blocked == circles.any(circle => circle.obstructs(curve.points))

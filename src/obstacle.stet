@@ -28,11 +28,22 @@ pub spec fn Circle.misses(self, path: [Point]) -> Bool {
   }
 }
 
-// A circle that holds one of a path's ends can't be avoided, so it isn't an obstacle to that path.
+// Returns the part of the circle that a link between these points has to keep out of. The link's
+// ends can't move, so a circle that holds one shrinks until the deeper end is on its rim. A ring
+// around one of the ends shrinks to nothing.
+fn Circle.shrunk_for(self, from: Point, to: Point) -> Circle {
+  if not @holds(from) and not @holds(to) { return self }
+
+  nearest = min(distance(@center, from), distance(@center, to))
+  is_ring = nearest <= @radius / 100.0
+  Circle { center: @center, radius: if is_ring { 0.0 } else { nearest } }
+}
+
+// Whether a link's path goes deeper into the circle than its ends do.
 pub fn Circle.obstructs(self, path: [Point]) -> Bool {
   require path.size >= 2
 
-  not @holds(path[0]) and not @holds(path[path.size - 1]) and @cuts(path)
+  @shrunk_for(path[0], path[path.size - 1]).cuts(path)
 }
 
 // This tests every circle, so unlike the shortcuts that routing takes, it can't miss one by
@@ -43,28 +54,26 @@ pub fn is_clear(path: [Point], circles: [Circle]) -> Bool {
   not circles.any(circle => circle.obstructs(path))
 }
 
-// Returns the circles that a path between two points, of at most this length, could run into.
+// Returns the circles that a link of at most this length could run into, each shrunk for that link.
 pub fn within_reach(circles: [Circle], from: Point, to: Point, max_length: F64) -> List<Circle> {
-  circles.filter(circle => {
+  circles.map(circle => circle.shrunk_for(from, to)).filter(circle => {
     by_way_of_center = distance(from, circle.center) + distance(circle.center, to)
-    by_way_of_center - 2.0 * circle.radius <= max_length
-      and not circle.holds(from)
-      and not circle.holds(to)
+    circle.radius > 0.0 and by_way_of_center - 2.0 * circle.radius <= max_length
   })
 }
 
-// Returns the circles that obstruct a path. Most are ruled out by the box around it.
-pub fn obstructing(circles: [Circle], path: [Point]) -> List<Circle> {
+// Returns the circles that cut a path. Most are ruled out by the box around it.
+pub fn cutting(circles: [Circle], path: [Point]) -> List<Circle> {
   require path.size >= 2
 
-  claim if not circles.any(circle => circle.obstructs(path)) { result.is_empty() }
+  claim if not circles.any(circle => circle.cuts(path)) { result.is_empty() }
   claim every circle in result { not circle.misses(path) and is_among(circle, circles) }
 
   var low = path[0], high = path[0]
   for point in path { (low, high) = (low.min(point), high.max(point)) }
   circles.filter(circle => {
     outside = (low - circle.center).max(circle.center - high)
-    max(outside.x, outside.y) < circle.radius and circle.obstructs(path)
+    max(outside.x, outside.y) < circle.radius and circle.cuts(path)
   })
 }
 

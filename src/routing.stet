@@ -17,7 +17,7 @@ const goal = 1
 // and then along a tangent.
 data Stop { wheel: Int, heading: Point, length: F64, estimate: F64, previous: Int? }
 
-// Returns the shortest path that no circle obstructs, or none if it would be over `max_length`.
+// Returns the shortest path that no circle cuts, or none if it would be over `max_length`.
 pub fn shortest(from: Point, to: Point, circles: [Circle], max_length: F64) -> List<Point>? {
   claim never panics
   claim terminates
@@ -25,7 +25,7 @@ pub fn shortest(from: Point, to: Point, circles: [Circle], max_length: F64) -> L
     joins(path, from, to) and (path.size == 2 or path_length(path) <= max_length)
   }
 
-  claim if not circles.any(circle => circle.obstructs([from, to])) {
+  claim if not circles.any(circle => circle.cuts([from, to])) {
     result is some(path) and path.size == 2
   }
 
@@ -36,7 +36,7 @@ pub fn shortest(from: Point, to: Point, circles: [Circle], max_length: F64) -> L
     decreases circles.count(circle => not is_among(circle, met))
     invariant avoids(path, met)
 
-    in_way = obstacle.obstructing(circles, path)
+    in_way = obstacle.cutting(circles, path)
     if in_way.is_empty() { return path }
     spec before = met
     spec new = in_way[0]

@@ -9,13 +9,8 @@ fn route(all: [Circle], max_length: F64 = 1000.0) -> List<Point>? {
   shortest(at(-10.0, 0.0), at(10.0, 0.0), all, max_length)
 }
 
-test "circles that are off the line, touch it, are empty or hold an end aren't in the way" {
-  circle = each(
-    circle_at(0.0, 9.0, 5.0),
-    circle_at(0.0, 5.0, 5.0),
-    circle_at(0.0, 0.0, 0.0),
-    circle_at(8.0, 0.0, 5.0),
-  )
+test "circles that are off the line, touch it or are empty aren't in the way" {
+  circle = each(circle_at(0.0, 9.0, 5.0), circle_at(0.0, 5.0, 5.0), circle_at(0.0, 0.0, 0.0))
 
   expect route([circle]) == [at(-10.0, 0.0), at(10.0, 0.0)]
 }

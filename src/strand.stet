@@ -12,7 +12,7 @@ pub data Strand {
   line: Line,
   weight: F64,
   max_length: F64,
-  // The circles that a path of that length could run into.
+  // The circles that a path of that length could run into, shrunk so that none holds an end.
   obstacles: List<Circle>,
   // The path that the link takes if nothing attracts it. It's straight if the link is blocked.
   route: List<Point>,
@@ -96,7 +96,7 @@ fn Strand.steer(self, path: [Point]) -> List<Point>? {
 
   claim if result is some(steered) { @allows(steered) }
 
-  in_way = obstacle.obstructing(@obstacles, path)
+  in_way = obstacle.cutting(@obstacles, path)
   steered = if in_way.is_empty() {
     copy path
   } else {

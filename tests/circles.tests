@@ -22,12 +22,6 @@ test "a link that can't get around within its limit is straight and blocked, and
   expect curves.map(curve => (curve.is_blocked, curve.points.size)) == [(true, 2), (false, 2)]
 }
 
-test "a link may leave a circle that it starts in" {
-  circle = Circle { center: at(5.0, 0.0), radius: 10.0 }
-  curve = draw([eastward(0.0)], Options {}, [circle]).curves[0]
-  expect not curve.is_blocked and curve.points.size == 2
-}
-
 // The 1e-6 is the depth that's allowed for rounding.
 fn keeps_away(curve: Curve, center: Point, distance: F64) -> Bool {
   not audit.comes_within(curve.points, center, distance * (1.0 - 1e-6))
