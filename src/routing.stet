@@ -13,6 +13,9 @@ import ./wheel { Wheel }
 const start = 0
 const goal = 1
 
+// As a fraction of a radius, this is well under the depth to which a path may dip into a circle.
+const max_stub = 1e-7
+
 // A route that has just reached a wheel. Its last leg went around the wheel of the stop `previous`,
 // and then along a tangent.
 data Stop { wheel: Int, heading: Point, length: F64, estimate: F64, previous: Int? }
@@ -37,7 +40,11 @@ pub fn shortest(from: Point, to: Point, circles: [Circle], max_length: F64) -> L
     invariant avoids(path, met)
 
     in_way = obstacle.cutting(circles, path)
-    if in_way.is_empty() { return path }
+    if in_way.is_empty() {
+      trimmed = without_stubs(path, met)
+      return if path_length(trimmed) <= max_length { trimmed } else { path }
+    }
+
     spec before = met
     spec new = in_way[0]
     wanted = 2 * met.size
@@ -49,6 +56,22 @@ pub fn shortest(from: Point, to: Point, circles: [Circle], max_length: F64) -> L
     // The search measures true arcs, and the segments that stand for them are slightly longer.
     if not (path_length(path) <= max_length) { return none }
   }
+}
+
+// A route that ends on a rim also touches it there, at a place that differs only by rounding. That
+// leaves a stub which could point anywhere, as would an arrowhead that's drawn along it.
+fn without_stubs(path: [Point], circles: [Circle]) -> List<Point> {
+  require path.size >= 2
+
+  claim joins(result, path[0], path[path.size - 1]) and result.size <= path.size
+
+  smallest = circles.min_by(circle => circle.radius) else return path
+  (from, to) = (path[0], path[path.size - 1])
+  kept = path[1..path.size - 1].filter(point => {
+    min(distance(from, point), distance(point, to)) > max_stub * smallest.radius
+  })
+
+  [from] + kept + [to]
 }
 
 // Adds circles that overlap those that were met, until there are as many as wanted. A long wall

@@ -2,7 +2,8 @@
 // degrees or more where it joins a bundle.
 
 import bundling { Circle, Curve, Options }
-import ./helpers { at, draw, eastward, hub_network, westward }
+import random
+import ./helpers { Stroke, at, draw, eastward, hub_network, westward }
 
 // The largest angle, in degrees, by which a curve turns at one of its points.
 fn sharpest_turn(curve: Curve) -> F64 {
@@ -31,4 +32,17 @@ test "a link rounds a circle in small turns" {
   circle = Circle { center: at(50.0, 1.0), radius: each(5.0, 25.0, 49.0) }
   curve = draw([eastward(0.0)], Options { max_detour: 2.0 }, [circle]).curves[0]
   expect 0.0 < sharpest_turn(curve) < 15.0
+}
+
+test "a link that ends in a circle has no stub there, where it meets the rim" (seed: Int) {
+  var rng = random.new(seed)
+  lake = Circle { center: at(40.0, 0.0), radius: 40.0 }
+  shore = at(1.0 + rng.float() * 30.0, rng.float() * 10.0 - 5.0)
+  town = if rng.below(2) == 0 { at(200.0, 0.0) } else { at(80.0 - shore.x, shore.y) }
+  strokes = [Stroke { from: shore, to: town }, Stroke { from: town, to: shore }]
+  options = Options { max_detour: 2.0, strength: 0.0 }
+  for curve in draw(strokes, options, [lake]).curves {
+    expect sharpest_turn(curve) < 15.0
+    for k in 1..curve.points.size { expect curve.points[k] != curve.points[k - 1] }
+  }
 }
