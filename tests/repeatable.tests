@@ -1,4 +1,4 @@
-import bundling { Circle, Options }
+import bundling { Circle, Drawing, Link, Options, Point }
 import random
 import ./audit { Network }
 import ./helpers { at, crowd_of, hub_network }
@@ -27,4 +27,94 @@ test "reordering links that are too few to be sampled moves their curves only by
     expect moved.size == path.size
     for k, point in path { expect audit.gap(point, moved[k]) < 1e-6 }
   }
+}
+
+// What can be seen of a link, apart from its position in the list.
+fn look_of(network: Network, drawing: Drawing, link: Int) -> List<F64> {
+  curve = drawing.curves[link]
+  var look: List<F64> = [network.links[link].weight, if curve.is_blocked { 1.0 } else { 0.0 }]
+  for point in curve.points { look.extend([point.x, point.y]) }
+  look
+}
+
+// Groups the links' looks by bundle, and sorts them. So two drawings have the same picture exactly
+// if each link has the same curve and companions in both, where only exact copies may trade places.
+fn picture(network: Network, drawing: Drawing) -> List<List<List<F64>>> {
+  var groups = copy drawing.bundles
+  for link, curve in drawing.curves {
+    if curve.bundle is none { groups.push([link]) }
+  }
+
+  groups
+    .map(group => group.map(link => look_of(network, drawing, link)).sorted_by(look => look))
+    .sorted_by(looks => looks)
+}
+
+// Shuffles the links, and renumbers the points.
+fn shuffled(network: Network, seed: Int) -> Network {
+  var rng = random.new(seed), numbers = List.filled_by(network.points.size, i => i)
+  rng.shuffle(edit numbers)
+  var points = copy network.points
+  for i, point in network.points { points[numbers[i]] = point }
+  var links =
+    network.links.map(link => Link { ..link, from: numbers[link.from], to: numbers[link.to] })
+  rng.shuffle(edit links)
+  Network { ..network, points, links }
+}
+
+fn inserted(network: Network, position: Int, from: Point, to: Point) -> Network {
+  var links = copy network.links
+  links.insert(position, Link { from: network.points.size, to: network.points.size + 1 })
+  Network { ..network, points: network.points + [from, to], links }
+}
+
+// A thousand links, which cross a square from west to east at all slants.
+fn weave() -> Network {
+  var points = List<Point>()
+  for i in 0..1000 {
+    points.extend([at(0.0, F64(37 * i % 1000)), at(1000.0, F64(91 * i % 997))])
+  }
+
+  Network { points, links: List.filled_by(1000, i => Link { from: 2 * i, to: 2 * i + 1 }) }
+}
+
+fn expect_same_drawing(network: Network, drawing: Drawing, reordered: Network) {
+  other = reordered.draw()
+  is_same = picture(reordered, other) == picture(network, drawing)
+  expect is_same and other.ink == drawing.ink
+}
+
+test "a thousand links are drawn the same in reverse, or shuffled" {
+  set_time_limit(120s)
+  network = weave()
+  drawing = network.draw()
+  expect drawing.ink.saved() >= 0.84
+  expect_same_drawing(network, drawing, Network { ..network, links: network.links.reversed() })
+  expect_same_drawing(network, drawing, shuffled(network, 1))
+}
+
+test "that also holds with lanes and a circle" {
+  set_time_limit(120s)
+  circles: List<Circle> = [Circle { center: at(500.0, 500.0), radius: 60.0 }]
+  network = Network { ..weave(), circles, options: Options { lane_gap: 6.0 } }
+  drawing = network.draw()
+  expect_same_drawing(network, drawing, Network { ..network, links: network.links.reversed() })
+  expect_same_drawing(network, drawing, shuffled(network, 1))
+}
+
+test "a loop and a stray link change nothing for a thousand others" {
+  set_time_limit(120s)
+  network = weave()
+  (origin, from, to) = (at(0.0, 0.0), at(500.0, 400.0), at(500.0, 410.0))
+  larger = inserted(inserted(network, 500, from, to), 0, origin, origin)
+  drawing = larger.draw()
+  expect drawing.curves[0].points == [origin, origin] and drawing.curves[0].bundle is none
+  expect drawing.curves[501].points == [from, to] and drawing.curves[501].bundle is none
+
+  others = picture(larger, drawing).filter(looks => {
+    looks != [look_of(larger, drawing, 0)] and looks != [look_of(larger, drawing, 501)]
+  })
+
+  is_same = others == picture(network, network.draw())
+  expect is_same
 }
