@@ -250,7 +250,13 @@ fn enters_any(path: [Point], circles: [Circle]) -> Bool {
 
 pub fn comes_within(path: [Point], point: Point, reach: F64) -> Bool {
   for k in 1..path.size {
-    if gap_to_segment(point, path[k - 1], path[k]) < reach { return true }
+    (a, b) = (path[k - 1], path[k])
+
+    // The test against the segment's box only saves time.
+    outside = (a.min(b) - point).max(point - a.max(b))
+    if outside.x < reach and outside.y < reach and gap_to_segment(point, a, b) < reach {
+      return true
+    }
   }
 
   false
@@ -258,7 +264,12 @@ pub fn comes_within(path: [Point], point: Point, reach: F64) -> Bool {
 
 // Returns the length of a clear path of at most `max_length`, if it finds one. This is Dijkstra's
 // search over twelve points just outside each rim, so its path is a little longer than the best.
-pub fn plain_way_around(from: Point, to: Point, obstacles: [Circle], max_length: F64) -> F64? {
+pub fn plain_way_around(from: Point, to: Point, circles: [Circle], max_length: F64) -> F64? {
+  // Leaving out what's too far off to matter only saves time.
+  obstacles = circles.filter(circle => {
+    gap(from, circle.center) + gap(circle.center, to) <= max_length + 3.0 * circle.radius
+  })
+
   var unvisited: List<(Point, F64)> = [(from, 0.0), (to, F64.infinity())]
   for circle in obstacles {
     for i in 0..12 {
