@@ -38,6 +38,17 @@ fn all_compatible() -> Case {
   Case { name: "all compatible", network: Network { points, links }, min_saved: 0.8 }
 }
 
+// A sample that kept all of a link's copies would be slow, and one that kept none wouldn't gather.
+fn copies() -> Case {
+  points = List.filled_by(10, i => Point { x: F64(i % 2) * 1000.0, y: F64(i / 2) * 30.0 })
+  links = List.filled_by(link_count, i => Link { from: 2 * (i % 5), to: 2 * (i % 5) + 1 })
+  Case {
+    name: "a thousand copies of five links",
+    network: Network { points, links },
+    min_saved: 0.6,
+  }
+}
+
 fn ringed_points() -> Case {
   base = scattered_links()
   circles = base.points.map(center => Circle { center, radius: 6.0 })
@@ -88,11 +99,14 @@ fn winding_wall() -> Case {
   Case { name: "a winding wall of 400 circles", network, min_saved: 0.4 }
 }
 
+fn reversed(network: Network) -> Network { Network { ..network, links: network.links.reversed() } }
+
 fn main() -> u8 {
   var code: u8 = 0, time_limit: Duration? = none
   for case in [
     scattered(),
     all_compatible(),
+    copies(),
     ringed_points(),
     thicket(),
     wall(),
@@ -111,6 +125,12 @@ fn main() -> u8 {
     if time_limit is none { time_limit = elapsed * max_slowdown }
     if time_limit is some(limit) and elapsed > limit {
       Console.print("{case.name} should take at most {limit}")
+      code = 1
+    }
+
+    // The cases with circles are too slow to draw twice.
+    if case.network.circles.is_empty() and reversed(case.network).draw().ink != drawing.ink {
+      Console.print("{case.name} takes other ink in reverse")
       code = 1
     }
 

@@ -84,3 +84,34 @@ pub fn crowd_of(seed: Int) -> Network {
 
   Network { points, links, circles, options }
 }
+
+// Points lie on a coarse grid, so that loops, copies and ties are common.
+pub fn network_of(seed: Int) -> Network {
+  var rng = random.new(seed)
+  unit = pick(edit rng, [1.0, 1.0, 0.1, 1e-40, 1e40])
+  origin = pick(edit rng, [0.0, 0.0, -5.0, 1e6]) * unit
+  var points = List<Point>(), links = List<Link>()
+  for _ in 0..rng.between(2, 10) {
+    points.push(at(origin + F64(rng.below(12)) * unit, origin + F64(rng.below(12)) * unit))
+  }
+
+  for _ in 0..rng.between(1, 12) {
+    weight = pick(edit rng, [1.0, 1.0, 1.0, 7.0, 0.0, 1e-300, 1e100])
+    links.push(Link { from: rng.below(points.size), to: rng.below(points.size), weight })
+  }
+
+  var circles = List<Circle>()
+  for _ in 0..rng.below(5) {
+    center = at(origin + F64(rng.below(12)) * unit, origin + F64(rng.below(12)) * unit)
+    circles.push(Circle { center, radius: pick(edit rng, [0.0, 0.01, 1.0, 1.0, 2.0, 5.0]) * unit })
+  }
+
+  options = Options {
+    strength: pick(edit rng, [0.0, 1e-300, 0.3, 0.6, 1.0, 1.0]),
+    max_detour: pick(edit rng, [1.0, 1.001, 1.05, 1.5, 1.5, 1e100]),
+    min_score: pick(edit rng, [1e-300, 0.3, 0.6, 1.0]),
+    lane_gap: pick(edit rng, [0.0, 0.0, 1e-9, 0.3, 50.0]) * unit,
+  }
+
+  Network { points, links, circles, options }
+}

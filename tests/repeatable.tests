@@ -1,7 +1,7 @@
 import bundling { Circle, Drawing, Link, Options, Point }
 import random
 import ./audit { Network }
-import ./helpers { at, crowd_of, hub_network }
+import ./helpers { at, crowd_of, hub_network, network_of }
 
 test "the same input gives the same drawing, even in a crowd with circles and lanes" {
   set_time_limit(120s)
@@ -12,21 +12,6 @@ test "the same input gives the same drawing, even in a crowd with circles and la
   }
 
   expect network.draw() == network.draw()
-}
-
-test "reordering links that are too few to be sampled moves their curves only by rounding" {
-  seed = each(0..4)
-  network = Network { ..hub_network(seed, 5, 50), options: Options { lane_gap: each(0.0, 3.0) } }
-  var order = List.filled_by(50, i => i), rng = random.new(seed)
-  rng.shuffle(edit order)
-
-  before = network.draw()
-  after = Network { ..network, links: order.map(i => network.links[i]) }.draw()
-  for at, link in order {
-    (path, moved) = (before.curves[link].points, after.curves[at].points)
-    expect moved.size == path.size
-    for k, point in path { expect audit.gap(point, moved[k]) < 1e-6 }
-  }
 }
 
 // What can be seen of a link, apart from its position in the list.
@@ -117,4 +102,72 @@ test "a loop and a stray link change nothing for a thousand others" {
 
   is_same = others == picture(network, network.draw())
   expect is_same
+}
+
+test "links that are too few to be sampled are drawn the same in any order" {
+  seed = each(0..4)
+  network = Network { ..hub_network(seed, 5, 50), options: Options { lane_gap: each(0.0, 3.0) } }
+  expect_same_drawing(network, network.draw(), shuffled(network, seed))
+}
+
+test "a network that's full of ties and copies is drawn the same in any order" (seed: Int) {
+  network = network_of(seed)
+  expect_same_drawing(network, network.draw(), shuffled(network, seed))
+}
+
+// Some of its links come again: as they were, reversed, or with another weight.
+fn crowd_with_copies(seed: Int) -> Network {
+  crowd = crowd_of(seed)
+  var rng = random.new(seed)
+  again = List.filled_by(40, _ => {
+    link = crowd.links[rng.below(10)]
+    match rng.below(4) {
+      0 => Link { ..link, from: link.to, to: link.from }
+      1 => Link { ..link, weight: F64(rng.below(3)) }
+      else => link
+    }
+  })
+
+  Network { ..crowd, links: crowd.links + again }
+}
+
+test "a crowd with copies is drawn the same in any order" {
+  set_time_limit(120s)
+  seed = each(0..6)
+  network = crowd_with_copies(seed)
+  expect_same_drawing(network, network.draw(), shuffled(network, seed))
+}
+
+// Adds a link at any position, and if it's compatible with no other, compares the rest.
+fn expect_stray_to_change_nothing(network: Network, from: Point, to: Point, seed: Int) {
+  for link in 0..network.links.size {
+    if bundling.score(network.ends(link), (from, to)) >= network.options.min_score { return }
+  }
+
+  var rng = random.new(seed)
+  position = rng.between(0, network.links.size)
+  before = network.draw()
+  var after = inserted(network, position, from, to).draw()
+  expect after.curves.remove(position).bundle is none
+  bundles = after.bundles.map(links => links.map(i => if i > position { i - 1 } else { i }))
+  is_same = after.curves == before.curves and bundles == before.bundles
+  expect is_same
+}
+
+test "a link that's compatible with no other changes nothing for the rest" (
+  seed: Int,
+  a: u8,
+  b: u8,
+) {
+  network = network_of(seed)
+  from = network.points[Int(a) % network.points.size]
+  to = network.points[Int(b) % network.points.size]
+  expect_stray_to_change_nothing(network, from, to, seed)
+}
+
+test "that also holds in a crowd, wherever the link lies" {
+  set_time_limit(120s)
+  seed = each(0..3)
+  from = at(each(-5.0, 6.0, 96.0), 6.0)
+  expect_stray_to_change_nothing(crowd_with_copies(seed), from, from + at(0.1, 0.0), seed)
 }
