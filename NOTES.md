@@ -9,8 +9,6 @@
   Preventing that would take a push between opposite links, even at strength 0.
 - **Should a link of weight 0 heed the strength?** Nothing holds it back, so at any strength
   above 0 it goes all the way to its partners. It could be given a small weight instead.
-- **Should a crowd's drawing depend on the order of its links?** It does today, as described below,
-  so inserting one link can redraw it. The sample could go by where the links are instead.
 
 ## Rules that must always hold
 1. My endpoints never move.
@@ -20,14 +18,15 @@
 5. Unless I'm told that it's blocked, no curve enters a circle deeper than its own ends lie. Only a
    circle that's centered on one of its ends, to within a hundredth of the radius, is exempt.
 6. When I ask for lanes, links that run in opposite directions never share a bundle.
+7. The order in which I list my links, or number my points, doesn't change the picture: each link
+   has exactly the same curve and companions, and the ink is the same. Only exact copies, with the
+   same start, end and weight, may trade places.
 
 ## Other rules that a user would notice
 - The same input gives the same drawing, on any number of cores.
-- The order of the links is part of that input. It settles ties in weight when bundles are formed,
-  and picks the sample of partners in a crowd. So reordering can regroup the bundles, and move a
-  crowd's curves far: reversing 5000 links in a network 1000 wide moved half of them by over 20,
-  and one by 260. With no sampling, curves differ only by rounding, unless that tips a tie, such as
-  which side of a circle to take.
+- Adding or removing a link that's compatible with no other leaves every other link's curve and
+  companions exactly as they were.
+- The heaviest links lead the bundles. Ties in weight go by the links' coordinates, least first.
 - A curve may touch a circle's rim, and to allow for rounding, dip a millionth of the radius inside.
   A point on a rim counts as outside. For a margin, pass a larger circle.
 - A shrunk circle is like any other, so the rules here go by its new radius. A link that ends where
@@ -44,7 +43,8 @@
 - The ink's grid covers the whole drawing, so one very long link can hide what the rest save.
 - A link from a point to itself, or shorter than 1e-100, is compatible with nothing.
 - `score` doesn't check its points. For ones that `bundle` would refuse, it can return NaN.
-- A link with more than 96 partners is attracted by a sample of about that many.
+- A link with more than 96 partners is attracted by a sample of about that many. The sample goes by
+  the partners' exact coordinates, so a crowd that's moved or rescaled can gather in other places.
 - Two links are opposite if their directions are more than a right angle apart.
 - With lanes, each link that meets a compatible one keeps to its right when y points up, which is
   its left on a screen. Lanes narrow toward their ends, to half the gap beside a circle, and to

@@ -11,7 +11,8 @@ import ./src/ink
 import ./src/input
 import ./src/lanes
 import ./src/membership { Tracks }
-import ./src/partners { are_compatible, is_alone, partners_of }
+import ./src/order { Order, Span }
+import ./src/partners { are_compatible, draws_of, is_alone, partners_of }
 import ./src/strand { Strand, way_around }
 
 // This is std's `Vec2<F64>`, with the fields `x` and `y`.
@@ -156,13 +157,18 @@ pub fn bundle(
   input.check_network(points, links, circles)
   input.check_options(options)
 
-  strands = strands_of(points, links, circles, options.max_detour)
-  prove every i, link in links { identical(strands[i].line, line_of(link, points)) }
+  spans =
+    links.map(link => Span { from: points[link.from], to: points[link.to], weight: link.weight })
+  order = Order(spans)
+  strands = strands_of(order.sorted(spans), circles, options.max_detour)
+  prove every i, link in links {
+    identical(strands[order.ranks[i]].line, line_of(link, points))
+  }
 
   paths = bend(strands, circles, options)
   has_lanes = options.lane_gap > 0.0
-  bundles = Tracks(strands, paths, options.min_score).bundles(has_lanes)
-  prove every members in bundles {
+  groups = Tracks(strands, paths, options.min_score).bundles(has_lanes)
+  prove every members in groups {
     every a in members {
       any b in members {
         a != b
@@ -173,30 +179,39 @@ pub fn bundle(
   }
 
   prove if has_lanes {
-    every members in bundles {
+    every members in groups {
       every a in members {
         every b in members { a == b or not strands[a].line.opposes(strands[b].line) }
       }
     }
   }
 
-  Drawing { curves: curves_of(strands, paths, bundles), bundles, ink: ink.estimate(paths) }
+  bundles = order.relisted(groups)
+  Drawing {
+    curves: curves_of(strands, paths, order.ranks, bundles),
+    bundles,
+    ink: ink.estimate(paths),
+  }
 }
 
-fn strands_of(points: [Point], links: [Link], circles: [Circle], max_detour: F64) -> List<Strand> {
-  proved require every link in links { 0 <= link.from < points.size and 0 <= link.to < points.size }
-
+fn strands_of(spans: [Span], circles: [Circle], max_detour: F64) -> List<Strand> {
   claim never panics
 
-  parallel.map(links, link => {
-    Strand(points[link.from], points[link.to], link.weight, circles, max_detour)
-  })
+  parallel.map(spans, span => Strand(span.from, span.to, span.weight, circles, max_detour))
 }
 
-fn curves_of(strands: [Strand], paths: [List<Point>], bundles: [List<Int>]) -> List<Curve> {
-  proved require paths.size == strands.size
+// The strands and paths go by rank, and the bundles and the result by position.
+fn curves_of(
+  strands: [Strand],
+  paths: [List<Point>],
+  ranks: [Int],
+  bundles: [List<Int>],
+) -> List<Curve> {
+  proved require paths.size == strands.size, every rank in ranks { 0 <= rank < strands.size }
   proved require every members in bundles {
-    every link in members { 0 <= link < strands.size and not strands[link].is_blocked }
+    every link in members {
+      0 <= link < ranks.size and not strands[ranks[link]].is_blocked
+    }
   }
 
   proved require every link: Int { membership.times_listed(link, bundles) <= 1 }
@@ -206,11 +221,11 @@ fn curves_of(strands: [Strand], paths: [List<Point>], bundles: [List<Int>]) -> L
     if curve.is_blocked { curve.bundle is none }
   }
 
-  places = membership.places_in(bundles, strands.size)
-  List.filled_by(strands.size, i => Curve {
-    points: paths[i],
+  places = membership.places_in(bundles, ranks.size)
+  List.filled_by(ranks.size, i => Curve {
+    points: paths[ranks[i]],
     bundle: places[i],
-    is_blocked: strands[i].is_blocked,
+    is_blocked: strands[ranks[i]].is_blocked,
   })
 }
 
@@ -228,7 +243,9 @@ fn bend(strands: [Strand], circles: [Circle], options: Options) -> List<List<Poi
     if is_alone(i, strands, options.min_score) { identical(result[i], strand.route) }
   }
 
-  partners = parallel.filled_by(strands.size, i => partners_of(i, strands, options.min_score))
+  draws = draws_of(strands)
+  partners =
+    parallel.filled_by(strands.size, i => partners_of(i, strands, draws, options.min_score))
   var paths = attraction.attract(strands, partners, options.strength)
   if options.lane_gap > 0.0 {
     paths = lanes.separate(strands, paths, options.min_score, options.lane_gap)

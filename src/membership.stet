@@ -84,35 +84,15 @@ pub fn Tracks.meets_another(self, link: Int) -> Bool {
   false
 }
 
-// Returns groups of two or more links. A group's links are in order, as are the groups' first
-// links. If they're one-way, no two links in a group run in opposite directions.
+// Returns groups of two or more links. If they're one-way, no two links in a group run in opposite
+// directions.
 pub fn Tracks.bundles(self, are_one_way: Bool) -> List<List<Int>> {
   claim never panics
   claim terminates
   claim every links in result { links.size >= 2 and @is_group(links, are_one_way) }
   claim every link: Int { times_listed(link, result) <= 1 }
 
-  in_order(@place_loners(@around_leaders(are_one_way), are_one_way))
-}
-
-fn in_order(take bundles: List<List<Int>>) -> List<List<Int>> {
-  proved require every links in bundles { links.size >= 2 }
-
-  claim every links in result {
-    any unsorted in old bundles { is_permutation(links, unsorted) }
-  }
-
-  claim every link: Int {
-    times_listed(link, result) == times_listed(link, old bundles)
-  }
-
-  for at in 0..bundles.size {
-    invariant bundles.size == (old bundles).size
-
-    bundles[at].sort()
-  }
-
-  bundles.sorted_by(links => links[0])
+  @place_loners(@around_leaders(are_one_way), are_one_way)
 }
 
 // The heaviest links go first, and each that finds no twin or leader to run with becomes a leader.

@@ -1,6 +1,7 @@
 // Finds the links that attract each link.
 
-import ./compatibility
+import splitmix
+import ./compatibility { Line }
 import ./strand { Strand }
 
 // A link with more partners than this is attracted by a sample of about this many.
@@ -24,10 +25,35 @@ pub spec fn is_alone(link: Int, strands: [Strand], min_score: F64) -> Bool {
   }
 }
 
+// Returns a number from 0 to 1 for each link, which decides the samples that it's in. It comes from
+// where the link lies, so adding a link elsewhere doesn't change it. Links between the same places
+// have to be next to each other, and theirs are spread evenly, or a sample would keep all or none.
+pub fn draws_of(strands: [Strand]) -> List<F64> {
+  claim result.size == strands.size
+
+  hashes = strands.map(strand => hash_of(strand.line))
+  var draws = List.filled(strands.size, 0.0), first = 0
+  for i, hash in hashes {
+    if hash != hashes[first] { first = i }
+    draws[i] = (F64(hash) / F64(u32.max_value()) + F64(i - first) * golden_ratio).floor_mod(1.0)
+  }
+
+  draws
+}
+
+fn hash_of(line: Line) -> u32 {
+  var hash = splitmix.increment
+  for coordinate in [line.from.x, line.from.y, line.to.x, line.to.y] {
+    hash = splitmix.mix(hash ^ coordinate.bits())
+  }
+
+  u32.wrap(hash)
+}
+
 // Returns the other links that are compatible with this one, and that have some weight.
 // If there are many, it returns a sample that pulls about as they all would.
-pub fn partners_of(link: Size, strands: [Strand], min_score: F64) -> List<Partner> {
-  require link < strands.size
+pub fn partners_of(link: Size, strands: [Strand], draws: [F64], min_score: F64) -> List<Partner> {
+  require link < strands.size, draws.size == strands.size
 
   claim if is_alone(link, strands, min_score) { result.is_empty() }
   claim every partner in result { partner.link < strands.size }
@@ -42,18 +68,21 @@ pub fn partners_of(link: Size, strands: [Strand], min_score: F64) -> List<Partne
     }
   }
 
-  if partners.size > sample_size { sample(partners) } else { partners }
+  if partners.size > sample_size { sample(partners, draws) } else { partners }
 }
 
 // Half of the chances go by pull, so that a heavy partner isn't missed. The other half are even, so
 // that it doesn't crowd out the rest. A partner that's kept also pulls for those that aren't. Its
-// draw depends only on its position, so similar links keep the same partners, and stay together.
-fn sample(partners: [Partner]) -> List<Partner> {
+// draw is the same for every link, so similar links keep the same partners, and stay together.
+fn sample(partners: [Partner], draws: [F64]) -> List<Partner> {
   total = partners.sum(partner => partner.pull)
   partners.filter_map(partner => {
     share = (partner.pull / total + 1.0 / F64(partners.size)) / 2.0
     chance = min(share * F64(sample_size), 1.0)
-    draw = (F64(partner.link + 1) * golden_ratio).floor_mod(1.0)
-    if draw < chance { Partner { ..partner, pull: partner.pull / chance } } else { none }
+    if draws[partner.link] < chance {
+      Partner { ..partner, pull: partner.pull / chance }
+    } else {
+      none
+    }
   })
 }

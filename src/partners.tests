@@ -4,9 +4,15 @@ fn crowd(size: Size) -> List<Partner> {
   List.filled_by(size, link => Partner { link, pull: 1.0, is_opposite: false })
 }
 
-test "each part of a crowd pulls about as hard in the sample as it would in full" {
+fn level(y: F64) -> Strand {
+  Strand(Point { x: 0.0, y }, Point { x: 1.0, y }, 1.0, [], 1.5)
+}
+
+fn draws_of_copies(size: Size) -> List<F64> { draws_of(List.filled(size, level(0.0))) }
+
+test "each part of a crowd of copies pulls about as hard in the sample as it would in full" {
   size = each(200, 1000, 5000)
-  kept = sample(crowd(size))
+  kept = sample(crowd(size), draws_of_copies(size))
   expect (kept.size - sample_size).abs() <= 5
 
   period = each(2, 3, 4)
@@ -16,11 +22,17 @@ test "each part of a crowd pulls about as hard in the sample as it would in full
   }
 }
 
+test "links at round coordinates have evenly spread draws" {
+  draws = draws_of(List.filled_by(5000, i => level(F64(i))))
+  tenth = F64(each(0..10))
+  expect 430 < draws.count(draw => tenth <= draw * 10.0 < tenth + 1.0) < 570
+}
+
 test "a heavy partner is always kept, and doesn't crowd out the rest" {
   heavy = each(0, 1, 500, 999)
   var partners = crowd(1000)
   partners[heavy].pull = 1e9
-  kept = sample(partners)
+  kept = sample(partners, draws_of_copies(1000))
   expect kept.has(partners[heavy])
   expect kept
     .filter(partner => partner.link != heavy)
@@ -29,8 +41,8 @@ test "a heavy partner is always kept, and doesn't crowd out the rest" {
 }
 
 test "a link uses all of 96 partners, and a sample of any more" {
-  line = Strand(Point.zero(), Point { x: 1.0, y: 0.0 }, 1.0, [], 1.5)
-  expect partners_of(96, List.filled(97, line), 0.6) == crowd(96)
-  expect partners_of(97, List.filled(98, line), 0.6) == sample(crowd(97))
-  expect sample(crowd(97)) != crowd(97)
+  draws = draws_of_copies(98)
+  expect partners_of(96, List.filled(97, level(0.0)), draws[..97], 0.6) == crowd(96)
+  expect partners_of(97, List.filled(98, level(0.0)), draws, 0.6) == sample(crowd(97), draws)
+  expect sample(crowd(97), draws) != crowd(97)
 }

@@ -53,8 +53,8 @@ test "the heaviest link leads its bundle" {
 }
 
 test "a link between two bundles joins the one that it runs with for longer" {
-  behind = Stroke { from: at(-50.0, -0.9), to: at(50.0, -0.9) }
-  strokes = [behind, behind, eastward(0.9), eastward(0.0)]
+  behind = Stroke { from: at(-50.0, -0.9), to: at(50.0, -0.9), weight: 3.0 }
+  strokes = [behind, behind, eastward(0.9, 2.0), eastward(0.0)]
   expect draw(strokes, Options { strength: 0.0 }).bundles == [[0, 1], [2, 3]]
 }
 
@@ -74,8 +74,8 @@ test "links that turn back to get around a wall, and then run together, are a bu
 }
 
 test "a link and its copy share a bundle, even if a closer leader comes between them" {
-  behind = Stroke { from: at(-50.0, -0.9), to: at(50.0, -0.9) }
-  strokes = [behind, eastward(0.0), eastward(0.9), each(eastward(0.0), westward(0.0))]
+  behind = Stroke { from: at(-50.0, -0.9), to: at(50.0, -0.9), weight: 4.0 }
+  strokes = [behind, eastward(0.0, 3.0), eastward(0.9, 2.0), each(eastward(0.0), westward(0.0))]
   curves = draw(strokes, Options { strength: 0.0 }).curves
   expect curves[1].bundle is not none and curves[1].bundle == curves[3].bundle
 }

@@ -171,3 +171,13 @@ test "that also holds in a crowd, wherever the link lies" {
   from = at(each(-5.0, 6.0, 96.0), 6.0)
   expect_stray_to_change_nothing(crowd_with_copies(seed), from, from + at(0.1, 0.0), seed)
 }
+
+test "a pair of links elsewhere changes nothing for a crowd" {
+  set_time_limit(120s)
+  network = crowd_with_copies(0)
+  (from, to) = (at(-900.0, 0.0), at(-800.0, 0.0))
+  curves = inserted(inserted(network, 0, from, to), 0, from, to).draw().curves
+  is_same =
+    curves[2..].map(curve => curve.points) == network.draw().curves.map(curve => curve.points)
+  expect is_same
+}

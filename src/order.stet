@@ -1,0 +1,72 @@
+// Puts the links in an order of their own, so that the caller's order can't change the picture.
+//
+// Sums round by the order of their terms, ties go to the earlier link, and the ink depends on what
+// was drawn first. So the work is all done on sorted links, and only its result is put back.
+
+import ./geometry { Point }
+import ./membership { times_listed }
+
+// A link, apart from how it and its points are numbered.
+pub data Span { from: Point, to: Point, weight: F64 }
+
+// Only exact copies have the same key. Between the same places the heaviest link comes first, so
+// that one of weight 0 doesn't change the draws of the rest.
+fn Span.key(self) -> (u64, u64, u64, u64, u64) {
+  (
+    @from.x.ordered_bits(),
+    @from.y.ordered_bits(),
+    @to.x.ordered_bits(),
+    @to.y.ordered_bits(),
+    (-@weight).ordered_bits(),
+  )
+}
+
+// A link's position is its place in the caller's list, and its rank is its place in the sorted one.
+pub type Order { pub readonly positions: List<Int>, pub readonly ranks: List<Int> }
+  claim @ranks.size == @positions.size
+  claim every rank, position in @positions {
+    0 <= position < @ranks.size and @ranks[position] == rank
+  }
+  claim every position, rank in @ranks {
+    0 <= rank < @positions.size and @positions[rank] == position
+  }
+
+pub fn Order.new(spans: [Span]) -> Order {
+  claim result.positions.size == spans.size
+
+  positions = List.filled_by(spans.size, i => i).sorted_by(i => spans[i].key())
+  var ranks = List.filled(spans.size, 0)
+  for rank, position in positions { ranks[position] = rank }
+  Order { positions, ranks }
+}
+
+pub fn Order.sorted(self, spans: [Span]) -> List<Span> {
+  proved require spans.size == @positions.size
+
+  @positions.map(position => spans[position])
+}
+
+// Turns groups of ranks into groups of positions. Each is in order, as are their first positions.
+pub fn Order.relisted(self, groups: [List<Int>]) -> List<List<Int>> {
+  in_order(groups.map(ranks => ranks.map(rank => @positions[rank])))
+}
+
+fn in_order(take bundles: List<List<Int>>) -> List<List<Int>> {
+  proved require every links in bundles { links.size >= 2 }
+
+  claim every links in result {
+    any unsorted in old bundles { is_permutation(links, unsorted) }
+  }
+
+  claim every link: Int {
+    times_listed(link, result) == times_listed(link, old bundles)
+  }
+
+  for at in 0..bundles.size {
+    invariant bundles.size == (old bundles).size
+
+    bundles[at].sort()
+  }
+
+  bundles.sorted_by(links => links[0])
+}
