@@ -1,6 +1,7 @@
 import bundling { Options }
 import math { pi }
 import random
+import ./audit
 import ./helpers { Stroke, at, bent_wall, draw, eastward, height_at_middle, westward }
 
 test "two compatible links meet halfway, whichever way they run" {
@@ -18,6 +19,24 @@ test "a link of no weight follows others, and attracts none" {
   curves = draw([eastward(0.0), eastward(10.0, 0.0)]).curves
   expect curves[0].points.size == 2
   expect height_at_middle(curves[1]).is_near(0.0, 0.01)
+}
+
+test "a link of little or no weight stays where it is, if its partner is beyond the strength" {
+  strokes = [eastward(0.0), eastward(20.0, each(0.0, 1e-30))]
+  drawing = draw(strokes, Options { strength: each(0.001, 0.1) })
+  expect drawing.bundles.is_empty()
+  for i, curve in drawing.curves {
+    expect curve.points.all(point => point.y.is_near(strokes[i].from.y, 1e-9))
+    expect curve.length().is_near(100.0, 1e-9)
+  }
+}
+
+test "a link of no weight follows a partner that's within the strength times its length" {
+  drawing = draw([eastward(0.0), eastward(20.0, 0.0)], Options { strength: each(0.201, 0.6) })
+  expect drawing.curves[0].points == [at(0.0, 0.0), at(100.0, 0.0)]
+  path = drawing.curves[1].points
+  expect audit.gap(path[path.size / 2], at(50.0, 0.0)) < 1.0
+  expect drawing.bundles == [[0, 1]]
 }
 
 test "more strength gathers links from farther away" {
