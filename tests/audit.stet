@@ -33,6 +33,7 @@ pub type Rule =
   | within_detour
   | true_length
   | lone_link_straight
+  | attracted_from_near
   | clear_of_circles
   | blocked_by_circle
   | blocked_only_without_a_way
@@ -69,6 +70,14 @@ fn check_curve(network: Network, drawing: Drawing, link: Int) fails Rule {
   has_obstacle = enters_any([from, to], obstacles)
   if path.size > 2 and not has_obstacle and not may_have_partner(network, link) {
     fail :lone_link_straight
+  }
+
+  // Circles move a link too, so this is only judged where none is near enough to matter.
+  max_move = network.options.strength * gap(from, to) + network.options.lane_gap / 2.0
+  rounding = 1e-9 * (gap(from, to) + from.length() / 1000.0)
+  if not obstacles.any(circle => comes_within([from, to], circle.center, circle.radius + max_move))
+      and path.any(point => gap_to_segment(point, from, to) > max_move + rounding) {
+    fail :attracted_from_near
   }
 
   if curve.is_blocked {

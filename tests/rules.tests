@@ -79,6 +79,26 @@ test "links that end inside circles keep the rules" (seed: Int) {
   expect audit.check(network, network.draw()) succeeds
 }
 
+// The links fan out from one place or lie in a row, so a light one can be led away bit by bit: by
+// a partner that it only meets at one end, or by one that's itself on the move.
+test "links of very different weights keep the rules at any strength" (seed: Int) {
+  var rng = random.new(seed)
+  spread = pick(edit rng, [0.0, 40.0])
+  points = List.filled_by(10, i => {
+    if i % 2 == 0 { at(0.0, rng.float() * spread) } else { at(100.0, rng.float() * 40.0) }
+  })
+
+  links = List.filled_by(rng.between(2, 5), i => Link {
+    from: 2 * i,
+    to: 2 * i + 1,
+    weight: pick(edit rng, [0.0, 0.0, 1e-30, 1.0, 1e6, 1e100]),
+  })
+
+  options = Options { strength: pick(edit rng, [0.001, 0.03, 0.1, 0.2, 0.3]) }
+  network = Network { points, links, options }
+  expect audit.check(network, network.draw()) succeeds
+}
+
 test "a network in which every link is given twice keeps the rules" (seed: Int) {
   set_time_limit(120s)
   var rng = random.new(seed)
