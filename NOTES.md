@@ -7,8 +7,6 @@
 - **Should lanes part opposite links that haven't gathered?** Each link moves right from wherever it
   is. So at strength 0, two that lie a lane gap apart, each on its left, are moved onto each other.
   Preventing that would take a push between opposite links, even at strength 0.
-- **Should a link of weight 0 heed the strength?** Nothing holds it back, so at any strength
-  above 0 it goes all the way to its partners. It could be given a small weight instead.
 
 ## Rules that must always hold
 1. My endpoints never move.
@@ -39,7 +37,11 @@
   timestamps should first be moved near 0.
 - The third of the way that bundled links share is measured cautiously, so two that only just reach
   it may not be reported as a bundle.
-- A link of weight 0 follows others and attracts none. Weights don't count toward the ink.
+- Whatever the weights, no part of a link is attracted from farther away than the strength times
+  that link's straight length. That's measured both from where the part is and from the path that
+  the link would take alone, so a partner can't lead it farther off bit by bit.
+- A link of weight 0 follows partners within that distance, and attracts none. Weights don't count
+  toward the ink.
 - The ink's grid covers the whole drawing, so one very long link can hide what the rest save.
 - A link from a point to itself, or shorter than 1e-100, is compatible with nothing.
 - `score` doesn't check its points. For ones that `bundle` would refuse, it can return NaN.

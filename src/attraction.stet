@@ -54,7 +54,8 @@ pub fn attract(strands: [Strand], partners: [List<Partner>], strength: F64) -> L
 
       strand = strands[i]
       var path = geometry.resample(paths[i], segments)
-      pull(edit path, strand.weight, partners[i], paths, reach * strand.line.length)
+      length = strand.line.length
+      pull(edit path, strand, partners[i], paths, reach * length, strength * length)
 
       // Smoothing reaches farther when segments are long, so a coarse path needs less of it.
       geometry.smooth(edit path, stiffness * (F64(segments) / 32.0).powi(2))
@@ -65,12 +66,16 @@ pub fn attract(strands: [Strand], partners: [List<Partner>], strength: F64) -> L
   paths
 }
 
+// A partner's pull fades beyond `reach`, but that alone doesn't hold back a light link. So there's
+// none from beyond `limit`. That's measured from a point's home on the link's route too, or else a
+// partner could lead it away a little in each round.
 fn pull(
   edit path: [Point],
-  own_weight: F64,
+  strand: Strand,
   partners: [Partner],
   paths: [List<Point>],
   reach: F64,
+  limit: F64,
 ) {
   require path.size >= 2
   proved require every partner in partners {
@@ -80,14 +85,21 @@ fn pull(
   claim never panics
   claim joins(path, old path[0], old path[path.size - 1])
 
-  var moves = List.filled(path.size, Point.zero()), weights = List.filled(path.size, own_weight)
+  var moves = List.filled(path.size, Point.zero()), weights = List.filled(path.size, strand.weight)
+  homes = path.map(point => geometry.nearest_on_path(point, strand.route))
   stride = geometry.path_length(path) / F64(path.size - 1)
   for partner in partners {
     other = paths[partner.link]
     var walk = Walk {}
     for step in 1..path.size - 1 {
       k = if partner.is_opposite { path.size - 1 - step } else { step }
-      offset = walk.nearest_ahead(path[k], other, stride) - path[k]
+      target = walk.nearest_ahead(path[k], other, stride)
+      offset = target - path[k]
+      if offset.length_squared() > limit * limit
+          or (target - homes[k]).length_squared() > limit * limit {
+        continue
+      }
+
       closeness = reach * reach / (reach * reach + offset.length_squared())
       weight = partner.pull * closeness * closeness * closeness
       moves[k] += offset * weight

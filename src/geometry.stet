@@ -27,6 +27,18 @@ pub fn nearest_on_segment(point: Point, a: Point, b: Point) -> Point {
   if along <= 0.0 { a } else if along >= full { b } else { a.mix(b, along / full) }
 }
 
+pub fn nearest_on_path(point: Point, path: [Point]) -> Point {
+  require path.size >= 2
+
+  var nearest = path[0]
+  for i in 1..path.size {
+    other = nearest_on_segment(point, path[i - 1], path[i])
+    if (other - point).length_squared() < (nearest - point).length_squared() { nearest = other }
+  }
+
+  nearest
+}
+
 // How far along a path its nearest points have got, and how near the last one was.
 pub data Walk { segment: Int = 0, gap_squared: F64 = F64.infinity() }
 

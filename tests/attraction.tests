@@ -1,4 +1,4 @@
-import bundling { Options }
+import bundling { Circle, Options }
 import math { pi }
 import random
 import ./audit
@@ -37,6 +37,22 @@ test "a link of no weight follows a partner that's within the strength times its
   path = drawing.curves[1].points
   expect audit.gap(path[path.size / 2], at(50.0, 0.0)) < 1.0
   expect drawing.bundles == [[0, 1]]
+}
+
+test "a link of no weight is only attracted where a partner that fans out from it is near" {
+  fan = Stroke { from: at(0.0, 0.0), to: at(100.0, 40.0) }
+  path = draw([eastward(0.0, 0.0), fan], Options { strength: 0.1 }).curves[0].points
+  expect path.any(point => point.y > 7.0) and path.all(point => point.y <= 10.0)
+}
+
+test "around a circle, a link of no weight follows a partner that's near its way around" {
+  circle = Circle { center: at(50.0, -1.0), radius: 21.0 }
+  strokes = [eastward(0.0, 0.0), eastward(25.0)]
+  heights = [0.04, 0.08].map(strength => {
+    height_at_middle(draw(strokes, Options { strength }, [circle]).curves[0])
+  })
+
+  expect heights[0].is_near(20.0, 0.1) and heights[1].is_near(25.0, 0.5)
 }
 
 test "more strength gathers links from farther away" {

@@ -181,3 +181,13 @@ test "a pair of links elsewhere changes nothing for a crowd" {
     curves[2..].map(curve => curve.points) == network.draw().curves.map(curve => curve.points)
   expect is_same
 }
+
+test "links of no weight change no curve of a crowd" {
+  set_time_limit(120s)
+  network = Network { ..crowd_with_copies(0), options: Options {} }
+  weightless = network.links[..20].map(link => Link { ..link, weight: 0.0 })
+  curves = Network { ..network, links: weightless + network.links }.draw().curves
+  is_same =
+    curves[20..].map(curve => curve.points) == network.draw().curves.map(curve => curve.points)
+  expect is_same
+}
