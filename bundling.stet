@@ -162,31 +162,28 @@ pub fn bundle(
   order = Order(spans)
   strands = strands_of(order.sorted(spans), circles, options.max_detour)
   prove every i, link in links {
+    identical(
+      strands[order.ranks[i]],
+      Strand(points[link.from], points[link.to], link.weight, circles, options.max_detour),
+    )
+  }
+
+  prove every i, link in links {
     identical(strands[order.ranks[i]].line, line_of(link, points))
   }
 
+  prove every rank, strand in strands {
+    identical(strand.line, line_of(links[order.positions[rank]], points))
+  }
+
+  prove every i in 0..links.size {
+    if not has_partner(i, points, links, options.min_score) {
+      is_alone(order.ranks[i], strands, options.min_score)
+    }
+  }
+
   paths = bend(strands, circles, options)
-  has_lanes = options.lane_gap > 0.0
-  groups = Tracks(strands, paths, options.min_score).bundles(has_lanes)
-  prove every members in groups {
-    every a in members {
-      any b in members {
-        a != b
-          and (are_compatible(strands[a], strands[b], options.min_score)
-            or are_compatible(strands[b], strands[a], options.min_score))
-      }
-    }
-  }
-
-  prove if has_lanes {
-    every members in groups {
-      every a in members {
-        every b in members { a == b or not strands[a].line.opposes(strands[b].line) }
-      }
-    }
-  }
-
-  bundles = order.relisted(groups)
+  bundles = bundles_of(strands, paths, order, options)
   Drawing {
     curves: curves_of(strands, paths, order.ranks, bundles),
     bundles,
@@ -198,6 +195,53 @@ fn strands_of(spans: [Span], circles: [Circle], max_detour: F64) -> List<Strand>
   claim never panics
 
   parallel.map(spans, span => Strand(span.from, span.to, span.weight, circles, max_detour))
+}
+
+// The strands and paths go by rank, and the result by position.
+fn bundles_of(
+  strands: [Strand],
+  paths: [List<Point>],
+  order: Order,
+  options: Options,
+) -> List<List<Int>> {
+  proved require paths.size == strands.size, order.ranks.size == strands.size
+  proved require every path in paths { path.size >= 2 }
+
+  claim never panics
+  claim terminates
+  claim every link: Int { membership.times_listed(link, result) <= 1 }
+  claim every members in result {
+    members.size >= 2 and every link in members { 0 <= link < strands.size }
+  }
+
+  claim every members in result {
+    every a in members {
+      any b in members {
+        a != b and are_paired(strands[order.ranks[a]], strands[order.ranks[b]], options.min_score)
+      }
+    }
+  }
+
+  claim if options.lane_gap > 0.0 {
+    every members in result {
+      every a in members {
+        every b in members {
+          a == b or not strands[order.ranks[a]].line.opposes(strands[order.ranks[b]].line)
+        }
+      }
+    }
+  }
+
+  groups = Tracks(strands, paths, options.min_score).bundles(options.lane_gap > 0.0)
+  prove every members in groups {
+    every a in members {
+      any b in members {
+        a != b and are_paired(strands[a], strands[b], options.min_score)
+      }
+    }
+  }
+
+  order.relisted(groups)
 }
 
 // The strands and paths go by rank, and the bundles and the result by position.
@@ -277,4 +321,8 @@ spec fn line_of(link: Link, points: [Point]) -> Line { Line(points[link.from], p
 spec fn are_partners(a: Link, b: Link, points: [Point], min_score: F64) -> Bool {
   (first, second) = ((points[a.from], points[a.to]), (points[b.from], points[b.to]))
   score(first, second) >= min_score or score(second, first) >= min_score
+}
+
+spec fn are_paired(a: Strand, b: Strand, min_score: F64) -> Bool {
+  are_compatible(a, b, min_score) or are_compatible(b, a, min_score)
 }

@@ -78,6 +78,7 @@ fn pull(
   limit: F64,
 ) {
   require path.size >= 2
+  proved require strand.route.size >= 2
   proved require every partner in partners {
     partner.link < paths.size and paths[partner.link].size >= 2
   }

@@ -46,9 +46,35 @@ pub fn Order.sorted(self, spans: [Span]) -> List<Span> {
   @positions.map(position => spans[position])
 }
 
+fn Order.positions_of(self, ranks: [Int]) -> List<Int> {
+  proved require every rank in ranks { 0 <= rank < @positions.size }
+
+  claim result.size == ranks.size and @are_same_links(result, ranks)
+  claim every link: Int { result.count_of(link) == ranks.count_of(@rank_of(link)) }
+
+  ranks.map(rank => @positions[rank])
+}
+
 // Turns groups of ranks into groups of positions. Each is in order, as are their first positions.
 pub fn Order.relisted(self, groups: [List<Int>]) -> List<List<Int>> {
-  in_order(groups.map(ranks => ranks.map(rank => @positions[rank])))
+  proved require every ranks in groups {
+    ranks.size >= 2 and every rank in ranks { 0 <= rank < @positions.size }
+  }
+
+  proved require every rank: Int { times_listed(rank, groups) <= 1 }
+
+  claim never panics
+  claim every link: Int { times_listed(link, result) <= 1 }
+  claim every links in result {
+    links.size >= 2 and any ranks in groups { @are_same_links(links, ranks) }
+  }
+
+  moved = groups.map(ranks => @positions_of(ranks))
+  prove every link: Int {
+    times_listed(link, moved) == times_listed(@rank_of(link), groups)
+  }
+
+  in_order(moved)
 }
 
 fn in_order(take bundles: List<List<Int>>) -> List<List<Int>> {
@@ -69,4 +95,13 @@ fn in_order(take bundles: List<List<Int>>) -> List<List<Int>> {
   }
 
   bundles.sorted_by(links => links[0])
+}
+
+spec fn Order.rank_of(self, position: Int) -> Int { @ranks.get(position) else -1 }
+
+pub spec fn Order.are_same_links(self, positions: [Int], ranks: [Int]) -> Bool {
+  (every link in positions { 0 <= link < @ranks.size and ranks.has(@ranks[link]) })
+    and every rank in ranks {
+      0 <= rank < @positions.size and positions.has(@positions[rank])
+    }
 }
