@@ -84,6 +84,8 @@ works as it says:
   exactly if that bundle lists its link.
 - Each member of a bundle scores `min_score` with another member.
 - With lanes, no two links in a bundle run in opposite directions.
+- Reordering the links or renumbering the points gives each link exactly the same curve and
+  companions, and gives the same ink. Only exact copies may trade places.
 
 **Where the proofs stop.** The measures in those rules are only tested, against separate versions:
 length, score, whether two links are opposite, and whether a circle obstructs a path. That the

@@ -2,6 +2,8 @@
 
 pub module
 
+part src/proofs/bundling
+
 import parallel
 import ./src/attraction
 import ./src/obstacle { is_clear }
@@ -10,8 +12,8 @@ import ./src/geometry { distance, joins }
 import ./src/ink
 import ./src/input
 import ./src/lanes
-import ./src/membership { Tracks }
-import ./src/order { Order, Span }
+import ./src/membership { Tracks, are_together }
+import ./src/order { Order, Span, sorts_alike }
 import ./src/partners { are_compatible, draws_of, is_alone, partners_of }
 import ./src/strand { Strand, way_around }
 
@@ -157,8 +159,7 @@ pub fn bundle(
   input.check_network(points, links, circles)
   input.check_options(options)
 
-  spans =
-    links.map(link => Span { from: points[link.from], to: points[link.to], weight: link.weight })
+  spans = spans_of(points, links)
   order = Order(spans)
   strands = strands_of(order.sorted(spans), circles, options.max_detour)
   prove every i, link in links {
@@ -191,6 +192,12 @@ pub fn bundle(
   }
 }
 
+fn spans_of(points: [Point], links: [Link]) -> List<Span> {
+  proved require every link in links { 0 <= link.from < points.size and 0 <= link.to < points.size }
+
+  links.map(link => Span { from: points[link.from], to: points[link.to], weight: link.weight })
+}
+
 fn strands_of(spans: [Span], circles: [Circle], max_detour: F64) -> List<Strand> {
   claim never panics
 
@@ -210,6 +217,16 @@ fn bundles_of(
   claim never panics
   claim terminates
   claim every link: Int { membership.times_listed(link, result) <= 1 }
+  claim every a in 0..strands.size {
+    every b in 0..strands.size {
+      are_together(a, b, result) == are_together(
+        order.ranks[a],
+        order.ranks[b],
+        Tracks(strands, paths, options.min_score).bundles(options.lane_gap > 0.0),
+      )
+    }
+  }
+
   claim every members in result {
     members.size >= 2 and every link in members { 0 <= link < strands.size }
   }

@@ -250,6 +250,10 @@ pub spec fn times_listed(link: Int, groups: [List<Int>]) -> Int {
   groups.sum(group => group.count_of(link))
 }
 
+pub spec fn are_together(a: Int, b: Int, groups: [List<Int>]) -> Bool {
+  any group in groups { group.has(a) and group.has(b) }
+}
+
 // Whether one link was found to run with another.
 spec fn Tracks.follows(self, a: Int, b: Int) -> Bool {
   0 <= a < @strands.size

@@ -4,7 +4,7 @@
 // was drawn first. So the work is all done on sorted links, and only its result is put back.
 
 import ./geometry { Point }
-import ./membership { times_listed }
+import ./membership { are_together, times_listed }
 
 // A link, apart from how it and its points are numbered.
 pub data Span { from: Point, to: Point, weight: F64 }
@@ -33,10 +33,15 @@ pub type Order { pub readonly positions: List<Int>, pub readonly ranks: List<Int
 
 pub fn Order.new(spans: [Span]) -> Order {
   claim result.positions.size == spans.size
+  claim is_permutation(result.sorted(spans), spans) and result.sorted(spans).sorted(comes_before)
 
   positions = List.filled_by(spans.size, i => i).sorted_by(i => spans[i].key())
   var ranks = List.filled(spans.size, 0)
   for rank, position in positions { ranks[position] = rank }
+  spec all = List.filled_by(spans.size, i => i)
+  prove is_permutation(positions, all)
+  prove identical(all.map(i => spans[i]), spans)
+  proof permutation_map(positions, all, i => spans[i])
   Order { positions, ranks }
 }
 
@@ -69,6 +74,12 @@ pub fn Order.relisted(self, groups: [List<Int>]) -> List<List<Int>> {
     links.size >= 2 and any ranks in groups { @are_same_links(links, ranks) }
   }
 
+  claim every a, first in @ranks {
+    every b, second in @ranks {
+      are_together(a, b, result) == are_together(first, second, groups)
+    }
+  }
+
   moved = groups.map(ranks => @positions_of(ranks))
   prove every link: Int {
     times_listed(link, moved) == times_listed(@rank_of(link), groups)
@@ -82,6 +93,12 @@ fn in_order(take bundles: List<List<Int>>) -> List<List<Int>> {
 
   claim every links in result {
     any unsorted in old bundles { is_permutation(links, unsorted) }
+  }
+
+  claim every a: Int {
+    every b: Int {
+      are_together(a, b, result) == are_together(a, b, old bundles)
+    }
   }
 
   claim every link: Int {
@@ -104,4 +121,22 @@ pub spec fn Order.are_same_links(self, positions: [Int], ranks: [Int]) -> Bool {
     and every rank in ranks {
       0 <= rank < @positions.size and positions.has(@positions[rank])
     }
+}
+
+spec fn comes_before(a: Span, b: Span) -> Bool { a.key() < b.key() }
+
+// The same links have just one sorted order, since only exact copies tie.
+pub proof fn sorts_alike(a: [Span], b: [Span]) {
+  require is_permutation(a, b)
+
+  claim identical(Order(a).sorted(a), Order(b).sorted(b))
+
+  prove every x: Span {
+    every y: Span { comes_before(x, y) or comes_before(y, x) or identical(x, y) }
+  }
+
+  first = Order(a).sorted(a)
+  second = Order(b).sorted(b)
+  prove is_permutation(first, second)
+  permutation_sorted(first, second, comes_before)
 }

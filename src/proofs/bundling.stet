@@ -1,0 +1,79 @@
+// Shows that the order of the links, and the numbering of the points, don't change the picture.
+
+part of bundling
+
+// If two networks have the same links in any order, then those can be matched one to one, so that
+// each has the same ends, weight, curve and companions as its match. The ink is the same too.
+pub proof fn order_is_ignored(
+  points: [Point],
+  links: [Link],
+  other_points: [Point],
+  other_links: [Link],
+  circles: [Circle],
+  options: Options,
+) {
+  require input.is_network(points, links, circles),
+    input.is_network(other_points, other_links, circles)
+  require input.are_in_range(options)
+  require is_permutation(spans_of(points, links), spans_of(other_points, other_links))
+
+  spec spans = spans_of(points, links)
+  spec other_spans = spans_of(other_points, other_links)
+  spec drawing = bundle(points, links, circles, options)
+  spec other = bundle(other_points, other_links, circles, options)
+
+  // Links match if they have the same rank. `Order` claims that each link has a rank of its own.
+  spec here = Order(spans).positions
+  spec there = Order(other_spans).positions
+  claim here.size == links.size and there.size == links.size and other_links.size == links.size
+  claim every rank in 0..links.size {
+    identical(spans[here[rank]], other_spans[there[rank]])
+      and identical(drawing.curves[here[rank]].points, other.curves[there[rank]].points)
+      and drawing.curves[here[rank]].is_blocked == other.curves[there[rank]].is_blocked
+  }
+
+  claim every a in 0..links.size {
+    every b in 0..links.size {
+      are_together(here[a], here[b], drawing.bundles)
+        == are_together(there[a], there[b], other.bundles)
+    }
+  }
+
+  claim identical(drawing.ink, other.ink)
+
+  sorts_alike(spans, other_spans)
+  permutation_size(spans, other_spans)
+  goes_by_rank(points, links, circles, options, Order(spans).sorted(spans))
+  goes_by_rank(other_points, other_links, circles, options, Order(spans).sorted(spans))
+}
+
+// All that's drawn is worked out from the sorted links.
+proof fn goes_by_rank(
+  points: [Point],
+  links: [Link],
+  circles: [Circle],
+  options: Options,
+  sorted: [Span],
+) {
+  require input.is_network(points, links, circles), input.are_in_range(options)
+  require identical(sorted, Order(spans_of(points, links)).sorted(spans_of(points, links)))
+
+  spec drawing = bundle(points, links, circles, options)
+  spec positions = Order(spans_of(points, links)).positions
+  spec strands = strands_of(sorted, circles, options.max_detour)
+  spec paths = bend(strands, circles, options)
+  spec groups = Tracks(strands, paths, options.min_score).bundles(options.lane_gap > 0.0)
+  claim every rank in 0..links.size {
+    identical(spans_of(points, links)[positions[rank]], sorted[rank])
+      and identical(drawing.curves[positions[rank]].points, paths[rank])
+      and drawing.curves[positions[rank]].is_blocked == strands[rank].is_blocked
+  }
+
+  claim every a in 0..links.size {
+    every b in 0..links.size {
+      are_together(positions[a], positions[b], drawing.bundles) == are_together(a, b, groups)
+    }
+  }
+
+  claim identical(drawing.ink, ink.estimate(paths))
+}
