@@ -185,6 +185,16 @@ pub fn bundle(
 
   paths = bend(strands, circles, options)
   bundles = bundles_of(strands, paths, order, options)
+
+  // This step only makes the proof of compatible members quicker.
+  prove every a in 0..links.size {
+    every b in 0..links.size {
+      if are_paired(strands[order.ranks[a]], strands[order.ranks[b]], options.min_score) {
+        are_partners(links[a], links[b], points, options.min_score)
+      }
+    }
+  }
+
   Drawing {
     curves: curves_of(strands, paths, order.ranks, bundles),
     bundles,

@@ -134,9 +134,4 @@ pub proof fn sorts_alike(a: [Span], b: [Span]) {
   prove every x: Span {
     every y: Span { comes_before(x, y) or comes_before(y, x) or identical(x, y) }
   }
-
-  first = Order(a).sorted(a)
-  second = Order(b).sorted(b)
-  prove is_permutation(first, second)
-  permutation_sorted(first, second, comes_before)
 }

@@ -42,7 +42,6 @@ pub proof fn order_is_ignored(
   claim identical(drawing.ink, other.ink)
 
   sorts_alike(spans, other_spans)
-  permutation_size(spans, other_spans)
   goes_by_rank(points, links, circles, options, Order(spans).sorted(spans))
   goes_by_rank(other_points, other_links, circles, options, Order(spans).sorted(spans))
 }
