@@ -26,7 +26,7 @@
   companions exactly as they were.
 - The heaviest links lead the bundles. Ties in weight go by the links' coordinates, least first.
 - A curve may touch a circle's rim, and to allow for rounding, dip a millionth of the radius inside.
-  A point on a rim counts as outside. For a margin, pass a larger circle.
+  For a margin, pass a larger circle.
 - A shrunk circle is like any other, so the rules here go by its new radius. A link that ends where
   rings overlap heavily can be shut in by them, and is then blocked.
 - Arcs are drawn as segments, which are up to 0.4% longer, and that counts against the detour limit.

@@ -32,11 +32,9 @@ pub spec fn Circle.misses(self, path: [Point]) -> Bool {
 // ends can't move, so a circle that holds one shrinks until the deeper end is on its rim. A ring
 // around one of the ends shrinks to nothing.
 fn Circle.shrunk_for(self, from: Point, to: Point) -> Circle {
-  if not @holds(from) and not @holds(to) { return self }
-
   nearest = min(distance(@center, from), distance(@center, to))
   is_ring = nearest <= @radius / 100.0
-  Circle { center: @center, radius: if is_ring { 0.0 } else { nearest } }
+  Circle { center: @center, radius: if is_ring { 0.0 } else { min(nearest, @radius) } }
 }
 
 // Whether a link's path goes deeper into the circle than its ends do.

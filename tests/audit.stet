@@ -249,7 +249,7 @@ pub fn obstacles_of(from: Point, to: Point, circles: [Circle]) -> List<Circle> {
   circles.filter_map(circle => {
     nearest = min(gap(circle.center, from), gap(circle.center, to))
     if nearest * 100.0 <= circle.radius { return none }
-    if nearest < inner_radius(circle) { Circle { ..circle, radius: nearest } } else { circle }
+    Circle { ..circle, radius: min(nearest, circle.radius) }
   })
 }
 

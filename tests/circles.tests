@@ -76,6 +76,15 @@ test "neither attraction nor lanes take a link deeper into a circle than its sta
   expect keeps_away(curves[1], lake.center, 18.0.hypot(4.0))
 }
 
+// A generated case. The step out to the lake's rim went into the pond, which had shrunk to the end.
+test "a link that starts a hair inside one circle, and well inside another, isn't blocked" {
+  stroke = Stroke { from: at(19.9, 42.2), to: at(33.7, 4.0) }
+  center = at(48.0, 33.9)
+  lake = Circle { center, radius: audit.gap(center, stroke.from) / 0.9999995 }
+  pond = Circle { center: at(15.8, 46.7), radius: 32.0 }
+  expect not draw([stroke], Options {}, [lake, pond]).curves[0].is_blocked
+}
+
 fn is_blocked(circles: [Circle], max_detour: F64) -> Bool {
   draw([eastward(0.0)], Options { max_detour }, circles).curves[0].is_blocked
 }
