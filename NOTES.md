@@ -1,12 +1,7 @@
 # Notes
 
 ## Open questions
-- **What if a link can't get around the circles within its detour limit?** SPEC.md makes the limit
-  a rule, and says that every link comes back. So the limit wins: the link is left straight and
-  marked as blocked, and the call succeeds.
-- **Should lanes part opposite links that haven't gathered?** Each link moves right from wherever it
-  is. So at strength 0, two that lie a lane gap apart, each on its left, are moved onto each other.
-  Preventing that would take a push between opposite links, even at strength 0.
+None.
 
 ## Rules that must always hold
 1. My endpoints never move.
@@ -24,14 +19,15 @@
 - The same input gives the same drawing, on any number of cores.
 - Adding or removing a link that's compatible with no other leaves every other link's curve and
   companions exactly as they were.
-- The heaviest links lead the bundles. Ties in weight go by the links' coordinates, least first.
+- The heaviest links lead the bundles. Ties in weight go to the start with the least x, then y.
 - A curve may touch a circle's rim, and to allow for rounding, dip a millionth of the radius inside.
   For a margin, pass a larger circle.
-- A shrunk circle is like any other, so the rules here go by its new radius. A link that ends where
-  rings overlap heavily can be shut in by them, and is then blocked.
+- A circle that's shrunk to a link's end is like any other, so these rules go by its new radius.
+  A link that ends where rings overlap heavily can be shut in by them, and is then blocked.
 - Arcs are drawn as segments, which are up to 0.4% longer, and that counts against the detour limit.
 - Links go around circles even at strength 0, so the ink saved can be negative.
-- A blocked link is straight, attracts no others, and is in no bundle.
+- The detour limit wins over circles: a link that can't get around within it is straight and
+  blocked, and the call succeeds. A blocked link attracts no others, and is in no bundle.
 - A circle whose radius is under about a ten-billionth of its coordinates can block a link that had
   room to go around it, or keep a link from bending toward its partners. Coordinates as large as
   timestamps should first be moved near 0.

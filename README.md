@@ -49,7 +49,12 @@ demo/main.stet draws 2000 trips between towns, around three lakes, with a color 
 `bundling.score((a, b), (c, d))` scores two links from 0 to 1. It multiplies the squared cosine of
 their angle, the ratio of their lengths, and their nearness, which is their mean length divided by
 that plus the distance between their middles. Compatible links are then split into up to 32
-segments, and attract each other for 32 rounds. A heavier link pulls harder and moves less.
+segments, and attract each other for 32 rounds. A heavier link pulls harder and moves less. But
+whatever the weights, no part of a link is attracted from farther away than `strength` times that
+link's straight length.
+
+Lanes move each link to its right from wherever it is. So at low strength they can bring together
+two opposite links that haven't gathered.
 
 `bundle` fails with a `Problem` if a link names a missing point, an option is out of range, a weight
 or a radius is negative, or a number is NaN or beyond 1e100.
@@ -61,15 +66,17 @@ or a radius is negative, or a number is NaN or beyond 1e100.
   center, for that link alone, until the deeper end is on its rim. If an end is within a hundredth
   of the radius from the center, the circle doesn't apply to that link. So a ring around each point
   keeps only the other links off it.
-- **`bundles`** lists the links in each bundle. Each member runs beside a compatible member for at
-  least a third of the shorter one's way, no farther from it than 1% of that one's length.
+- **`bundles`** lists the links in each bundle, ordered by their positions. Each member runs beside
+  a compatible member for at least a third of the shorter one's way, no farther from it than 1% of
+  that one's length.
 - **`ink`** has the length of visible line with `straight` links and with the `curved` ones, where
   overlaps count once. It's estimated on a grid 1000 cells across, and lines overlap if they share a
   cell or are within half a cell. `ink.saved()` is the fraction saved.
 
 On four cores, 5000 links take about a second, and 2 to 8 seconds among hundreds of circles
-(test/large.stet). Among thousands they take 10 to 30, and longer the more the circles crowd. Every
-pair is scored, so far larger networks take time by the square.
+(test/large.stet), or 17 if some end inside a long wall of them. Among thousands they take 10 to 30,
+and longer the more the circles crowd. Every pair is scored, so far larger networks take time by the
+square.
 
 ## What's proved
 These hold for every call of `bundle`, given enough memory and time, and that Stet's own library
@@ -88,16 +95,19 @@ works as it says:
   companions, and gives the same ink. Only exact copies may trade places.
 
 **Where the proofs stop.** The measures in those rules are only tested, against separate versions:
-length, score, whether two links are opposite, and whether a circle obstructs a path. That the
-search finds a way around when there is one is only tested, against a plain search. The rules on
-bundles would also hold if there were none, so that bundles do form is only tested too.
+length, score, whether two links are opposite, how far a circle is shrunk, and whether it obstructs
+a path. That the search finds a way around when there is one is only tested, against a plain search.
+The rules on bundles would also hold if there were none, so that bundles do form is only tested too.
 
 **Checked on every call:** each route and each bent path is tested against every circle, and one
 that fails isn't used. So a curve is marked as blocked exactly if it enters a circle, as shrunk for
-that link. The shrinking is only tested. A link also joins a bundle only after it's measured against a member.
+that link. A link also joins a bundle only after it's measured against a member.
 
 **Only tested:**
 - that links gather, and that the members of a bundle run together for a third of the way
+- that no link is attracted from beyond `strength` times its length, and that one of weight 0
+  attracts none
+- that adding a link which is compatible with no other changes nothing for the rest
 - that links which run together are bundled, and that copies of a link share a bundle
 - that curves are smooth. The tests hold pairs of links to turns of 21 degrees, and small networks
   to 35. No limit is promised, and a crowd has sharper corners. Among many circles, a few curves
@@ -106,4 +116,4 @@ that link. The shrinking is only tested. A link also joins a bundle only after i
 - that the same input gives the same drawing, in separate runs and on 1, 3 or 8 cores
 
 tests/audit.stet checks drawings against the rules, with measures of its own. It's run on generated
-networks, on crowds whose partners are sampled, and on the seven networks of 5000 links.
+networks, on crowds whose partners are sampled, and on the eight networks of 5000 links.

@@ -10,7 +10,7 @@ const max_magnitude = 1e100
 pub data Link { from: Int, to: Int, weight: F64 = 1.0 }
 
 pub data Options {
-  // From 0, where links don't attract each other, to 1, where they do from farthest away.
+  // From 0 to 1. No link is attracted from farther away than this multiple of its straight length.
   strength: F64 = 0.6,
   // No curve is longer than this multiple of its straight length. It's 1 or more.
   max_detour: F64 = 1.5,
