@@ -75,4 +75,10 @@ proof fn goes_by_rank(
   }
 
   claim identical(drawing.ink, ink.estimate(paths))
+
+  // This step only makes the proof quicker.
+  prove every link, rank in Order(spans_of(points, links)).ranks {
+    identical(drawing.curves[link].points, paths[rank])
+      and drawing.curves[link].is_blocked == strands[rank].is_blocked
+  }
 }
