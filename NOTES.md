@@ -12,8 +12,11 @@ None.
    circle that's centered on one of its ends, to within a hundredth of the radius, is exempt.
 6. When I ask for lanes, links that run in opposite directions never share a bundle.
 7. The order in which I list my links, or number my points, doesn't change the picture: each link
-   has exactly the same curve and companions, and the ink is the same. Only exact copies, with the
-   same start, end and weight, may trade places.
+   has exactly the same curve and companions, and the ink, the stretches and their totals are the
+   same. Only exact copies, with the same start, end and weight, may trade places.
+8. No traffic is lost or counted twice: each link's way is unbroken from its start to its end, and
+   each stretch lists and totals exactly the links whose ways take it.
+9. No way exceeds its detour limit, or enters a circle that its curve must keep out of.
 
 ## Other rules that a user would notice
 - The same input gives the same drawing, on any number of cores.
@@ -41,8 +44,9 @@ None.
 - The ink's grid covers the whole drawing, so one very long link can hide what the rest save.
 - A link from a point to itself, or shorter than 1e-100, is compatible with nothing.
 - `score` doesn't check its points. For ones that `bundle` would refuse, it can return NaN.
-- A link with more than 96 partners is attracted by a sample of about that many. The sample goes by
-  the partners' exact coordinates, so a crowd that's moved or rescaled can gather in other places.
+- A link with more than 96 partners is attracted by a sample of about that many.
+- Moving a network, or scaling it along with its circles and lane gap, changes its curves only by
+  rounding, unless that tips a tie.
 - Two links are opposite if their directions are more than a right angle apart.
 - With lanes, each link that meets a compatible one keeps to its right when y points up, which is
   its left on a screen. Lanes narrow toward their ends, to half the gap beside a circle, and to
@@ -50,3 +54,10 @@ None.
 - Compatible links that already lie along each other are bundled, even at strength 0. A link is in
   just one bundle, so two that run together may each be put with others. But links between the same
   two places share a bundle if they're drawn as one line, unless lanes part them.
+- Asking for a flow map doesn't change the curves, the bundles or the ink.
+- Links share a stretch where their curves run alongside each other, and not where they merely
+  cross. A stretch ends only where a link starts, ends, joins or leaves.
+- No point of a way is farther than the merge distance from its link's curve.
+- A link that's blocked, or compatible with no other, has its whole curve as one stretch, and the
+  other stretches are as they'd be without it.
+- With lanes, every stretch is one-way.
