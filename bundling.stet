@@ -314,7 +314,7 @@ fn bend(strands: [Strand], circles: [Circle], options: Options) -> List<List<Poi
     if is_alone(i, strands, options.min_score) { identical(result[i], strand.route) }
   }
 
-  draws = draws_of(strands)
+  draws = draws_of(strands, options.min_score)
   partners =
     parallel.filled_by(strands.size, i => partners_of(i, strands, draws, options.min_score))
   var paths = attraction.attract(strands, partners, options.strength)

@@ -10,6 +10,10 @@ const sample_size = 96
 // The multiples of this number, without their whole parts, spread evenly from 0 to 1.
 const golden_ratio = 1.618033988749895
 
+// Draws go by ratios that are rounded this finely, which hides the errors of moving or scaling. It
+// isn't a round number, so that round coordinates don't fall on the edge between two steps.
+const steps_per_unit = 10_000.0 * golden_ratio
+
 // Another link that attracts this one. It's opposite if it runs the other way.
 pub data Partner { link: Size, pull: F64, is_opposite: Bool }
 
@@ -26,29 +30,56 @@ pub spec fn is_alone(link: Int, strands: [Strand], min_score: F64) -> Bool {
 }
 
 // Returns a number from 0 to 1 for each link, which decides the samples that it's in. It comes from
-// where the link lies, so adding a link elsewhere doesn't change it. Links between the same places
-// have to be next to each other, and theirs are spread evenly, or a sample would keep all or none.
-pub fn draws_of(strands: [Strand]) -> List<F64> {
+// the link's direction, and from where it lies beside the first of its parallel partners. So moving
+// or scaling the network doesn't change it, and adding a link seldom does. The draws of links that
+// lie in the same place are spread evenly, or a sample would keep all or none.
+pub fn draws_of(strands: [Strand], min_score: F64) -> List<F64> {
   claim result.size == strands.size
 
-  hashes = strands.map(strand => hash_of(strand.line))
-  var draws = List.filled(strands.size, 0.0), first = 0
-  for i, hash in hashes {
-    if hash != hashes[first] { first = i }
-    draws[i] = (F64(hash) / F64(u32.max_value()) + F64(i - first) * golden_ratio).floor_mod(1.0)
+  var draws = List.filled(strands.size, 0.0), counts = Map<(Int, u32), F64>()
+  var by_direction = Map<(u64, u64), List<Parallel>>()
+  for i, strand in strands {
+    // These attract no others, so they mustn't change the draws of those that do.
+    if strand.weight == 0.0 or strand.is_blocked { continue }
+
+    line = strand.line
+    edit parallels =
+      by_direction.get_or_insert((rounded(line.direction.x), rounded(line.direction.y)), [])
+    var own = Parallel { line, first: i, first_line: line }
+    if parallels.first_where(other => compatibility.score(line, other.line) >= min_score)
+        is some(partner) {
+      own = Parallel { ..partner, line }
+    }
+
+    parallels.push(own)
+    hash = own.hash()
+    edit count = counts.get_or_insert((own.first, hash), 0.0)
+    draws[i] = (F64(hash) / F64(u32.max_value()) + count * golden_ratio).floor_mod(1.0)
+    count += 1.0
   }
 
   draws
 }
 
-fn hash_of(line: Line) -> u32 {
+// A link, and the first one that it's tied to by a chain of partners which all have its direction.
+data Parallel { line: Line, first: Int, first_line: Line }
+
+fn Parallel.hash(self) -> u32 {
   var hash = splitmix.increment
-  for coordinate in [line.from.x, line.from.y, line.to.x, line.to.y] {
-    hash = splitmix.mix(hash ^ coordinate.bits())
+  unit = @first_line.length
+  for measure in [
+    @line.direction,
+    (@line.from - @first_line.from) / unit,
+    (@line.to - @first_line.to) / unit,
+  ] {
+    hash = splitmix.mix(splitmix.mix(hash ^ rounded(measure.x)) ^ rounded(measure.y))
   }
 
   u32.wrap(hash)
 }
+
+// Adding 0 turns -0 into 0.
+fn rounded(ratio: F64) -> u64 { ((ratio * steps_per_unit).round() + 0.0).bits() }
 
 // Returns the other links that are compatible with this one, and that have some weight.
 // If there are many, it returns a sample that pulls about as they all would.

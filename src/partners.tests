@@ -8,7 +8,7 @@ fn level(y: F64) -> Strand {
   Strand(Point { x: 0.0, y }, Point { x: 1.0, y }, 1.0, [], 1.5)
 }
 
-fn draws_of_copies(size: Size) -> List<F64> { draws_of(List.filled(size, level(0.0))) }
+fn draws_of_copies(size: Size) -> List<F64> { draws_of(List.filled(size, level(0.0)), 0.6) }
 
 test "each part of a crowd of copies pulls about as hard in the sample as it would in full" {
   size = each(200, 1000, 5000)
@@ -23,9 +23,19 @@ test "each part of a crowd of copies pulls about as hard in the sample as it wou
 }
 
 test "links at round coordinates have evenly spread draws" {
-  draws = draws_of(List.filled_by(5000, i => level(F64(i))))
+  spacing = each(1.0, 0.001, 1e-9)
+  draws = draws_of(List.filled_by(5000, i => level(F64(i) * spacing)), 0.5)
   tenth = F64(each(0..10))
   expect 430 < draws.count(draw => tenth <= draw * 10.0 < tenth + 1.0) < 570
+}
+
+test "a link that's added among parallel ones doesn't change their draws" {
+  var strands = List.filled_by(200, i => level(F64(i) / 100.0))
+  before = draws_of(strands, 0.6)
+  strands.insert(51, level(0.505))
+  var after = draws_of(strands, 0.6)
+  _ = after.remove(51)
+  expect after == before
 }
 
 test "a heavy partner is always kept, and doesn't crowd out the rest" {

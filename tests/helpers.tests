@@ -115,3 +115,31 @@ pub fn network_of(seed: Int) -> Network {
 
   Network { points, links, circles, options }
 }
+
+// Shuffles the links, and renumbers the points.
+pub fn shuffled(network: Network, seed: Int) -> Network {
+  var rng = random.new(seed), numbers = List.filled_by(network.points.size, i => i)
+  rng.shuffle(edit numbers)
+  var points = copy network.points
+  for i, point in network.points { points[numbers[i]] = point }
+  var links =
+    network.links.map(link => Link { ..link, from: numbers[link.from], to: numbers[link.to] })
+  rng.shuffle(edit links)
+  Network { ..network, points, links }
+}
+
+pub fn inserted(network: Network, position: Int, from: Point, to: Point) -> Network {
+  var links = copy network.links
+  links.insert(position, Link { from: network.points.size, to: network.points.size + 1 })
+  Network { ..network, points: network.points + [from, to], links }
+}
+
+// A thousand links, which cross a square from west to east at all slants.
+pub fn weave() -> Network {
+  var points = List<Point>()
+  for i in 0..1000 {
+    points.extend([at(0.0, F64(37 * i % 1000)), at(1000.0, F64(91 * i % 997))])
+  }
+
+  Network { points, links: List.filled_by(1000, i => Link { from: 2 * i, to: 2 * i + 1 }) }
+}

@@ -1,7 +1,7 @@
-import bundling { Circle, Drawing, Link, Options, Point }
+import bundling { Circle, Curve, Drawing, Link, Options, Point }
 import random
 import ./audit { Network }
-import ./helpers { at, crowd_of, hub_network, network_of }
+import ./helpers { at, crowd_of, hub_network, inserted, network_of, shuffled, weave }
 
 test "the same input gives the same drawing, even in a crowd with circles and lanes" {
   set_time_limit(120s)
@@ -33,34 +33,6 @@ fn picture(network: Network, drawing: Drawing) -> List<List<List<F64>>> {
   groups
     .map(group => group.map(link => look_of(network, drawing, link)).sorted_by(look => look))
     .sorted_by(looks => looks)
-}
-
-// Shuffles the links, and renumbers the points.
-fn shuffled(network: Network, seed: Int) -> Network {
-  var rng = random.new(seed), numbers = List.filled_by(network.points.size, i => i)
-  rng.shuffle(edit numbers)
-  var points = copy network.points
-  for i, point in network.points { points[numbers[i]] = point }
-  var links =
-    network.links.map(link => Link { ..link, from: numbers[link.from], to: numbers[link.to] })
-  rng.shuffle(edit links)
-  Network { ..network, points, links }
-}
-
-fn inserted(network: Network, position: Int, from: Point, to: Point) -> Network {
-  var links = copy network.links
-  links.insert(position, Link { from: network.points.size, to: network.points.size + 1 })
-  Network { ..network, points: network.points + [from, to], links }
-}
-
-// A thousand links, which cross a square from west to east at all slants.
-fn weave() -> Network {
-  var points = List<Point>()
-  for i in 0..1000 {
-    points.extend([at(0.0, F64(37 * i % 1000)), at(1000.0, F64(91 * i % 997))])
-  }
-
-  Network { points, links: List.filled_by(1000, i => Link { from: 2 * i, to: 2 * i + 1 }) }
 }
 
 fn expect_same_drawing(network: Network, drawing: Drawing, reordered: Network) {
@@ -190,4 +162,54 @@ test "links of no weight change no curve of a crowd" {
   is_same =
     curves[20..].map(curve => curve.points) == network.draw().curves.map(curve => curve.points)
   expect is_same
+}
+
+fn middle_of(curve: Curve) -> Point { curve.points[curve.points.size / 2] }
+
+fn expect_same_curves_when_moved(network: Network, scale: F64, shift: F64) {
+  offset = at(shift, shift)
+  moved = Network {
+    points: network.points.map(point => point * scale + offset),
+    links: network.links,
+    circles: network.circles.map(circle => Circle {
+      center: circle.center * scale + offset,
+      radius: circle.radius * scale,
+    }),
+    options: Options { ..network.options, lane_gap: network.options.lane_gap * scale },
+  }
+
+  before = network.draw()
+  for link, curve in moved.draw().curves {
+    path = before.curves[link].points
+    expect curve.points.all(point => audit.comes_within(path, (point - offset) / scale, 0.001))
+    expect audit.gap((middle_of(curve) - offset) / scale, middle_of(before.curves[link])) <= 0.001
+  }
+}
+
+test "tripling or moving a thousand links doesn't change their curves" {
+  set_time_limit(120s)
+  (scale, shift) = each((3.0, 0.0), (1.0, 50.0))
+  expect_same_curves_when_moved(weave(), scale, shift)
+}
+
+test "that also holds for a crowd with copies, circles and lanes" {
+  set_time_limit(120s)
+  (scale, shift) = each((1.5, 0.0), (0.001, -7.3), (1.0, 1e6))
+  expect_same_curves_when_moved(crowd_with_copies(each(0..4)), scale, shift)
+}
+
+test "and for a crowd of parallel links" {
+  set_time_limit(120s)
+  span = each(at(1000.0, 0.0), at(600.0, 800.0))
+  points = List.filled_by(400, i => at(0.0, F64(i / 2) * 2.0) + span * F64(i % 2))
+  links = List.filled_by(200, i => Link { from: 2 * i, to: 2 * i + 1 })
+  expect_same_curves_when_moved(Network { points, links }, 1.1, 0.3)
+}
+
+test "one more link moves few of a thousand others" {
+  set_time_limit(120s)
+  before = weave().draw().curves
+  after = inserted(weave(), 1000, at(0.0, 500.0), at(1000.0, 480.0)).draw().curves
+  moves = List.filled_by(1000, i => audit.gap(middle_of(before[i]), middle_of(after[i])))
+  expect moves.count(move => move > 20.0) <= 100
 }
