@@ -8,10 +8,12 @@ import parallel
 import ./src/attraction
 import ./src/obstacle { is_clear }
 import ./src/compatibility { Line }
+import ./src/flow_map
 import ./src/geometry { distance, joins }
 import ./src/ink
 import ./src/input
 import ./src/lanes
+import ./src/layout
 import ./src/membership { Tracks, are_together }
 import ./src/order { Order, Span, sorts_alike }
 import ./src/partners { are_compatible, draws_of, is_alone, partners_of }
@@ -23,6 +25,9 @@ pub type Link = input.Link
 pub type Circle = obstacle.Circle
 pub type Options = input.Options
 pub type Ink = ink.Ink
+pub type FlowMap = flow_map.FlowMap
+pub type Stretch = flow_map.Stretch
+pub type Step = layout.Step
 pub type Problem = input.Problem
 
 pub data Curve {
@@ -43,6 +48,8 @@ pub data Drawing {
   bundles: List<List<Int>>,
   // `ink.saved()` is the fraction of the straight links' ink that the curves save.
   ink: Ink,
+  // There's one if the merge distance is above 0.
+  flow_map: FlowMap? = none,
 }
 
 // Bends compatible links toward each other, and all links around the circles.
@@ -199,6 +206,11 @@ pub fn bundle(
     curves: curves_of(strands, paths, order.ranks, bundles),
     bundles,
     ink: ink.estimate(paths),
+    flow_map: if options.merge_distance > 0.0 {
+      flow_map.tally(layout.unshared(strands, paths), strands, order)
+    } else {
+      none
+    },
   }
 }
 

@@ -18,6 +18,9 @@ pub data Options {
   min_score: F64 = 0.6,
   // If this is above 0, opposite directions run in separate lanes, this far apart.
   lane_gap: F64 = 0.0,
+  // If this is above 0, there's a flow map, in which no link strays farther than this from its
+  // curve.
+  merge_distance: F64 = 0.0,
 }
 
 // Each case that holds a number holds the position of the item in its list.
@@ -30,6 +33,7 @@ pub type Problem =
   | bad_max_detour
   | bad_min_score
   | bad_lane_gap
+  | bad_merge_distance
 
 pub Problem is Shown {
   fn text(self) -> Text {
@@ -42,6 +46,7 @@ pub Problem is Shown {
       :bad_max_detour => "max_detour has to be from 1 to 1e100"
       :bad_min_score => "min_score has to be above 0, and at most 1"
       :bad_lane_gap => "lane_gap has to be from 0 to 1e100"
+      :bad_merge_distance => "merge_distance has to be from 0 to 1e100"
     }
   }
 }
@@ -71,6 +76,7 @@ pub spec fn are_in_range(options: Options) -> Bool {
     and 1.0 <= options.max_detour <= 1e100
     and 0.0 < options.min_score <= 1.0
     and 0.0 <= options.lane_gap <= 1e100
+    and 0.0 <= options.merge_distance <= 1e100
 }
 
 pub fn check_network(points: [Point], links: [Link], circles: [Circle]) fails Problem {
@@ -85,4 +91,5 @@ pub fn check_options(options: Options) fails Problem {
   if not (1.0 <= options.max_detour <= max_magnitude) { fail :bad_max_detour }
   if not (0.0 < options.min_score <= 1.0) { fail :bad_min_score }
   if not is_amount(options.lane_gap) { fail :bad_lane_gap }
+  if not is_amount(options.merge_distance) { fail :bad_merge_distance }
 }

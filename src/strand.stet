@@ -53,6 +53,8 @@ pub fn Strand.new(
   }
 }
 
+pub fn Strand.is_loop(self) -> Bool { @line.from == @line.to }
+
 // Returns the shortest clear path, or none if that would be over `max_length`.
 pub fn way_around(from: Point, to: Point, circles: [Circle], max_length: F64) -> List<Point>? {
   claim if result is some(path) { joins(path, from, to) and is_clear(path, circles) }

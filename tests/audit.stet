@@ -220,7 +220,7 @@ pub fn plain_score(first: (Point, Point), second: (Point, Point)) -> F64 {
   angle.cos().powi(2) * min(gap(a, b), gap(c, d)) / max(gap(a, b), gap(c, d)) * nearness
 }
 
-fn may_be_partners(network: Network, a: Int, b: Int) -> Bool {
+pub fn may_be_partners(network: Network, a: Int, b: Int) -> Bool {
   a != b and plain_score(network.ends(a), network.ends(b)) >= network.options.min_score - 1e-9
 }
 
@@ -232,7 +232,7 @@ fn may_have_partner(network: Network, link: Int) -> Bool {
   false
 }
 
-fn gap_to_segment(point: Point, a: Point, b: Point) -> F64 {
+pub fn gap_to_segment(point: Point, a: Point, b: Point) -> F64 {
   is_beside = (point - a).dot(b - a) > 0.0 and (point - b).dot(a - b) > 0.0
   if is_beside {
     (b - a).cross(point - a).abs() / gap(a, b)
@@ -253,7 +253,7 @@ pub fn obstacles_of(from: Point, to: Point, circles: [Circle]) -> List<Circle> {
   })
 }
 
-fn enters_any(path: [Point], circles: [Circle]) -> Bool {
+pub fn enters_any(path: [Point], circles: [Circle]) -> Bool {
   circles.any(circle => comes_within(path, circle.center, inner_radius(circle) * (1.0 - 1e-7)))
 }
 

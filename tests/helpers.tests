@@ -1,4 +1,4 @@
-import bundling { Circle, Curve, Drawing, Link, Options, Point, bundle }
+import bundling { Circle, Curve, Drawing, Link, Options, Point }
 import random
 import ./audit { Network }
 
@@ -15,13 +15,17 @@ pub fn eastward(y: F64, weight: F64 = 1.0) -> Stroke {
 pub fn westward(y: F64) -> Stroke { Stroke { from: at(100.0, y), to: at(0.0, y) } }
 
 pub fn draw(strokes: [Stroke], options: Options = Options {}, circles: [Circle] = []) -> Drawing {
+  network_with(strokes, options, circles).draw()
+}
+
+pub fn network_with(strokes: [Stroke], options: Options, circles: [Circle] = []) -> Network {
   var points = List<Point>(), links = List<Link>()
   for stroke in strokes {
     links.push(Link { from: points.size, to: points.size + 1, weight: stroke.weight })
     points.extend([stroke.from, stroke.to])
   }
 
-  bundle(points, links, circles, options)
+  Network { points, links, circles, options }
 }
 
 // The curve's height where it first crosses x = 50.

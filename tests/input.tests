@@ -47,6 +47,11 @@ test "a lane gap that's negative or isn't finite is refused" {
   expect bundle([], [], options: Options { lane_gap }) fails :bad_lane_gap
 }
 
+test "a merge distance that's negative, too large or not a number is refused" {
+  merge_distance = each(-1.0, 1e101, F64.infinity(), F64.nan())
+  expect bundle([], [], options: Options { merge_distance }) fails :bad_merge_distance
+}
+
 test "a detour limit that even a straight link would break, or that isn't finite, is refused" {
   max_detour = each(0.99, F64.infinity(), F64.nan())
   expect bundle([], [], options: Options { max_detour }) fails :bad_max_detour
