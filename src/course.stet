@@ -45,6 +45,8 @@ fn Course.corners(self, from: F64, to: F64) -> (Int, Int) {
 pub fn Course.between(self, from: Place, to: Place) -> List<Point> {
   claim result.size >= 2
 
+  if from == @start() and to == @end() { return @points }
+
   (first, end) = @corners(from.along, to.along)
   [from.point] + @points[first..end] + [to.point]
 }
