@@ -28,6 +28,8 @@ pub data Corridor {
   curve: Course,
   // How far a way may stray from the curve.
   reach: F64,
+  // Points that are this close differ only by rounding.
+  rounding: F64,
   max_length: F64,
   // The curve with fewer segments, which keeps a wide corridor quick to test against.
   spine: List<Bone>,
@@ -46,7 +48,8 @@ pub fn Corridor.new(strand: Strand, path: [Point], merge_distance: F64) -> Corri
     })
     .map(circle => Circle { ..circle, radius: circle.radius * guarded_fraction })
 
-  Corridor { curve, reach, max_length: strand.max_length, spine, obstacles }
+  rounding = 1e-15 * (path[0].max_abs_component() + curve.length())
+  Corridor { curve, reach, rounding, max_length: strand.max_length, spine, obstacles }
 }
 
 fn spine_of(path: [Point], tolerance: F64) -> List<Bone> {

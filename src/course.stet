@@ -6,7 +6,7 @@ import ./geometry { Point, distance }
 pub data Place { along: F64, point: Point }
 
 // `marks` has the distance along the course to each point.
-pub type Course { pub readonly points: List<Point>, pub readonly marks: List<F64> }
+pub type Course { pub readonly points: List<Point>, marks: List<F64> }
   claim @points.size >= 2 and @marks.size == @points.size
 
 pub fn Course.new(points: [Point]) -> Course {
@@ -19,9 +19,15 @@ pub fn Course.new(points: [Point]) -> Course {
 
 pub fn Course.length(self) -> F64 { @marks[@marks.size - 1] }
 
-pub fn Course.start(self) -> Place { Place { along: 0.0, point: @points[0] } }
+pub fn Course.corner(self, i: Int) -> Place {
+  require 0 <= i < @points.size
 
-pub fn Course.end(self) -> Place { Place { along: @length(), point: @points[@points.size - 1] } }
+  Place { along: @marks[i], point: @points[i] }
+}
+
+pub fn Course.start(self) -> Place { @corner(0) }
+
+pub fn Course.end(self) -> Place { @corner(@points.size - 1) }
 
 // Beyond either end, this is the end itself.
 pub fn Course.at(self, along: F64) -> Place {
@@ -56,7 +62,7 @@ pub fn Course.nearest_between(self, point: Point, from: Place, to: Place) -> Pla
   (first, end) = @corners(from.along, to.along)
   var nearest = from, least = F64.infinity(), a = from
   for i in first..=end {
-    b = if i < end { Place { along: @marks[i], point: @points[i] } } else { to }
+    b = if i < end { @corner(i) } else { to }
     other = geometry.nearest_on_segment(point, a.point, b.point)
     gap = (other - point).length_squared()
     if gap < least {

@@ -32,6 +32,25 @@ pub fn Leg.nearest(self, point: Point) -> Place {
   @road.course.nearest_between(point, first, last)
 }
 
+// Whether all of the leg comes before the junction, going by road and then along it.
+pub fn Leg.ends_before(self, junction: Junction) -> Bool {
+  (@road.number, max(@from.along, @to.along)) < (junction.road, junction.place.along)
+}
+
+pub fn Leg.passes(self, junction: Junction) -> Bool {
+  @road.number == junction.road
+    and min(@from.along, @to.along) < junction.place.along < max(@from.along, @to.along)
+}
+
+// Returns each segment of the road as a leg.
+pub fn segments_of(road: Frozen<Road>) -> List<Leg> {
+  List.filled_by(road.course.points.size - 1, i => Leg {
+    road,
+    from: road.course.corner(i),
+    to: road.course.corner(i + 1),
+  })
+}
+
 // Rounding can give two places the same distance along a road.
 fn comes_before(a: Place, b: Place) -> Bool {
   (a.along, a.point.x, a.point.y) < (b.along, b.point.x, b.point.y)

@@ -1,0 +1,142 @@
+// Chooses which of the roads beside its curve a link follows.
+//
+// This is a search for the cheapest way, in one sweep along the curve. New road costs its length,
+// and old road next to nothing. Getting on or off a road costs a ramp, except at a junction that's
+// there already, so links change trunks where earlier ones did, and don't build ladders.
+
+import ./corridor { Corridor }
+import ./course { Place }
+import ./roads { Leg }
+import ./runs { Run, Stop }
+
+// A ramp costs the reach, and this multiple of the gap that it spans. That's what tells running
+// alongside from crossing: a road that crosses the corridor at over about 14 degrees isn't worth
+// its two ramps, and one that stays in it for eight reaches always is.
+const ramp_per_gap = 2.5
+
+// What a length of old road costs at the corridor's edge, so that the nearer of two roads wins.
+const edge_rate = 0.1
+
+// What it costs to turn at a junction, as a fraction of the reach.
+const turn_cost = 0.1
+
+// Legs that meet end to end.
+pub type Ride = List<Leg>
+
+// A leg of a way, and the position of the one before it.
+data Hop { leg: Leg, previous: Int?, follows_ramp: Bool }
+
+// The cheapest way so far onto a run, which costs `cost` up to `along` on the curve. With no
+// `entry`, it gets on beside that place.
+data Rider { cost: F64, along: F64, entry: Place?, previous: Int?, follows_ramp: Bool }
+
+// The cheapest way so far that has gone back to the curve. It has saved this much of its length.
+data Walker { saving: F64, previous: Int? }
+
+data RunStop { run: Int, stop: Stop }
+
+// Returns the rides in order. The runs have to be in order, by road and then along it.
+pub fn rides_of(corridor: Corridor, runs: [Run]) -> List<Ride> {
+  rates = runs.map(run => edge_rate * run.gap / corridor.reach)
+  var riders = List<Rider?>.filled(runs.size, none), open = List<Int>()
+  var hops = List<Hop>(), walker = Walker { saving: 0.0, previous: none }
+  for group in stops_of(corridor, runs).chunks_by(at => at.stop.place.point) {
+    here = group[0].stop
+    ramp = ramp_cost(here, corridor)
+    var best = walker.getting_on(here.along, ramp)
+
+    var arrival: Hop? = none, least = F64.infinity()
+    for at in group {
+      rider = riders[at.run] else continue
+      cost = rider.cost_at(here.along, rates[at.run])
+      if cost < least and rider.hop_to(at.stop, runs[at.run], corridor) is some(hop) {
+        (arrival, least) = (hop, cost)
+      }
+    }
+
+    if arrival is some(hop) {
+      previous = hops.size
+      hops.push(hop)
+      turning = least + turn_cost * corridor.reach
+      if turning < best.cost {
+        best = Rider { ..best, cost: turning, previous, follows_ramp: false }
+      }
+
+      if here.along - least - ramp > walker.saving {
+        walker = Walker { saving: here.along - least - ramp, previous }
+        open.retain(run => runs[run].last.along > here.along)
+        for run in open {
+          crossing = walker.getting_on(here.along, corridor.reach + ramp_per_gap * runs[run].gap)
+          offer(edit riders[run], crossing, rates[run])
+        }
+      }
+    }
+
+    for at in group {
+      if riders[at.run] is none { open.push(at.run) }
+      offer(edit riders[at.run], Rider { ..best, entry: at.stop.place }, rates[at.run])
+    }
+  }
+
+  rides_up_to(walker.previous, hops)
+}
+
+// Returns each run's ends, and the places where other runs meet it, in order along the curve.
+fn stops_of(corridor: Corridor, runs: [Run]) -> List<RunStop> {
+  var stops = List<RunStop>()
+  for i, run in runs {
+    stops.extend([RunStop { run: i, stop: run.first }, RunStop { run: i, stop: run.last }])
+    for junction in run.leg.road.junctions {
+      stop = [run.first, run.last].first_where(end => end.place.point == junction.place.point)
+        else continue
+      host = runs.partition_point(other => other.leg.ends_before(junction))
+      if host < runs.size and runs[host].leg.passes(junction) {
+        stops.push(RunStop { run: host, stop: Stop { ..stop, place: junction.place } })
+      }
+    }
+  }
+
+  stops.sorted_by(at => (at.stop.along, at.stop.place.point.x, at.stop.place.point.y))
+}
+
+fn ramp_cost(stop: Stop, corridor: Corridor) -> F64 {
+  if [corridor.curve.start().point, corridor.curve.end().point].has(stop.place.point) { return 0.0 }
+  corridor.reach + ramp_per_gap * (stop.gap + corridor.rounding)
+}
+
+fn Walker.getting_on(self, along: F64, ramp: F64) -> Rider {
+  Rider {
+    cost: along - @saving + ramp,
+    along,
+    entry: none,
+    previous: @previous,
+    follows_ramp: true,
+  }
+}
+
+fn Rider.cost_at(self, along: F64, rate: F64) -> F64 { @cost + (along - @along) * rate }
+
+fn offer(edit rider: Rider?, other: Rider, rate: F64) {
+  if rider is some(known) and known.cost_at(other.along, rate) <= other.cost { return }
+  rider = other
+}
+
+// Returns none if the stop isn't ahead, as can happen where the curve turns sharply.
+fn Rider.hop_to(self, stop: Stop, run: Run, corridor: Corridor) -> Hop? {
+  from = @entry else run.leg.nearest(corridor.curve.at(@along).point)
+  leg = Leg { road: run.leg.road, from, to: stop.place }
+  if leg.length() == 0.0 or leg.is_forward() != run.leg.is_forward() { return none }
+  Hop { leg, previous: @previous, follows_ramp: @follows_ramp }
+}
+
+fn rides_up_to(last: Int?, hops: [Hop]) -> List<Ride> {
+  var rides = List<Ride>(), ride = List<Leg>(), wanted = last
+  for i, hop in reverse hops {
+    if wanted != i { continue }
+    ride.push(hop.leg)
+    wanted = hop.previous
+    if hop.follows_ramp { rides.push(replace(edit ride, []).reversed()) }
+  }
+
+  rides.reversed()
+}
