@@ -17,6 +17,7 @@ import ./src/layout
 import ./src/membership { Tracks, are_together }
 import ./src/order { Order, Span, sorts_alike }
 import ./src/partners { are_compatible, draws_of, is_alone, partners_of }
+import ./src/sharing
 import ./src/strand { Strand, way_around }
 
 // This is std's `Vec2<F64>`, with the fields `x` and `y`.
@@ -207,7 +208,17 @@ pub fn bundle(
     bundles,
     ink: ink.estimate(paths),
     flow_map: if options.merge_distance > 0.0 {
-      flow_map.tally(layout.unshared(strands, paths), strands, order)
+      flow_map.tally(
+        sharing.share(
+          strands,
+          paths,
+          options.min_score,
+          options.merge_distance,
+          options.lane_gap > 0.0,
+        ),
+        strands,
+        order,
+      )
     } else {
       none
     },

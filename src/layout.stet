@@ -3,6 +3,9 @@
 import ./geometry { Point }
 import ./strand { Strand }
 
+// Cutting a line can lengthen it by rounding, so a way may exceed its limit by this fraction.
+pub const length_allowance = 1e-12
+
 // A stretch that a link takes, by its position in the map, and whether the link goes from its first
 // point to its last.
 pub data Step { stretch: Int, is_forward: Bool }

@@ -1,7 +1,7 @@
 // Checks a flow map against the rules in NOTES.md, for the tests and the scripts. Like audit.stet,
 // it shares no code with the package.
 
-import bundling { Drawing, FlowMap, Point, Step }
+import bundling { Drawing, FlowMap, Point, Step, Stretch }
 import parallel
 import ./audit { Network, enters_any, gap, gap_to_segment, length_of, obstacles_of }
 
@@ -104,6 +104,23 @@ fn may_have_free_partner(network: Network, drawing: Drawing, link: Int) -> Bool 
 fn points_of(map: FlowMap, step: Step) -> List<Point> {
   points = map.stretches[step.stretch].points
   if step.is_forward { points } else { points.reversed() }
+}
+
+// Returns the stretches that cross a vertical line.
+pub fn crossing(map: FlowMap, x: F64) -> List<Stretch> {
+  map.stretches.filter(stretch => {
+    stretch.points.any(point => point.x < x) and stretch.points.any(point => point.x >= x)
+  })
+}
+
+// Returns the weights that go east and west along a stretch.
+pub fn east_and_west(stretch: Stretch) -> (F64, F64) {
+  is_eastward = stretch.points[0].x < stretch.points[stretch.points.size - 1].x
+  if is_eastward {
+    (stretch.forward, stretch.backward)
+  } else {
+    (stretch.backward, stretch.forward)
+  }
 }
 
 // Tries the ends of each of the path's segments, and seven places between them.
