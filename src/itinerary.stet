@@ -5,20 +5,25 @@
 // there already, so links change trunks where earlier ones did, and don't build ladders.
 
 import ./corridor { Corridor }
-import ./course { Place }
+import ./geometry { distance }
 import ./roads { Leg }
 import ./runs { Run, Stop }
 
-// A ramp costs the reach, and this multiple of the gap that it spans. That's what tells running
-// alongside from crossing: a road that crosses the corridor at over about 14 degrees isn't worth
-// its two ramps, and one that stays in it for eight reaches always is.
+// A ramp costs half the reach, and this multiple of the gap that it spans. That's what tells
+// running alongside from crossing: a road that crosses the corridor at over about 16 degrees isn't
+// worth its two ramps, and one that stays in it for ten reaches is.
 const ramp_per_gap = 2.5
 
 // What a length of old road costs at the corridor's edge, so that the nearer of two roads wins.
 const edge_rate = 0.1
 
-// What it costs to turn at a junction, as a fraction of the reach.
-const turn_cost = 0.1
+// What it costs to turn at a junction, as a multiple of the reach.
+const turn_cost = 1.0
+
+// What it costs to lengthen the way, which keeps links from zigzagging. It's more for a link that's
+// near its detour limit, which then looks for a road on the inside of each bend.
+const min_detour_rate = 2.0
+const max_detour_rate = 30.0
 
 // Legs that meet end to end.
 pub type Ride = List<Leg>
@@ -26,30 +31,33 @@ pub type Ride = List<Leg>
 // A leg of a way, and the position of the one before it.
 data Hop { leg: Leg, previous: Int?, follows_ramp: Bool }
 
-// The cheapest way so far onto a run, which costs `cost` up to `along` on the curve. With no
-// `entry`, it gets on beside that place.
-data Rider { cost: F64, along: F64, entry: Place?, previous: Int?, follows_ramp: Bool }
+// The cheapest way so far onto a run, which costs `cost` up to its entry.
+data Rider { cost: F64, entry: Stop, previous: Int?, follows_ramp: Bool }
 
 // The cheapest way so far that has gone back to the curve. It has saved this much of its length.
 data Walker { saving: F64, previous: Int? }
 
 data RunStop { run: Int, stop: Stop }
 
+// What a run costs for each length of the curve, and for each length that it adds to the way.
+data Fare { rate: F64, detour_rate: F64 }
+
 // Returns the rides in order. The runs have to be in order, by road and then along it.
 pub fn rides_of(corridor: Corridor, runs: [Run]) -> List<Ride> {
-  rates = runs.map(run => edge_rate * run.gap / corridor.reach)
+  slack = max(corridor.max_length - corridor.curve.length(), 0.0)
+  detour_rate = min(max(2.0 * corridor.reach / slack, min_detour_rate), max_detour_rate)
+  fares = runs.map(run => Fare { rate: edge_rate * run.gap / corridor.reach, detour_rate })
   var riders = List<Rider?>.filled(runs.size, none), open = List<Int>()
   var hops = List<Hop>(), walker = Walker { saving: 0.0, previous: none }
   for group in stops_of(corridor, runs).chunks_by(at => at.stop.place.point) {
     here = group[0].stop
-    ramp = ramp_cost(here, corridor)
-    var best = walker.getting_on(here.along, ramp)
+    var best = walker.getting_on(here, corridor)
 
     var arrival: Hop? = none, least = F64.infinity()
     for at in group {
       rider = riders[at.run] else continue
-      cost = rider.cost_at(here.along, rates[at.run])
-      if cost < least and rider.hop_to(at.stop, runs[at.run], corridor) is some(hop) {
+      cost = rider.cost_at(at.stop, fares[at.run])
+      if cost < least and rider.hop_to(at.stop, runs[at.run]) is some(hop) {
         (arrival, least) = (hop, cost)
       }
     }
@@ -62,19 +70,22 @@ pub fn rides_of(corridor: Corridor, runs: [Run]) -> List<Ride> {
         best = Rider { ..best, cost: turning, previous, follows_ramp: false }
       }
 
-      if here.along - least - ramp > walker.saving {
-        walker = Walker { saving: here.along - least - ramp, previous }
+      saving = here.along - least - ramp_cost(here, corridor)
+      if saving > walker.saving {
+        walker = Walker { saving, previous }
         open.retain(run => runs[run].last.along > here.along)
+        beside = corridor.curve.at(here.along).point
         for run in open {
-          crossing = walker.getting_on(here.along, corridor.reach + ramp_per_gap * runs[run].gap)
-          offer(edit riders[run], crossing, rates[run])
+          place = runs[run].leg.nearest(beside)
+          entry = Stop { place, along: here.along, gap: distance(beside, place.point) }
+          offer(edit riders[run], walker.getting_on(entry, corridor), fares[run])
         }
       }
     }
 
     for at in group {
       if riders[at.run] is none { open.push(at.run) }
-      offer(edit riders[at.run], Rider { ..best, entry: at.stop.place }, rates[at.run])
+      offer(edit riders[at.run], Rider { ..best, entry: at.stop }, fares[at.run])
     }
   }
 
@@ -101,30 +112,28 @@ fn stops_of(corridor: Corridor, runs: [Run]) -> List<RunStop> {
 
 fn ramp_cost(stop: Stop, corridor: Corridor) -> F64 {
   if [corridor.curve.start().point, corridor.curve.end().point].has(stop.place.point) { return 0.0 }
-  corridor.reach + ramp_per_gap * (stop.gap + corridor.rounding)
+  corridor.reach / 2.0 + ramp_per_gap * (stop.gap + corridor.rounding)
 }
 
-fn Walker.getting_on(self, along: F64, ramp: F64) -> Rider {
-  Rider {
-    cost: along - @saving + ramp,
-    along,
-    entry: none,
-    previous: @previous,
-    follows_ramp: true,
-  }
+fn Walker.getting_on(self, entry: Stop, corridor: Corridor) -> Rider {
+  cost = entry.along - @saving + ramp_cost(entry, corridor)
+  Rider { cost, entry, previous: @previous, follows_ramp: true }
 }
 
-fn Rider.cost_at(self, along: F64, rate: F64) -> F64 { @cost + (along - @along) * rate }
+fn Rider.cost_at(self, stop: Stop, fare: Fare) -> F64 {
+  progress = stop.along - @entry.along
+  detour = (stop.place.along - @entry.place.along).abs() - progress
+  @cost + progress * fare.rate + detour * fare.detour_rate
+}
 
-fn offer(edit rider: Rider?, other: Rider, rate: F64) {
-  if rider is some(known) and known.cost_at(other.along, rate) <= other.cost { return }
+fn offer(edit rider: Rider?, other: Rider, fare: Fare) {
+  if rider is some(known) and known.cost_at(other.entry, fare) <= other.cost { return }
   rider = other
 }
 
 // Returns none if the stop isn't ahead, as can happen where the curve turns sharply.
-fn Rider.hop_to(self, stop: Stop, run: Run, corridor: Corridor) -> Hop? {
-  from = @entry else run.leg.nearest(corridor.curve.at(@along).point)
-  leg = Leg { road: run.leg.road, from, to: stop.place }
+fn Rider.hop_to(self, stop: Stop, run: Run) -> Hop? {
+  leg = Leg { road: run.leg.road, from: @entry.place, to: stop.place }
   if leg.length() == 0.0 or leg.is_forward() != run.leg.is_forward() { return none }
   Hop { leg, previous: @previous, follows_ramp: @follows_ramp }
 }

@@ -8,12 +8,24 @@ import ./layout { length_allowance }
 import ./roads { Leg, Move }
 import ./runs { Stop }
 
-// A ramp takes at least this multiple of the gap that it spans off its ride, and is about twice as
-// long. So it meets the road at under 20 degrees.
-const trim_per_gap = 1.5
+// A link keeps to its curve until the road is within this fraction of its reach, but for no more
+// than this many reaches.
+const close_gap = 0.55
+const max_approach = 12
+
+// Its ramp then meets the road this multiple of the gap farther on. In all, that gives up no more
+// than this fraction of the ride at each end.
+const trim_per_gap = 3.0
+const max_natural_trim = 0.35
+
+// A ramp is this multiple of the gap long, if there's room.
+const span_per_gap = 24.0
 
 // If such a ramp would break a limit, these fractions of the ride are given up for a gentler one.
 const gentler_trims = [0.0, 0.03, 0.1, 0.2, 0.3, 0.45, 0.7]
+
+// With less than this fraction of a ride left, the link would only touch the road.
+const min_shared = 0.05
 
 // Where a way gets on or off a road, and how far along its curve it leaves or rejoins that.
 data Gate { point: Point, along: F64 }
@@ -69,7 +81,7 @@ fn fitted(
 ) -> (Taken, F64)? {
   backward = ride.reversed().map(leg => leg.reversed())
   exits = fractions.filter_map(fraction => ramp_onto(backward, fraction, after, false, corridor))
-  var best: (Ramp, Ramp, F64)? = none, most = 0.0
+  var best: (Ramp, Ramp, F64)? = none, most = min_shared * length_of(ride)
   for entry in fractions.filter_map(fraction => ramp_onto(ride, fraction, before, true, corridor)) {
     for exit in exits {
       shared = length_of(ride) - entry.trim - exit.trim
@@ -96,13 +108,13 @@ fn fitted(
 // Returns a clear ramp from another gate, which gives up at least this fraction of the ride. An
 // exit is found as an entry to the reversed ride.
 fn ramp_onto(ride: Ride, fraction: F64, other: Gate, is_entry: Bool, corridor: Corridor) -> Ramp? {
-  gap = Stop((try ride.first()).from, corridor).gap
-  least = if gap <= corridor.rounding { 0.0 } else { trim_per_gap * gap }
+  least = try natural_trim(ride, corridor)
   (leg, place, trim) = try trimmed(ride, max(least, fraction * length_of(ride)), corridor.reach)
   stop = Stop(place, corridor)
+  longest = max(span_per_gap * stop.gap, 2.0 * fraction * length_of(ride))
 
-  // A long ramp may cut a corner too far, or run into a circle.
-  for span in [2.0 * trim, trim, stop.gap] {
+  // A long ramp turns least, but it may cut a corner too far, or run into a circle.
+  for span in [longest, longest / 2.0, 6.0 * stop.gap, 2.0 * stop.gap] {
     gate = Gate { point: place.point, along: stop.along + if is_entry { -span } else { span } }
     path = if is_entry { bridge(other, gate, corridor) } else { bridge(gate, other, corridor) }
     if has_clear_ends(path, corridor) {
@@ -113,11 +125,25 @@ fn ramp_onto(ride: Ride, fraction: F64, other: Gate, is_entry: Bool, corridor: C
   none
 }
 
+// A ride starts at the corridor's edge, where a ramp would be a step sideways. So the link keeps to
+// its curve until the road is close, and then merges at about the angle that the curve does.
+fn natural_trim(ride: Ride, corridor: Corridor) -> F64? {
+  most = max_natural_trim * length_of(ride)
+  var trim = 0.0, gap = 0.0
+  for reaches in 0..=max_approach {
+    trim = min(F64(reaches) * corridor.reach, most)
+    gap = Stop((try trimmed(ride, trim, corridor.reach)).1, corridor).gap
+    if gap <= close_gap * corridor.reach or trim == most { break }
+  }
+
+  if gap <= corridor.rounding { trim } else { min(trim + trim_per_gap * gap, most) }
+}
+
 // Returns a leg and a place that are a little over `least` along the ride, and how far along it
 // they are. The place is at a round distance along its road, so that links which get on near each
 // other use one junction.
 fn trimmed(ride: Ride, least: F64, reach: F64) -> (Int, Place, F64)? {
-  step = 2.0.pow(reach.log2().floor())
+  step = 2.0.pow(reach.log2().floor() - 1.0)
   var passed = 0.0
   for i, leg in ride {
     if least <= passed { return (i, leg.from, passed) }

@@ -1,7 +1,7 @@
 // Checks a flow map against the rules in NOTES.md, for the tests and the scripts. Like audit.stet,
 // it shares no code with the package.
 
-import bundling { Drawing, FlowMap, Point, Step, Stretch }
+import bundling { Drawing, FlowMap, Point, Stretch }
 import parallel
 import ./audit { Network, enters_any, gap, gap_to_segment, length_of, obstacles_of }
 
@@ -66,14 +66,8 @@ fn check_way(network: Network, drawing: Drawing, map: FlowMap, link: Int) fails 
     }
   }
 
-  var path: List<Point> = [from]
-  for step in way {
-    points = points_of(map, step)
-    if points[0] != path[path.size - 1] { fail :way_unbroken }
-    path.extend(points[1..])
-  }
-
-  if path[path.size - 1] != to { fail :way_unbroken }
+  path = path_of(map, link)
+  if path[0] != from or path[path.size - 1] != to { fail :way_unbroken }
   if not (length_of(path) <= network.options.max_detour * gap(from, to) * (1.0 + 2e-12)) {
     fail :within_detour
   }
@@ -101,9 +95,17 @@ fn may_have_free_partner(network: Network, drawing: Drawing, link: Int) -> Bool 
   false
 }
 
-fn points_of(map: FlowMap, step: Step) -> List<Point> {
-  points = map.stretches[step.stretch].points
-  if step.is_forward { points } else { points.reversed() }
+// Joins the stretches of a link's way.
+pub fn path_of(map: FlowMap, link: Int) -> List<Point> fails Rule {
+  var path = List<Point>()
+  for step in map.ways[link] {
+    line = map.stretches[step.stretch].points
+    points = if step.is_forward { line } else { line.reversed() }
+    if path.pop() is some(end) and end != points[0] { fail :way_unbroken }
+    path.append(points)
+  }
+
+  path
 }
 
 // Returns the stretches that cross a vertical line.

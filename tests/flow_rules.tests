@@ -1,10 +1,10 @@
 // Tries the flow map's rules on generated networks.
 
-import bundling { Drawing, Options }
+import bundling { Circle, Drawing, FlowMap, Options, Point }
 import random
-import ./audit { Network, gap }
-import ./flow_audit
-import ./helpers { crowd_of, network_of, pick }
+import ./audit { Network, comes_within, gap, length_of }
+import ./flow_audit { crossing, east_and_west, path_of }
+import ./helpers { Stroke, at, crowd_of, network_of, network_with, pick, weave }
 
 fn merged(network: Network, merge_distance: F64) -> Network {
   Network { ..network, options: Options { ..network.options, merge_distance } }
@@ -21,6 +21,8 @@ fn merged_at_random(network: Network, seed: Int) -> Network {
   )
 }
 
+fn map_in(drawing: Drawing) -> FlowMap { drawing.flow_map else panic("a map was asked for") }
+
 fn expect_sound_map(network: Network) { expect flow_audit.check(network, network.draw()) succeeds }
 
 test "every flow map keeps the rules" (seed: Int) {
@@ -35,4 +37,100 @@ test "a crowd's flow map keeps the rules" {
 test "asking for a flow map changes nothing else" (seed: Int) {
   network = network_of(seed)
   expect Drawing { ..merged_at_random(network, seed).draw(), flow_map: none } == network.draw()
+}
+
+// Returns places along a path that are `spacing` apart.
+fn places_along(path: [Point], spacing: F64) -> List<Point> {
+  var places = List<Point>(), ahead = 0.0
+  for k in 1..path.size {
+    length = gap(path[k - 1], path[k])
+    while ahead < length {
+      places.push(path[k - 1].mix(path[k], ahead / length))
+      ahead += spacing
+    }
+
+    ahead -= length
+  }
+
+  places
+}
+
+// Two links that run either way, and may be drawn together, cross, or pass the same circles.
+fn pair_of(seed: Int) -> Network {
+  var rng = random.new(seed)
+  spread = pick(edit rng, [0.5, 3.0, 15.0])
+  strokes = List.filled_by(2, _ => {
+    west = at(rng.float() * 10.0, rng.float() * spread)
+    east = at(100.0 + rng.float() * 10.0, rng.float() * spread)
+    if rng.below(2) == 0 {
+      Stroke { from: west, to: east }
+    } else {
+      Stroke { from: east, to: west }
+    }
+  })
+
+  circles = List.filled_by(rng.below(3), _ => Circle {
+    center: at(30.0 + rng.float() * 50.0, rng.float() * spread),
+    radius: rng.float() * 10.0,
+  })
+
+  options = Options {
+    strength: pick(edit rng, [0.0, 0.1, 0.6]),
+    max_detour: 3.0,
+    merge_distance: 0.1 * 100.0.pow(rng.float()),
+  }
+
+  network_with(strokes, options, circles)
+}
+
+test "two curves share wherever they stay within half the merge distance for ten times it" (
+  seed: Int,
+) {
+  network = pair_of(seed)
+  drawing = network.draw()
+  expect flow_audit.check(network, drawing) succeeds
+
+  distance = network.options.merge_distance
+  trunks = map_in(drawing).stretches.filter(stretch => stretch.links.size == 2)
+  places = places_along(drawing.curves[0].points, distance / 4.0)
+  are_close = places.map(place => comes_within(drawing.curves[1].points, place, distance / 2.0))
+  for k in 20..places.size - 20 {
+    if are_close[k - 20..k + 21].has(false) { continue }
+    expect trunks.any(trunk => comes_within(trunk.points, places[k], distance))
+  }
+}
+
+test "straight links that cross at 20 degrees or more share at no merge distance" {
+  rise = 50.0 * (each(20.0, 30.0, 60.0, 90.0) / 2.0).to_radians().tan()
+  strokes = [rise, -rise].map(y => Stroke { from: at(0.0, -y), to: at(100.0, y) })
+  merge_distance = each(1e-14, 0.01, 2.0, 10.0, 1e100)
+  network = network_with(strokes, Options { strength: 0.0, min_score: 1e-300, merge_distance })
+  expect map_in(network.draw()).stretches.size == 2
+}
+
+fn total_turning(path: [Point]) -> F64 {
+  var total = 0.0
+  for k in 2..path.size {
+    (a, b) = (path[k - 1] - path[k - 2], path[k] - path[k - 1])
+    total += a.cross(b).atan2(a.dot(b)).abs()
+  }
+
+  total
+}
+
+test "a thousand links share a few smooth trunks" {
+  set_time_limit(120s)
+  network = merged(weave(), 4.0)
+  drawing = network.draw()
+  expect flow_audit.check(network, drawing) succeeds
+
+  map = map_in(drawing)
+  length = map.stretches.sum(stretch => length_of(stretch.points))
+  expect length <= 0.06 * drawing.curves.sum(curve => curve.length())
+
+  middle = crossing(map, 500.0).map(east_and_west)
+  expect middle.size <= 25 and middle.sum(((east, west)) => east - west) == 1000.0
+
+  turning = List.filled_by(1000, link => total_turning(path_of(map, link))).sum()
+  expect turning <= 2.0 * drawing.curves.sum(curve => total_turning(curve.points))
 }
