@@ -208,17 +208,7 @@ pub fn bundle(
     bundles,
     ink: ink.estimate(paths),
     flow_map: if options.merge_distance > 0.0 {
-      flow_map.tally(
-        sharing.share(
-          strands,
-          paths,
-          options.min_score,
-          options.merge_distance,
-          options.lane_gap > 0.0,
-        ),
-        strands,
-        order,
-      )
+      flow_map.tally(sharing.share(strands, paths, circles, options), strands, order)
     } else {
       none
     },

@@ -4,33 +4,63 @@
 import parallel
 import ./corridor { Corridor }
 import ./geometry { Point }
+import ./input { Options }
 import ./itinerary
-import ./layout { Layout }
+import ./layout { Layout, is_sound }
+import ./obstacle { Circle }
 import ./partners { are_compatible }
 import ./ramps
 import ./roads { Leg, Roads, segments_of }
 import ./runs
 import ./strand { Strand }
 
+// How many times the roads are laid before sharing is given up.
+const max_tries = 8
+
+// Returns a layout in which every way has been checked. A way is planned within its limits, but
+// later links cut it, and rounding might then take it over one. Its link then has to run alone.
 pub fn share(
   strands: [Strand],
   paths: [List<Point>],
-  min_score: F64,
-  merge_distance: F64,
-  are_one_way: Bool,
+  circles: [Circle],
+  options: Options,
 ) -> Layout {
-  corridors = parallel.filled_by(strands.size, i => {
-    if has_partner(i, strands, min_score) {
-      Corridor(strands[i], paths[i], merge_distance)
+  var corridors = parallel.filled_by(strands.size, i => {
+    if has_partner(i, strands, options.min_score) {
+      Corridor(strands[i], paths[i], options.merge_distance)
     } else {
       none
     }
   })
 
+  for _ in 0..max_tries {
+    draft = lay_roads(strands, paths, corridors, options.lane_gap > 0.0)
+    are_sound = parallel.filled_by(
+      strands.size,
+      i => is_sound(draft.ways[i], draft.lines, strands[i], circles),
+    )
+    if not are_sound.has(false) { return draft }
+    for i, is_kept in are_sound {
+      if not is_kept { corridors[i] = none }
+    }
+  }
+
+  layout.unshared(strands, paths)
+}
+
+// A link that has no corridor runs alone, and no other follows its road.
+fn lay_roads(
+  strands: [Strand],
+  paths: [List<Point>],
+  corridors: [Corridor?],
+  are_one_way: Bool,
+) -> Layout {
+  // The heaviest links keep to their own curves, and the longest lay unbroken trunks.
+  queue = List
+    .filled_by(strands.size, i => i)
+    .sorted_by(i => (-strands[i].weight, -strands[i].line.length))
   var laid = Roads(), segments = List<Leg>(), turns = List.filled(strands.size, 0)
-  for turn, link in List
-      .filled_by(strands.size, i => i)
-      .sorted_by(i => (-strands[i].weight, -strands[i].line.length)) {
+  for turn, link in queue {
     turns[link] = turn
     corridor = corridors[link] else {
       laid.add_way(if strands[link].is_loop() { [] } else { [:lay(paths[link])] })
