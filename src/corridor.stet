@@ -70,6 +70,10 @@ fn spine_of(path: [Point], tolerance: F64) -> List<Bone> {
   spine + [Bone(path[start], path[path.size - 1])]
 }
 
+pub fn Corridor.ends_at(self, point: Point) -> Bool {
+  point == @curve.start().point or point == @curve.end().point
+}
+
 // Returns the parts of a segment of road that the link could take, in order.
 pub fn Corridor.usable_parts(self, a: Point, b: Point) -> List<Part> {
   var parts = @parts_within(a, b, search_width * @reach)

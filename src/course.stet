@@ -60,21 +60,21 @@ pub fn Course.between(self, from: Place, to: Place) -> List<Point> {
 // Returns the place that's nearest to a point, from one place to a later one.
 pub fn Course.nearest_between(self, point: Point, from: Place, to: Place) -> Place {
   (first, end) = @corners(from.along, to.along)
-  var nearest = from, least = F64.infinity(), a = from
+  var nearest = from.point, least = F64.infinity(), segment = first, a = from.point
   for i in first..=end {
-    b = if i < end { @corner(i) } else { to }
-    other = geometry.nearest_on_segment(point, a.point, b.point)
-    gap = (other - point).length_squared()
-    if gap < least {
-      along = min(a.along + distance(a.point, other), b.along)
-      nearest = if other == b.point { b } else { Place { along, point: other } }
-      least = gap
-    }
+    invariant first <= segment <= end
 
+    b = if i < end { @points[i] } else { to.point }
+    other = geometry.nearest_on_segment(point, a, b)
+    gap = (other - point).length_squared()
+    if gap < least { (nearest, least, segment) = (other, gap, i) }
     a = b
   }
 
-  nearest
+  before = if segment > first { @corner(segment - 1) } else { from }
+  after = if segment < end { @corner(segment) } else { to }
+  if nearest == after.point { return after }
+  Place { along: min(before.along + distance(before.point, nearest), after.along), point: nearest }
 }
 
 pub fn Course.nearest(self, point: Point) -> Place { @nearest_between(point, @start(), @end()) }

@@ -17,13 +17,17 @@ const ramp_per_gap = 2.5
 // What a length of old road costs at the corridor's edge, so that the nearer of two roads wins.
 const edge_rate = 0.1
 
-// What it costs to turn at a junction, as a multiple of the reach.
-const turn_cost = 1.0
+// What it costs to turn at a junction, as a fraction of the reach. It has to be less than any ramp
+// costs, or a link would lay a ramp on top of one that's there.
+const turn_cost = 0.4
 
 // What it costs to lengthen the way, which keeps links from zigzagging. It's more for a link that's
 // near its detour limit, which then looks for a road on the inside of each bend.
 const min_detour_rate = 2.0
 const max_detour_rate = 30.0
+
+// Where a link gets off a road, it considers changing to this many others, which lead the farthest.
+const max_changes = 8
 
 // Legs that meet end to end.
 pub type Ride = List<Leg>
@@ -47,6 +51,8 @@ pub fn rides_of(corridor: Corridor, runs: [Run]) -> List<Ride> {
   slack = max(corridor.max_length - corridor.curve.length(), 0.0)
   detour_rate = min(max(2.0 * corridor.reach / slack, min_detour_rate), max_detour_rate)
   fares = runs.map(run => Fare { rate: edge_rate * run.gap / corridor.reach, detour_rate })
+
+  // `open` has the runs that have begun, in order of where they end.
   var riders = List<Rider?>.filled(runs.size, none), open = List<Int>()
   var hops = List<Hop>(), walker = Walker { saving: 0.0, previous: none }
   for group in stops_of(corridor, runs).chunks_by(at => at.stop.place.point) {
@@ -73,9 +79,10 @@ pub fn rides_of(corridor: Corridor, runs: [Run]) -> List<Ride> {
       saving = here.along - least - ramp_cost(here, corridor)
       if saving > walker.saving {
         walker = Walker { saving, previous }
-        open.retain(run => runs[run].last.along > here.along)
         beside = corridor.curve.at(here.along).point
-        for run in open {
+        for run in open.last_items(max_changes) {
+          if runs[run].last.along <= here.along { continue }
+
           place = runs[run].leg.nearest(beside)
           entry = Stop { place, along: here.along, gap: distance(beside, place.point) }
           offer(edit riders[run], walker.getting_on(entry, corridor), fares[run])
@@ -84,7 +91,11 @@ pub fn rides_of(corridor: Corridor, runs: [Run]) -> List<Ride> {
     }
 
     for at in group {
-      if riders[at.run] is none { open.push(at.run) }
+      if riders[at.run] is none {
+        end = runs[at.run].last.along
+        open.insert(open.partition_point(run => runs[run].last.along <= end), at.run)
+      }
+
       offer(edit riders[at.run], Rider { ..best, entry: at.stop }, fares[at.run])
     }
   }
@@ -111,7 +122,7 @@ fn stops_of(corridor: Corridor, runs: [Run]) -> List<RunStop> {
 }
 
 fn ramp_cost(stop: Stop, corridor: Corridor) -> F64 {
-  if [corridor.curve.start().point, corridor.curve.end().point].has(stop.place.point) { return 0.0 }
+  if corridor.ends_at(stop.place.point) { return 0.0 }
   corridor.reach / 2.0 + ramp_per_gap * (stop.gap + corridor.rounding)
 }
 

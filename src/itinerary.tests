@@ -15,7 +15,7 @@ fn roads_along(paths: [List<Point>]) -> Roads {
 fn roads_taken(laid: Roads, are_one_way: Bool = false) -> List<List<Int>> {
   (from, to) = (at(0.0, 0.0), at(100.0, 0.0))
   corridor = Corridor(Strand(from, to, 1.0, [], 1.5), [from, to], 2.0)
-  found = runs_of(corridor, laid.all.flat_map(segments_of), are_one_way)
+  found = runs_of(corridor, laid.all.flat_map(segments_of), are_one_way, 9)
   rides_of(corridor, found).map(ride => ride.map(leg => leg.road.number))
 }
 

@@ -8,7 +8,7 @@ import ./strand { Strand }
 const sample_size = 96
 
 // The multiples of this number, without their whole parts, spread evenly from 0 to 1.
-const golden_ratio = 1.618033988749895
+pub const golden_ratio = 1.618033988749895
 
 // Draws go by ratios that are rounded this finely, which hides the errors of moving or scaling. It
 // isn't a round number, so that round coordinates don't fall on the edge between two steps.

@@ -13,6 +13,9 @@ import ./runs { Stop }
 const close_gap = 0.55
 const max_approach = 12
 
+// A ride that's never that close is only worth taking for this fraction of the curve, or more.
+const max_swerve = 0.25
+
 // Its ramp then meets the road this multiple of the gap farther on. In all, that gives up no more
 // than this fraction of the ride at each end.
 const trim_per_gap = 3.0
@@ -38,7 +41,7 @@ data Taken { legs: Ride, entry: Gate, exit: Gate }
 data Ramp { leg: Int, place: Place, gate: Gate, trim: F64, bridge_length: F64 }
 
 // The rides have to be in order. The longest are tried first, and one that can't fit is left out.
-pub fn moves_of(corridor: Corridor, rides: [Ride]) -> List<Move> {
+pub fn moves_of(corridor: Corridor, rides: [Ride], max_rides: Size) -> List<Move> {
   curve = corridor.curve
   start = Gate { point: curve.start().point, along: 0.0 }
   end = Gate { point: curve.end().point, along: curve.length() }
@@ -47,6 +50,9 @@ pub fn moves_of(corridor: Corridor, rides: [Ride]) -> List<Move> {
   // Half of the allowance for rounding is left for the cuts that later links make in this way.
   var spare = corridor.max_length * (1.0 + length_allowance / 2.0) - curve.length()
   for i in List.filled_by(rides.size, i => i).sorted_by(i => -length_of(rides[i])) {
+    if taken.size == max_rides { break }
+    if is_swerve(rides[i], corridor) { continue }
+
     at = taken.partition_point(((other, _)) => other < i)
     before = if at > 0 { taken[at - 1].1.exit } else { start }
     after = if at < taken.size { taken[at].1.entry } else { end }
@@ -69,6 +75,19 @@ pub fn moves_of(corridor: Corridor, rides: [Ride]) -> List<Move> {
 }
 
 fn length_of(ride: Ride) -> F64 { ride.sum(leg => leg.length()) }
+
+// Whether a ride is short, and never comes close to the curve. Links that swerve out to such rides
+// make ladders between the trunks on their two sides.
+fn is_swerve(ride: Ride, corridor: Corridor) -> Bool {
+  length = length_of(ride)
+  length < max_swerve * corridor.curve.length() and [0.1, 0.3, 0.5, 0.7, 0.9].all(fraction => {
+    gap_at(ride, fraction * length, corridor) is some(gap) and gap > close_gap * corridor.reach
+  })
+}
+
+fn gap_at(ride: Ride, trim: F64, corridor: Corridor) -> F64? {
+  Stop((try trimmed(ride, trim, corridor.reach)).1, corridor).gap
+}
 
 // Returns as much of the ride as fits between two gates in this much length, and what it takes.
 fn fitted(
@@ -132,7 +151,7 @@ fn natural_trim(ride: Ride, corridor: Corridor) -> F64? {
   var trim = 0.0, gap = 0.0
   for reaches in 0..=max_approach {
     trim = min(F64(reaches) * corridor.reach, most)
-    gap = Stop((try trimmed(ride, trim, corridor.reach)).1, corridor).gap
+    gap = try gap_at(ride, trim, corridor)
     if gap <= close_gap * corridor.reach or trim == most { break }
   }
 

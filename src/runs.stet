@@ -5,6 +5,9 @@ import ./course { Place }
 import ./geometry { Point, distance }
 import ./roads { Leg }
 
+// A run that's shorter than this fraction of the curve only touches it.
+const max_touch = 0.01
+
 // A place on a road. `along` is how far along the curve it lies, and `gap` is how far from it.
 pub data Stop { place: Place, along: F64, gap: F64 }
 
@@ -18,7 +21,12 @@ pub fn Stop.new(place: Place, corridor: Corridor) -> Stop {
 pub data Run { leg: Leg, first: Stop, last: Stop, gap: F64 }
 
 // The segments have to be in order, by road and then along it. The runs are too.
-pub fn runs_of(corridor: Corridor, segments: [Leg], are_one_way: Bool) -> List<Run> {
+pub fn runs_of(
+  corridor: Corridor,
+  segments: [Leg],
+  are_one_way: Bool,
+  max_touches: Size,
+) -> List<Run> {
   var legs = List<Leg>()
   for segment in segments {
     for part in corridor.usable_parts(segment.from.point, segment.to.point) {
@@ -33,7 +41,24 @@ pub fn runs_of(corridor: Corridor, segments: [Leg], are_one_way: Bool) -> List<R
     }
   }
 
-  legs.filter_map(leg => run_on(leg, corridor, are_one_way))
+  without_most_touches(legs, corridor, max_touches)
+    .filter_map(leg => run_on(leg, corridor, are_one_way))
+}
+
+// In a crowd, a link touches hundreds of roads for too short a way to see. It keeps the longest.
+fn without_most_touches(take legs: List<Leg>, corridor: Corridor, max_touches: Size) -> List<Leg> {
+  brief = max_touch * corridor.curve.length()
+  lengths = legs.filter_map(leg => if is_touch(leg, brief) { -leg.length() } else { none })
+  if lengths.sorted().get(max_touches) is some(dropped) {
+    legs.retain(leg => not is_touch(leg, brief) or leg.length() > -dropped)
+  }
+
+  legs
+}
+
+// A short leg at the end of a road may lead on to another.
+fn is_touch(leg: Leg, brief: F64) -> Bool {
+  leg.length() < brief and leg.from.along > 0.0 and leg.to.along < leg.road.course.length()
 }
 
 fn place_on(segment: Leg, fraction: F64) -> Place {

@@ -2,17 +2,29 @@
 // have laid where those run beside its curve, and lays its own elsewhere.
 
 import parallel
+import ./atlas { Atlas }
+import ./compatibility { Line }
 import ./corridor { Corridor }
 import ./geometry { Point }
 import ./input { Options }
 import ./itinerary
 import ./layout { Layout, is_sound }
 import ./obstacle { Circle }
-import ./partners { are_compatible }
+import ./partners { are_compatible, golden_ratio }
 import ./ramps
 import ./roads { Leg, Roads, segments_of }
-import ./runs
+import ./runs { Run, runs_of }
 import ./strand { Strand }
+
+// Most of the time goes to finding the roads near each link. This many links do that at once, and
+// each then only has to add those that the others of its batch have laid.
+const batch_size = 16
+
+// For each so many segments that a link may look at, it may consider one road that it only touches,
+// and take one ride. So a crowd isn't cut into millions of stretches, and a few links have no limit
+// that they could meet.
+const segments_per_touch = 200
+const segments_per_ride = 80
 
 // How many times the roads are laid before sharing is given up.
 const max_tries = 8
@@ -55,26 +67,53 @@ fn lay_roads(
   corridors: [Corridor?],
   are_one_way: Bool,
 ) -> Layout {
-  // The heaviest links keep to their own curves, and the longest lay unbroken trunks.
-  queue = List
-    .filled_by(strands.size, i => i)
-    .sorted_by(i => (-strands[i].weight, -strands[i].line.length))
-  var laid = Roads(), segments = List<Leg>(), turns = List.filled(strands.size, 0)
-  for turn, link in queue {
-    turns[link] = turn
-    corridor = corridors[link] else {
-      laid.add_way(if strands[link].is_loop() { [] } else { [:lay(paths[link])] })
-      continue
-    }
+  queue = queue_of(strands, corridors)
+  var laid = Roads(), atlas = Atlas(corridors)
+  max_touches = atlas.budget / segments_per_touch
+  for batch in queue.chunks(batch_size) {
+    old_runs = parallel.map(batch, link => {
+      corridor = corridors[link] else return List<Run>()
+      runs_of(corridor, atlas.near(corridor), are_one_way, max_touches)
+    })
 
-    rides = itinerary.rides_of(corridor, runs.runs_of(corridor, segments, are_one_way))
-    known = laid.all.size
-    laid.add_way(ramps.moves_of(corridor, rides))
-    for road in laid.all[known..] { segments.append(segments_of(road)) }
+    var fresh = List<Leg>()
+    for i, link in batch {
+      corridor = corridors[link] else {
+        laid.add_way(if strands[link].is_loop() { [] } else { [:lay(paths[link])] })
+        continue
+      }
+
+      found = old_runs[i] + runs_of(corridor, fresh, are_one_way, max_touches)
+      rides = itinerary.rides_of(corridor, found)
+      known = laid.all.size
+      laid.add_way(ramps.moves_of(corridor, rides, atlas.budget / segments_per_ride))
+      for road in laid.all[known..] {
+        atlas.add(road, corridor)
+        fresh.append(segments_of(road))
+      }
+    }
   }
 
+  var turns = List.filled(strands.size, 0)
+  for turn, link in queue { turns[link] = turn }
   cut = laid.layout()
   Layout { lines: cut.lines, ways: turns.map(turn => cut.ways[turn]) }
+}
+
+// The heaviest links go first, and keep to their own curves. Then the longer ones lay unbroken
+// trunks. Among links that are much alike, neighbors mustn't go one after another, or each would
+// branch off the last one's ramps. Only links between the same places stay together.
+fn queue_of(strands: [Strand], corridors: [Corridor?]) -> List<Int> {
+  var keys = List<(F64, F64, F64)>(), scatter = 0.0, last: Line? = none
+  for i, strand in strands {
+    if corridors[i] is not none and last != strand.line {
+      (scatter, last) = ((scatter + golden_ratio).floor_mod(1.0), strand.line)
+    }
+
+    keys.push((-strand.weight, -(2.0 * strand.line.length.log2()).floor(), scatter))
+  }
+
+  List.filled_by(strands.size, i => i).sorted_by(i => keys[i])
 }
 
 fn has_partner(link: Int, strands: [Strand], min_score: F64) -> Bool {

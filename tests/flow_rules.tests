@@ -134,3 +134,12 @@ test "a thousand links share a few smooth trunks" {
   turning = List.filled_by(1000, link => total_turning(path_of(map, link))).sum()
   expect turning <= 2.0 * drawing.curves.sum(curve => total_turning(curve.points))
 }
+
+test "evenly spaced links make trunks that run from end to end, with no ladders between them" {
+  set_time_limit(120s)
+  strokes =
+    List.filled_by(300, i => Stroke { from: at(0.0, F64(i) / 5.0), to: at(1000.0, F64(i) / 5.0) })
+  map = map_in(network_with(strokes, Options { strength: 0.0, merge_distance: 1.0 }).draw())
+  expect crossing(map, 500.0).size <= 60
+  expect crossing(map, 100.0) == crossing(map, 900.0)
+}
