@@ -1,10 +1,13 @@
 // Tries the flow map's rules on generated networks.
 
-import bundling { Circle, Drawing, FlowMap, Options, Point }
+import bundling { Circle, Drawing, FlowMap, Link, Options, Point }
 import random
 import ./audit { Network, comes_within, gap, length_of }
 import ./flow_audit { crossing, east_and_west, path_of }
-import ./helpers { Stroke, at, crowd_of, network_of, network_with, pick, weave }
+import ./helpers {
+  Stroke, at, crowd_of, hub_network, inserted, maze_of, network_of, network_with, pick, shores_of,
+  shuffled, weave, wild_network,
+}
 
 fn merged(network: Network, merge_distance: F64) -> Network {
   Network { ..network, options: Options { ..network.options, merge_distance } }
@@ -27,6 +30,29 @@ fn expect_sound_map(network: Network) { expect flow_audit.check(network, network
 
 test "every flow map keeps the rules" (seed: Int) {
   expect_sound_map(merged_at_random(network_of(seed), seed))
+}
+
+test "so does one whose links wind among walls, or end inside circles" (seed: Int) {
+  expect_sound_map(merged_at_random(maze_of(seed), seed))
+  expect_sound_map(merged_at_random(shores_of(seed), seed))
+}
+
+test "so does one whose links are at their detour limits" (seed: Int) {
+  var rng = random.new(seed)
+  options = Options { max_detour: pick(edit rng, [1.0001, 1.003, 1.02]) }
+  expect_sound_map(merged_at_random(Network { ..hub_network(seed, 2, 12), options }, seed))
+}
+
+// The audit's own measures are too rough to judge the rest of the rules here.
+test "sizes that are wildly apart still give unbroken ways" (seed: Int) {
+  network = merged_at_random(wild_network(seed), seed)
+  map = map_in(network.draw())
+  for link in 0..network.links.size {
+    (from, to) = network.ends(link)
+    path = path_of(map, link)
+    expect if from == to { path.is_empty() } else { path.first() == from and path.last() == to }
+    expect path.all(point => point.is_finite())
+  }
 }
 
 test "a crowd's flow map keeps the rules" {
@@ -142,4 +168,72 @@ test "evenly spaced links make trunks that run from end to end, with no ladders 
   map = map_in(network_with(strokes, Options { strength: 0.0, merge_distance: 1.0 }).draw())
   expect crossing(map, 500.0).size <= 60
   expect crossing(map, 100.0) == crossing(map, 900.0)
+}
+
+// Each stretch's line and totals, and the ends and weights of the links that it carries.
+fn look_of(network: Network, map: FlowMap) -> List<(List<Point>, F64, F64, List<List<F64>>)> {
+  map.stretches.map(stretch => {
+    links: List<List<F64>> = stretch.links.map(link => {
+      (from, to) = network.ends(link)
+      [from.x, from.y, to.x, to.y, network.links[link].weight]
+    })
+
+    (stretch.points, stretch.forward, stretch.backward, links.sorted_by(link => link))
+  })
+}
+
+fn expect_same_map_in_any_order(network: Network, seed: Int) {
+  other = shuffled(network, seed)
+  is_same = look_of(network, map_in(network.draw())) == look_of(other, map_in(other.draw()))
+  expect is_same
+}
+
+test "the order of the links and points changes no stretch or total" (seed: Int) {
+  expect_same_map_in_any_order(merged_at_random(network_of(seed), seed), seed)
+}
+
+test "a thousand links around a circle keep the rules, and have the same map in any order" {
+  set_time_limit(120s)
+  base = weave()
+  network = Network {
+    points: base.points,
+    links: List.filled_by(1000, i => Link { ..base.links[i], weight: F64(1 + i % 7) / 10.0 }),
+    circles: [Circle { center: at(500.0, 500.0), radius: 60.0 }],
+    options: Options { max_detour: 1.1, merge_distance: 4.0 },
+  }
+
+  expect_sound_map(network)
+  expect_same_map_in_any_order(network, 1)
+}
+
+// Adds a link, and if it's blocked or compatible with no other, compares the other stretches.
+fn expect_loner_to_change_nothing(network: Network, from: Point, to: Point) {
+  larger = inserted(network, 0, from, to)
+  drawing = larger.draw()
+  for link in 1..larger.links.size {
+    if audit.may_be_partners(larger, 0, link) and not drawing.curves[0].is_blocked { return }
+  }
+
+  var map = map_in(drawing)
+  map.stretches.retain(stretch => stretch.links != [0])
+  is_same = look_of(larger, map) == look_of(network, map_in(network.draw()))
+  expect is_same
+}
+
+test "a link that's blocked, or compatible with no other, changes no other stretch" (
+  seed: Int,
+  a: u8,
+  b: u8,
+) {
+  network = merged_at_random(each(network_of(seed), shores_of(seed)), seed)
+  (from, to) = (Int(a) % network.points.size, Int(b) % network.points.size)
+  expect_loner_to_change_nothing(network, network.points[from], network.points[to])
+}
+
+test "that also holds in a crowd" {
+  set_time_limit(120s)
+  circles: List<Circle> = [Circle { center: at(50.0, 30.0), radius: 16.0 }]
+  options = Options { max_detour: 1.03, merge_distance: each(0.05, 1.0) }
+  (from, to) = each((at(40.0, 6.0), at(45.0, 6.0)), (at(0.0, 30.0), at(100.0, 30.0)))
+  expect_loner_to_change_nothing(Network { ..crowd_of(0), circles, options }, from, to)
 }

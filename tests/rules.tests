@@ -1,10 +1,9 @@
 // Tries the rules in NOTES.md on generated networks.
 
-import bundling { Circle, Drawing, Link, Options, Point, bundle }
-import math { pi }
+import bundling { Drawing, Link, Options }
 import random
 import ./audit { Network }
-import ./helpers { at, bent_wall, crowd_of, hub_network, network_of, pick }
+import ./helpers { at, crowd_of, hub_network, maze_of, network_of, pick, shores_of, wild_network }
 
 test "every drawing keeps the rules" (seed: Int) {
   network = network_of(seed)
@@ -13,65 +12,9 @@ test "every drawing keeps the rules" (seed: Int) {
   expect drawing.ink.saved() <= 1.0 and drawing.ink.saved().is_finite()
 }
 
-// A few links share their ends, or nearly do. The walls across their way slant forward or back, so
-// that some routes turn by far more than a right angle.
-fn maze_of(seed: Int) -> Network {
-  var rng = random.new(seed), circles = List<Circle>()
-  for _ in 0..rng.between(1, 2) {
-    middle = at(pick(edit rng, [8.0, 50.0, 92.0]), 2.0)
-    circles.append(bent_wall(middle, (0.1 + 0.8 * rng.float()) * pi))
-  }
-
-  points = List.filled_by(4, i => at(100.0 * F64(i % 2), rng.float() * 4.0))
-  links = List.filled_by(rng.between(2, 4), _ => {
-    (west, east) = (2 * rng.below(2), 2 * rng.below(2) + 1)
-    if rng.below(3) == 0 { Link { from: east, to: west } } else { Link { from: west, to: east } }
-  })
-
-  options = Options {
-    strength: pick(edit rng, [0.0, 0.6]),
-    max_detour: 3.0,
-    lane_gap: pick(edit rng, [0.0, 2.0]),
-  }
-
-  Network { points, links, circles, options }
-}
-
 test "links that wind among walls keep the rules" (seed: Int) {
   network = maze_of(seed)
   expect audit.check(network, network.draw()) succeeds
-}
-
-// Every point is in a lake, at any depth from its center to its rim. Lakes often overlap, so a
-// point may be in several, and both ends of a link may be in one.
-fn shores_of(seed: Int) -> Network {
-  var rng = random.new(seed)
-  circles = List.filled_by(rng.between(1, 5), _ => Circle {
-    center: at(rng.float() * 150.0, rng.float() * 50.0),
-    radius: 5.0 + rng.float() * 35.0,
-  })
-
-  points = List.filled_by(6, _ => {
-    lake = circles[rng.below(circles.size)]
-    fraction = pick(edit rng, [0.0, 0.009, 0.011, 0.3, 0.7, 0.7, 0.99, 0.999998, 0.9999995, 1.0])
-    angle = rng.float() * 2.0 * pi
-    lake.center + at(angle.cos(), angle.sin()) * (lake.radius * fraction)
-  })
-
-  links = List.filled_by(8, _ => Link {
-    from: rng.below(6),
-    to: rng.below(6),
-    weight: pick(edit rng, [1.0, 1.0, 50.0]),
-  })
-
-  options = Options {
-    strength: pick(edit rng, [0.0, 0.6, 1.0]),
-    max_detour: pick(edit rng, [1.05, 1.5, 3.0]),
-    min_score: pick(edit rng, [0.3, 0.6]),
-    lane_gap: pick(edit rng, [0.0, 4.0]),
-  }
-
-  Network { points, links, circles, options }
 }
 
 test "links that end inside circles keep the rules" (seed: Int) {
@@ -129,35 +72,6 @@ test "a crowd whose partners are sampled keeps the rules" {
   )
 }
 
-fn wild_number(edit rng: random.Rng) -> F64 {
-  pick(edit rng, [0.0, 5e-324, 1e-160, 1e-100, 1e-8, 1.0, 1.0, 1.0, 1e16, 1e100]) * rng.float()
-}
-
-fn wild_point(edit rng: random.Rng) -> Point {
-  at(wild_number(edit rng), wild_number(edit rng)) * pick(edit rng, [1.0, -1.0])
-}
-
-fn wild_drawing(seed: Int) -> Drawing {
-  var rng = random.new(seed)
-  points = List.filled_by(6, _ => wild_point(edit rng))
-  links = List.filled_by(8, _ => Link {
-    from: rng.below(6),
-    to: rng.below(6),
-    weight: wild_number(edit rng),
-  })
-
-  circles =
-    List.filled_by(4, _ => Circle { center: wild_point(edit rng), radius: wild_number(edit rng) })
-  options = Options {
-    strength: rng.float(),
-    max_detour: 1.0 + wild_number(edit rng),
-    min_score: 0.1,
-    lane_gap: wild_number(edit rng),
-  }
-
-  bundle(points, links, circles, options)
-}
-
 fn are_blocked_links_left_alone(drawing: Drawing) -> Bool {
   drawing.curves.all(
     curve => not curve.is_blocked or (curve.points.size == 2 and curve.bundle is none)
@@ -165,7 +79,7 @@ fn are_blocked_links_left_alone(drawing: Drawing) -> Bool {
 }
 
 test "sizes that are wildly apart in one network still give finite curves" (seed: Int) {
-  drawing = wild_drawing(seed)
+  drawing = wild_network(seed).draw()
   expect are_blocked_links_left_alone(drawing)
   expect drawing.curves.all(curve => curve.points.all(point => point.is_finite()))
   expect drawing.ink.saved().is_finite()
@@ -177,5 +91,5 @@ test "a network whose links were once bundled for under a third of the way" {
 }
 
 test "a network in which rounding once left a blocked link bent or bundled" {
-  expect are_blocked_links_left_alone(wild_drawing(1379016495259))
+  expect are_blocked_links_left_alone(wild_network(1379016495259).draw())
 }
