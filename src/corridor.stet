@@ -15,9 +15,8 @@ const spine_tolerance = 0.1
 pub const search_width = 0.88
 const full_width = 0.89
 
-// A way keeps out of this fraction of a radius. That leaves room for rounding on both sides: a road
-// that touches the rim is clear, and what's clear here isn't inside the circle.
-const guarded_fraction = (1.0 + obstacle.inner_fraction) / 2.0
+// A way keeps out of this fraction of a radius, so that rounding doesn't take it inside the circle.
+const guarded_fraction = obstacle.inner_fraction + 1e-9
 
 // A part of a segment, as fractions of the way along it.
 pub data Part { from: F64, to: F64 }

@@ -184,10 +184,13 @@ fn bridge(from: Gate, to: Gate, corridor: Corridor) -> List<Point> {
   curve = corridor.curve
   var path: List<Point> = [from.point]
   if from.along < to.along {
-    for point in curve.between(curve.at(from.along), curve.at(to.along)) {
-      if min(distance(from.point, point), distance(point, to.point)) > corridor.rounding {
-        path.push(point)
-      }
+    // A point that's at a gate but for rounding would make a stub that points anywhere.
+    own = curve.between(curve.at(from.along), curve.at(to.along))
+    if own.find_where(point => distance(from.point, point) > corridor.rounding) is some(first)
+        and own.find_last_where(point => distance(point, to.point) > corridor.rounding)
+          is some(last)
+        and first <= last {
+      path.extend(own[first..last + 1])
     }
   }
 

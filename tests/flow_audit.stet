@@ -61,9 +61,7 @@ fn check_way(network: Network, drawing: Drawing, map: FlowMap, link: Int) fails 
 
   if Set.of(way.map(step => step.stretch)).size < way.size { fail :taken_once }
   for k in 1..way.size {
-    if map.stretches[way[k - 1].stretch].links == map.stretches[way[k].stretch].links {
-      fail :stretch_is_whole
-    }
+    if all_carry_on(map, way[k - 1].stretch, way[k].stretch) { fail :stretch_is_whole }
   }
 
   path = path_of(map, link)
@@ -85,6 +83,15 @@ fn check_way(network: Network, drawing: Drawing, map: FlowMap, link: Int) fails 
     own = map.stretches[way[0].stretch]
     if way.size > 1 or own.links != [link] or path != curve.points { fail :loner_shares_nothing }
   }
+}
+
+// Whether two stretches have the same links, and each goes straight from one to the other.
+fn all_carry_on(map: FlowMap, a: Int, b: Int) -> Bool {
+  links = map.stretches[a].links
+  links == map.stretches[b].links and links.all(link => {
+    way = map.ways[link].map(step => step.stretch)
+    way.find(a) is some(first) and way.find(b) is some(second) and (first - second).abs() == 1
+  })
 }
 
 fn may_have_free_partner(network: Network, drawing: Drawing, link: Int) -> Bool {

@@ -55,6 +55,16 @@ test "sizes that are wildly apart still give unbroken ways" (seed: Int) {
   }
 }
 
+test "networks in which a bridge once cut a corner of its curve" {
+  seed = each(101012, 201198, 209039, 304824)
+  expect_sound_map(merged_at_random(network_of(seed), seed))
+}
+
+test "networks in which a curve doubles back through a point" {
+  expect_sound_map(merged_at_random(network_of(311023), 311023))
+  expect_sound_map(merged_at_random(shores_of(1506), 1506))
+}
+
 test "a crowd's flow map keeps the rules" {
   set_time_limit(120s)
   expect_sound_map(merged(crowd_of(each(0..4)), each(0.01, 1.0, 1e100)))
