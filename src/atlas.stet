@@ -4,7 +4,7 @@
 // drawing of any shape, and its size doesn't depend on how small the merge distance is.
 
 import ./corridor { Corridor, search_width }
-import ./geometry { Point }
+import ./geometry { Point, PointKey, key_of }
 import ./roads { Leg, Road, segments_of }
 
 // The grid has at most this many rows, and as many columns.
@@ -29,7 +29,7 @@ pub type Atlas {
   columns: List<F64>,
   rows: List<F64>,
   cells: List<List<Entry>>,
-  by_end: Map<(u64, u64), List<Int>>,
+  by_end: Map<PointKey, List<Int>>,
   segments: List<Leg>,
   pub readonly budget: Size,
 }
@@ -110,9 +110,6 @@ pub fn Atlas.add(edit self, road: Frozen<Road>, corridor: Corridor) {
     }
   }
 }
-
-// Adding 0 turns -0 into 0.
-fn key_of(point: Point) -> (u64, u64) { ((point.x + 0.0).bits(), (point.y + 0.0).bits()) }
 
 // Returns the segments near a corridor, in the order in which they were laid. If there are too
 // many, it's the first, which are the main trunks, and the last, which were laid by the most

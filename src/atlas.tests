@@ -19,7 +19,7 @@ test "with few roads, every segment that a link could use is found" (seed: Int) 
       expect found.has(segment) or not is_usable
     }
 
-    laid.add_way([:lay(corridor.curve.points)])
+    _ = laid.add_way([:lay(corridor.curve.points)])
     atlas.add(laid.all[i], corridor)
   }
 }

@@ -10,10 +10,11 @@ import ./strand { Strand }
 const max_reach = 0.125
 
 // As fractions of the reach: how far the spine may be from the curve, and how far from the spine a
-// link looks for roads, and may go. What's left over is for rounding.
+// link looks for roads, and may go. Half of what's left is spare, and half is for rounding.
 const spine_tolerance = 0.1
 pub const search_width = 0.88
 const full_width = 0.89
+pub const spare_width = (1.0 - spine_tolerance - full_width) / 2.0
 
 // A way keeps out of this fraction of a radius, so that rounding doesn't take it inside the circle.
 const guarded_fraction = obstacle.inner_fraction + 1e-9

@@ -12,6 +12,12 @@ pub spec fn joins(path: [Point], from: Point, to: Point) -> Bool {
   path.size >= 2 and identical(path[0], from) and identical(path[path.size - 1], to)
 }
 
+// Points have the same key exactly if they're equal.
+pub type PointKey = (u64, u64)
+
+// Adding 0 turns -0 into 0.
+pub fn key_of(point: Point) -> PointKey { ((point.x + 0.0).bits(), (point.y + 0.0).bits()) }
+
 pub fn distance(a: Point, b: Point) -> F64 { (b - a).length() }
 
 pub fn path_length(path: [Point]) -> F64 {

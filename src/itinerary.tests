@@ -7,7 +7,7 @@ fn at(x: F64, y: F64) -> Point { Point { x, y } }
 
 fn roads_along(paths: [List<Point>]) -> Roads {
   var laid = Roads()
-  for path in paths { laid.add_way([:lay(path)]) }
+  for path in paths { _ = laid.add_way([:lay(path)]) }
   laid
 }
 
@@ -40,7 +40,7 @@ test "it changes roads by a junction if there is one, and otherwise by a ramp" {
   expect roads_taken(laid) == [[0], [1]]
 
   (upper, lower) = (laid.all[0], laid.all[1])
-  laid.add_way([
+  _ = laid.add_way([
     :follow(Leg { road: upper, from: upper.course.start(), to: upper.course.at(40.0) }),
     :lay([at(40.0, 1.0), at(46.0, -1.0)]),
     :follow(Leg { road: lower, from: lower.course.at(16.0), to: lower.course.end() }),

@@ -63,8 +63,8 @@ pub type Roads { pub readonly all: List<Frozen<Road>> = [], ways: List<List<Leg>
 
 pub fn Roads.new() -> Roads { Roads {} }
 
-// Adds the next link's way, and lays its new roads.
-pub fn Roads.add_way(edit self, moves: [Move]) {
+// Adds the next link's way, and lays its new roads. Returns the way's legs.
+pub fn Roads.add_way(edit self, moves: [Move]) -> List<Leg> {
   var legs = List<Leg>()
   for i, move in moves {
     match move {
@@ -88,6 +88,7 @@ pub fn Roads.add_way(edit self, moves: [Move]) {
   }
 
   @ways.push(legs)
+  legs
 }
 
 // A link that only touches a road, or that carries on along it, mustn't cut it.

@@ -3,7 +3,6 @@
 
 import parallel
 import ./atlas { Atlas }
-import ./compatibility { Line }
 import ./corridor { Corridor }
 import ./geometry { Point }
 import ./input { Options }
@@ -15,6 +14,7 @@ import ./ramps
 import ./roads { Leg, Roads, segments_of }
 import ./runs { Run, runs_of }
 import ./strand { Strand }
+import ./twins { Twins }
 
 // Most of the time goes to finding the roads near each link. This many links do that at once, and
 // each then only has to add those that the others of its batch have laid.
@@ -68,7 +68,7 @@ fn lay_roads(
   are_one_way: Bool,
 ) -> Layout {
   queue = queue_of(strands, corridors)
-  var laid = Roads(), atlas = Atlas(corridors)
+  var laid = Roads(), atlas = Atlas(corridors), twins = Twins()
   max_touches = atlas.budget / segments_per_touch
   for batch in queue.chunks(batch_size) {
     old_runs = parallel.map(batch, link => {
@@ -79,14 +79,20 @@ fn lay_roads(
     var fresh = List<Leg>()
     for i, link in batch {
       corridor = corridors[link] else {
-        laid.add_way(if strands[link].is_loop() { [] } else { [:lay(paths[link])] })
+        _ = laid.add_way(if strands[link].is_loop() { [] } else { [:lay(paths[link])] })
+        continue
+      }
+
+      if twins.moves_for(corridor, are_one_way) is some(moves) {
+        _ = laid.add_way(moves)
         continue
       }
 
       found = old_runs[i] + runs_of(corridor, fresh, are_one_way, max_touches)
       rides = itinerary.rides_of(corridor, found)
       known = laid.all.size
-      laid.add_way(ramps.moves_of(corridor, rides, atlas.budget / segments_per_ride))
+      legs = laid.add_way(ramps.moves_of(corridor, rides, atlas.budget / segments_per_ride))
+      twins.add(corridor, legs)
       for road in laid.all[known..] {
         atlas.add(road, corridor)
         fresh.append(segments_of(road))
@@ -102,14 +108,11 @@ fn lay_roads(
 
 // The heaviest links go first, and keep to their own curves. Then the longer ones lay unbroken
 // trunks. Among links that are much alike, neighbors mustn't go one after another, or each would
-// branch off the last one's ramps. Only links between the same places stay together.
+// branch off the last one's ramps.
 fn queue_of(strands: [Strand], corridors: [Corridor?]) -> List<Int> {
-  var keys = List<(F64, F64, F64)>(), scatter = 0.0, last: Line? = none
+  var keys = List<(F64, F64, F64)>(), scatter = 0.0
   for i, strand in strands {
-    if corridors[i] is not none and last != strand.line {
-      (scatter, last) = ((scatter + golden_ratio).floor_mod(1.0), strand.line)
-    }
-
+    if corridors[i] is not none { scatter = (scatter + golden_ratio).floor_mod(1.0) }
     keys.push((-strand.weight, -(2.0 * strand.line.length.log2()).floor(), scatter))
   }
 

@@ -65,6 +65,24 @@ test "networks in which a curve doubles back through a point" {
   expect_sound_map(merged_at_random(shores_of(1506), 1506))
 }
 
+test "a link whose way is pushed over its limit by rounding runs alone, and the rest still share" {
+  network = merged_at_random(network_of(8150), 8150)
+  expect_sound_map(network)
+  expect map_in(network.draw()).stretches.any(stretch => stretch.links.size > 1)
+}
+
+test "links that have the same curve take the same way" {
+  seed = each(121, 2487, 2803, 4012, 4122, 6585)
+  network = merged_at_random(each(network_of(seed), shores_of(seed)), seed)
+  drawing = network.draw()
+  ways = map_in(drawing).ways
+  for a, first in drawing.curves {
+    for b, second in drawing.curves {
+      if first.points == second.points and not first.is_blocked { expect ways[a] == ways[b] }
+    }
+  }
+}
+
 test "a crowd's flow map keeps the rules" {
   set_time_limit(120s)
   expect_sound_map(merged(crowd_of(each(0..4)), each(0.01, 1.0, 1e100)))
