@@ -9,4 +9,6 @@ stet build demo/main.stet -o "$work/demo"
 for cores in 1 3 8; do
   STET_CORES=$cores "$work/demo" 0.6 2000 4 > "$work/$cores.svg"
   cmp "$work/1.svg" "$work/$cores.svg"
+  STET_CORES=$cores "$work/demo" 0.6 1000 0 4 > "$work/flow-$cores.svg"
+  cmp "$work/flow-1.svg" "$work/flow-$cores.svg"
 done
