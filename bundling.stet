@@ -8,7 +8,7 @@ import parallel
 import ./src/attraction
 import ./src/obstacle { is_clear }
 import ./src/compatibility { Line }
-import ./src/flow_map
+import ./src/flow_map { has_totals, lines_of, lists_takers }
 import ./src/geometry { distance, joins }
 import ./src/ink
 import ./src/input
@@ -164,6 +164,48 @@ pub fn bundle(
     }
   }
 
+  // There's a flow map exactly if I ask for one, and it has a way for each link.
+  claim if succeeds {
+    (result.flow_map is not none) == (options.merge_distance > 0.0)
+  }
+
+  claim if succeeds and result.flow_map is some(map) { map.ways.size == links.size }
+
+  // Each way is unbroken from its link's start to its end, and takes no stretch twice.
+  claim if succeeds and result.flow_map is some(map) {
+    every i, link in links {
+      layout.is_unbroken(map.ways[i], lines_of(map), points[link.from], points[link.to])
+    }
+  }
+
+  // No way exceeds its detour limit, or enters a circle that its curve has to keep out of.
+  claim if succeeds and result.flow_map is some(map) {
+    every i, link in links {
+      layout.keeps_limits(
+        layout.traced(map.ways[i], lines_of(map), points[link.from]),
+        options.max_detour * distance(points[link.from], points[link.to]),
+        circles,
+        result.curves[i].is_blocked,
+      )
+    }
+  }
+
+  // Each stretch lists and totals exactly the links whose ways take it. Weights are added by rank.
+  claim if succeeds and result.flow_map is some(map) {
+    every at, stretch in map.stretches { lists_takers(stretch.links, at, map.ways) }
+  }
+
+  claim if succeeds and result.flow_map is some(map) {
+    every at, stretch in map.stretches {
+      has_totals(
+        stretch,
+        at,
+        Order(spans_of(points, links)).positions.map(i => map.ways[i]),
+        Order(spans_of(points, links)).positions.map(i => links[i].weight),
+      )
+    }
+  }
+
   input.check_network(points, links, circles)
   input.check_options(options)
 
@@ -207,11 +249,7 @@ pub fn bundle(
     curves: curves_of(strands, paths, order.ranks, bundles),
     bundles,
     ink: ink.estimate(paths),
-    flow_map: if options.merge_distance > 0.0 {
-      flow_map.tally(sharing.share(strands, paths, circles, options), strands, order)
-    } else {
-      none
-    },
+    flow_map: flow_map_of(strands, paths, order.ranks, circles, options),
   }
 }
 
@@ -311,6 +349,22 @@ fn curves_of(
     bundle: places[i],
     is_blocked: strands[ranks[i]].is_blocked,
   })
+}
+
+// The strands and paths go by rank, and the result by position.
+fn flow_map_of(
+  strands: [Strand],
+  paths: [List<Point>],
+  ranks: [Int],
+  circles: [Circle],
+  options: Options,
+) -> FlowMap? {
+  proved require layout.are_curves(paths, strands, circles)
+  proved require every rank in ranks { 0 <= rank < strands.size }
+
+  if not (options.merge_distance > 0.0) { return none }
+  shared = sharing.share(strands, paths, circles, options)
+  flow_map.tally(shared, strands.map(strand => strand.weight), ranks)
 }
 
 // Returns each link's finished path.

@@ -33,6 +33,14 @@ pub type Atlas {
   segments: List<Leg>,
   pub readonly budget: Size,
 }
+  claim @columns.size <= max_bands and @rows.size <= max_bands
+  claim @cells.size == (max_bands + 1) * (max_bands + 1)
+  claim every cell in @cells {
+    every entry in cell { 0 <= entry.segment < @segments.size }
+  }
+  claim every _, twigs in @by_end {
+    every segment in twigs { 0 <= segment < @segments.size }
+  }
 
 pub fn Atlas.new(corridors: [Corridor?]) -> Atlas {
   var places = List<Point>(), reaches = List<F64>()
@@ -58,10 +66,14 @@ pub fn Atlas.new(corridors: [Corridor?]) -> Atlas {
 
 // Returns lines that split the coordinates into equal numbers, but are over `spacing` apart.
 fn lines_among(coordinates: [F64], spacing: F64) -> List<F64> {
+  claim result.size <= max_bands
+
+  sorted = coordinates.sorted()
   var lines = List<F64>()
-  for band in coordinates.sorted().chunks(coordinates.size / max_bands + 1) {
-    if lines.last() is some(last) and band[0] - last <= spacing { continue }
-    lines.push(band[0])
+  for band in 0..max_bands {
+    line = sorted.get(band * sorted.size / max_bands) else break
+    if lines.last() is some(last) and line - last <= spacing { continue }
+    lines.push(line)
   }
 
   lines
@@ -69,6 +81,8 @@ fn lines_among(coordinates: [F64], spacing: F64) -> List<F64> {
 
 // Returns the positions of the cells that come within `margin` of a segment.
 fn Atlas.cells_near(self, a: Point, b: Point, margin: F64) -> List<Int> {
+  claim every cell in result { 0 <= cell < @cells.size }
+
   (low, high) = if a.y <= b.y { (a, b) } else { (b, a) }
   var cells = List<Int>()
   for row in band_of(low.y - margin, @rows)..=band_of(high.y + margin, @rows) {
@@ -95,6 +109,8 @@ fn x_at(y: F64, low: Point, high: Point) -> F64 {
 
 // Files a road that the link with this corridor has just laid.
 pub fn Atlas.add(edit self, road: Frozen<Road>, corridor: Corridor) {
+  claim never panics
+
   is_twig = road.junctions.size == 1 and road.course.length() < max_twig * corridor.reach
   for segment in segments_of(road) {
     entry = Entry { segment: @segments.size, from: segment.from.point, to: segment.to.point }
@@ -115,12 +131,15 @@ pub fn Atlas.add(edit self, road: Frozen<Road>, corridor: Corridor) {
 // many, it's the first, which are the main trunks, and the last, which were laid by the most
 // similar links.
 pub fn Atlas.near(self, corridor: Corridor) -> List<Leg> {
+  claim never panics
+
   width = search_width * corridor.reach
   var found = List<Int>(), is_found = List.filled(@segments.size, false)
   for bone in corridor.spine {
     for cell in @cells_near(bone.from, bone.to, corridor.reach + corridor.rounding) {
-      for entries in outermost(@cells[cell], @budget / 4) {
-        for entry in entries {
+      entries = @cells[cell]
+      for (first, end) in outermost(entries.size, @budget / 4) {
+        for entry in entries[first..end] {
           if is_found[entry.segment] or bone.is_far_from(entry.from, entry.to, width) { continue }
           is_found[entry.segment] = true
           found.push(entry.segment)
@@ -129,18 +148,22 @@ pub fn Atlas.near(self, corridor: Corridor) -> List<Leg> {
     }
   }
 
-  for end in [corridor.curve.start().point, corridor.curve.end().point] {
-    twigs = @by_end.get(key_of(end)) else continue
-    for segments in outermost(twigs, @budget / 4) { found.extend(segments) }
+  for point in [corridor.curve.start().point, corridor.curve.end().point] {
+    twigs = @by_end.get(key_of(point)) else continue
+    for (first, end) in outermost(twigs.size, @budget / 4) { found.extend(twigs[first..end]) }
   }
 
+  prove every segment in found { 0 <= segment < @segments.size }
   found.sort_by_int(segment => segment)
+  prove every segment in found { 0 <= segment < @segments.size }
   found.dedup()
-  outermost(found, @budget).flat_map(kept => kept.map(segment => @segments[segment]))
+  prove every segment in found { 0 <= segment < @segments.size }
+  if found.size > @budget { found.remove_range(@budget / 2, found.size - @budget / 2) }
+  found.map(segment => @segments[segment])
 }
 
-// Returns the first and the last items, about `count` in all.
-fn outermost<T>(items: [T], count: Size) -> [[T]; 2] {
-  first = min(count / 2, items.size)
-  [items[..first], items[first..].last_items(count / 2)]
+// Returns the ranges of the first and the last items of a list, at most `count` in all.
+fn outermost(size: Size, count: Size) -> [(Int, Int); 2] {
+  head = min(count / 2, size)
+  [(0, head), (max(size - count / 2, head), size)]
 }

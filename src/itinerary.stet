@@ -48,6 +48,9 @@ data Fare { rate: F64, detour_rate: F64 }
 
 // Returns the rides in order. The runs have to be in order, by road and then along it.
 pub fn rides_of(corridor: Corridor, runs: [Run]) -> List<Ride> {
+  claim never panics
+  claim terminates
+
   slack = max(corridor.max_length - corridor.curve.length(), 0.0)
   detour_rate = min(max(2.0 * corridor.reach / slack, min_detour_rate), max_detour_rate)
   fares = runs.map(run => Fare { rate: edge_rate * run.gap / corridor.reach, detour_rate })
@@ -55,7 +58,7 @@ pub fn rides_of(corridor: Corridor, runs: [Run]) -> List<Ride> {
   // `open` has the runs that have begun, in order of where they end.
   var riders = List<Rider?>.filled(runs.size, none), open = List<Int>()
   var hops = List<Hop>(), walker = Walker { saving: 0.0, previous: none }
-  for group in stops_of(corridor, runs).chunks_by(at => at.stop.place.point) {
+  for group in stops_of(runs).chunks_by(at => at.stop.place.point) {
     here = group[0].stop
     var best = walker.getting_on(here, corridor)
 
@@ -104,7 +107,9 @@ pub fn rides_of(corridor: Corridor, runs: [Run]) -> List<Ride> {
 }
 
 // Returns each run's ends, and the places where other runs meet it, in order along the curve.
-fn stops_of(corridor: Corridor, runs: [Run]) -> List<RunStop> {
+fn stops_of(runs: [Run]) -> List<RunStop> {
+  claim every at in result { 0 <= at.run < runs.size }
+
   var stops = List<RunStop>()
   for i, run in runs {
     stops.extend([RunStop { run: i, stop: run.first }, RunStop { run: i, stop: run.last }])

@@ -59,11 +59,11 @@ fn comes_before(a: Place, b: Place) -> Bool {
 // A link's way is planned as parts of roads to follow, and new paths between them.
 pub type Move = follow(Leg) | lay(List<Point>)
 
-pub type Roads { pub readonly all: List<Frozen<Road>> = [], ways: List<List<Leg>> = [] }
+pub type Roads { pub readonly all: List<Frozen<Road>> = [] }
 
 pub fn Roads.new() -> Roads { Roads {} }
 
-// Adds the next link's way, and lays its new roads. Returns the way's legs.
+// Lays the new roads of a link's way, and returns all of its legs.
 pub fn Roads.add_way(edit self, moves: [Move]) -> List<Leg> {
   var legs = List<Leg>()
   for i, move in moves {
@@ -87,7 +87,6 @@ pub fn Roads.add_way(edit self, moves: [Move]) -> List<Leg> {
     }
   }
 
-  @ways.push(legs)
   legs
 }
 
@@ -101,10 +100,12 @@ fn add_leg(edit legs: List<Leg>, leg: Leg) {
   }
 }
 
-// Cuts each road wherever a leg ends.
-pub fn Roads.layout(self) -> Layout {
+// Cuts each road wherever a leg of these ways ends.
+pub fn Roads.layout(self, ways: [List<Leg>]) -> Layout {
+  claim result.ways.size == ways.size
+
   var ends = List<Junction>()
-  for way in @ways {
+  for way in ways {
     for leg in way {
       for place in [leg.from, leg.to] { ends.push(Junction { road: leg.road.number, place }) }
     }
@@ -123,7 +124,7 @@ pub fn Roads.layout(self) -> Layout {
     }
   }
 
-  Layout { lines, ways: @ways.map(way => way.flat_map(leg => steps_of(leg, starts))) }
+  Layout { lines, ways: ways.map(way => way.flat_map(leg => steps_of(leg, starts))) }
 }
 
 // `starts` has the place at which each line starts, in order.

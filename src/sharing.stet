@@ -7,7 +7,7 @@ import ./corridor { Corridor }
 import ./geometry { Point }
 import ./input { Options }
 import ./itinerary
-import ./layout { Layout, is_sound }
+import ./layout { Layout, are_curves, is_sound }
 import ./obstacle { Circle }
 import ./partners { are_compatible, golden_ratio }
 import ./ramps
@@ -37,6 +37,12 @@ pub fn share(
   circles: [Circle],
   options: Options,
 ) -> Layout {
+  proved require are_curves(paths, strands, circles)
+
+  claim never panics
+  claim terminates
+  claim result.is_sound_for(strands, circles)
+
   var corridors = parallel.filled_by(strands.size, i => {
     if has_partner(i, strands, options.min_score) {
       Corridor(strands[i], paths[i], options.merge_distance)
@@ -47,17 +53,23 @@ pub fn share(
 
   for _ in 0..max_tries {
     draft = lay_roads(strands, paths, corridors, options.lane_gap > 0.0)
-    are_sound = parallel.filled_by(
-      strands.size,
-      i => is_sound(draft.ways[i], draft.lines, strands[i], circles),
-    )
+    are_sound = check_ways(draft, strands, circles)
     if not are_sound.has(false) { return draft }
     for i, is_kept in are_sound {
       if not is_kept { corridors[i] = none }
     }
   }
 
-  layout.unshared(strands, paths)
+  layout.unshared(strands, paths, circles)
+}
+
+fn check_ways(draft: Layout, strands: [Strand], circles: [Circle]) -> List<Bool> {
+  proved require draft.ways.size == strands.size
+
+  claim never panics
+  claim terminates
+
+  parallel.filled_by(strands.size, i => is_sound(draft.ways[i], draft.lines, strands[i], circles))
 }
 
 // A link that has no corridor runs alone, and no other follows its road.
@@ -67,32 +79,36 @@ fn lay_roads(
   corridors: [Corridor?],
   are_one_way: Bool,
 ) -> Layout {
+  proved require paths.size == strands.size, corridors.size == strands.size
+
+  claim never panics
+  claim terminates
+  claim result.ways.size == strands.size
+
   queue = queue_of(strands, corridors)
   var laid = Roads(), atlas = Atlas(corridors), twins = Twins()
+  var ways = List.filled(strands.size, List<Leg>())
   max_touches = atlas.budget / segments_per_touch
-  for batch in queue.chunks(batch_size) {
-    old_runs = parallel.map(batch, link => {
-      corridor = corridors[link] else return List<Run>()
-      runs_of(corridor, atlas.near(corridor), are_one_way, max_touches)
-    })
-
+  for batch_number in 0..queue.size.ceil_div(batch_size) {
+    batch = queue[batch_number * batch_size..].first_items(batch_size)
+    old_runs = runs_in(atlas, batch, corridors, are_one_way, max_touches)
     var fresh = List<Leg>()
     for i, link in batch {
       corridor = corridors[link] else {
-        _ = laid.add_way(if strands[link].is_loop() { [] } else { [:lay(paths[link])] })
+        ways[link] = laid.add_way(if strands[link].is_loop() { [] } else { [:lay(paths[link])] })
         continue
       }
 
       if twins.moves_for(corridor, are_one_way) is some(moves) {
-        _ = laid.add_way(moves)
+        ways[link] = laid.add_way(moves)
         continue
       }
 
       found = old_runs[i] + runs_of(corridor, fresh, are_one_way, max_touches)
       rides = itinerary.rides_of(corridor, found)
       known = laid.all.size
-      legs = laid.add_way(ramps.moves_of(corridor, rides, atlas.budget / segments_per_ride))
-      twins.add(corridor, legs)
+      ways[link] = laid.add_way(ramps.moves_of(corridor, rides, atlas.budget / segments_per_ride))
+      twins.add(corridor, ways[link])
       for road in laid.all[known..] {
         atlas.add(road, corridor)
         fresh.append(segments_of(road))
@@ -100,16 +116,36 @@ fn lay_roads(
     }
   }
 
-  var turns = List.filled(strands.size, 0)
-  for turn, link in queue { turns[link] = turn }
-  cut = laid.layout()
-  Layout { lines: cut.lines, ways: turns.map(turn => cut.ways[turn]) }
+  laid.layout(ways)
+}
+
+// Returns the runs that each of these links has on the roads so far.
+fn runs_in(
+  atlas: Atlas,
+  links: [Int],
+  corridors: [Corridor?],
+  are_one_way: Bool,
+  max_touches: Size,
+) -> List<List<Run>> {
+  proved require every link in links { 0 <= link < corridors.size }
+
+  claim never panics
+  claim terminates
+
+  parallel.map(links, link => {
+    corridor = corridors[link] else return List<Run>()
+    runs_of(corridor, atlas.near(corridor), are_one_way, max_touches)
+  })
 }
 
 // The heaviest links go first, and keep to their own curves. Then the longer ones lay unbroken
 // trunks. Among links that are much alike, neighbors mustn't go one after another, or each would
 // branch off the last one's ramps.
 fn queue_of(strands: [Strand], corridors: [Corridor?]) -> List<Int> {
+  proved require corridors.size == strands.size
+
+  claim result.size == strands.size and every link in result { 0 <= link < strands.size }
+
   var keys = List<(F64, F64, F64)>(), scatter = 0.0
   for i, strand in strands {
     if corridors[i] is not none { scatter = (scatter + golden_ratio).floor_mod(1.0) }

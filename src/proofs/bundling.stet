@@ -3,7 +3,8 @@
 part of bundling
 
 // If two networks have the same links in any order, then those can be matched one to one, so that
-// each has the same ends, weight, curve and companions as its match. The ink is the same too.
+// each has the same ends, weight, curve and companions as its match. The ink is the same too, as
+// are the flow map's stretches and totals, and each link's way.
 pub proof fn order_is_ignored(
   points: [Point],
   links: [Link],
@@ -40,10 +41,35 @@ pub proof fn order_is_ignored(
   }
 
   claim identical(drawing.ink, other.ink)
+  claim if drawing.flow_map is some(map) and other.flow_map is some(other_map) {
+    identical(lines_of(map), lines_of(other_map))
+      and (every rank in 0..links.size {
+        identical(map.ways[here[rank]], other_map.ways[there[rank]])
+      })
+      and every at, stretch in map.stretches {
+        identical(stretch.forward, other_map.stretches[at].forward)
+          and identical(stretch.backward, other_map.stretches[at].backward)
+      }
+  }
 
   sorts_alike(spans, other_spans)
   goes_by_rank(points, links, circles, options, Order(spans).sorted(spans))
   goes_by_rank(other_points, other_links, circles, options, Order(spans).sorted(spans))
+}
+
+// Asking for a flow map changes no curve, no bundle and no ink.
+pub proof fn merge_distance_is_ignored(
+  points: [Point],
+  links: [Link],
+  circles: [Circle],
+  options: Options,
+) {
+  require input.is_network(points, links, circles), input.are_in_range(options)
+
+  spec drawing = bundle(points, links, circles, options)
+  spec plain = bundle(points, links, circles, Options { ..options, merge_distance: 0.0 })
+  claim identical(drawing.curves, plain.curves)
+  claim identical(drawing.bundles, plain.bundles) and identical(drawing.ink, plain.ink)
 }
 
 // All that's drawn is worked out from the sorted links.
@@ -75,6 +101,16 @@ proof fn goes_by_rank(
   }
 
   claim identical(drawing.ink, ink.estimate(paths))
+
+  spec shared = sharing.share(strands, paths, circles, options)
+  claim layout.are_curves(paths, strands, circles)
+  claim if layout.are_curves(paths, strands, circles) and drawing.flow_map is some(map) {
+    identical(lines_of(map), shared.lines)
+      and (every rank in 0..links.size { identical(map.ways[positions[rank]], shared.ways[rank]) })
+      and every at, stretch in map.stretches {
+        has_totals(stretch, at, shared.ways, strands.map(strand => strand.weight))
+      }
+  }
 
   // This step only makes the proof quicker.
   prove every link, rank in Order(spans_of(points, links)).ranks {
