@@ -57,8 +57,6 @@ fn spine_of(path: [Point], tolerance: F64) -> List<Bone> {
 
   var spine = List<Bone>(), start = 0
   for end in 2..path.size {
-    invariant 0 <= start < end
-
     if not path[start..end].all(
       point => is_near_segment(point, path[start], path[end], tolerance)
     ) {

@@ -62,8 +62,6 @@ pub fn Course.nearest_between(self, point: Point, from: Place, to: Place) -> Pla
   (first, end) = @corners(from.along, to.along)
   var nearest = from.point, least = F64.infinity(), segment = first, a = from.point
   for i in first..=end {
-    invariant first <= segment <= end
-
     b = if i < end { @points[i] } else { to.point }
     other = geometry.nearest_on_segment(point, a, b)
     gap = (other - point).length_squared()

@@ -56,17 +56,9 @@ fn takers_of(ways: [List<Step>], count: Size) -> List<List<Int>> {
 
   var lists = List.filled(count, List<Int>())
   for link, way in ways {
-    invariant lists.size == count
     invariant every at, links in lists { identical(links, takers(at, ways, link)) }
 
-    for done, step in way {
-      invariant lists.size == count
-      invariant every at, links in lists {
-        identical(links, takers(at, ways, link) + if takes(way[..done], at) { [link] } else { [] })
-      }
-
-      lists[step.stretch].push(link)
-    }
+    for step in way { lists[step.stretch].push(link) }
   }
 
   lists
@@ -82,24 +74,11 @@ fn totals_of(ways: [List<Step>], weights: [F64], count: Size, is_forward: Bool) 
 
   var totals = List.filled(count, 0.0)
   for link, way in ways {
-    invariant totals.size == count
     invariant every stretch, total in totals {
       identical(total, traffic(stretch, is_forward, ways, weights, link))
     }
 
-    for done, step in way {
-      invariant totals.size == count
-      invariant every stretch, total in totals {
-        identical(
-          total,
-          if goes(way[..done], stretch, is_forward) {
-            traffic(stretch, is_forward, ways, weights, link) + weights[link]
-          } else {
-            traffic(stretch, is_forward, ways, weights, link)
-          },
-        )
-      }
-
+    for step in way {
       if step.is_forward == is_forward { totals[step.stretch] += weights[link] }
     }
   }

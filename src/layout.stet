@@ -72,7 +72,6 @@ fn leads(way: [Step], lines: [List<Point>], from: Point, to: Point) -> Bool {
   for done, step in way {
     invariant every i in 0..done { taken.has(way[i].stretch) }
     invariant are_distinct_lines(way[..done], lines.size)
-    invariant every i in 0..done { lines[way[i].stretch].size >= 2 }
     invariant identical(here, if done == 0 { from } else { end_of(way[done - 1], lines) })
     invariant if done > 0 { start_of(way[0], lines) == from }
     invariant every i in 1..done { start_of(way[i], lines) == end_of(way[i - 1], lines) }
@@ -99,9 +98,7 @@ fn path_of(way: [Step], lines: [List<Point>], from: Point) -> List<Point> {
   claim identical(result, traced(way, lines, from)) and result.size > way.size
 
   var path: List<Point> = [from]
-  for done, step in way {
-    invariant identical(path, traced(way[..done], lines, from)) and path.size > done
-
+  for step in way {
     line = lines[step.stretch]
     if step.is_forward { path.extend(line[1..]) } else { path.extend(line.reversed()[1..]) }
   }

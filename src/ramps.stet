@@ -13,9 +13,6 @@ import ./runs { Stop }
 const close_gap = 0.55
 const max_approach = 12
 
-// A ride that's never that close is only worth taking for this fraction of the curve, or more.
-const max_swerve = 0.25
-
 // Its ramp then meets the road this multiple of the gap farther on. In all, that gives up no more
 // than this fraction of the ride at each end.
 const trim_per_gap = 3.0
@@ -26,6 +23,9 @@ const span_per_gap = 24.0
 
 // If such a ramp would break a limit, these fractions of the ride are given up for a gentler one.
 const gentler_trims = [0.0, 0.03, 0.1, 0.2, 0.3, 0.45, 0.7]
+
+// A ride that never comes close is only worth taking for this fraction of the curve, or more.
+const max_swerve = 0.25
 
 // With less than this fraction of a ride left, the link would only touch the road.
 const min_shared = 0.05
