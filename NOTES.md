@@ -1,7 +1,9 @@
 # Notes
 
 ## Open questions
-None.
+1. May a way exceed its detour limit by rounding? I allow a trillionth of the limit. Cutting a line
+   where another link joins can lengthen it in the last digit, so with no allowance, links on one
+   slanted line often couldn't share at a limit of 1.
 
 ## Rules that must always hold
 1. My endpoints never move.
@@ -16,7 +18,8 @@ None.
    same. Only exact copies, with the same start, end and weight, may trade places.
 8. No traffic is lost or counted twice: each link's way is unbroken from its start to its end, and
    each stretch lists and totals exactly the links whose ways take it.
-9. No way exceeds its detour limit, or enters a circle that its curve must keep out of.
+9. No way exceeds its detour limit, or enters a circle that its curve must keep out of. Both allow
+   for rounding.
 
 ## Other rules that a user would notice
 - The same input gives the same drawing, on any number of cores.
@@ -54,10 +57,14 @@ None.
 - Compatible links that already lie along each other are bundled, even at strength 0. A link is in
   just one bundle, so two that run together may each be put with others. But links between the same
   two places share a bundle if they're drawn as one line, unless lanes part them.
-- Asking for a flow map doesn't change the curves, the bundles or the ink.
-- Links share a stretch where their curves run alongside each other, and not where they merely
-  cross. A stretch ends only where a link starts, ends, joins or leaves.
-- No point of a way is farther than the merge distance from its link's curve.
-- A link that's blocked, or compatible with no other, has its whole curve as one stretch, and the
-  other stretches are as they'd be without it.
-- With lanes, every stretch is one-way.
+- Adding a link seldom changes a crowd's sample. But one that's exactly parallel to many partners,
+  and starts at a lesser x, then y, than all of them, changes which of those are sampled.
+- A link that's blocked, or compatible with no other, leaves the other stretches as they'd be without
+  it. One that's compatible only with blocked links counts as compatible with no other.
+- Links that have the same ends and curve, and that may share at all, take the very same way.
+- The more links there are, the fewer places each may join a trunk at: 12 among 5000 links, and 62
+  among 1000. Where thousands of lines lie close but unmerged, a link may also overlook some.
+- Links whose curves are at their detour limits share less, since a ramp usually adds length.
+- If rounding takes a way over a limit, that link runs alone from end to end. If that still happens
+  after eight tries, nothing is shared.
+- Moving or scaling a network can move the junctions of its flow map.

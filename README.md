@@ -1,7 +1,8 @@
 # bundling
 A Stet package that draws similar links together into bundles, to clear space in a crowded network.
 You give it points, weighted links, circles to keep clear and a strength. It gives back a curve for
-each link, the bundles, and an estimate of the ink saved. It only computes, and uses no ports.
+each link, the bundles, an estimate of the ink saved, and if you ask for one, a flow map. It only
+computes, and uses no ports.
 
 Add it to your project with `stet add PATH_TO_THIS_FOLDER graphs/bundling`.
 
@@ -37,6 +38,7 @@ demo/main.stet draws 2000 trips between towns, around three lakes, with a color 
     tmp/demo 0 > tmp/before.svg
     tmp/demo > tmp/after.svg
     tmp/demo 0.6 400 6 > tmp/lanes.svg    # strength, trips and lane gap
+    tmp/demo 0.6 2000 0 6 > tmp/flow.svg  # and a merge distance, for a flow map
 
 ## Options
 | Option | Default | What it does |
@@ -45,6 +47,7 @@ demo/main.stet draws 2000 trips between towns, around three lakes, with a color 
 | `max_detour` | 1.5 | No curve is longer than this multiple of its straight length. It's 1 or more. |
 | `min_score` | 0.6 | Two links are compatible if they score at least this. It's above 0, and at most 1. |
 | `lane_gap` | 0 | If it's above 0, opposite directions that have gathered run in lanes this far apart. They never share a bundle. |
+| `merge_distance` | 0 | If it's above 0, there's a flow map, in which no link strays farther than this from its curve. It's at most 1e100. |
 
 `bundling.score((a, b), (c, d))` scores two links from 0 to 1. It multiplies the squared cosine of
 their angle, the ratio of their lengths, and their nearness, which is their mean length divided by
@@ -72,11 +75,64 @@ or a radius is negative, or a number is NaN or beyond 1e100.
 - **`ink`** has the length of visible line with `straight` links and with the `curved` ones, where
   overlaps count once. It's estimated on a grid 1000 cells across, and lines overlap if they share a
   cell or are within half a cell. `ink.saved()` is the fraction saved.
+- **`flow_map`** is none unless `merge_distance` is above 0.
 
 On four cores, 5000 links take about a second, and 2 to 8 seconds among hundreds of circles
 (test/large.stet), or 17 if some end inside a long wall of them. Among thousands they take 10 to 30,
 and longer the more the circles crowd. Every pair is scored, so far larger networks take time by the
 square.
+
+## Flow maps
+Bundled curves lie on top of each other, so they don't show how busy a trunk is. A flow map merges
+them into stretches that you can draw as wide as their traffic. Try a merge distance of a few pixels.
+
+```stet
+import graphs/bundling { Link, Options, Point }
+
+fn main() {
+  points = [0.0, 10.0].flat_map(y => [Point { x: 0.0, y }, Point { x: 100.0, y }])
+  links = [Link { from: 0, to: 1, weight: 3.0 }, Link { from: 2, to: 3, weight: 2.0 }]
+  drawing = bundling.bundle(points, links, options: Options { merge_distance: 2.0 })
+  map = drawing.flow_map else panic("a merge distance was given")
+
+  // Round caps hide the joints between stretches of different widths.
+  Console.print("<svg xmlns='http://www.w3.org/2000/svg' viewBox='-5 -5 110 20'>")
+  Console.print("<g fill='none' stroke='navy' stroke-linecap='round' stroke-linejoin='round'>")
+  for stretch in map.stretches {
+    line = stretch.points.map(point => "{point.x},{point.y}").join(" ")
+    width = 0.1 + 0.5 * (stretch.forward + stretch.backward)
+    Console.print("<polyline points='{line}' stroke-width='{width}'>")
+    Console.print("<title>links {stretch.links}</title></polyline>")
+  }
+
+  Console.print("</g></svg>")
+}
+```
+
+- **`stretches`** each have their `points`, the positions of the `links` that they carry, in order,
+  and the total weights that travel `forward`, from the first point to the last, and `backward`. A
+  stretch ends only where a link starts, ends, joins or leaves. With lanes, each is one-way.
+- **`ways`** has a list of steps for each link. A step names a `stretch` by its position, and says
+  whether the link `is_forward` on it. The steps meet exactly from the link's start to its end. A
+  link whose ends are at the same place has none.
+
+A way keeps within the merge distance of its curve, and keeps the detour limit and the rule on
+circles. Where sharing would break one of those, the link runs alone. A link that's blocked, or
+compatible with no other, has its whole curve as one stretch.
+
+**What counts as alongside.** A link's *reach* is the merge distance, or an eighth of its curve's
+length if that's less. The heaviest links go first, and each later one follows an earlier one's line
+where that runs alongside its curve, whichever bundles they're in:
+- The line stays within about 0.9 of the reach, for long enough to be worth a ramp on and off. That
+  takes from one reach, if they coincide, to about six.
+- It comes within about half the reach, or else runs beside a quarter of the curve.
+
+So two curves that stay within half the merge distance for ten times that distance share there,
+apart from the ramps, and straight ones that cross at 20 degrees or more don't. Among three or more,
+two close curves can end up on different trunks, since a trunk may be in reach of only one of them.
+
+On four cores, a flow map of 5000 links adds about a second at a merge distance of a few pixels or
+more, and up to 3 to 5 at a fraction of a pixel (test/flow.stet).
 
 ## What's proved
 These hold for every call of `bundle`, given enough memory and time, and that Stet's own library
@@ -92,7 +148,11 @@ works as it says:
 - Each member of a bundle scores `min_score` with another member.
 - With lanes, no two links in a bundle run in opposite directions.
 - Reordering the links or renumbering the points gives each link exactly the same curve and
-  companions, and gives the same ink. Only exact copies may trade places.
+  companions, and gives the same ink. Only exact copies may trade places. In a flow map it gives the
+  same lines and totals, and each link the same way.
+- There's a flow map exactly if `merge_distance` is above 0, and it changes no curve, bundle or ink.
+- Each stretch lists exactly the links whose ways take it, once each and in order. Its totals are the
+  sums of the weights of those that go each way.
 
 **Where the proofs stop.** The measures in those rules are only tested, against separate versions:
 length, score, whether two links are opposite, how far a circle is shrunk, and whether it obstructs
@@ -103,6 +163,11 @@ The rules on bundles would also hold if there were none, so that bundles do form
 that fails isn't used. So a curve is marked as blocked exactly if it enters a circle, as shrunk for
 that link. A link also joins a bundle only after it's measured against a member.
 
+Each way is checked too, and it's proved that a map only comes back if all of its ways pass. So each
+is unbroken from its link's start to its end, and takes no stretch twice. It's the straight line or
+within the detour limit, allowing a trillionth for rounding, and it enters no circle unless its link
+is blocked. A map in which nothing is shared would pass too, so that links do share is only tested.
+
 **Only tested:**
 - that links gather, and that the members of a bundle run together for a third of the way
 - that no link is attracted from beyond `strength` times its length, and that one of weight 0
@@ -112,8 +177,13 @@ that link. A link also joins a bundle only after it's measured against a member.
 - that curves are smooth. The tests hold pairs of links to turns of 21 degrees, and small networks
   to 35. No limit is promised, and a crowd has sharper corners. Among many circles, a few curves
   turn by more than a right angle, or even double back.
+- that moving or scaling a network changes its curves only by rounding
+- the rest of a flow map's rules: what counts as alongside, that a way stays near its curve, where
+  stretches end, that each carries a link, that they're one-way with lanes, and that a link which
+  shares nothing changes no other stretch
 - where lanes lie, the order within `bundles`, and the ink
 - that the same input gives the same drawing, in separate runs and on 1, 3 or 8 cores
 
 tests/audit.stet checks drawings against the rules, with measures of its own. It's run on generated
 networks, on crowds whose partners are sampled, and on the eight networks of 5000 links.
+tests/flow_audit.stet does the same for flow maps.
