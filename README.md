@@ -132,7 +132,7 @@ apart from the ramps, and straight ones that cross at 20 degrees or more don't. 
 two close curves can end up on different trunks, since a trunk may be in reach of only one of them.
 
 On four cores, a flow map of 5000 links adds about a second at a merge distance of a few pixels or
-more, and up to 3 to 5 at a fraction of a pixel (test/flow.stet).
+more, and up to five at a fraction of a pixel (test/flow.stet).
 
 ## What's proved
 These hold for every call of `bundle`, given enough memory and time, and that Stet's own library
