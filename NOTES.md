@@ -59,8 +59,8 @@
   two places share a bundle if they're drawn as one line, unless lanes part them.
 - Adding a link seldom changes a crowd's sample. But one that's exactly parallel to many partners,
   and starts at a lesser x, then y, than all of them, changes which of those are sampled.
-- A link that's blocked, or compatible with no other, leaves the other stretches as they'd be without
-  it. One that's compatible only with blocked links counts as compatible with no other.
+- A link that's blocked, or compatible with no other, leaves the other stretches as they'd be
+  without it. One that's compatible only with blocked links counts as compatible with no other.
 - The more links there are, the fewer places each may join a trunk at: 12 among 5000 links, and 62
   among 1000. Where thousands of lines lie close but unmerged, a link may also overlook some.
 - Links whose curves are at their detour limits share less, since a ramp usually adds length.

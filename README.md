@@ -84,7 +84,8 @@ square.
 
 ## Flow maps
 Bundled curves lie on top of each other, so they don't show how busy a trunk is. A flow map merges
-them into stretches that you can draw as wide as their traffic. Try a merge distance of a few pixels.
+them into stretches that you can draw as wide as their traffic. Try a merge distance of a few
+pixels.
 
 ```stet
 import graphs/bundling { Link, Options, Point }
@@ -151,8 +152,8 @@ works as it says:
   companions, and gives the same ink. Only exact copies may trade places. In a flow map it gives the
   same lines and totals, and each link the same way.
 - There's a flow map exactly if `merge_distance` is above 0, and it changes no curve, bundle or ink.
-- Each stretch lists exactly the links whose ways take it, once each and in order. Its totals are the
-  sums of the weights of those that go each way.
+- Each stretch lists exactly the links whose ways take it, once each and in order. Its totals are
+  the sums of the weights of those that go each way.
 
 **Where the proofs stop.** The measures in those rules are only tested, against separate versions:
 length, score, whether two links are opposite, how far a circle is shrunk, and whether it obstructs
