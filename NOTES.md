@@ -1,9 +1,7 @@
 # Notes
 
 ## Open questions
-1. May a way exceed its detour limit by rounding? I allow a trillionth of the limit. Cutting a line
-   where another link joins can lengthen it in the last digit, so with no allowance, links on one
-   slanted line often couldn't share at a limit of 1.
+None.
 
 ## Rules that must always hold
 1. My endpoints never move.
@@ -19,7 +17,10 @@
 8. No traffic is lost or counted twice: each link's way is unbroken from its start to its end, and
    each stretch lists and totals exactly the links whose ways take it.
 9. No way exceeds its detour limit, or enters a circle that its curve must keep out of. Both allow
-   for rounding.
+   for rounding: a way may be longer than its limit by a trillionth.
+10. Thinning only drops points, never a line's first or last, and each one that it drops is within
+    the tolerance of the segment that replaces it.
+11. The tolerance changes no bundle, no ink and no traffic, and each way takes the same stretches.
 
 ## Other rules that a user would notice
 - The same input gives the same drawing, on any number of cores.
@@ -48,15 +49,15 @@
 - A link from a point to itself, or shorter than 1e-100, is compatible with nothing.
 - `score` doesn't check its points. For ones that `bundle` would refuse, it can return NaN.
 - A link with more than 96 partners is attracted by a sample of about that many.
-- Moving a network, or scaling it along with its circles and lane gap, changes its curves only by
-  rounding, unless that tips a tie.
+- Moving a network, or scaling it along with its circles, lane gap and tolerance, changes its curves
+  only by rounding, unless that tips a tie.
 - Two links are opposite if their directions are more than a right angle apart.
 - With lanes, each link that meets a compatible one keeps to its right when y points up, which is
   its left on a screen. Lanes narrow toward their ends, to half the gap beside a circle, and to
   nothing if the detour limit leaves no room.
 - Compatible links that already lie along each other are bundled, even at strength 0. A link is in
   just one bundle, so two that run together may each be put with others. But links between the same
-  two places share a bundle if they're drawn as one line, unless lanes part them.
+  two places share a bundle if they're drawn as one line at tolerance 0, unless lanes part them.
 - Adding a link seldom changes a crowd's sample. But one that's exactly parallel to many partners,
   and starts at a lesser x, then y, than all of them, changes which of those are sampled.
 - A link that's blocked, or compatible with no other, leaves the other stretches as they'd be
@@ -67,3 +68,9 @@
 - If rounding takes a way over a limit, that link runs alone from end to end. If that still happens
   after eight tries, nothing is shared.
 - Moving or scaling a network can move the junctions of its flow map.
+- Rules 3, 5 and 9 hold at any tolerance. So a line keeps the points that it needs to get around a
+  circle, and a stretch those that any of its links needs.
+- If rounding would take a thinned curve or way over a limit, it keeps all of its points. If that
+  still happens to some way after eight tries, no stretch is thinned.
+- A line is thinned from its first point on, so the same line in reverse may keep other points.
+- A stretch that ends where it starts is never thinned to a single place.
