@@ -1,0 +1,50 @@
+// Drops the points of a line that nobody could see.
+
+import ./geometry { Point }
+import ./obstacle { Circle }
+
+// Goes from each point that's kept to the farthest one that a segment can reach, without entering
+// an obstacle or passing over `tolerance` from a point in between.
+pub fn thin(line: [Point], obstacles: [Circle], tolerance: F64) -> List<Point> {
+  proved require line.size >= 2
+
+  var kept: List<Point> = [line[0]], start = 0
+  while start < line.size - 1 {
+    start = farthest_from(start, line, obstacles, tolerance)
+    kept.push(line[start])
+  }
+
+  kept
+}
+
+// A segment may fit where a shorter one doesn't, as across an S, so the longest is tried first.
+fn farthest_from(start: Int, line: [Point], obstacles: [Circle], tolerance: F64) -> Int {
+  proved require 0 <= start < line.size - 1
+
+  for end in reverse start + 2..line.size {
+    (a, b) = (line[start], line[end])
+
+    // Trying the middle point first only saves time.
+    if is_within(line[(start + end) / 2], a, b, tolerance)
+        and line[start + 1..end].all(point => is_within(point, a, b, tolerance))
+        and not obstacles.any(circle => circle.cuts([a, b])) {
+      return end
+    }
+  }
+
+  start + 1
+}
+
+// Unlike `is_near_segment`, this measures from `a` and squares no gap, so it's right for a
+// tolerance that's tiny beside the coordinates. It's false if `a` is `b`, which keeps a ring from
+// vanishing.
+fn is_within(point: Point, a: Point, b: Point, tolerance: F64) -> Bool {
+  length = (b.x - a.x).hypot(b.y - a.y)
+  if length == 0.0 { return false }
+
+  direction = (b - a) / length
+  (along, across) = (direction.dot(point - a), direction.cross(point - a))
+  beyond = max(-along, along - length)
+  gap = if beyond > 0.0 { beyond.hypot(across) } else { across.abs() }
+  gap <= tolerance
+}
