@@ -19,6 +19,7 @@ import ./src/order { Order, Span, sorts_alike }
 import ./src/partners { are_compatible, draws_of, is_alone, partners_of }
 import ./src/sharing
 import ./src/strand { Strand, way_around }
+import ./src/thinning { thin_curves }
 
 // This is std's `Vec2<F64>`, with the fields `x` and `y`.
 pub type Point = geometry.Point
@@ -245,8 +246,10 @@ pub fn bundle(
     }
   }
 
+  // The bundles, the ink and the flow map all go by the paths as they are before thinning.
+  thinned = thin_curves(strands, paths, circles, options.tolerance)
   Drawing {
-    curves: curves_of(strands, paths, order.ranks, bundles),
+    curves: curves_of(strands, thinned, order.ranks, bundles),
     bundles,
     ink: ink.estimate(paths),
     flow_map: flow_map_of(strands, paths, order.ranks, circles, options),

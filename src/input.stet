@@ -21,6 +21,9 @@ pub data Options {
   // If this is above 0, there's a flow map, in which no link strays farther than this from its
   // curve.
   merge_distance: F64 = 0.0,
+  // If this is above 0, lines lose the points that they can do without and move no farther than
+  // this.
+  tolerance: F64 = 0.0,
 }
 
 // Each case that holds a number holds the position of the item in its list.
@@ -34,6 +37,7 @@ pub type Problem =
   | bad_min_score
   | bad_lane_gap
   | bad_merge_distance
+  | bad_tolerance
 
 pub Problem is Shown {
   fn text(self) -> Text {
@@ -47,6 +51,7 @@ pub Problem is Shown {
       :bad_min_score => "min_score has to be above 0, and at most 1"
       :bad_lane_gap => "lane_gap has to be from 0 to 1e100"
       :bad_merge_distance => "merge_distance has to be from 0 to 1e100"
+      :bad_tolerance => "tolerance has to be from 0 to 1e100"
     }
   }
 }
@@ -77,6 +82,7 @@ pub spec fn are_in_range(options: Options) -> Bool {
     and 0.0 < options.min_score <= 1.0
     and 0.0 <= options.lane_gap <= 1e100
     and 0.0 <= options.merge_distance <= 1e100
+    and 0.0 <= options.tolerance <= 1e100
 }
 
 pub fn check_network(points: [Point], links: [Link], circles: [Circle]) fails Problem {
@@ -92,4 +98,5 @@ pub fn check_options(options: Options) fails Problem {
   if not (0.0 < options.min_score <= 1.0) { fail :bad_min_score }
   if not is_amount(options.lane_gap) { fail :bad_lane_gap }
   if not is_amount(options.merge_distance) { fail :bad_merge_distance }
+  if not is_amount(options.tolerance) { fail :bad_tolerance }
 }

@@ -60,6 +60,14 @@ pub fn within_reach(circles: [Circle], from: Point, to: Point, max_length: F64) 
   })
 }
 
+// Returns the circles that reach the box around a path, so no other cuts a shortcut across it.
+pub fn near(circles: [Circle], path: [Point]) -> List<Circle> {
+  require path.size >= 2
+
+  (low, high) = box_around(path)
+  circles.filter(circle => circle.reaches(low, high))
+}
+
 // Returns the circles that cut a path. Most are ruled out by the box around it.
 pub fn cutting(circles: [Circle], path: [Point]) -> List<Circle> {
   require path.size >= 2
@@ -67,12 +75,23 @@ pub fn cutting(circles: [Circle], path: [Point]) -> List<Circle> {
   claim if not circles.any(circle => circle.cuts(path)) { result.is_empty() }
   claim every circle in result { not circle.misses(path) and is_among(circle, circles) }
 
+  (low, high) = box_around(path)
+  circles.filter(circle => circle.reaches(low, high) and circle.cuts(path))
+}
+
+// Returns the box's lowest and highest corners.
+fn box_around(path: [Point]) -> (Point, Point) {
+  proved require path.size >= 2
+
   var low = path[0], high = path[0]
   for point in path { (low, high) = (low.min(point), high.max(point)) }
-  circles.filter(circle => {
-    outside = (low - circle.center).max(circle.center - high)
-    max(outside.x, outside.y) < circle.radius and circle.cuts(path)
-  })
+  (low, high)
+}
+
+// Whether the square around the circle overlaps a box.
+fn Circle.reaches(self, low: Point, high: Point) -> Bool {
+  outside = (low - @center).max(@center - high)
+  max(outside.x, outside.y) < @radius
 }
 
 pub spec fn is_among(circle: Circle, circles: [Circle]) -> Bool {

@@ -1,11 +1,35 @@
 // Drops the points of a line that nobody could see.
 
-import ./geometry { Point }
-import ./obstacle { Circle }
+import parallel
+import ./geometry { Point, path_length }
+import ./layout { are_curves }
+import ./obstacle { Circle, is_clear }
+import ./strand { Strand }
+
+pub fn thin_curves(
+  strands: [Strand],
+  paths: [List<Point>],
+  circles: [Circle],
+  tolerance: F64,
+) -> List<List<Point>> {
+  proved require are_curves(paths, strands, circles)
+
+  if not (tolerance > 0.0) { return copy paths }
+  parallel.filled_by(strands.size, i => thin_curve(strands[i], paths[i], circles, tolerance))
+}
+
+// Dropping a point from a straight run can lengthen it by rounding, so the limits are tested again.
+fn thin_curve(strand: Strand, path: [Point], circles: [Circle], tolerance: F64) -> List<Point> {
+  proved require path.size >= 2
+
+  thinned = thin(path, obstacle.near(strand.obstacles, path), tolerance)
+  is_short_enough = thinned.size == 2 or path_length(thinned) <= strand.max_length
+  if is_short_enough and is_clear(thinned, circles) { thinned } else { copy path }
+}
 
 // Goes from each point that's kept to the farthest one that a segment can reach, without entering
 // an obstacle or passing over `tolerance` from a point in between.
-pub fn thin(line: [Point], obstacles: [Circle], tolerance: F64) -> List<Point> {
+fn thin(line: [Point], obstacles: [Circle], tolerance: F64) -> List<Point> {
   proved require line.size >= 2
 
   var kept: List<Point> = [line[0]], start = 0

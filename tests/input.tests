@@ -52,9 +52,15 @@ test "a merge distance that's negative, too large or not a number is refused" {
   expect bundle([], [], options: Options { merge_distance }) fails :bad_merge_distance
 }
 
+test "a tolerance that's negative, too large or not a number is refused" {
+  tolerance = each(-1.0, 2e100, F64.infinity(), F64.nan())
+  expect bundle([], [], options: Options { tolerance }) fails :bad_tolerance
+}
+
 test "a detour limit that even a straight link would break, or that isn't finite, is refused" {
   max_detour = each(0.99, F64.infinity(), F64.nan())
   expect bundle([], [], options: Options { max_detour }) fails :bad_max_detour
 }
 
 expect "{Problem.missing_point(3)}" == "link 3 ends at a point that isn't in the list"
+expect "{Problem.bad_tolerance}" == "tolerance has to be from 0 to 1e100"

@@ -1,0 +1,72 @@
+// Tries thinning on small networks, whose lines are known.
+
+import bundling { Circle, Drawing, Options }
+import ./audit { comes_within }
+import ./helpers { Stroke, at, draw, eastward, network_with, westward }
+import ./thinning_audit { with_tolerance }
+
+// Every drawing that's thinned here is audited too.
+fn thinned(strokes: [Stroke], options: Options, circles: [Circle] = []) -> Drawing {
+  network = network_with(strokes, options, circles)
+  drawing = network.draw()
+  expect thinning_audit.check(network, drawing, with_tolerance(network, 0.0).draw()) succeeds
+  drawing
+}
+
+fn sizes_in(drawing: Drawing) -> List<Int> { drawing.curves.map(curve => curve.points.size) }
+
+fn copies_and_a_loop() -> List<Stroke> {
+  [eastward(0.0), eastward(0.0), Stroke { from: at(7.0, 7.0), to: at(7.0, 7.0) }]
+}
+
+fn pair() -> List<Stroke> { [eastward(0.0, 3.0), eastward(10.0, 2.0)] }
+
+test "straight copies and a loop are just their ends, and the copies are still a bundle" {
+  drawing = thinned(copies_and_a_loop(), Options { tolerance: 0.01 })
+  expect sizes_in(drawing) == [2, 2, 2] and drawing.bundles == [[0, 1]]
+}
+
+test "at tolerance 0, which is the default, even a straight run keeps its points" {
+  expect sizes_in(draw(pair())) == [33, 33]
+  expect draw(pair(), Options { tolerance: each(0.0, -0.0) }) == draw(pair())
+  expect sizes_in(draw([eastward(0.0), eastward(0.0), eastward(1.0)])) == [33, 33, 33]
+}
+
+test "a small tolerance leaves a few points, and the curves still meet" {
+  for curve in thinned(pair(), Options { tolerance: 0.25 }).curves {
+    expect 4 <= curve.points.size <= 12 and comes_within(curve.points, at(50.0, 3.65), 0.26)
+  }
+}
+
+test "a curve that bends by less than the tolerance is just its ends" {
+  sizes = sizes_in(thinned(pair(), Options { tolerance: 5.0 }))
+  expect sizes[0] == 2 and 3 <= sizes[1] <= 5
+
+  drawing = thinned(pair(), Options { tolerance: each(20.0, 1e100) })
+  expect sizes_in(drawing) == [2, 2] and drawing.curves.all(curve => curve.length() == 100.0)
+}
+
+test "curves that are thinned until they part are still a bundle, and save the same ink" {
+  drawing = thinned(pair(), Options { tolerance: each(5.0, 20.0, 1e100) })
+  expect drawing.bundles == [[0, 1]]
+  expect drawing.ink == draw(pair()).ink and drawing.ink.saved().is_near(0.35, 0.01)
+}
+
+test "lanes stay apart" {
+  drawing = thinned([eastward(0.0), westward(0.0)], Options { lane_gap: 4.0, tolerance: 0.1 })
+  expect sizes_in(drawing).all(size => size <= 12)
+  expect comes_within(drawing.curves[0].points, at(50.0, -2.0), 0.11)
+  expect comes_within(drawing.curves[1].points, at(50.0, 2.0), 0.11)
+}
+
+test "a curve still goes around a circle at any tolerance, and is thinned elsewhere" {
+  circle = Circle { center: at(50.0, 1.0), radius: 4.0 }
+  drawing = thinned(pair(), Options { tolerance: each(5.0, 1e100) }, [circle])
+  expect not drawing.curves.any(curve => comes_within(curve.points, circle.center, 3.99999))
+  expect 3 <= sizes_in(drawing)[0] <= 5
+}
+
+test "a ring around a link's own end keeps none of its points" {
+  ring = Circle { center: at(0.0, 0.0), radius: 8.0 }
+  expect sizes_in(thinned(pair(), Options { tolerance: 20.0 }, [ring])) == [2, 2]
+}

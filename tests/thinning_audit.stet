@@ -1,0 +1,71 @@
+// Checks a thinned drawing against the same network's at tolerance 0, for the tests and the
+// scripts. Like audit.stet, it shares no code with the package.
+
+import bundling { Curve, Drawing, Options, Point }
+import parallel
+import ./audit { Network, enters_any, gap, gap_to_segment, length_of, obstacles_of }
+
+pub type Rule =
+  | same_bundles
+  | same_ink
+  | only_points_go
+  | curve_is_thinned
+  | true_length
+  | within_detour
+  | clear_of_circles
+
+pub fn with_tolerance(network: Network, tolerance: F64) -> Network {
+  Network { ..network, options: Options { ..network.options, tolerance } }
+}
+
+// Fails with the first rule that the drawing breaks. `full` is the drawing at tolerance 0.
+pub fn check(network: Network, drawing: Drawing, full: Drawing) fails Rule {
+  if drawing.bundles != full.bundles { fail :same_bundles }
+  if drawing.ink != full.ink { fail :same_ink }
+  if drawing.curves.size != full.curves.size { fail :only_points_go }
+  parallel.each_index(network.links.size, link => {
+    check_curve(network, link, drawing.curves[link], full.curves[link])
+  })
+}
+
+fn check_curve(network: Network, link: Int, curve: Curve, full: Curve) fails Rule {
+  if (Curve { ..curve, points: full.points }) != full { fail :only_points_go }
+  if not is_thinned(curve.points, full.points, network.options.tolerance) { fail :curve_is_thinned }
+
+  length = length_of(curve.points)
+  if not curve.length().is_near(length, length * 1e-9) { fail :true_length }
+  check_limits(network, link, curve.points, curve.is_blocked)
+}
+
+fn check_limits(network: Network, link: Int, path: [Point], is_blocked: Bool) fails Rule {
+  (from, to) = network.ends(link)
+  if not (length_of(path) <= network.options.max_detour * gap(from, to) * (1.0 + 2e-12)) {
+    fail :within_detour
+  }
+
+  if not is_blocked and enters_any(path, obstacles_of(from, to, network.circles)) {
+    fail :clear_of_circles
+  }
+}
+
+// A line may pass a point twice, so this follows every position that each kept point could have.
+fn is_thinned(kept: [Point], full: [Point], tolerance: F64) -> Bool {
+  if kept.first() != full.first() { return false }
+
+  all_positions = List.filled_by(full.size, i => i)
+  var positions: List<Int> = [0]
+  for point in kept[1..] {
+    positions = all_positions.filter(end => {
+      full[end] == point
+        and positions.any(start => start < end and is_flat(full[start..end + 1], tolerance))
+    })
+  }
+
+  positions.has(full.size - 1)
+}
+
+// Whether all of a line is within the tolerance of the segment between its ends, but for rounding.
+pub fn is_flat(line: [Point], tolerance: F64) -> Bool {
+  (a, b) = (line[0], line[line.size - 1])
+  line.all(point => gap_to_segment(point, a, b) <= tolerance + 1e-15 * (gap(a, b) + gap(a, point)))
+}
