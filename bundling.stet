@@ -19,7 +19,7 @@ import ./src/order { Order, Span, sorts_alike }
 import ./src/partners { are_compatible, draws_of, is_alone, partners_of }
 import ./src/sharing
 import ./src/strand { Strand, way_around }
-import ./src/thinning { thin_curves }
+import ./src/thinning { thin_curves, thin_layout }
 
 // This is std's `Vec2<F64>`, with the fields `x` and `y`.
 pub type Point = geometry.Point
@@ -367,7 +367,8 @@ fn flow_map_of(
 
   if not (options.merge_distance > 0.0) { return none }
   shared = sharing.share(strands, paths, circles, options)
-  flow_map.tally(shared, strands.map(strand => strand.weight), ranks)
+  thinned = thin_layout(shared, strands, circles, options.tolerance)
+  flow_map.tally(thinned, strands.map(strand => strand.weight), ranks)
 }
 
 // Returns each link's finished path.

@@ -48,7 +48,8 @@ pub fn tally(layout: Layout, weights: [F64], ranks: [Int]) -> FlowMap {
   FlowMap { stretches, ways }
 }
 
-fn takers_of(ways: [List<Step>], count: Size) -> List<List<Int>> {
+// Returns the links whose ways take each of `count` lines.
+pub fn takers_of(ways: [List<Step>], count: Size) -> List<List<Int>> {
   proved require every way in ways { are_distinct_lines(way, count) }
 
   claim result.size == count

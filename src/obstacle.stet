@@ -31,7 +31,7 @@ pub spec fn Circle.misses(self, path: [Point]) -> Bool {
 // Returns the part of the circle that a link between these points has to keep out of. The link's
 // ends can't move, so a circle that holds one shrinks until the deeper end is on its rim. A ring
 // around one of the ends shrinks to nothing.
-fn Circle.shrunk_for(self, from: Point, to: Point) -> Circle {
+pub fn Circle.shrunk_for(self, from: Point, to: Point) -> Circle {
   nearest = min(distance(@center, from), distance(@center, to))
   is_ring = nearest <= @radius / 100.0
   Circle { center: @center, radius: if is_ring { 0.0 } else { min(nearest, @radius) } }

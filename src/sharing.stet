@@ -63,7 +63,7 @@ pub fn share(
   layout.unshared(strands, paths, circles)
 }
 
-fn check_ways(draft: Layout, strands: [Strand], circles: [Circle]) -> List<Bool> {
+pub fn check_ways(draft: Layout, strands: [Strand], circles: [Circle]) -> List<Bool> {
   proved require draft.ways.size == strands.size
 
   claim never panics

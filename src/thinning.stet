@@ -1,10 +1,15 @@
 // Drops the points of a line that nobody could see.
 
 import parallel
+import ./flow_map { takers_of }
 import ./geometry { Point, path_length }
-import ./layout { are_curves }
+import ./layout { Layout, are_curves }
 import ./obstacle { Circle, is_clear }
+import ./sharing { check_ways }
 import ./strand { Strand }
+
+// How many times the ways are checked before thinning them is given up.
+const max_tries = 8
 
 pub fn thin_curves(
   strands: [Strand],
@@ -25,6 +30,64 @@ fn thin_curve(strand: Strand, path: [Point], circles: [Circle], tolerance: F64) 
   thinned = thin(path, obstacle.near(strand.obstacles, path), tolerance)
   is_short_enough = thinned.size == 2 or path_length(thinned) <= strand.max_length
   if is_short_enough and is_clear(thinned, circles) { thinned } else { copy path }
+}
+
+// Returns a layout in which every way has been checked again. One that rounding has taken over a
+// limit gets all of its points back, which changes the ways that it shares with too.
+pub fn thin_layout(
+  take full: Layout,
+  strands: [Strand],
+  circles: [Circle],
+  tolerance: F64,
+) -> Layout {
+  proved require full.is_sound_for(strands, circles)
+
+  if not (tolerance > 0.0) { return full }
+
+  var draft = Layout { lines: thin_lines(full, strands, circles, tolerance), ways: full.ways }
+  for _ in 0..max_tries {
+    are_sound = check_ways(draft, strands, circles)
+    if not are_sound.has(false) { return draft }
+    for link, way in full.ways {
+      if are_sound[link] { continue }
+      for step in way { draft.lines[step.stretch] = full.lines[step.stretch] }
+    }
+  }
+
+  full
+}
+
+fn thin_lines(
+  full: Layout,
+  strands: [Strand],
+  circles: [Circle],
+  tolerance: F64,
+) -> List<List<Point>> {
+  proved require full.is_sound_for(strands, circles)
+
+  takers = takers_of(full.ways, full.lines.size)
+  parallel.filled_by(full.lines.size, at => {
+    line = full.lines[at]
+    if line.size <= 2 { return copy line }
+
+    // A link that runs alone has its curve as its stretch, so the two have to be thinned alike.
+    if takers[at] is [link] and full.ways[link].size == 1 {
+      return thin_curve(strands[link], line, circles, tolerance)
+    }
+
+    thin(line, shrunk_for_all(obstacle.near(circles, line), takers[at], strands), tolerance)
+  })
+}
+
+// Returns as much of each circle as any of these links has to keep out of.
+fn shrunk_for_all(circles: [Circle], links: [Int], strands: [Strand]) -> List<Circle> {
+  proved require every link in links { 0 <= link < strands.size }
+
+  circles.filter_map(circle => {
+    links
+      .map(link => circle.shrunk_for(strands[link].line.from, strands[link].line.to))
+      .max_by(shrunk => shrunk.radius)
+  })
 }
 
 // Goes from each point that's kept to the farthest one that a segment can reach, without entering

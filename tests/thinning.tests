@@ -1,8 +1,9 @@
 // Tries thinning on small networks, whose lines are known.
 
-import bundling { Circle, Drawing, Options }
-import ./audit { comes_within }
-import ./helpers { Stroke, at, draw, eastward, network_with, westward }
+import bundling { Circle, Drawing, FlowMap, Options }
+import ./audit { Network, comes_within }
+import ./flow_audit { path_of }
+import ./helpers { Stroke, at, draw, eastward, network_with, weave, westward }
 import ./thinning_audit { with_tolerance }
 
 // Every drawing that's thinned here is audited too.
@@ -69,4 +70,40 @@ test "a curve still goes around a circle at any tolerance, and is thinned elsewh
 test "a ring around a link's own end keeps none of its points" {
   ring = Circle { center: at(0.0, 0.0), radius: 8.0 }
   expect sizes_in(thinned(pair(), Options { tolerance: 20.0 }, [ring])) == [2, 2]
+}
+
+fn map_in(drawing: Drawing) -> FlowMap { drawing.flow_map else panic("a map was asked for") }
+
+fn points_in(map: FlowMap) -> Int { map.stretches.sum(stretch => stretch.points.size) }
+
+test "straight copies share one stretch of two points" {
+  map = map_in(thinned(copies_and_a_loop(), Options { merge_distance: 2.0, tolerance: 0.01 }))
+  expect map.stretches.map(stretch => (stretch.points.size, stretch.forward + stretch.backward))
+    == [(2, 2.0)]
+}
+
+test "a trunk and its four branches lose over half of their points" {
+  map = map_in(thinned(pair(), Options { merge_distance: 2.0, tolerance: 0.25 }))
+  expect map.stretches.size == 5 and points_in(map) <= 20
+  expect map.stretches[map.ways[0][1].stretch].points.size == 2
+  expect points_in(map_in(draw(pair(), Options { merge_distance: 2.0 }))) == 47
+}
+
+// The heavier link starts at the circle's center, so the circle doesn't apply to it.
+test "a stretch keeps out of a circle that only one of its links has to" {
+  inner = Stroke { from: at(0.0, 0.0), to: at(100.0, 0.0), weight: 3.0 }
+  outer = Stroke { from: at(-20.0, 0.0), to: at(100.0, 0.0) }
+  circle = Circle { center: at(0.0, 0.0), radius: 10.0 }
+  options = Options { merge_distance: 4.0, tolerance: 1e100 }
+  map = map_in(thinned([inner, outer, Stroke { ..outer, from: at(-20.0, 2.0) }], options, [circle]))
+  expect not comes_within(path_of(map, each(1, 2)), circle.center, 9.9999)
+  expect map.ways[0].all(step => map.stretches[step.stretch].points.size == 2)
+}
+
+test "a thousand links lose four points in ten, and keep their bundles, ink and traffic" {
+  set_time_limit(120s)
+  network = Network { ..weave(), options: Options { merge_distance: 4.0, tolerance: 2.0 } }
+  (drawing, full) = (network.draw(), with_tolerance(network, 0.0).draw())
+  expect sizes_in(full).sum() == 33_000 and sizes_in(drawing).sum() <= 20_000
+  expect thinning_audit.check(network, drawing, full) succeeds
 }

@@ -1,15 +1,22 @@
 // Checks a thinned drawing against the same network's at tolerance 0, for the tests and the
 // scripts. Like audit.stet, it shares no code with the package.
 
-import bundling { Curve, Drawing, Options, Point }
+import bundling { Curve, Drawing, FlowMap, Options, Point, Stretch }
 import parallel
 import ./audit { Network, enters_any, gap, gap_to_segment, length_of, obstacles_of }
+import ./flow_audit { path_of }
 
 pub type Rule =
   | same_bundles
   | same_ink
   | only_points_go
+  | same_ways
+  | same_traffic
   | curve_is_thinned
+  | stretch_is_thinned
+  | stretch_is_a_line
+  | way_unbroken
+  | loner_has_its_curve
   | true_length
   | within_detour
   | clear_of_circles
@@ -26,6 +33,43 @@ pub fn check(network: Network, drawing: Drawing, full: Drawing) fails Rule {
   parallel.each_index(network.links.size, link => {
     check_curve(network, link, drawing.curves[link], full.curves[link])
   })
+
+  if (drawing.flow_map is none) != (full.flow_map is none) { fail :only_points_go }
+  if drawing.flow_map is some(map) and full.flow_map is some(full_map) {
+    check_stretches(map, full_map, network.options.tolerance)
+    parallel.each_index(network.links.size, link => {
+      check_way(
+        network,
+        link,
+        map,
+        drawing.curves[link],
+        is_alone(full_map, link, full.curves[link]),
+      )
+    })
+  }
+}
+
+fn check_way(network: Network, link: Int, map: FlowMap, curve: Curve, is_loner: Bool) fails Rule {
+  path = path_of(map, link) catch _ { fail :way_unbroken }
+  check_limits(network, link, path, curve.is_blocked)
+  if is_loner and path != curve.points { fail :loner_has_its_curve }
+}
+
+fn check_stretches(map: FlowMap, full: FlowMap, tolerance: F64) fails Rule {
+  if map.ways != full.ways { fail :same_ways }
+  if map.stretches.size != full.stretches.size { fail :only_points_go }
+  for at, stretch in map.stretches {
+    before = full.stretches[at]
+    if (Stretch { ..stretch, points: before.points }) != before { fail :same_traffic }
+    if not is_thinned(stretch.points, before.points, tolerance) { fail :stretch_is_thinned }
+    if stretch.points.all(point => point == stretch.points[0]) { fail :stretch_is_a_line }
+  }
+}
+
+// Whether a link's whole curve is one stretch, which no other link takes.
+fn is_alone(map: FlowMap, link: Int, curve: Curve) -> Bool {
+  [step] = map.ways[link] else return false
+  map.stretches[step.stretch].links == [link] and map.stretches[step.stretch].points == curve.points
 }
 
 fn check_curve(network: Network, link: Int, curve: Curve, full: Curve) fails Rule {
