@@ -72,5 +72,6 @@ None.
   circle, and a stretch those that any of its links needs.
 - If rounding would take a thinned curve or way over a limit, it keeps all of its points. If that
   still happens to some way after eight tries, no stretch is thinned.
-- A line is thinned from its first point on, so the same line in reverse may keep other points.
+- Where several choices keep equally few points, a line takes its longest segments first, so the
+  same line in reverse may keep other points.
 - A stretch that ends where it starts is never thinned to a single place.

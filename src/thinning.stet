@@ -90,48 +90,69 @@ fn shrunk_for_all(circles: [Circle], links: [Int], strands: [Strand]) -> List<Ci
   })
 }
 
-// Goes from each point that's kept to the farthest one that a segment can reach, without entering
-// an obstacle or passing over `tolerance` from a point in between.
-fn thin(line: [Point], obstacles: [Circle], tolerance: F64) -> List<Point> {
+// Keeps the fewest points whose segments enter no obstacle, and pass within `tolerance` of the
+// points that they replace.
+fn thin(line: [Point], take obstacles: List<Circle>, tolerance: F64) -> List<Point> {
   proved require line.size >= 2
 
+  next = best_steps(line, obstacles, tolerance)
   var kept: List<Point> = [line[0]], start = 0
   while start < line.size - 1 {
-    start = farthest_from(start, line, obstacles, tolerance)
+    start = next[start]
     kept.push(line[start])
   }
 
   kept
 }
 
-// A segment may fit where a shorter one doesn't, as across an S, so the longest is tried first.
-fn farthest_from(start: Int, line: [Point], obstacles: [Circle], tolerance: F64) -> Int {
-  proved require 0 <= start < line.size - 1
+// Returns the position to go to from each point, to reach the last one in the fewest segments. Ties
+// go to the longest first step, and not by any distance, which rounding could tip.
+fn best_steps(line: [Point], take obstacles: List<Circle>, tolerance: F64) -> List<Int> {
+  proved require line.size >= 2
 
-  for end in reverse start + 2..line.size {
-    (a, b) = (line[start], line[end])
-
-    // Trying the middle point first only saves time.
-    if is_within(line[(start + end) / 2], a, b, tolerance)
-        and line[start + 1..end].all(point => is_within(point, a, b, tolerance))
-        and not obstacles.any(circle => circle.cuts([a, b])) {
-      return end
+  var next = List.filled_by(line.size - 1, start => start + 1)
+  var segments_left = List.filled_by(line.size, start => line.size - 1 - start)
+  for start in reverse 0..line.size - 1 {
+    for end in reverse start + 1..line.size {
+      if segments_left[end] + 1 < segments_left[start]
+          and (end == start + 1 or can_skip(line[start..end + 1], edit obstacles, tolerance)) {
+        (next[start], segments_left[start]) = (end, segments_left[end] + 1)
+      }
     }
   }
 
-  start + 1
+  next
 }
 
-// Unlike `is_near_segment`, this measures from `a` and squares no gap, so it's right for a
-// tolerance that's tiny beside the coordinates. It's false if `a` is `b`, which keeps a ring from
-// vanishing.
-fn is_within(point: Point, a: Point, b: Point, tolerance: F64) -> Bool {
-  length = (b.x - a.x).hypot(b.y - a.y)
-  if length == 0.0 { return false }
+// Whether one segment can replace a part of a line. It can't replace a ring, which would vanish.
+fn can_skip(part: [Point], edit obstacles: [Circle], tolerance: F64) -> Bool {
+  proved require part.size >= 2
 
-  direction = (b - a) / length
-  (along, across) = (direction.dot(point - a), direction.cross(point - a))
-  beyond = max(-along, along - length)
-  gap = if beyond > 0.0 { beyond.hypot(across) } else { across.abs() }
-  gap <= tolerance
+  (from, to) = (part[0], part[part.size - 1])
+  if from == to { return false }
+
+  // Trying the middle point first, and then the last obstacle that was hit, only saves time.
+  chord = Chord(from, to)
+  if not (chord.gap_to(part[part.size / 2]) <= tolerance) { return false }
+  if obstacles.find_where(circle => circle.cuts([from, to])) is some(hit) {
+    obstacles.swap(0, hit)
+    return false
+  }
+
+  part[1..part.size - 1].all(point => chord.gap_to(point) <= tolerance)
+}
+
+// A segment that might replace some points. Unlike `is_near_segment`, it measures from its own
+// start and squares nothing, so it's right for a tolerance that's tiny beside the coordinates.
+type Chord { from: Point, direction: Point, length: F64 }
+
+fn Chord.new(from: Point, to: Point) -> Chord {
+  length = (to.x - from.x).hypot(to.y - from.y)
+  Chord { from, direction: (to - from) / length, length }
+}
+
+fn Chord.gap_to(self, point: Point) -> F64 {
+  (along, across) = (@direction.dot(point - @from), @direction.cross(point - @from))
+  beyond = max(-along, along - @length)
+  if beyond > 0.0 { beyond.hypot(across) } else { across.abs() }
 }

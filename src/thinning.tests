@@ -19,6 +19,11 @@ test "a long segment is found where a shorter one doesn't fit" {
   expect thin(line, [], 1.0) == [line[0], line[3]]
 }
 
+test "a short segment is taken if that saves a point later" {
+  line = [at(0.0, 0.0), at(10.0, 0.0), at(20.0, 0.0), at(30.0, 3.0), at(40.0, 3.0)]
+  expect thin(line, [], 1.1) == [line[0], line[1], line[4]]
+}
+
 test "a line keeps just the points that it needs to get around an obstacle" {
   line = [at(0.0, 0.0), at(2.0, 2.0), at(5.0, 5.0), at(8.0, 2.0), at(10.0, 0.0)]
   circle = Circle { center: at(5.0, 0.0), radius: 2.0 }

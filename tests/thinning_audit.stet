@@ -1,7 +1,7 @@
 // Checks a thinned drawing against the same network's at tolerance 0, for the tests and the
 // scripts. Like audit.stet, it shares no code with the package.
 
-import bundling { Curve, Drawing, FlowMap, Options, Point, Stretch }
+import bundling { Curve, Drawing, FlowMap, Options, Point }
 import parallel
 import ./audit { Network, enters_any, gap, gap_to_segment, length_of, obstacles_of }
 import ./flow_audit { path_of }
@@ -60,7 +60,11 @@ fn check_stretches(map: FlowMap, full: FlowMap, tolerance: F64) fails Rule {
   if map.stretches.size != full.stretches.size { fail :only_points_go }
   for at, stretch in map.stretches {
     before = full.stretches[at]
-    if (Stretch { ..stretch, points: before.points }) != before { fail :same_traffic }
+    if stretch.links != before.links { fail :same_traffic }
+    if (stretch.forward, stretch.backward) != (before.forward, before.backward) {
+      fail :same_traffic
+    }
+
     if not is_thinned(stretch.points, before.points, tolerance) { fail :stretch_is_thinned }
     if stretch.points.all(point => point == stretch.points[0]) { fail :stretch_is_a_line }
   }
