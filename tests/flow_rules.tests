@@ -8,6 +8,7 @@ import ./helpers {
   Stroke, at, crowd_of, hub_network, inserted, maze_of, network_of, network_with, pick, shores_of,
   shuffled, weave, wild_network,
 }
+import ./thinning_audit { with_tolerance }
 
 fn merged(network: Network, merge_distance: F64) -> Network {
   Network { ..network, options: Options { ..network.options, merge_distance } }
@@ -220,6 +221,10 @@ test "the order of the links and points changes no stretch or total" (seed: Int)
   expect_same_map_in_any_order(merged_at_random(network_of(seed), seed), seed)
 }
 
+test "nor does it when they're thinned" (seed: Int) {
+  expect_same_map_in_any_order(with_tolerance(merged_at_random(shores_of(seed), seed), 2.0), seed)
+}
+
 test "a thousand links around a circle keep the rules, and have the same map in any order" {
   set_time_limit(120s)
   base = weave()
@@ -261,7 +266,7 @@ test "a link that's blocked, or compatible with no other, changes no other stret
 test "that also holds in a crowd" {
   set_time_limit(120s)
   circles: List<Circle> = [Circle { center: at(50.0, 30.0), radius: 16.0 }]
-  options = Options { max_detour: 1.03, merge_distance: each(0.05, 1.0) }
+  options = Options { max_detour: 1.03, merge_distance: each(0.05, 1.0), tolerance: each(0.0, 0.5) }
   (from, to) = each((at(40.0, 6.0), at(45.0, 6.0)), (at(0.0, 30.0), at(100.0, 30.0)))
   expect_loner_to_change_nothing(Network { ..crowd_of(0), circles, options }, from, to)
 }

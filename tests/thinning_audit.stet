@@ -97,7 +97,7 @@ fn check_limits(network: Network, link: Int, path: [Point], is_blocked: Bool) fa
 }
 
 // A line may pass a point twice, so this follows every position that each kept point could have.
-fn is_thinned(kept: [Point], full: [Point], tolerance: F64) -> Bool {
+pub fn is_thinned(kept: [Point], full: [Point], tolerance: F64) -> Bool {
   if kept.first() != full.first() { return false }
 
   all_positions = List.filled_by(full.size, i => i)
@@ -115,5 +115,11 @@ fn is_thinned(kept: [Point], full: [Point], tolerance: F64) -> Bool {
 // Whether all of a line is within the tolerance of the segment between its ends, but for rounding.
 pub fn is_flat(line: [Point], tolerance: F64) -> Bool {
   (a, b) = (line[0], line[line.size - 1])
-  line.all(point => gap_to_segment(point, a, b) <= tolerance + 1e-15 * (gap(a, b) + gap(a, point)))
+  line.all(point => {
+    // Measuring in this unit keeps the products of tiny distances from underflowing.
+    unit = gap(a, b) + gap(a, point)
+    unit == 0.0
+      or gap_to_segment((point - a) / unit, Point.zero(), (b - a) / unit)
+        <= tolerance / unit + 1e-15
+  })
 }
