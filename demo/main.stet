@@ -1,6 +1,6 @@
 // Bundles the trips between some made-up towns, and prints the result as an SVG picture.
-// It takes a strength, a number of trips, a gap between lanes and a merge distance, which are all
-// optional. With a merge distance, it draws a flow map.
+// It takes a strength, a number of trips, a gap between lanes, a merge distance and a tolerance,
+// which are all optional. With a merge distance, it draws a flow map.
 
 import bundling { Circle, Drawing, FlowMap, Link, Options, Point, Stretch }
 import markup
@@ -102,20 +102,21 @@ fn picture(drawing: Drawing) -> Html {
 }
 
 fn usage() -> u8 {
-  Log.line("usage: demo [STRENGTH [TRIPS [LANE_GAP [MERGE_DISTANCE]]]]")
+  Log.line("usage: demo [STRENGTH [TRIPS [LANE_GAP [MERGE_DISTANCE [TOLERANCE]]]]]")
   2
 }
 
 fn main() -> u8 {
   args = Env.args()
-  if args.size > 4 { return usage() }
+  if args.size > 5 { return usage() }
   strength = (args.get(0) else "0.6").to_float() else return usage()
   trips = (args.get(1) else "2000").to_int() else return usage()
   lane_gap = (args.get(2) else "0").to_float() else return usage()
   merge_distance = (args.get(3) else "0").to_float() else return usage()
+  tolerance = (args.get(4) else "0").to_float() else return usage()
   network = made_up_network(Size.of(trips) else return usage())
 
-  options = Options { strength, lane_gap, merge_distance }
+  options = Options { strength, lane_gap, merge_distance, tolerance }
   drawing = bundling.bundle(network.points, network.links, lakes, options)
   bundled = drawing.bundles.sum(links => links.size)
   percent = (drawing.ink.saved() * 100.0).round()
