@@ -19,7 +19,7 @@ import ./src/order { Order, Span, sorts_alike }
 import ./src/partners { are_compatible, draws_of, is_alone, partners_of }
 import ./src/sharing
 import ./src/strand { Strand, way_around }
-import ./src/thinning { thin_curves, thin_layout }
+import ./src/thinning { is_thinned, thin_curves, thin_layout }
 
 // This is std's `Vec2<F64>`, with the fields `x` and `y`.
 pub type Point = geometry.Point

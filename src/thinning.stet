@@ -2,7 +2,7 @@
 
 import parallel
 import ./flow_map { takers_of }
-import ./geometry { Point, path_length }
+import ./geometry { Point, joins, path_length }
 import ./layout { Layout, are_curves }
 import ./obstacle { Circle, is_clear }
 import ./sharing { check_ways }
@@ -19,6 +19,18 @@ pub fn thin_curves(
 ) -> List<List<Point>> {
   proved require are_curves(paths, strands, circles)
 
+  claim never panics
+  claim terminates
+  claim result.size == paths.size
+  claim every i, path in paths { is_thinned(result[i], path, tolerance) }
+  claim every i, path in paths {
+    if path.size == 2 { identical(result[i], path) }
+  }
+
+  claim every i, strand in strands { strand.allows(result[i]) }
+  claim every i, path in paths { is_clear(result[i], circles) or identical(result[i], path) }
+  claim if not (tolerance > 0.0) { identical(result, paths) }
+
   if not (tolerance > 0.0) { return copy paths }
   parallel.filled_by(strands.size, i => thin_curve(strands[i], paths[i], circles, tolerance))
 }
@@ -26,6 +38,13 @@ pub fn thin_curves(
 // Dropping a point from a straight run can lengthen it by rounding, so the limits are tested again.
 fn thin_curve(strand: Strand, path: [Point], circles: [Circle], tolerance: F64) -> List<Point> {
   proved require path.size >= 2
+
+  claim never panics
+  claim terminates
+  claim is_thinned(result, path, tolerance)
+  claim if path.size == 2 { identical(result, path) }
+  claim if strand.allows(path) { strand.allows(result) }
+  claim is_clear(result, circles) or identical(result, path)
 
   thinned = thin(path, obstacle.near(strand.obstacles, path), tolerance)
   is_short_enough = thinned.size == 2 or path_length(thinned) <= strand.max_length
@@ -41,6 +60,13 @@ pub fn thin_layout(
   tolerance: F64,
 ) -> Layout {
   proved require full.is_sound_for(strands, circles)
+
+  claim never panics
+  claim terminates
+  claim result.is_sound_for(strands, circles)
+  claim identical(result.ways, full.ways) and result.lines.size == full.lines.size
+  claim every at, line in full.lines { is_thinned(result.lines[at], line, tolerance) }
+  claim if not (tolerance > 0.0) { identical(result, full) }
 
   if not (tolerance > 0.0) { return full }
 
@@ -64,6 +90,11 @@ fn thin_lines(
   tolerance: F64,
 ) -> List<List<Point>> {
   proved require full.is_sound_for(strands, circles)
+
+  claim never panics
+  claim terminates
+  claim result.size == full.lines.size
+  claim every at, line in full.lines { is_thinned(result[at], line, tolerance) }
 
   takers = takers_of(full.ways, full.lines.size)
   parallel.filled_by(full.lines.size, at => {
@@ -95,11 +126,22 @@ fn shrunk_for_all(circles: [Circle], links: [Int], strands: [Strand]) -> List<Ci
 fn thin(line: [Point], take obstacles: List<Circle>, tolerance: F64) -> List<Point> {
   proved require line.size >= 2
 
+  claim never panics
+  claim terminates
+  claim is_thinned(result, line, tolerance)
+  claim joins(result, line[0], line[line.size - 1]) and result.size <= line.size
+
   next = best_steps(line, obstacles, tolerance)
   var kept: List<Point> = [line[0]], start = 0
+  spec var positions: [Int] = [0]
   while start < line.size - 1 {
+    invariant 0 <= start < line.size and 1 <= kept.size <= start + 1
+    invariant are_positions(positions, kept, line, tolerance) and positions[kept.size - 1] == start
+    decreases line.size - start
+
     start = next[start]
     kept.push(line[start])
+    spec positions = positions + [start]
   }
 
   kept
@@ -109,6 +151,11 @@ fn thin(line: [Point], take obstacles: List<Circle>, tolerance: F64) -> List<Poi
 // go to the longest first step, and not by any distance, which rounding could tip.
 fn best_steps(line: [Point], take obstacles: List<Circle>, tolerance: F64) -> List<Int> {
   proved require line.size >= 2
+
+  claim never panics
+  claim terminates
+  claim result.size == line.size - 1
+  claim every start, end in result { is_shortcut(line, start, end, tolerance) }
 
   var next = List.filled_by(line.size - 1, start => start + 1)
   var segments_left = List.filled_by(line.size, start => line.size - 1 - start)
@@ -127,6 +174,10 @@ fn best_steps(line: [Point], take obstacles: List<Circle>, tolerance: F64) -> Li
 // Whether one segment can replace a part of a line. It can't replace a ring, which would vanish.
 fn can_skip(part: [Point], edit obstacles: [Circle], tolerance: F64) -> Bool {
   proved require part.size >= 2
+
+  claim if result {
+    every i in 1..part.size - 1 { gap(part[i], part[0], part[part.size - 1]) <= tolerance }
+  }
 
   (from, to) = (part[0], part[part.size - 1])
   if from == to { return false }
@@ -154,5 +205,38 @@ fn Chord.new(from: Point, to: Point) -> Chord {
 fn Chord.gap_to(self, point: Point) -> F64 {
   (along, across) = (@direction.dot(point - @from), @direction.cross(point - @from))
   beyond = max(-along, along - @length)
+  if beyond > 0.0 { beyond.hypot(across) } else { across.abs() }
+}
+
+// Whether `kept` is some of a line's points, in order and with its first and last, and each of the
+// others is within the tolerance of the segment that replaces it.
+pub spec fn is_thinned(kept: [Point], line: [Point], tolerance: F64) -> Bool {
+  identical(kept, line) or any positions: List<Int> {
+    are_positions(positions, kept, line, tolerance) and positions[kept.size - 1] == line.size - 1
+  }
+}
+
+// Whether the kept points are at these positions in the line, from its first on.
+spec fn are_positions(positions: [Int], kept: [Point], line: [Point], tolerance: F64) -> Bool {
+  positions.size == kept.size
+    and kept.size > 0
+    and positions[0] == 0
+    and (every k, at in positions { 0 <= at < line.size and identical(kept[k], line[at]) })
+    and every k in 1..positions.size {
+      is_shortcut(line, positions[k - 1], positions[k], tolerance)
+    }
+}
+
+spec fn is_shortcut(line: [Point], start: Int, end: Int, tolerance: F64) -> Bool {
+  0 <= start < end < line.size
+    and every i in start + 1..end { gap(line[i], line[start], line[end]) <= tolerance }
+}
+
+// The distance from a point to a segment, stated apart from the code that it checks.
+spec fn gap(point: Point, a: Point, b: Point) -> F64 {
+  length = (b.x - a.x).hypot(b.y - a.y)
+  direction = (b - a) / length
+  (along, across) = (direction.dot(point - a), direction.cross(point - a))
+  beyond = max(-along, along - length)
   if beyond > 0.0 { beyond.hypot(across) } else { across.abs() }
 }

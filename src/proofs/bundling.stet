@@ -1,4 +1,4 @@
-// Shows that the order of the links, and the numbering of the points, don't change the picture.
+// Compares two drawings, to show what the order of the input and some of the options don't change.
 
 part of bundling
 
@@ -72,6 +72,49 @@ pub proof fn merge_distance_is_ignored(
   claim identical(drawing.bundles, plain.bundles) and identical(drawing.ink, plain.ink)
 }
 
+// A tolerance only drops points, and each of those is within it of the segment that replaces it.
+// It changes no bundle, no ink and no traffic.
+pub proof fn tolerance_only_drops_points(
+  points: [Point],
+  links: [Link],
+  circles: [Circle],
+  options: Options,
+) {
+  require input.is_network(points, links, circles), input.are_in_range(options)
+
+  spec drawing = bundle(points, links, circles, options)
+  spec full = bundle(points, links, circles, Options { ..options, tolerance: 0.0 })
+  claim identical(drawing.bundles, full.bundles) and identical(drawing.ink, full.ink)
+  claim drawing.curves.size == full.curves.size
+  claim every link, curve in drawing.curves {
+    is_thinned(curve.points, full.curves[link].points, options.tolerance)
+      and curve.bundle == full.curves[link].bundle
+      and curve.is_blocked == full.curves[link].is_blocked
+  }
+
+  claim (drawing.flow_map is none) == (full.flow_map is none)
+  claim if drawing.flow_map is some(map) and full.flow_map is some(full_map) {
+    identical(map.ways, full_map.ways)
+      and map.stretches.size == full_map.stretches.size
+      and every at, stretch in map.stretches {
+        is_thinned(stretch.points, full_map.stretches[at].points, options.tolerance)
+          and identical(stretch.links, full_map.stretches[at].links)
+          and identical(stretch.forward, full_map.stretches[at].forward)
+          and identical(stretch.backward, full_map.stretches[at].backward)
+      }
+  }
+
+  spec sorted = Order(spans_of(points, links)).sorted(spans_of(points, links))
+  spec strands = strands_of(sorted, circles, options.max_detour)
+  spec paths = bend(strands, circles, options)
+  prove identical(paths, bend(strands, circles, Options { ..options, tolerance: 0.0 }))
+  prove layout.are_curves(paths, strands, circles)
+  prove identical(
+    sharing.share(strands, paths, circles, options),
+    sharing.share(strands, paths, circles, Options { ..options, tolerance: 0.0 }),
+  )
+}
+
 // All that's drawn is worked out from the sorted links.
 proof fn goes_by_rank(
   points: [Point],
@@ -87,10 +130,11 @@ proof fn goes_by_rank(
   spec positions = Order(spans_of(points, links)).positions
   spec strands = strands_of(sorted, circles, options.max_detour)
   spec paths = bend(strands, circles, options)
+  spec thinned = thin_curves(strands, paths, circles, options.tolerance)
   spec groups = Tracks(strands, paths, options.min_score).bundles(options.lane_gap > 0.0)
   claim every rank in 0..links.size {
     identical(spans_of(points, links)[positions[rank]], sorted[rank])
-      and identical(drawing.curves[positions[rank]].points, paths[rank])
+      and identical(drawing.curves[positions[rank]].points, thinned[rank])
       and drawing.curves[positions[rank]].is_blocked == strands[rank].is_blocked
   }
 
@@ -102,7 +146,8 @@ proof fn goes_by_rank(
 
   claim identical(drawing.ink, ink.estimate(paths))
 
-  spec shared = sharing.share(strands, paths, circles, options)
+  spec full = sharing.share(strands, paths, circles, options)
+  spec shared = thin_layout(full, strands, circles, options.tolerance)
   claim layout.are_curves(paths, strands, circles)
   claim if layout.are_curves(paths, strands, circles) and drawing.flow_map is some(map) {
     identical(lines_of(map), shared.lines)
@@ -112,9 +157,15 @@ proof fn goes_by_rank(
       }
   }
 
-  // This step only makes the proof quicker.
+  // These steps only make the proof quicker.
+  prove layout.are_curves(paths, strands, circles)
+  prove drawing.curves.size == links.size
   prove every link, rank in Order(spans_of(points, links)).ranks {
-    identical(drawing.curves[link].points, paths[rank])
+    drawing.curves[link].is_blocked == strands[rank].is_blocked
+  }
+
+  prove every link, rank in Order(spans_of(points, links)).ranks {
+    identical(drawing.curves[link].points, thinned[rank])
       and drawing.curves[link].is_blocked == strands[rank].is_blocked
   }
 }
