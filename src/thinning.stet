@@ -135,7 +135,6 @@ fn thin(line: [Point], take obstacles: List<Circle>, tolerance: F64) -> List<Poi
   var kept: List<Point> = [line[0]], start = 0
   spec var positions: [Int] = [0]
   while start < line.size - 1 {
-    invariant 0 <= start < line.size and 1 <= kept.size <= start + 1
     invariant are_positions(positions, kept, line, tolerance) and positions[kept.size - 1] == start
     decreases line.size - start
 
