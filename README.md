@@ -37,8 +37,9 @@ demo/main.stet draws 2000 trips between towns, around three lakes, with a color 
     stet build demo/main.stet -o tmp/demo
     tmp/demo 0 > tmp/before.svg
     tmp/demo > tmp/after.svg
-    tmp/demo 0.6 400 6 > tmp/lanes.svg    # strength, trips and lane gap
-    tmp/demo 0.6 2000 0 6 > tmp/flow.svg  # and a merge distance, for a flow map
+    tmp/demo 0.6 400 6 > tmp/lanes.svg        # strength, trips and lane gap
+    tmp/demo 0.6 2000 0 6 > tmp/flow.svg      # and a merge distance, for a flow map
+    tmp/demo 0.6 2000 0 0 0.5 > tmp/thin.svg  # and a tolerance, for fewer points
 
 ## Options
 | Option | Default | What it does |
@@ -48,6 +49,7 @@ demo/main.stet draws 2000 trips between towns, around three lakes, with a color 
 | `min_score` | 0.6 | Two links are compatible if they score at least this. It's above 0, and at most 1. |
 | `lane_gap` | 0 | If it's above 0, opposite directions that have gathered run in lanes this far apart. They never share a bundle. |
 | `merge_distance` | 0 | If it's above 0, there's a flow map, in which no link strays farther than this from its curve. It's at most 1e100. |
+| `tolerance` | 0 | If it's above 0, curves and stretches lose the points that they can do without, and move no farther than this. It's at most 1e100. |
 
 `bundling.score((a, b), (c, d))` scores two links from 0 to 1. It multiplies the squared cosine of
 their angle, the ratio of their lengths, and their nearness, which is their mean length divided by
@@ -135,6 +137,31 @@ two close curves can end up on different trunks, since a trunk may be in reach o
 On four cores, a flow map of 5000 links adds about a second at a merge distance of a few pixels or
 more, and up to five at a fraction of a pixel (test/flow.stet).
 
+## Fewer points
+Most curves have 33 points, even where they run straight. With `Options { tolerance: 0.5 }`, each
+curve and each stretch keeps as few of its points as it can, with its first and last, so that every
+dropped point is within 0.5 of the segment that replaces it.
+
+**To choose a tolerance,** take half a pixel at the closest zoom that you'll show, in the drawing's
+units. If a drawing 1000 wide is shown 2000 pixels wide, that's 0.25. Keep it under a quarter of any
+lane gap, or lanes may seem to touch. In the demo, which is 1000 wide, 2000 curves come to:
+
+| Tolerance | 0 | 0.1 | 0.25 | 0.5 | 1 | 2 |
+|-|-|-|-|-|-|-|
+| Points | 63,665 | 42,997 | 34,875 | 27,949 | 21,243 | 15,400 |
+
+A flow map gains less, since its stretches are short and each keeps its ends.
+
+- Only points go. The bundles, the ink, each stretch's links and totals, and the steps of each way
+  are what they are at tolerance 0. A curve's `length()` is that of the points that come back.
+- The detour limit and the rule on circles hold at any tolerance, so a line keeps the points that it
+  needs to get around a circle.
+- Wherever this page says that two lines lie near each other, as in a bundle, or a way and its
+  curve, each may be off by the tolerance. Corners get sharper too.
+
+On four cores, thinning 5000 links adds about 10 ms, or up to 0.2 s with a flow map among hundreds
+of circles (test/thinning.stet).
+
 ## What's proved
 These hold for every call of `bundle`, given enough memory and time, and that Stet's own library
 works as it says:
@@ -154,20 +181,27 @@ works as it says:
 - There's a flow map exactly if `merge_distance` is above 0, and it changes no curve, bundle or ink.
 - Each stretch lists exactly the links whose ways take it, once each and in order. Its totals are
   the sums of the weights of those that go each way.
+- Each curve and stretch is some of the points that it has at tolerance 0, in order, with its first
+  and last. Each of the others is within the tolerance of the segment that replaces it.
+- The tolerance changes no bundle, no ink, no way's steps, and no stretch's links or totals. Nor
+  does it change which links are blocked.
 
 **Where the proofs stop.** The measures in those rules are only tested, against separate versions:
-length, score, whether two links are opposite, how far a circle is shrunk, and whether it obstructs
-a path. That the search finds a way around when there is one is only tested, against a plain search.
-The rules on bundles would also hold if there were none, so that bundles do form is only tested too.
+length, score, whether two links are opposite, how far a circle is shrunk, whether it obstructs a
+path, and a point's distance from a segment, which rounds by about 1e-15 of the segment's length.
+That the search finds a way around when there is one is only tested, against a plain search. The
+rules on bundles would also hold if there were none, so that bundles do form is only tested too.
 
 **Checked on every call:** each route and each bent path is tested against every circle, and one
 that fails isn't used. So a curve is marked as blocked exactly if it enters a circle, as shrunk for
-that link. A link also joins a bundle only after it's measured against a member.
+that link. A link also joins a bundle only after it's measured against a member. A thinned curve is
+tested again, against the circles and its detour limit, and keeps all of its points if it fails.
 
-Each way is checked too, and it's proved that a map only comes back if all of its ways pass. So each
-is unbroken from its link's start to its end, and takes no stretch twice. It's the straight line or
-within the detour limit, allowing a trillionth for rounding, and it enters no circle unless its link
-is blocked. A map in which nothing is shared would pass too, so that links do share is only tested.
+Each way is checked too, before and after thinning, and it's proved that a map only comes back if
+all of its ways pass. So each is unbroken from its link's start to its end, and takes no stretch
+twice. It's the straight line or within the detour limit, allowing a trillionth for rounding, and it
+enters no circle unless its link is blocked. A map in which nothing is shared would pass too, so
+that links do share is only tested.
 
 **Only tested:**
 - that links gather, and that the members of a bundle run together for a third of the way
@@ -182,9 +216,10 @@ is blocked. A map in which nothing is shared would pass too, so that links do sh
 - the rest of a flow map's rules: what counts as alongside, that a way stays near its curve, where
   stretches end, that each carries a link, that they're one-way with lanes, and that a link which
   shares nothing changes no other stretch
+- that thinning drops any points, and that a curve keeps the fewest that it can
 - where lanes lie, the order within `bundles`, and the ink
 - that the same input gives the same drawing, in separate runs and on 1, 3 or 8 cores
 
 tests/audit.stet checks drawings against the rules, with measures of its own. It's run on generated
 networks, on crowds whose partners are sampled, and on the eight networks of 5000 links.
-tests/flow_audit.stet does the same for flow maps.
+tests/flow_audit.stet does the same for flow maps, and tests/thinning_audit.stet for thinning.

@@ -21,8 +21,8 @@ pub data Options {
   // If this is above 0, there's a flow map, in which no link strays farther than this from its
   // curve.
   merge_distance: F64 = 0.0,
-  // If this is above 0, lines lose the points that they can do without and move no farther than
-  // this.
+  // If this is above 0, curves and stretches lose the points that they can do without, and move no
+  // farther than this. It changes no bundle, no ink and no traffic.
   tolerance: F64 = 0.0,
 }
 
