@@ -168,54 +168,57 @@ works as it says:
 - The call ends, and never panics. It fails exactly when its input is out of range.
 - Every link comes back as exactly one curve, which starts and ends exactly at the link's points.
 - Each curve is the straight line, or else its `length()` is at most `max_detour` times that line's.
-- A link stays straight if no other link scores `min_score` with it, and no circle obstructs it.
-- A link is blocked exactly if the search for a way around, given the link's whole detour limit,
-  finds none. It's then straight, and in no bundle.
+- A link stays straight if it's compatible with no other, and no circle is in its way.
+- A link is blocked exactly if the package's search finds no way around the circles within
+  `max_detour`. Other links never block it. A blocked link is straight, and in no bundle.
 - A bundle has two or more links, and no link is listed twice. A curve's `bundle` names a bundle
   exactly if that bundle lists its link.
-- Each member of a bundle scores `min_score` with another member.
+- Each member of a bundle is compatible with another member.
 - With lanes, no two links in a bundle run in opposite directions.
-- Reordering the links or renumbering the points gives each link exactly the same curve and
-  companions, and gives the same ink. Only exact copies may trade places. In a flow map it gives the
-  same lines and totals, and each link the same way.
+- Reordering the links or renumbering the points changes no link's curve or way, nor which links
+  are bundled together, the ink, or the stretches and their totals. Only exact copies of a link may
+  trade places.
 - There's a flow map exactly if `merge_distance` is above 0, and it changes no curve, bundle or ink.
 - Each stretch lists exactly the links whose ways take it, once each and in order. Its totals are
-  the sums of the weights of those that go each way.
-- Each curve and stretch is some of the points that it has at tolerance 0, in order, with its first
-  and last. Each of the others is within the tolerance of the segment that replaces it.
+  the sums of the weights of those that go in each direction.
+- A tolerance only drops points, and never the first or last of a curve or a stretch. Each dropped
+  point is within the tolerance of the segment that replaces it.
 - The tolerance changes no bundle, no ink, no way's steps, and no stretch's links or totals. Nor
   does it change which links are blocked.
 
-**Where the proofs stop.** The measures in those rules are only tested, against separate versions:
-length, score, whether two links are opposite, how far a circle is shrunk, whether it obstructs a
-path, and a point's distance from a segment, which rounds by about 1e-15 of the segment's length.
-That the search finds a way around when there is one is only tested, against a plain search. The
-rules on bundles would also hold if there were none, so that bundles do form is only tested too.
+**Checked on every call.** For these rules, the package tests its own answer, and it's proved that
+one which fails never comes back. Instead, a link is bent less, is blocked or runs alone, or a line
+keeps all of its points. A curve's detour limit, above, is kept in the same way.
+- A curve enters a circle only if it's marked as blocked, and every blocked curve does enter one.
+  That goes by the circle as it's shrunk for that link.
+- Each way is unbroken from its link's start to its end, and takes no stretch twice.
+- Each way keeps the detour limit, and enters no circle unless its link is blocked.
 
-**Checked on every call:** each route and each bent path is tested against every circle, and one
-that fails isn't used. So a curve is marked as blocked exactly if it enters a circle, as shrunk for
-that link. A link also joins a bundle only after it's measured against a member. A thinned curve is
-tested again, against the circles and its detour limit, and keeps all of its points if it fails.
+**Where the proofs stop.** All of those rules use the package's own measures, which are only tested,
+against separate versions:
+- length, score, whether two links are opposite, how far a circle is shrunk, whether a line enters
+  it, and a point's distance from a segment
+- how much is allowed for rounding. A line may dip into a circle by a millionth of its radius, and a
+  way may exceed its detour limit by a trillionth. A dropped point may be beyond the tolerance by
+  about 1e-15 of its segment's length.
 
-Each way is checked too, before and after thinning, and it's proved that a map only comes back if
-all of its ways pass. So each is unbroken from its link's start to its end, and takes no stretch
-twice. It's the straight line or within the detour limit, allowing a trillionth for rounding, and it
-enters no circle unless its link is blocked. A map in which nothing is shared would pass too, so
-that links do share is only tested.
+The rules would also hold if nothing were ever routed around a circle, bundled, shared or thinned.
 
 **Only tested:**
-- that links gather, and that the members of a bundle run together for a third of the way
+- that the search finds a way around the circles when there is one
+- that links gather, that those which run together are bundled, and that copies share a bundle
+- that each member of a bundle runs beside another for a third of the way
 - that no link is attracted from beyond `strength` times its length, and that one of weight 0
   attracts none
-- that adding a link which is compatible with no other changes nothing for the rest
-- that links which run together are bundled, and that copies of a link share a bundle
-- that curves are smooth. The tests hold pairs of links to turns of 21 degrees, and small networks
-  to 35. No limit is promised, and a crowd has sharper corners. Among many circles, a few curves
-  turn by more than a right angle, or even double back.
-- that moving or scaling a network changes its curves only by rounding
-- the rest of a flow map's rules: what counts as alongside, that a way stays near its curve, where
-  stretches end, that each carries a link, that they're one-way with lanes, and that a link which
-  shares nothing changes no other stretch
+- that adding a link which is compatible with no other changes no other curve or bundle. It
+  shouldn't change other stretches either, but in a large crowd it can (REVIEWS.md).
+- that curves are smooth. The tests hold pairs of equally heavy links to turns of 21 degrees, and
+  small networks to 35. No limit is promised, and crowds and very unequal weights give sharper
+  corners. Among many circles, a few curves turn by more than a right angle, or even double back.
+- that moving or scaling a network changes its curves only by rounding, unless that tips a tie.
+  Points on a grid, with a ring around each, have many ties and can be drawn quite differently.
+- the rest of a flow map's rules: that links which run alongside do share, that a way stays near its
+  curve, where stretches end, that each carries a link, and that they're one-way with lanes
 - that thinning drops any points, and that a curve keeps the fewest that it can
 - where lanes lie, the order within `bundles`, and the ink
 - that the same input gives the same drawing, in separate runs and on 1, 3 or 8 cores
