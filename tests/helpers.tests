@@ -233,3 +233,13 @@ pub fn wild_network(seed: Int) -> Network {
 
   Network { points, links, circles, options }
 }
+
+// A hundred points on a grid, with a ring on each. Very many of its routes tie.
+pub fn ringed_grid(link_count: Size) -> Network {
+  points = List.filled_by(100, k => at(F64(k % 10), F64(k / 10)) * 100.0)
+  Network {
+    points,
+    links: List.filled_by(link_count, i => Link { from: 37 * i % 100, to: 91 * i % 97 }),
+    circles: points.map(center => Circle { center, radius: 10.0 }),
+  }
+}

@@ -1,7 +1,7 @@
 import bundling { Circle, Curve, Drawing, Link, Options, Point }
 import random
 import ./audit { Network }
-import ./helpers { at, crowd_of, hub_network, inserted, network_of, shuffled, weave }
+import ./helpers { at, crowd_of, hub_network, inserted, network_of, ringed_grid, shuffled, weave }
 
 test "the same input gives the same drawing, even in a crowd with circles and lanes" {
   set_time_limit(120s)
@@ -108,6 +108,15 @@ test "a crowd with copies is drawn the same in any order" {
   seed = each(0..6)
   network = crowd_with_copies(seed)
   expect_same_drawing(network, network.draw(), shuffled(network, seed))
+}
+
+test "a grid is drawn the same with its rings in reverse, or each listed twice" {
+  set_time_limit(120s)
+  network = Network { ..ringed_grid(1000), options: Options { merge_distance: 4.0 } }
+  rings = network.circles
+  circles = each(rings.reversed(), rings + rings)
+  is_same = Network { ..network, circles }.draw() == network.draw()
+  expect is_same
 }
 
 // Adds a link at any position, and if it's compatible with no other, compares the rest.
