@@ -6,7 +6,7 @@ part src/proofs/bundling
 
 import parallel
 import ./src/attraction
-import ./src/obstacle { is_clear }
+import ./src/obstacle { is_among, is_clear }
 import ./src/compatibility { Line }
 import ./src/flow_map { has_totals, lines_of, lists_takers }
 import ./src/geometry { distance, joins }

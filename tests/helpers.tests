@@ -243,3 +243,17 @@ pub fn ringed_grid(link_count: Size) -> Network {
     circles: points.map(center => Circle { center, radius: 10.0 }),
   }
 }
+
+// A few links on a small grid, most of whose points have rings. Those may be apart, touch or
+// overlap, and many are centered on a link's line, so that its two ways around them tie.
+pub fn lattice_of(seed: Int) -> Network {
+  var rng = random.new(seed)
+  points = List.filled_by(25, k => at(F64(k % 5 - 2), F64(k / 5 - 2)) * 10.0)
+  radius = pick(edit rng, [1.0, 3.0, 4.8, 5.0, 6.0])
+  Network {
+    points,
+    links: List.filled_by(4, _ => Link { from: rng.below(25), to: rng.below(25) }),
+    circles: points.filter(_ => rng.below(4) > 0).map(center => Circle { center, radius }),
+    options: Options { max_detour: pick(edit rng, [1.1, 1.5, 3.0]), merge_distance: 1.0 },
+  }
+}

@@ -1,7 +1,9 @@
 import bundling { Circle, Curve, Drawing, Link, Options, Point }
 import random
 import ./audit { Network }
-import ./helpers { at, crowd_of, hub_network, inserted, network_of, ringed_grid, shuffled, weave }
+import ./helpers {
+  at, crowd_of, hub_network, inserted, lattice_of, network_of, pick, ringed_grid, shuffled, weave,
+}
 
 test "the same input gives the same drawing, even in a crowd with circles and lanes" {
   set_time_limit(120s)
@@ -117,6 +119,27 @@ test "a grid is drawn the same with its rings in reverse, or each listed twice" 
   circles = each(rings.reversed(), rings + rings)
   is_same = Network { ..network, circles }.draw() == network.draw()
   expect is_same
+}
+
+// Some circles come again, with or without a sign on their zeros, and all are shuffled.
+fn with_circles_relisted(network: Network, seed: Int) -> Network {
+  var rng = random.new(seed)
+  var circles = network.circles.flat_map(circle => List.filled_by(rng.between(1, 3), _ => {
+    zero = pick(edit rng, [0.0, -0.0])
+    (x, y) = (circle.center.x, circle.center.y)
+    Circle {
+      ..circle,
+      center: at(if x == 0.0 { zero } else { x }, if y == 0.0 { zero } else { y }),
+    }
+  }))
+
+  rng.shuffle(edit circles)
+  Network { ..network, circles }
+}
+
+test "any order of the same circles, with any repeats, gives the same drawing" (seed: Int) {
+  network = each(lattice_of(seed), network_of(seed))
+  expect with_circles_relisted(network, seed).draw() == network.draw()
 }
 
 // Adds a link at any position, and if it's compatible with no other, compares the rest.

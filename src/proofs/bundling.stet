@@ -57,6 +57,26 @@ pub proof fn order_is_ignored(
   goes_by_rank(other_points, other_links, circles, options, Order(spans).sorted(spans))
 }
 
+// If two lists have the same circles, in any order and with any repeats, they give the same
+// drawing.
+pub proof fn circles_are_a_set(
+  points: [Point],
+  links: [Link],
+  circles: [Circle],
+  other_circles: [Circle],
+  options: Options,
+) {
+  require input.is_network(points, links, circles), input.is_network(points, links, other_circles)
+  require input.are_in_range(options)
+  require every circle in circles { is_among(circle, other_circles) }
+  require every circle in other_circles { is_among(circle, circles) }
+
+  claim identical(
+    bundle(points, links, circles, options),
+    bundle(points, links, other_circles, options),
+  )
+}
+
 // Asking for a flow map changes no curve, no bundle and no ink.
 pub proof fn merge_distance_is_ignored(
   points: [Point],
