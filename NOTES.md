@@ -21,6 +21,7 @@ None.
 10. Thinning only drops points, never a line's first or last, and each one that it drops is within
     the tolerance of the segment that replaces it.
 11. The tolerance changes no bundle, no ink and no traffic, and each way takes the same stretches.
+12. The order of my circles, and any repeats among them, change nothing in the drawing.
 
 ## Other rules that a user would notice
 - The same input gives the same drawing, on any number of cores.

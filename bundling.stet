@@ -15,7 +15,7 @@ import ./src/input
 import ./src/lanes
 import ./src/layout
 import ./src/membership { Tracks, are_together }
-import ./src/order { Order, Span, sorts_alike }
+import ./src/order { Order, Span, clears_alike, distinct, distinct_alike, sorts_alike }
 import ./src/partners { are_compatible, draws_of, is_alone, partners_of }
 import ./src/sharing
 import ./src/strand { Strand, way_around }
@@ -110,7 +110,7 @@ pub fn bundle(
         == (way_around(
           points[link.from],
           points[link.to],
-          circles,
+          distinct(circles),
           options.max_detour * distance(points[link.from], points[link.to]),
         ) is none)
     }
@@ -212,11 +212,18 @@ pub fn bundle(
 
   spans = spans_of(points, links)
   order = Order(spans)
-  strands = strands_of(order.sorted(spans), circles, options.max_detour)
+  obstacles = distinct(circles)
+  prove every path: List<Point> {
+    if path.size >= 2 { is_clear(path, obstacles) == is_clear(path, circles) }
+  } by {
+    if path.size >= 2 { clears_alike(path, circles) }
+  }
+
+  strands = strands_of(order.sorted(spans), obstacles, options.max_detour)
   prove every i, link in links {
     identical(
       strands[order.ranks[i]],
-      Strand(points[link.from], points[link.to], link.weight, circles, options.max_detour),
+      Strand(points[link.from], points[link.to], link.weight, obstacles, options.max_detour),
     )
   }
 
@@ -234,7 +241,7 @@ pub fn bundle(
     }
   }
 
-  paths = bend(strands, circles, options)
+  paths = bend(strands, obstacles, options)
   bundles = bundles_of(strands, paths, order, options)
 
   // This step only makes the proof of compatible members quicker.
@@ -247,12 +254,12 @@ pub fn bundle(
   }
 
   // The bundles, the ink and the flow map all go by the paths as they are before thinning.
-  thinned = thin_curves(strands, paths, circles, options.tolerance)
+  thinned = thin_curves(strands, paths, obstacles, options.tolerance)
   Drawing {
     curves: curves_of(strands, thinned, order.ranks, bundles),
     bundles,
     ink: ink.estimate(paths),
-    flow_map: flow_map_of(strands, paths, order.ranks, circles, options),
+    flow_map: flow_map_of(strands, paths, order.ranks, obstacles, options),
   }
 }
 

@@ -75,6 +75,8 @@ pub proof fn circles_are_a_set(
     bundle(points, links, circles, options),
     bundle(points, links, other_circles, options),
   )
+
+  distinct_alike(circles, other_circles)
 }
 
 // Asking for a flow map changes no curve, no bundle and no ink.
@@ -126,10 +128,11 @@ pub proof fn tolerance_only_drops_points(
 
   // Both drawings are made from the same paths.
   spec sorted = Order(spans_of(points, links)).sorted(spans_of(points, links))
-  spec strands = strands_of(sorted, circles, options.max_detour)
-  spec paths = bend(strands, circles, options)
-  prove identical(paths, bend(strands, circles, Options { ..options, tolerance: 0.0 }))
-  prove layout.are_curves(paths, strands, circles)
+  spec obstacles = distinct(circles)
+  spec strands = strands_of(sorted, obstacles, options.max_detour)
+  spec paths = bend(strands, obstacles, options)
+  prove identical(paths, bend(strands, obstacles, Options { ..options, tolerance: 0.0 }))
+  prove layout.are_curves(paths, strands, obstacles)
 }
 
 // All that's drawn is worked out from the sorted links.
@@ -145,9 +148,10 @@ proof fn goes_by_rank(
 
   spec drawing = bundle(points, links, circles, options)
   spec positions = Order(spans_of(points, links)).positions
-  spec strands = strands_of(sorted, circles, options.max_detour)
-  spec paths = bend(strands, circles, options)
-  spec thinned = thin_curves(strands, paths, circles, options.tolerance)
+  spec obstacles = distinct(circles)
+  spec strands = strands_of(sorted, obstacles, options.max_detour)
+  spec paths = bend(strands, obstacles, options)
+  spec thinned = thin_curves(strands, paths, obstacles, options.tolerance)
   spec groups = Tracks(strands, paths, options.min_score).bundles(options.lane_gap > 0.0)
   claim every rank in 0..links.size {
     identical(spans_of(points, links)[positions[rank]], sorted[rank])
@@ -163,10 +167,10 @@ proof fn goes_by_rank(
 
   claim identical(drawing.ink, ink.estimate(paths))
 
-  spec full = sharing.share(strands, paths, circles, options)
-  spec shared = thin_layout(full, strands, circles, options.tolerance)
-  claim layout.are_curves(paths, strands, circles)
-  claim if layout.are_curves(paths, strands, circles) and drawing.flow_map is some(map) {
+  spec full = sharing.share(strands, paths, obstacles, options)
+  spec shared = thin_layout(full, strands, obstacles, options.tolerance)
+  claim layout.are_curves(paths, strands, obstacles)
+  claim if layout.are_curves(paths, strands, obstacles) and drawing.flow_map is some(map) {
     identical(lines_of(map), shared.lines)
       and (every rank in 0..links.size { identical(map.ways[positions[rank]], shared.ways[rank]) })
       and every at, stretch in map.stretches {
@@ -175,7 +179,7 @@ proof fn goes_by_rank(
   }
 
   // These steps only make the proof quicker.
-  prove layout.are_curves(paths, strands, circles)
+  prove layout.are_curves(paths, strands, obstacles)
   prove drawing.curves.size == links.size
   prove every link, rank in Order(spans_of(points, links)).ranks {
     drawing.curves[link].is_blocked == strands[rank].is_blocked
