@@ -1,7 +1,7 @@
-import bundling { Circle, Curve, Options, Point }
+import bundling { Circle, Curve, Link, Options, Point }
 import random
-import ./audit { arc_allowance, plain_way_around }
-import ./helpers { Stroke, at, draw, eastward, height_at_middle }
+import ./audit { Network, arc_allowance, plain_way_around }
+import ./helpers { Stroke, at, draw, eastward, height_at_middle, ringed_grid, westward }
 
 test "a lone link goes around a circle, even at no strength" {
   circle = Circle { center: at(50.0, -1.0), radius: 10.0 }
@@ -135,4 +135,41 @@ test "the plain search finds the way around a circle, and none out of a ring" {
   })
 
   expect plain_way_around(from, to, ring, 1e6) is none
+}
+
+test "a link and its reverse pass on the same side of a circle that's centered on their line" {
+  strokes = [eastward(0.0), westward(0.0)]
+  circles = [Circle { center: at(50.0, 0.0), radius: 20.0 }]
+  drawing = draw(strokes, Options {}, circles)
+  expect height_at_middle(drawing.curves[0]).is_near(height_at_middle(drawing.curves[1]), 0.01)
+  expect drawing.bundles == [[0, 1]]
+  expect drawing.ink.saved().is_near(-0.08, 0.01)
+
+  heights = draw(strokes, Options { lane_gap: 4.0 }, circles).curves.map(height_at_middle)
+  expect heights[0] * heights[1] > 0.0
+  expect (heights[0] - heights[1]).abs().is_near(4.0, 0.1)
+}
+
+// Each link comes again after all the others, the other way.
+fn with_reverses(network: Network) -> Network {
+  reverses = network.links.map(link => Link { ..link, from: link.to, to: link.from })
+  Network { ..network, links: network.links + reverses }
+}
+
+fn expect_reverses_to_run_alike(network: Network) {
+  curves = with_reverses(network).draw().curves
+  for link, there in curves[..network.links.size] {
+    back = curves[network.links.size + link]
+    expect there.is_blocked == back.is_blocked
+    expect there.points.all(point => audit.comes_within(back.points, point, 0.001))
+    expect back.points.all(point => audit.comes_within(there.points, point, 0.001))
+  }
+}
+
+test "on a grid of ringed points, each link takes its reverse's way" {
+  set_time_limit(120s)
+  grid = ringed_grid(500)
+  links = grid.links.filter(link => link.from != link.to)
+  expect links.size == 494
+  expect_reverses_to_run_alike(Network { ..grid, links, options: Options { strength: 0.0 } })
 }
