@@ -1,7 +1,10 @@
 import bundling { Circle, Curve, Link, Options, Point }
 import random
 import ./audit { Network, arc_allowance, plain_way_around }
-import ./helpers { Stroke, at, draw, eastward, height_at_middle, ringed_grid, westward }
+import ./helpers {
+  Stroke, at, draw, eastward, height_at_middle, lattice_of, maze_of, network_of, ringed_grid,
+  shores_of, westward,
+}
 
 test "a lone link goes around a circle, even at no strength" {
   circle = Circle { center: at(50.0, -1.0), radius: 10.0 }
@@ -161,8 +164,9 @@ fn expect_reverses_to_run_alike(network: Network) {
   for link, there in curves[..network.links.size] {
     back = curves[network.links.size + link]
     expect there.is_blocked == back.is_blocked
-    expect there.points.all(point => audit.comes_within(back.points, point, 0.001))
-    expect back.points.all(point => audit.comes_within(there.points, point, 0.001))
+    rounding = 1e-7 * there.length()
+    expect there.points.size == back.points.size
+    for k, point in back.points.reversed() { expect audit.gap(point, there.points[k]) <= rounding }
   }
 }
 
@@ -172,4 +176,10 @@ test "on a grid of ringed points, each link takes its reverse's way" {
   links = grid.links.filter(link => link.from != link.to)
   expect links.size == 494
   expect_reverses_to_run_alike(Network { ..grid, links, options: Options { strength: 0.0 } })
+}
+
+test "any link's way around circles is its reverse's way backward" (seed: Int) {
+  network = each(lattice_of(seed), network_of(seed), maze_of(seed), shores_of(seed))
+  options = Options { strength: 0.0, max_detour: network.options.max_detour }
+  expect_reverses_to_run_alike(Network { ..network, options })
 }
