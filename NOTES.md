@@ -1,7 +1,11 @@
 # Notes
 
 ## Open questions
-None.
+- **Should lanes keep their whole gap beside a circle?** The ticket's case 5 has a link and its
+  reverse "about 4 apart" beside a circle, at a lane gap of 4. But the ticket also says that every
+  other rule stays, and by the rule below, lanes narrow to half the gap there. I kept that rule, so
+  they're 2 apart, as they are when the circle is just off their line. The whole gap would move the
+  outer lane farther out, at every circle in every drawing with lanes.
 
 ## Rules that must always hold
 1. My endpoints never move.
@@ -32,6 +36,8 @@ None.
   For a margin, pass a larger circle.
 - A circle that's shrunk to a link's end is like any other, so these rules go by its new radius.
   A link that ends where rings overlap heavily can be shut in by them, and is then blocked.
+- Before any attraction or lanes, a link's way around circles is its reverse's way backward, apart
+  from rounding. Either side may win a tie.
 - Arcs are drawn as segments, which are up to 0.4% longer, and that counts against the detour limit.
 - Links go around circles even at strength 0, so the ink saved can be negative.
 - The detour limit wins over circles: a link that can't get around within it is straight and

@@ -20,7 +20,8 @@ const max_stub = 1e-7
 // and then along a tangent.
 data Stop { wheel: Int, heading: Point, length: F64, estimate: F64, previous: Int? }
 
-// Returns the shortest path that no circle cuts, or none if it would be over `max_length`.
+// Returns the shortest path that no circle cuts, or none if it would be over `max_length`. The path
+// the other way is the same one, backward.
 pub fn shortest(from: Point, to: Point, circles: [Circle], max_length: F64) -> List<Point>? {
   claim never panics
   claim terminates
@@ -30,6 +31,27 @@ pub fn shortest(from: Point, to: Point, circles: [Circle], max_length: F64) -> L
 
   claim if not circles.any(circle => circle.cuts([from, to])) {
     result is some(path) and path.size == 2
+  }
+
+  if obstacle.cutting(circles, [from, to]).is_empty() { return [from, to] }
+
+  // Both directions make the same search, so that a tie goes to the same side for both.
+  is_forward = (from.x, from.y) <= (to.x, to.y)
+  (first, last) = if is_forward { (from, to) } else { (to, from) }
+  there = try detour(first, last, circles, max_length)
+
+  // A length rounds by the order of its segments.
+  back = there.reversed()
+  if not (path_length(back) <= max_length) { return none }
+  if is_forward { there } else { back }
+}
+
+// Returns a shortest path. Which one, if there's a tie, depends on the end that it starts from.
+fn detour(from: Point, to: Point, circles: [Circle], max_length: F64) -> List<Point>? {
+  claim never panics
+  claim terminates
+  claim if result is some(path) {
+    joins(path, from, to) and (path.size == 2 or path_length(path) <= max_length)
   }
 
   // Most circles are nowhere near, so the search only takes in those that have got in its way.

@@ -148,9 +148,10 @@ test "a link and its reverse pass on the same side of a circle that's centered o
   expect drawing.bundles == [[0, 1]]
   expect drawing.ink.saved().is_near(-0.08, 0.01)
 
+  // Lanes narrow to half their gap beside a circle.
   heights = draw(strokes, Options { lane_gap: 4.0 }, circles).curves.map(height_at_middle)
   expect heights[0] * heights[1] > 0.0
-  expect (heights[0] - heights[1]).abs().is_near(4.0, 0.1)
+  expect (heights[0] - heights[1]).abs().is_near(2.0, 0.1)
 }
 
 // Each link comes again after all the others, the other way.
