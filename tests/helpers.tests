@@ -139,14 +139,14 @@ pub fn inserted(network: Network, position: Int, from: Point, to: Point) -> Netw
   Network { ..network, points: network.points + [from, to], links }
 }
 
-// A thousand links, which cross a square from west to east at all slants.
-pub fn weave() -> Network {
+// Links that cross a square from west to east at all slants.
+pub fn weave(link_count: Size = 1000) -> Network {
   var points = List<Point>()
-  for i in 0..1000 {
+  for i in 0..link_count {
     points.extend([at(0.0, F64(37 * i % 1000)), at(1000.0, F64(91 * i % 997))])
   }
 
-  Network { points, links: List.filled_by(1000, i => Link { from: 2 * i, to: 2 * i + 1 }) }
+  Network { points, links: List.filled_by(link_count, i => Link { from: 2 * i, to: 2 * i + 1 }) }
 }
 
 // A few links share their ends, or nearly do. The walls across their way slant forward or back, so
