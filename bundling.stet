@@ -18,7 +18,7 @@ import ./src/membership { Tracks, are_together }
 import ./src/order { Order, Span, clears_alike, distinct, distinct_alike, sorts_alike }
 import ./src/partners { are_compatible, draws_of, is_alone, partners_of }
 import ./src/sharing
-import ./src/strand { Strand, way_around }
+import ./src/strand { Strand, copies_match, way_around }
 import ./src/thinning { is_thinned, thin_curves, thin_layout }
 
 // This is std's `Vec2<F64>`, with the fields `x` and `y`.
@@ -113,6 +113,17 @@ pub fn bundle(
           distinct(circles),
           options.max_detour * distance(points[link.from], points[link.to]),
         ) is none)
+    }
+  }
+
+  // Exact copies of a link get exactly the same curve.
+  claim if succeeds {
+    every a, first in links {
+      every b, second in links {
+        if identical(span_of(first, points), span_of(second, points)) {
+          identical(result.curves[a].points, result.curves[b].points)
+        }
+      }
     }
   }
 
@@ -392,6 +403,8 @@ fn bend(strands: [Strand], circles: [Circle], options: Options) -> List<List<Poi
     if is_alone(i, strands, options.min_score) { identical(result[i], strand.route) }
   }
 
+  claim copies_match(strands, result)
+
   draws = draws_of(strands, options.min_score)
   partners =
     parallel.filled_by(strands.size, i => partners_of(i, strands, draws, options.min_score))
@@ -419,6 +432,10 @@ spec fn has_partner(link: Int, points: [Point], links: [Link], min_score: F64) -
   any i, other in links {
     i != link and score(own, (points[other.from], points[other.to])) >= min_score
   }
+}
+
+spec fn span_of(link: Link, points: [Point]) -> Span {
+  Span { from: points[link.from], to: points[link.to], weight: link.weight }
 }
 
 spec fn line_of(link: Link, points: [Point]) -> Line { Line(points[link.from], points[link.to]) }

@@ -24,6 +24,13 @@ pub spec fn Strand.allows(self, path: [Point]) -> Bool {
   joins(path, @line.from, @line.to) and (path.size == 2 or path_length(path) <= @max_length)
 }
 
+// Whether links that are exact copies of each other have the same items in a list.
+pub spec fn copies_match<T: Exact>(strands: [Strand], items: [T]) -> Bool {
+  items.size == strands.size and every a, first in strands {
+    every b, second in strands { if identical(first, second) { identical(items[a], items[b]) } }
+  }
+}
+
 pub fn Strand.new(
   from: Point,
   to: Point,

@@ -44,6 +44,8 @@ pub type Rule =
   | members_run_together
   | companions_are_bundled
   | twins_share_a_bundle
+  | copies_have_one_curve
+  | copies_share_a_bundle
   | bundles_one_way
 
 // Fails with the first rule that the drawing breaks.
@@ -53,6 +55,7 @@ pub fn check(network: Network, drawing: Drawing) fails Rule {
   check_bundles(network, drawing)
   parallel.each_index(network.links.size, link => check_membership(network, drawing, link))
   parallel.each_index(network.links.size, link => check_twins(network, drawing, link))
+  parallel.each_index(network.links.size, link => check_copies(network, drawing, link))
 }
 
 fn check_curve(network: Network, drawing: Drawing, link: Int) fails Rule {
@@ -136,6 +139,23 @@ fn check_twins(network: Network, drawing: Drawing, link: Int) fails Rule {
     if [(from, to), (to, from)].has(network.ends(other))
         and most_beside(own.points, curve.points, 0.001 * gap(from, to)) > 0.99 {
       fail :twins_share_a_bundle
+    }
+  }
+}
+
+// Links with the same start, end and weight have one curve, and are in one bundle if they can be.
+pub fn check_copies(network: Network, drawing: Drawing, link: Int) fails Rule {
+  (from, to) = network.ends(link)
+  own = drawing.curves[link]
+  for other, curve in drawing.curves[..link] {
+    if network.ends(other) != (from, to) or network.links[other].weight != network.links[link].weight {
+      continue
+    }
+
+    if curve.points != own.points or curve.is_blocked != own.is_blocked { fail :copies_have_one_curve }
+    can_be_bundled = not own.is_blocked and gap(from, to) >= 1e-100
+    if can_be_bundled and (own.bundle is none or own.bundle != curve.bundle) {
+      fail :copies_share_a_bundle
     }
   }
 }
