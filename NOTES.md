@@ -26,6 +26,7 @@
     the tolerance of the segment that replaces it.
 11. The tolerance changes no bundle, no ink and no traffic, and each way takes the same stretches.
 12. The order of my circles, and any repeats among them, change nothing in the drawing.
+13. Exact copies of a link get exactly the same curve.
 
 ## Other rules that a user would notice
 - The same input gives the same drawing, on any number of cores.
@@ -65,6 +66,8 @@
 - Compatible links that already lie along each other are bundled, even at strength 0. A link is in
   just one bundle, so two that run together may each be put with others. But links between the same
   two places share a bundle if they're drawn as one line at tolerance 0, unless lanes part them.
+- Exact copies share a bundle, unless they're blocked or compatible with nothing, as loops are. Each
+  counts in the totals.
 - Adding a link seldom changes a crowd's sample. But one that's exactly parallel to many partners,
   and starts at a lesser x, then y, than all of them, changes which of those are sampled.
 - A link that's blocked, or compatible with no other, leaves the other stretches as they'd be

@@ -406,8 +406,7 @@ fn bend(strands: [Strand], circles: [Circle], options: Options) -> List<List<Poi
   claim copies_match(strands, result)
 
   draws = draws_of(strands, options.min_score)
-  partners =
-    parallel.filled_by(strands.size, i => partners_of(i, strands, draws, options.min_score))
+  partners = parallel.map(strands, strand => partners_of(strand, strands, draws, options.min_score))
   var paths = attraction.attract(strands, partners, options.strength)
   if options.lane_gap > 0.0 {
     paths = lanes.separate(strands, paths, options.min_score, options.lane_gap)

@@ -8,7 +8,7 @@
 import parallel
 import ./geometry { Point, Walk, joins }
 import ./partners { Partner }
-import ./strand { Strand }
+import ./strand { Strand, copies_match }
 
 const segments_by_stage = [4, 8, 16, 32]
 const rounds_per_stage = 8
@@ -39,12 +39,15 @@ pub fn attract(strands: [Strand], partners: [List<Partner>], strength: F64) -> L
     if partners[i].is_empty() { identical(result[i], strand.route) }
   }
 
+  claim if copies_match(strands, partners) { copies_match(strands, result) }
+
   var paths = strands.map(strand => strand.route)
   if strength == 0.0 { return paths }
 
   for round in 0..round_count {
     invariant paths.size == strands.size
     invariant every i, strand in strands { strand.allows(paths[i]) }
+    invariant if copies_match(strands, partners) { copies_match(strands, paths) }
 
     segments = segments_by_stage[round / rounds_per_stage]
     progress = F64(round) / F64(round_count - 1)

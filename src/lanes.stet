@@ -7,8 +7,8 @@ import math { pi }
 import parallel
 import ./geometry { Point, joins }
 import ./membership { Tracks }
-import ./partners { is_alone }
-import ./strand { Strand }
+import ./partners { is_alone, stand_in }
+import ./strand { Strand, copies_match }
 
 const segments = 32
 
@@ -33,9 +33,16 @@ pub fn separate(
     if is_alone(i, strands, min_score) { identical(result[i], path) }
   }
 
+  claim if copies_match(strands, paths) { copies_match(strands, result) }
+
   tracks = Tracks(strands, paths, min_score)
   parallel.filled_by(strands.size, i => {
-    if tracks.meets_another(i) { strands[i].fit(keep_right(paths[i], gap / 2.0)) } else { paths[i] }
+    itself = stand_in(strands[i], strands, min_score) else return paths[i]
+    if tracks.meets_another(itself) {
+      strands[i].fit(keep_right(paths[i], gap / 2.0))
+    } else {
+      paths[i]
+    }
   })
 }
 

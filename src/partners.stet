@@ -29,6 +29,13 @@ pub spec fn is_alone(link: Int, strands: [Strand], min_score: F64) -> Bool {
   }
 }
 
+// Returns the position that a link takes as its own when it looks at the rest. That's its last
+// copy's, so all copies see the same links in the same order. There's none if it's compatible with
+// nothing, not even a copy.
+pub fn stand_in(own: Strand, strands: [Strand], min_score: F64) -> Int? {
+  strands.find_last_where(other => other.is_copy_of(own) and are_compatible(own, other, min_score))
+}
+
 // Returns a number from 0 to 1 for each link, which decides the samples that it's in. It comes from
 // the link's direction, and from where it lies beside the first of its parallel partners. So moving
 // or scaling the network doesn't change it, and adding a link seldom does. The draws of links that
@@ -83,16 +90,19 @@ fn rounded(ratio: F64) -> u64 { ((ratio * steps_per_unit).round() + 0.0).bits() 
 
 // Returns the other links that are compatible with this one, and that have some weight.
 // If there are many, it returns a sample that pulls about as they all would.
-pub fn partners_of(link: Size, strands: [Strand], draws: [F64], min_score: F64) -> List<Partner> {
-  require link < strands.size, draws.size == strands.size
+pub fn partners_of(own: Strand, strands: [Strand], draws: [F64], min_score: F64) -> List<Partner> {
+  require draws.size == strands.size
 
-  claim if is_alone(link, strands, min_score) { result.is_empty() }
+  claim every link, strand in strands {
+    if identical(strand, own) and is_alone(link, strands, min_score) { result.is_empty() }
+  }
+
   claim every partner in result { partner.link < strands.size }
 
-  own = strands[link]
+  itself = stand_in(own, strands, min_score) else return []
   var partners = List<Partner>()
   for i, other in strands {
-    if i == link or not are_compatible(own, other, min_score) { continue }
+    if i == itself or not are_compatible(own, other, min_score) { continue }
     pull = compatibility.score(own.line, other.line) * other.weight
     if pull > 0.0 {
       partners.push(Partner { link: i, pull, is_opposite: own.line.opposes(other.line) })

@@ -52,7 +52,8 @@ test "a heavy partner is always kept, and doesn't crowd out the rest" {
 
 test "a link uses all of 96 partners, and a sample of any more" {
   draws = draws_of_copies(98)
-  expect partners_of(96, List.filled(97, level(0.0)), draws[..97], 0.6) == crowd(96)
-  expect partners_of(97, List.filled(98, level(0.0)), draws, 0.6) == sample(crowd(97), draws)
+  expect partners_of(level(0.0), List.filled(97, level(0.0)), draws[..97], 0.6) == crowd(96)
+  expect partners_of(level(0.0), List.filled(98, level(0.0)), draws, 0.6)
+    == sample(crowd(97), draws)
   expect sample(crowd(97), draws) != crowd(97)
 }

@@ -2,7 +2,7 @@
 
 import ./obstacle { Circle, is_clear }
 import ./compatibility { Line }
-import ./geometry { Point, distance, joins, path_length }
+import ./geometry { Point, distance, joins, key_of, path_length }
 import ./routing
 
 // Each try halves the range in which the most bent path that fits can lie.
@@ -27,7 +27,9 @@ pub spec fn Strand.allows(self, path: [Point]) -> Bool {
 // Whether links that are exact copies of each other have the same items in a list.
 pub spec fn copies_match<T: Exact>(strands: [Strand], items: [T]) -> Bool {
   items.size == strands.size and every a, first in strands {
-    every b, second in strands { if identical(first, second) { identical(items[a], items[b]) } }
+    every b, second in strands {
+      if identical(first, second) { identical(items[a], items[b]) }
+    }
   }
 }
 
@@ -61,6 +63,12 @@ pub fn Strand.new(
 }
 
 pub fn Strand.is_loop(self) -> Bool { @line.from == @line.to }
+
+pub fn Strand.is_copy_of(self, other: Strand) -> Bool {
+  key_of(@line.from) == key_of(other.line.from)
+    and key_of(@line.to) == key_of(other.line.to)
+    and (@weight + 0.0).bits() == (other.weight + 0.0).bits()
+}
 
 // Returns the shortest clear path, or none if that would be over `max_length`.
 pub fn way_around(from: Point, to: Point, circles: [Circle], max_length: F64) -> List<Point>? {

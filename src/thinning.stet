@@ -6,7 +6,7 @@ import ./geometry { Point, joins, path_length }
 import ./layout { Layout, are_curves }
 import ./obstacle { Circle, is_clear }
 import ./sharing { check_ways }
-import ./strand { Strand }
+import ./strand { Strand, copies_match }
 
 // How many times the ways are checked before thinning them is given up.
 const max_tries = 8
@@ -30,6 +30,7 @@ pub fn thin_curves(
   claim every i, strand in strands { strand.allows(result[i]) }
   claim every i, path in paths { is_clear(result[i], circles) or identical(result[i], path) }
   claim if not (tolerance > 0.0) { identical(result, paths) }
+  claim if copies_match(strands, paths) { copies_match(strands, result) }
 
   if not (tolerance > 0.0) { return copy paths }
   parallel.filled_by(strands.size, i => thin_curve(strands[i], paths[i], circles, tolerance))

@@ -148,11 +148,15 @@ pub fn check_copies(network: Network, drawing: Drawing, link: Int) fails Rule {
   (from, to) = network.ends(link)
   own = drawing.curves[link]
   for other, curve in drawing.curves[..link] {
-    if network.ends(other) != (from, to) or network.links[other].weight != network.links[link].weight {
+    if network.ends(other) != (from, to)
+        or network.links[other].weight != network.links[link].weight {
       continue
     }
 
-    if curve.points != own.points or curve.is_blocked != own.is_blocked { fail :copies_have_one_curve }
+    if curve.points != own.points or curve.is_blocked != own.is_blocked {
+      fail :copies_have_one_curve
+    }
+
     can_be_bundled = not own.is_blocked and gap(from, to) >= 1e-100
     if can_be_bundled and (own.bundle is none or own.bundle != curve.bundle) {
       fail :copies_share_a_bundle
