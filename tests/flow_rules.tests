@@ -270,3 +270,20 @@ test "that also holds in a crowd" {
   (from, to) = each((at(40.0, 6.0), at(45.0, 6.0)), (at(0.0, 30.0), at(100.0, 30.0)))
   expect_loner_to_change_nothing(Network { ..crowd_of(0), circles, options }, from, to)
 }
+
+test "a far-off link or a loop leaves the stretches of 2000 others as they are" {
+  set_time_limit(120s)
+  (merge_distance, from, to, weight) = each(
+    (8.0, at(5000.0, 0.0), at(5000.0, 3000.0), 1.0),
+    (8.0, at(7.0, 7.0), at(7.0, 7.0), 2.0),
+    (2.0, at(7.0, 7.0), at(7.0, 7.0), 2.0),
+  )
+
+  network = merged(weave(2000), merge_distance)
+  var larger = inserted(network, 2000, from, to)
+  larger.links[2000].weight = weight
+  stretches = map_in(larger.draw()).stretches
+  expect stretches.count(stretch => stretch.links == [2000]) == if from == to { 0 } else { 1 }
+  is_same = stretches.filter(stretch => stretch.links != [2000]) == map_in(network.draw()).stretches
+  expect is_same
+}
