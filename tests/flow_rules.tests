@@ -287,3 +287,44 @@ test "a far-off link or a loop leaves the stretches of 2000 others as they are" 
   is_same = stretches.filter(stretch => stretch.links != [2000]) == map_in(network.draw()).stretches
   expect is_same
 }
+
+// A loop, a short link among the rest, a far-off one, a blocked one, and one that's compatible only
+// with that. The lake is far from the weave.
+const lake = Circle { center: at(-3000.0, 0.0), radius: 99.0 }
+
+const loners = [
+  (at(7.0, 7.0), at(7.0, 7.0)),
+  (at(500.0, 400.0), at(500.0, 450.0)),
+  (at(5000.0, 0.0), at(5000.0, 3000.0)),
+  (at(-3100.0, 0.0), at(-2900.0, 0.0)),
+  (at(-3100.0, 100.0), at(-2900.0, 100.0)),
+]
+
+// The crowd is so large that its links can't consider every road. Weights decide where in their
+// order the loners come.
+test "nor do loners of any kind or weight, in a crowd that's too large to search in full" {
+  set_time_limit(120s)
+  var rng = random.new(each(0..3))
+  crowd = weave(rng.between(1000, 1500))
+  network = Network {
+    points: crowd.points,
+    links: crowd.links.map(link => Link { ..link, weight: pick(edit rng, [1.0, 1.0, 3.0]) }),
+    circles: [lake],
+    options: Options {
+      strength: pick(edit rng, [0.0, 0.6]),
+      max_detour: 1.2,
+      merge_distance: pick(edit rng, [2.0, 4.0, 8.0]),
+    },
+  }
+
+  var larger = copy network
+  for (from, to) in loners {
+    larger = inserted(larger, 0, from, to)
+    larger.links[0].weight = pick(edit rng, [0.0, 1.0, 2.0, 9.0])
+  }
+
+  var map = map_in(larger.draw())
+  map.stretches.retain(stretch => stretch.links[0] >= loners.size)
+  is_same = look_of(larger, map) == look_of(network, map_in(network.draw()))
+  expect is_same
+}
