@@ -27,6 +27,8 @@
 11. The tolerance changes no bundle, no ink and no traffic, and each way takes the same stretches.
 12. The order of my circles, and any repeats among them, change nothing in the drawing.
 13. Exact copies of a link get exactly the same curve.
+14. A link that's blocked, or compatible with no other, leaves the other stretches as they'd be
+    without it. One that's compatible only with blocked links counts as compatible with no other.
 
 ## Other rules that a user would notice
 - The same input gives the same drawing, on any number of cores.
@@ -70,8 +72,6 @@
   counts in the totals.
 - Adding a link seldom changes a crowd's sample. But one that's exactly parallel to many partners,
   and starts at a lesser x, then y, than all of them, changes which of those are sampled.
-- A link that's blocked, or compatible with no other, leaves the other stretches as they'd be
-  without it. One that's compatible only with blocked links counts as compatible with no other.
 - The more links there are, the fewer places each may join a trunk at: 12 among 5000 links, and 62
   among 1000. Where thousands of lines lie close but unmerged, a link may also overlook some.
 - Links whose curves are at their detour limits share less, since a ramp usually adds length.

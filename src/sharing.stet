@@ -17,7 +17,8 @@ import ./strand { Strand }
 import ./twins { Twins }
 
 // Most of the time goes to finding the roads near each link. This many links do that at once, and
-// each then only has to add those that the others of its batch have laid.
+// each then only has to add those that the others of its batch have laid. In a crowd, what a link
+// finds depends on its batch.
 const batch_size = 16
 
 // For each so many segments that a link may look at, it may consider one road that it only touches,
@@ -28,6 +29,9 @@ const segments_per_ride = 80
 
 // How many times the roads are laid before sharing is given up.
 const max_tries = 8
+
+// A link that may share its way.
+data Sharer { link: Int, corridor: read Corridor }
 
 // Returns a layout in which every way has been checked. A way is planned within its limits, but
 // later links cut it, and rounding might then take it over one. Its link then has to run alone.
@@ -72,7 +76,7 @@ pub fn check_ways(draft: Layout, strands: [Strand], circles: [Circle]) -> List<B
   parallel.filled_by(strands.size, i => is_sound(draft.ways[i], draft.lines, strands[i], circles))
 }
 
-// A link that has no corridor runs alone, and no other follows its road.
+// A link that has no corridor runs alone. It goes after the rest, so it can't change their ways.
 fn lay_roads(
   strands: [Strand],
   paths: [List<Point>],
@@ -91,14 +95,10 @@ fn lay_roads(
   max_touches = atlas.budget / segments_per_touch
   for batch_number in 0..queue.size.ceil_div(batch_size) {
     batch = queue[batch_number * batch_size..].first_items(batch_size)
-    old_runs = runs_in(atlas, batch, corridors, are_one_way, max_touches)
+    old_runs = runs_in(atlas, batch, are_one_way, max_touches)
     var fresh = List<Leg>()
-    for i, link in batch {
-      corridor = corridors[link] else {
-        ways[link] = laid.add_way(if strands[link].is_loop() { [] } else { [:lay(paths[link])] })
-        continue
-      }
-
+    for i, sharer in batch {
+      (link, corridor) = (sharer.link, sharer.corridor)
       if twins.moves_for(corridor, are_one_way) is some(moves) {
         ways[link] = laid.add_way(moves)
         continue
@@ -116,43 +116,42 @@ fn lay_roads(
     }
   }
 
+  for link, strand in strands {
+    if corridors[link] is none and not strand.is_loop() {
+      ways[link] = laid.add_way([:lay(paths[link])])
+    }
+  }
+
   laid.layout(ways)
 }
 
 // Returns the runs that each of these links has on the roads so far.
-fn runs_in(
-  atlas: Atlas,
-  links: [Int],
-  corridors: [Corridor?],
-  are_one_way: Bool,
-  max_touches: Size,
-) -> List<List<Run>> {
-  proved require every link in links { 0 <= link < corridors.size }
-
+fn runs_in(atlas: Atlas, batch: [Sharer], are_one_way: Bool, max_touches: Size) -> List<List<Run>> {
   claim never panics
   claim terminates
 
-  parallel.map(links, link => {
-    corridor = corridors[link] else return List<Run>()
-    runs_of(corridor, atlas.near(corridor), are_one_way, max_touches)
+  parallel.map(batch, sharer => {
+    runs_of(sharer.corridor, atlas.near(sharer.corridor), are_one_way, max_touches)
   })
 }
 
 // The heaviest links go first, and keep to their own curves. Then the longer ones lay unbroken
 // trunks. Among links that are much alike, neighbors mustn't go one after another, or each would
 // branch off the last one's ramps.
-fn queue_of(strands: [Strand], corridors: [Corridor?]) -> List<Int> {
+fn queue_of(strands: [Strand], corridors: [Corridor?]) -> List<Sharer> {
   proved require corridors.size == strands.size
 
-  claim result.size == strands.size and every link in result { 0 <= link < strands.size }
+  claim every sharer in result { 0 <= sharer.link < strands.size }
 
-  var keys = List<(F64, F64, F64)>(), scatter = 0.0
-  for i, strand in strands {
-    if corridors[i] is not none { scatter = (scatter + golden_ratio).floor_mod(1.0) }
-    keys.push((-strand.weight, -(2.0 * strand.line.length.log2()).floor(), scatter))
+  var keyed = List<(Sharer, (F64, F64, F64))>(), scatter = 0.0
+  for link, strand in strands {
+    corridor = corridors[link] else continue
+    scatter = (scatter + golden_ratio).floor_mod(1.0)
+    key = (-strand.weight, -(2.0 * strand.line.length.log2()).floor(), scatter)
+    keyed.push((Sharer { link, corridor }, key))
   }
 
-  List.filled_by(strands.size, i => i).sorted_by(i => keys[i])
+  keyed.sorted_by(((_, key)) => key).map(((sharer, _)) => sharer)
 }
 
 fn has_partner(link: Int, strands: [Strand], min_score: F64) -> Bool {
