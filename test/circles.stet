@@ -2,9 +2,15 @@
 // takes, and fails if one is wrong or slow.
 
 import bundling { Circle, Drawing, Link, Point }
+import math { tau }
 import /tests/audit { Network }
 
 const link_count = 5000
+
+// Times are compared with that of the same links without circles, so that they suit any machine.
+const max_slowdown = 12
+
+data Case { name: Text, network: Network, min_saved: F64 }
 
 fn timed(name: Str, network: Network) -> (Drawing, Duration) {
   start = Clock.monotonic()
@@ -41,8 +47,48 @@ fn are_repeats_free() -> Bool {
   false
 }
 
+fn polar(radius: F64, angle: F64) -> Point { Point { x: angle.cos(), y: angle.sin() } * radius }
+
+// Each link follows the shore along about 140 of its circles.
+fn traced_lake() -> Case {
+  network = Network {
+    points: List.filled_by(link_count + 2, i => polar(330.0, F64(i))),
+    links: List.filled_by(link_count, i => Link { from: i, to: i + 2 }),
+    circles: rings_on(List.filled_by(900, i => polar(300.0, tau * F64(i) / 900.0)), 10.0),
+  }
+
+  Case { name: "a lake traced by 900 circles", network, min_saved: 0.78 }
+}
+
+// Each link has very many ways between the rings that are about equally short.
+fn close_rings() -> Case {
+  points = square_of_points(20, 50.0)
+  links = List.filled_by(link_count, i => Link { from: 37 * i % 400, to: 91 * i % 397 })
+  network = Network { points, links, circles: rings_on(points, 24.0) }
+  Case { name: "400 rings that nearly touch", network, min_saved: 0.58 }
+}
+
+fn is_quick(case: Case) -> Bool {
+  (drawing, elapsed) = timed(case.name, case.network)
+  (_, time_without) = timed("the same links alone", Network { ..case.network, circles: [] })
+  elapsed <= time_without * max_slowdown
+    and drawing.ink.saved() >= case.min_saved
+    and not drawing.curves.any(curve => curve.is_blocked)
+}
+
 fn main() -> u8 {
-  if are_repeats_free() { return 0 }
-  Console.print("repeats should change nothing, and add at most a second")
-  1
+  var code: u8 = 0
+  if not are_repeats_free() {
+    Console.print("repeats should change nothing, and add at most a second")
+    code = 1
+  }
+
+  for case in [traced_lake(), close_rings()] {
+    if not is_quick(case) {
+      Console.print("{case.name} should be unblocked, well bundled and quick")
+      code = 1
+    }
+  }
+
+  code
 }
