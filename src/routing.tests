@@ -139,3 +139,31 @@ test "a route follows a long wall to its nearer end" {
   expect path.all(point => point.y <= 0.0)
   expect path_length(path).is_near(2.0 * 25.0.hypot(10.0) + 1.44, 0.02)
 }
+
+// A wall of overlapping circles, which may be straight, bent or winding, and smooth or notched.
+fn wall_of(edit rng: random.Rng) -> List<Circle> {
+  var wall = List<Circle>(), center = at(rng.float() * 4.0 - 2.0, -3.0), angle = pi / 2.0
+  (step, bend, spread) = (0.1 + rng.float(), F64(rng.between(-2, 2)) / 10.0, F64(rng.below(2)))
+  for _ in 0..rng.between(4, 10) {
+    wall.push(Circle { center, radius: 0.6 + spread * rng.float() })
+    angle += bend + spread * (rng.float() - 0.5)
+    center += at(angle.cos(), angle.sin()) * step
+  }
+
+  wall
+}
+
+test "a route along walls is no longer than a plain search's" (seed: Int) {
+  var rng = random.new(seed)
+  turn = F64(rng.below(8)) * pi / 8.0
+  all = wall_of(edit rng).map(circle => Circle {
+    ..circle,
+    center: (circle.center + at(0.0, 1.0)).rotate(at(turn.cos(), turn.sin())),
+  })
+
+  if all.any(circle => circle.holds(at(-10.0, 0.0)) or circle.holds(at(10.0, 0.0))) { return }
+
+  path = route(all) else panic("no route")
+  expect not all.any(circle => circle.cuts(path))
+  expect path_length(path) <= plain_length(at(-10.0, 0.0), at(10.0, 0.0), all) * 1.004
+}

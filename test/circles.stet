@@ -1,4 +1,4 @@
-// Draws 5000 links among circles that are slow to route around. It prints how long each drawing
+// Draws links among circles that are slow to route around. It prints how long each drawing
 // takes, and fails if one is wrong or slow.
 
 import bundling { Circle, Drawing, Link, Point }
@@ -7,10 +7,11 @@ import /tests/audit { Network }
 
 const link_count = 5000
 
-// Times are compared with that of the same links without circles, so that they suit any machine.
-const max_slowdown = 12
+// Other scripts run beside this one, so a slow time may only mean that the machine was busy.
+const max_tries = 3
 
-data Case { name: Text, network: Network, min_saved: F64 }
+// Its time is compared with that of 5000 links and no circles, so that it suits any machine.
+data Case { name: Text, network: Network, min_saved: F64, max_slowdown: Int }
 
 fn timed(name: Str, network: Network) -> (Drawing, Duration) {
   start = Clock.monotonic()
@@ -35,9 +36,7 @@ fn are_repeats_free() -> Bool {
   once = Network { points, links, circles: rings_on(points, 20.0) }
   ends = links.flat_map(link => [points[link.from], points[link.to]])
   repeated = Network { ..once, circles: rings_on(ends, 20.0) }
-
-  // Other scripts run beside this one, so a slow time may only mean that the machine was busy.
-  for _ in 0..3 {
+  for _ in 0..max_tries {
     (expected, time_once) = timed("25 rings", once)
     (drawing, elapsed) = timed("25 rings, listed 400 times", repeated)
     if drawing != expected { return false }
@@ -49,31 +48,81 @@ fn are_repeats_free() -> Bool {
 
 fn polar(radius: F64, angle: F64) -> Point { Point { x: angle.cos(), y: angle.sin() } * radius }
 
-// Each link follows the shore along about 140 of its circles.
-fn traced_lake() -> Case {
-  network = Network {
-    points: List.filled_by(link_count + 2, i => polar(330.0, F64(i))),
-    links: List.filled_by(link_count, i => Link { from: i, to: i + 2 }),
-    circles: rings_on(List.filled_by(900, i => polar(300.0, tau * F64(i) / 900.0)), 10.0),
+// Links run a third of the way around a lake, whose shore is traced by circles of radius 10.
+fn lake(count: Size, distance: F64, shore_at: fn(F64) -> Point) -> Network {
+  Network {
+    points: List.filled_by(count + 2, i => polar(distance, F64(i))),
+    links: List.filled_by(count, i => Link { from: i, to: i + 2 }),
+    circles: rings_on(List.filled_by(900, i => shore_at(tau * F64(i) / 900.0)), 10.0),
   }
-
-  Case { name: "a lake traced by 900 circles", network, min_saved: 0.78 }
 }
 
 // Each link has very many ways between the rings that are about equally short.
-fn close_rings() -> Case {
+fn close_rings(count: Size, radius: F64) -> Network {
   points = square_of_points(20, 50.0)
-  links = List.filled_by(link_count, i => Link { from: 37 * i % 400, to: 91 * i % 397 })
-  network = Network { points, links, circles: rings_on(points, 24.0) }
-  Case { name: "400 rings that nearly touch", network, min_saved: 0.58 }
+  links = List.filled_by(count, i => Link { from: 37 * i % 400, to: 91 * i % 397 })
+  Network { points, links, circles: rings_on(points, radius) }
+}
+
+// The first two are at full size. The rest vary where the links end, and how the circles meet.
+fn cases() -> List<Case> {
+  [
+    Case {
+      name: "a traced lake",
+      network: lake(link_count, 330.0, angle => polar(300.0, angle)),
+      min_saved: 0.78,
+      max_slowdown: 18,
+    },
+    Case {
+      name: "rings that nearly touch",
+      network: close_rings(link_count, 24.0),
+      min_saved: 0.58,
+      max_slowdown: 7,
+    },
+    Case {
+      name: "links that end among a shore's circles",
+      network: lake(500, 305.0, angle => polar(300.0, angle)),
+      min_saved: 0.9,
+      max_slowdown: 3,
+    },
+    Case {
+      name: "a lake with bays",
+      network: lake(500, 330.0, angle => polar(270.0 + 30.0 * (7.0 * angle).sin(), angle)),
+      min_saved: 0.7,
+      max_slowdown: 2,
+    },
+    Case {
+      name: "a lake with straight sides",
+      network: lake(
+        500,
+        330.0,
+        angle => polar(1.0, angle) * (220.0 / polar(1.0, angle).max_abs_component()),
+      ),
+      min_saved: 0.7,
+      max_slowdown: 2,
+    },
+    Case {
+      name: "rings that touch",
+      network: close_rings(500, 25.0),
+      min_saved: 0.45,
+      max_slowdown: 2,
+    },
+  ]
 }
 
 fn is_quick(case: Case) -> Bool {
-  (drawing, elapsed) = timed(case.name, case.network)
-  (_, time_without) = timed("the same links alone", Network { ..case.network, circles: [] })
-  elapsed <= time_without * max_slowdown
-    and drawing.ink.saved() >= case.min_saved
-    and not drawing.curves.any(curve => curve.is_blocked)
+  without_circles = Network { ..close_rings(link_count, 0.0), circles: [] }
+  for _ in 0..max_tries {
+    (drawing, elapsed) = timed(case.name, case.network)
+    if drawing.ink.saved() < case.min_saved or drawing.curves.any(curve => curve.is_blocked) {
+      return false
+    }
+
+    (_, time_without) = timed("  5000 links and no circles", without_circles)
+    if elapsed <= time_without * case.max_slowdown { return true }
+  }
+
+  false
 }
 
 fn main() -> u8 {
@@ -83,7 +132,7 @@ fn main() -> u8 {
     code = 1
   }
 
-  for case in [traced_lake(), close_rings()] {
+  for case in cases() {
     if not is_quick(case) {
       Console.print("{case.name} should be unblocked, well bundled and quick")
       code = 1
