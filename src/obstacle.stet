@@ -12,6 +12,11 @@ pub fn Circle.holds(self, point: Point) -> Bool {
   (point - @center).length_squared() < inner * inner
 }
 
+// Whether the other circle comes within a distance of this one's center.
+pub fn Circle.has_within(self, reach: F64, other: Circle) -> Bool {
+  (other.center - @center).length_squared() <= (reach + other.radius) * (reach + other.radius)
+}
+
 pub fn Circle.cuts(self, path: [Point]) -> Bool {
   claim result == not @misses(path)
 
@@ -80,7 +85,7 @@ pub fn cutting(circles: [Circle], path: [Point]) -> List<Circle> {
 }
 
 // Returns the box's lowest and highest corners.
-fn box_around(path: [Point]) -> (Point, Point) {
+pub fn box_around(path: [Point]) -> (Point, Point) {
   proved require path.size >= 2
 
   var low = path[0], high = path[0]
@@ -88,10 +93,10 @@ fn box_around(path: [Point]) -> (Point, Point) {
   (low, high)
 }
 
-// Whether the square around the circle overlaps a box.
-fn Circle.reaches(self, low: Point, high: Point) -> Bool {
-  outside = (low - @center).max(@center - high)
-  max(outside.x, outside.y) < @radius
+// Whether the square around the circle overlaps a box. It has no branches, to suit a Field.
+pub fn Circle.reaches(self, low: Point, high: Point) -> Bool {
+  (before, after) = (low - @center, @center - high)
+  (before.x < @radius) & (before.y < @radius) & (after.x < @radius) & (after.y < @radius)
 }
 
 pub spec fn is_among(circle: Circle, circles: [Circle]) -> Bool {

@@ -5,11 +5,13 @@
 
 part proofs/routing
 
-import ./obstacle { Circle, is_among }
+import ./fan { Fan }
+import ./field { Field }
+import ./obstacle { Circle }
 import ./geometry { Point, distance, joins, path_length }
 import ./wheel { Wheel }
 
-// The first two wheels are the route's ends.
+// The first two wheels are the route's ends. Each circle then has two.
 const start = 0
 const goal = 1
 
@@ -20,25 +22,29 @@ const max_stub = 1e-7
 // and then along a tangent.
 data Stop { wheel: Int, heading: Point, length: F64, estimate: F64, previous: Int? }
 
+// The circles that a search takes in. `has` says which of a field's those are.
+data Met { circles: List<Circle>, has: List<Bool> }
+
 // Returns the shortest path that no circle cuts, or none if it would be over `max_length`. The path
 // the other way is the same one, backward.
-pub fn shortest(from: Point, to: Point, circles: [Circle], max_length: F64) -> List<Point>? {
+pub fn shortest(from: Point, to: Point, field: Field, max_length: F64) -> List<Point>? {
   claim never panics
   claim terminates
   claim if result is some(path) {
     joins(path, from, to) and (path.size == 2 or path_length(path) <= max_length)
   }
 
-  claim if not circles.any(circle => circle.cuts([from, to])) {
+  claim if not field.circles.any(circle => circle.cuts([from, to])) {
     result is some(path) and path.size == 2
   }
 
-  if obstacle.cutting(circles, [from, to]).is_empty() { return [from, to] }
+  in_way = field.near([from, to]).filter(at => field.circles[at].cuts([from, to]))
+  if in_way.is_empty() { return [from, to] }
 
   // Both directions make the same search, so that a tie goes to the same side for both.
   is_forward = (from.x, from.y) <= (to.x, to.y)
   (first, last) = if is_forward { (from, to) } else { (to, from) }
-  there = try detour(first, last, circles, max_length)
+  there = try detour(first, last, field, in_way, max_length)
 
   // A length rounds by the order of its segments.
   back = there.reversed()
@@ -46,37 +52,36 @@ pub fn shortest(from: Point, to: Point, circles: [Circle], max_length: F64) -> L
   if is_forward { there } else { back }
 }
 
-// Returns a shortest path. Which one, if there's a tie, depends on the end that it starts from.
-fn detour(from: Point, to: Point, circles: [Circle], max_length: F64) -> List<Point>? {
+// Returns a shortest path, given the circles that cut the straight one. Which path wins a tie
+// depends on the end that it starts from.
+fn detour(from: Point, to: Point, field: Field, in_way: [Int], max_length: F64) -> List<Point>? {
+  proved require every at in in_way { 0 <= at < field.circles.size }
+
   claim never panics
   claim terminates
-  claim if result is some(path) {
-    joins(path, from, to) and (path.size == 2 or path_length(path) <= max_length)
-  }
+  claim if result is some(path) { joins(path, from, to) and path_length(path) <= max_length }
 
   // Most circles are nowhere near, so the search only takes in those that have got in its way.
-  var path: List<Point> = [from, to], met = List<Circle>()
+  var met = Met { circles: [], has: List.filled(field.circles.size, false) }
+  met.add(in_way, field)
   loop {
-    // A search avoids the circles that it's given, so each pass meets a new one.
-    decreases circles.count(circle => not is_among(circle, met))
-    invariant avoids(path, met)
+    decreases met.has.count(has => not has)
+    invariant met.has.size == field.circles.size
 
-    in_way = obstacle.cutting(circles, path)
-    if in_way.is_empty() {
-      trimmed = without_stubs(path, met)
-      return if path_length(trimmed) <= max_length { trimmed } else { path }
-    }
-
-    spec before = met
-    spec new = in_way[0]
-    wanted = 2 * met.size
-    met.append(in_way)
-    add_neighbors(edit met, circles, wanted)
-    proof fewer_are_unmet(circles, before, met, new)
-    path = try search(from, to, met, max_length)
+    path = try search(from, to, Field(met.circles), max_length)
 
     // The search measures true arcs, and the segments that stand for them are slightly longer.
     if not (path_length(path) <= max_length) { return none }
+
+    new = field.near(path).filter(at => not met.has[at] and field.circles[at].cuts(path))
+    if new.is_empty() {
+      trimmed = without_stubs(path, met.circles)
+      return if path_length(trimmed) <= max_length { trimmed } else { path }
+    }
+
+    wanted = 2 * met.circles.size
+    met.add(new, field)
+    met.add_neighbors(field, wanted)
   }
 }
 
@@ -96,17 +101,31 @@ fn without_stubs(path: [Point], circles: [Circle]) -> List<Point> {
   [from] + kept + [to]
 }
 
+fn Met.add(edit self, positions: [Int], field: Field) {
+  proved require @has.size == field.circles.size, every at in positions { 0 <= at < @has.size }
+
+  claim @has.size == old @has.size
+    and every at, had in old @has { @has[at] == (had or positions.has(at)) }
+
+  for at in positions {
+    if not @has[at] { @circles.push(field.circles[at]) }
+    @has[at] = true
+  }
+}
+
 // Adds circles that overlap those that were met, until there are as many as wanted. A long wall
 // then takes a few searches, and not one for each of its circles.
-fn add_neighbors(edit met: List<Circle>, circles: [Circle], wanted: Int) {
-  claim met.size >= (old met).size and identical(met[..(old met).size], old met)
+fn Met.add_neighbors(edit self, field: Field, wanted: Int) {
+  proved require @has.size == field.circles.size
+
+  claim @has.size == old @has.size and every at, had in old @has {
+    if had { @has[at] }
+  }
 
   for at in 0..wanted {
-    if at >= met.size or met.size >= wanted { return }
-    for circle in circles {
-      overlaps = distance(circle.center, met[at].center) < circle.radius + met[at].radius
-      if overlaps { met.push_unique(circle) }
-    }
+    if at >= @circles.size or @circles.size >= wanted { return }
+    own = @circles[at]
+    @add(field.positions_where(other => own.has_within(own.radius, other)), field)
   }
 }
 
@@ -116,12 +135,13 @@ pub fn through(points: [Point], circles: [Circle], max_length: F64) -> List<Poin
 
   claim if result is some(path) { joins(path, points[0], points[points.size - 1]) }
 
+  field = Field(circles)
   var path: List<Point> = [points[0]], spare = max_length - path_length(points)
   for i in 1..points.size {
     invariant path.size >= i and identical(path[0], points[0])
 
     direct = distance(points[i - 1], points[i])
-    part = try shortest(points[i - 1], points[i], circles, direct + spare)
+    part = try shortest(points[i - 1], points[i], field, direct + spare)
     spare -= path_length(part) - direct
     path.extend(part[1..])
   }
@@ -130,26 +150,27 @@ pub fn through(points: [Point], circles: [Circle], max_length: F64) -> List<Poin
 }
 
 // Returns the shortest route around all of these circles.
-fn search(from: Point, to: Point, obstacles: [Circle], max_length: F64) -> List<Point>? {
+fn search(from: Point, to: Point, field: Field, max_length: F64) -> List<Point>? {
   claim never panics
   claim terminates
-  claim if result is some(path) { joins(path, from, to) and avoids(path, obstacles) }
+  claim if result is some(path) { joins(path, from, to) and avoids(path, field.circles) }
 
   var wheels: List<Wheel> = [Wheel.at_point(from), Wheel.at_point(to)]
-  for circle in obstacles {
-    invariant wheels.size > goal and wheels[start].is_point(from) and wheels[goal].is_point(to)
+  for done, circle in field.circles {
+    invariant wheels.size == 2 * done + 2
 
-    wheels.extend(Wheel.both_ways(circle, obstacles))
+    wheels.extend(Wheel.both_ways(circle, field))
   }
 
-  // `stops` and `legs` hold the routes that are known to be clear, and `traveled` their tangents.
-  var stops = List<Stop>(), legs = List<List<Point>>(), traveled = Set<(Int, Int)>()
+  // `stops` holds the routes that are known to be clear. `traveled` has their tangents, and those
+  // that are known to be cut.
+  var stops = List<Stop>(), traveled = Set<(Int, Int)>()
   var visits = List.filled(wheels.size, List<Int>()), queue = Heap<Stop>()
   first = Stop { wheel: start, heading: Point.zero(), length: 0.0, estimate: 0.0, previous: none }
   queue.push(first, is_more_promising)
   while queue.pop(is_more_promising) is some(stop) {
     decreases (untraveled(traveled, wheels.size) + if stops.is_empty() { 1 } else { 0 }, queue.size)
-    invariant visits.size == wheels.size and legs.size == stops.size
+    invariant visits.size == wheels.size
     invariant every visited in visits {
       every at in visited { 0 <= at < stops.size }
     }
@@ -165,37 +186,32 @@ fn search(from: Point, to: Point, obstacles: [Circle], max_length: F64) -> List<
     }
 
     invariant if stops.is_empty() { queue.size <= 1 }
-    invariant every at, known in stops {
-      identical(end_of(legs[at]), wheels[known.wheel].touch(known.heading))
-    }
+    invariant are_chained(stops)
 
-    invariant are_chained(stops, legs)
-    invariant if legs.size > 0 { identical(legs[0][0], from) }
-    invariant every known in legs { avoids(known, obstacles) }
-
-    var leg: List<Point> = [from]
     if stop.previous is some(previous) {
       tangent = (stops[previous].wheel, stop.wheel)
       if traveled.has(tangent) { continue }
       if visits[stop.wheel].any(at => outruns(stops[at], stop, wheels[stop.wheel])) { continue }
 
-      leg = leg_between(stops[previous], stop, wheels)
-      if obstacles.any(circle => circle.cuts(leg)) { continue }
+      // If only the arc is cut, another route may still take the tangent.
+      here = wheels[tangent.0]
+      is_cut = is_tangent_cut(here, wheels[stop.wheel], stop.heading, field)
+      if not is_cut and not here.is_arc_clear(stops[previous].heading, stop.heading) { continue }
+
       spec before = traveled
       traveled.add(tangent)
       proof fewer_are_untraveled(before, traveled, tangent, wheels.size)
+      if is_cut { continue }
     }
 
     visits[stop.wheel].push(stops.size)
     stops.push(stop)
-    legs.push(leg)
-    if stop.wheel == goal { return route_to_last(stops, legs) }
+    if stop.wheel == goal {
+      return route_along(from, arcs_to_last(stops, wheels), to, field.circles)
+    }
 
-    free_sweep = wheels[stop.wheel].free_sweep(stop.heading)
-    for wheel in goal..wheels.size {
-      if next_stop(stops, wheel, wheels, free_sweep) is some(next) and next.estimate <= max_length {
-        queue.push(next, is_more_promising)
-      }
+    for next in next_stops(stop, stops.size - 1, wheels, field, max_length) {
+      queue.push(next, is_more_promising)
     }
   }
 
@@ -212,56 +228,81 @@ fn outruns(stop: Stop, other: Stop, wheel: Wheel) -> Bool {
   if stop.length + (angle * wheel.radius).abs() > other.length * (1.0 + 1e-12) { return false }
 
   (from, to) = if cross * wheel.radius >= 0.0 { (stop, other) } else { (other, stop) }
-  not wheel.neighbor_cuts(wheel.arc(from.heading, to.heading))
+  wheel.is_arc_clear(from.heading, to.heading)
 }
 
-// Goes on from the last stop to a wheel, if there's a tangent to it. The leg may not be clear. But
-// along a wall nearly every leg is cut by a neighbor of its wheels, so those are dropped here,
-// where that's cheap to see.
-fn next_stop(stops: [Stop], wheel: Int, wheels: [Wheel], free_sweep: F64) -> Stop? {
-  stop = stops[stops.size - 1]
+// Goes on from a stop, at this position, along each tangent that might be clear. Among crowded
+// circles nearly every one is cut by a neighbor of its wheels, so those are dropped here, where
+// that's cheap to see.
+fn next_stops(stop: Stop, at: Int, wheels: [Wheel], field: Field, max_length: F64) -> List<Stop> {
+  proved require 0 <= stop.wheel < wheels.size, wheels.size == 2 * field.circles.size + 2
+
+  claim every next in result { 0 <= next.wheel < wheels.size and next.previous == at }
+
   here = wheels[stop.wheel]
-  there = wheels[wheel]
-  heading = try here.heading_to(there)
-  sweep = here.sweep(stop.heading, heading)
-  if sweep > free_sweep { return none }
+  fan = Fan(here, stop.heading)
+  shown = field.positions_where(circle => fan.may_show(circle))
+  var targets: List<Int> = [goal], nexts = List<Stop>()
+  targets.reserve(2 * shown.size)
+  for circle in shown { targets.extend([2 * circle + 2, 2 * circle + 3]) }
+  for wheel in targets {
+    there = wheels[wheel]
+    tangent = here.tangent_to(there.center, there.radius) else continue
+    if fan.hides(tangent) or here.neighbor_blocks(tangent) or there.neighbor_blocks(tangent) {
+      continue
+    }
 
-  arrival = there.touch(heading)
-  tangent = [here.touch(heading), arrival]
-  if here.neighbor_cuts(tangent) or there.neighbor_cuts(tangent) { return none }
-
-  arc_length = here.radius.abs() * sweep
-  length = stop.length + arc_length + distance(tangent[0], arrival)
-  estimate = length + distance(arrival, wheels[goal].center)
-  Stop { wheel, heading, length, estimate, previous: stops.size - 1 }
-}
-
-// Returns the path from where one stop arrived to where the next one does.
-fn leg_between(stop: Stop, next: Stop, wheels: [Wheel]) -> List<Point> {
-  var leg = wheels[stop.wheel].arc(stop.heading, next.heading)
-  leg.push(wheels[next.wheel].touch(next.heading))
-  leg
-}
-
-// Joins the legs that lead from the first stop to the last.
-fn route_to_last(stops: [Stop], legs: [List<Point>]) -> List<Point> {
-  proved require stops.size >= 1, are_chained(stops, legs)
-
-  claim result.size >= legs[legs.size - 1].size
-  claim identical(result[0], legs[0][0]) and identical(end_of(result), end_of(legs[legs.size - 1]))
-  claim every circle: Circle {
-    if every leg in legs { circle.misses(leg) } { circle.misses(result) }
+    heading = tangent.heading
+    length = stop.length + here.radius.abs() * here.sweep(stop.heading, heading) + tangent.length
+    estimate = length + distance(there.touch(heading), wheels[goal].center)
+    if estimate <= max_length {
+      nexts.push(Stop { wheel, heading, length, estimate, previous: at })
+    }
   }
 
-  var at = stops.size - 1, path = copy legs[at]
+  nexts
+}
+
+fn is_tangent_cut(here: Wheel, there: Wheel, heading: Point, field: Field) -> Bool {
+  line = [here.touch(heading), there.touch(heading)]
+  field.near(line).any(at => field.circles[at].cuts(line))
+}
+
+// Returns the arcs that lead from the first stop to the last.
+fn arcs_to_last(stops: [Stop], wheels: [Wheel]) -> List<List<Point>> {
+  proved require stops.size >= 1, are_chained(stops)
+  proved require every stop in stops { 0 <= stop.wheel < wheels.size }
+
+  var at = stops.size - 1, arcs = List<List<Point>>()
   while stops[at].previous is some(previous) {
     decreases at
-    invariant identical(path[0], legs[at][0])
-      and identical(end_of(path), end_of(legs[legs.size - 1]))
 
-    path = legs[previous] + path[1..]
+    stop = stops[previous]
+    if stop.wheel != start {
+      arcs.push(wheels[stop.wheel].arc(stop.heading, stops[at].heading))
+    }
+
     at = previous
   }
 
-  path
+  arcs.reverse()
+  arcs
+}
+
+// An arc's two ends are on the straight lines between corners, and along a wall they'd be most of
+// the route's points. But where rims meet, leaving them out can take it a hair too deep.
+fn route_along(from: Point, arcs: [List<Point>], to: Point, circles: [Circle]) -> List<Point>? {
+  claim if result is some(path) { joins(path, from, to) and avoids(path, circles) }
+
+  for trim in [1, 0] {
+    var path: List<Point> = [from]
+    for arc in arcs {
+      for k in trim..arc.size - trim { path.push(arc[k]) }
+    }
+
+    path.push(to)
+    if not circles.any(circle => circle.cuts(path)) { return path }
+  }
+
+  none
 }

@@ -6,7 +6,7 @@ fn at(x: F64, y: F64) -> Point { Point { x, y } }
 fn circle_at(x: F64, y: F64, radius: F64) -> Circle { Circle { center: at(x, y), radius } }
 
 fn route(all: [Circle], max_length: F64 = 1000.0) -> List<Point>? {
-  shortest(at(-10.0, 0.0), at(10.0, 0.0), all, max_length)
+  shortest(at(-10.0, 0.0), at(10.0, 0.0), Field(all), max_length)
 }
 
 test "circles that are off the line, touch it or are empty aren't in the way" {
@@ -36,7 +36,7 @@ test "a route takes the nearer side, unless another circle closes it" {
 test "a route between two points on a rim follows it" {
   angle = F64(each(1..30)) / 10.0
   (from, to) = (at(0.3.cos(), 0.3.sin()), at((0.3 + angle).cos(), (0.3 + angle).sin()))
-  path = shortest(from, to, [circle_at(0.0, 0.0, 1.0)], 9.0) else panic("no route")
+  path = shortest(from, to, Field([circle_at(0.0, 0.0, 1.0)]), 9.0) else panic("no route")
   expect angle * 0.999 <= path_length(path) <= angle * 1.004
 }
 
@@ -166,4 +166,10 @@ test "a route along walls is no longer than a plain search's" (seed: Int) {
   path = route(all) else panic("no route")
   expect not all.any(circle => circle.cuts(path))
   expect path_length(path) <= plain_length(at(-10.0, 0.0), at(10.0, 0.0), all) * 1.004
+}
+
+test "if rounding cuts the arc on one side of a tiny circle, a route takes the other" {
+  center = at(5e9, 5e9)
+  field = Field([Circle { center, radius: 0.5 }])
+  expect shortest(center + at(-10.0, 0.0), center + at(10.0, 0.46), field, 30.0) is not none
 }

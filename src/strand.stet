@@ -2,6 +2,7 @@
 
 import ./obstacle { Circle, is_clear }
 import ./compatibility { Line }
+import ./field { Field }
 import ./geometry { Point, distance, joins, key_of, path_length }
 import ./routing
 
@@ -77,7 +78,7 @@ pub fn way_around(from: Point, to: Point, circles: [Circle], max_length: F64) ->
   claim if is_clear([from, to], circles) { result is some(path) and path.size == 2 }
 
   obstacles = obstacle.within_reach(circles, from, to, max_length)
-  path = try routing.shortest(from, to, obstacles, max_length)
+  path = try routing.shortest(from, to, Field(obstacles), max_length)
   if is_clear(path, circles) { path } else { none }
 }
 
@@ -109,7 +110,7 @@ pub fn Strand.fit(self, path: [Point]) -> List<Point> {
 // Drops the points that are inside obstacles, and joins the rest by their shortest routes. Returns
 // none if the result is too long.
 fn Strand.steer(self, path: [Point]) -> List<Point>? {
-  proved require joins(path, @line.from, @line.to)
+  proved require joins(path, @line.from, @line.to), @allows(@route)
 
   claim if result is some(steered) { @allows(steered) }
 
@@ -118,6 +119,9 @@ fn Strand.steer(self, path: [Point]) -> List<Point>? {
     copy path
   } else {
     kept = path[1..path.size - 1].filter(point => not in_way.any(circle => circle.holds(point)))
+
+    // Along a shore this can happen in every round, and the search would only find the route again.
+    if kept.is_empty() { return @route }
     try routing.through([@line.from] + kept + [@line.to], @obstacles, @max_length)
   }
 

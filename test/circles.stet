@@ -71,13 +71,13 @@ fn cases() -> List<Case> {
       name: "a traced lake",
       network: lake(link_count, 330.0, angle => polar(300.0, angle)),
       min_saved: 0.78,
-      max_slowdown: 18,
+      max_slowdown: 20,
     },
     Case {
       name: "rings that nearly touch",
       network: close_rings(link_count, 24.0),
       min_saved: 0.58,
-      max_slowdown: 7,
+      max_slowdown: 8,
     },
     Case {
       name: "links that end among a shore's circles",

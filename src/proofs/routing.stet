@@ -6,17 +6,10 @@ spec fn avoids(path: [Point], circles: [Circle]) -> Bool {
   every circle in circles { circle.misses(path) }
 }
 
-spec fn end_of(path: [Point]) -> Point { path.last() else Point.zero() }
-
-// Whether each stop but the first follows an earlier one, by a leg that starts where that one's
-// ends.
-spec fn are_chained(stops: [Stop], legs: [List<Point>]) -> Bool {
-  legs.size == stops.size and every at, stop in stops {
-    if stop.previous is some(previous) {
-      0 <= previous < at and legs[at].size >= 2 and identical(legs[at][0], end_of(legs[previous]))
-    } else {
-      at == 0 and legs[at].size == 1
-    }
+// Whether each stop that follows another follows an earlier one.
+spec fn are_chained(stops: [Stop]) -> Bool {
+  every at, stop in stops {
+    if stop.previous is some(previous) { 0 <= previous < at }
   }
 }
 
@@ -47,14 +40,6 @@ proof fn fewer_are_untraveled(
   prove untraveled_from(tangent.0, after, wheel_count)
     < untraveled_from(tangent.0, before, wheel_count)
   prove identical(all[tangent.0], tangent.0)
-}
-
-proof fn fewer_are_unmet(circles: [Circle], before: [Circle], after: [Circle], new: Circle) {
-  require is_among(new, circles), not is_among(new, before), is_among(new, after)
-  require every circle in before { is_among(circle, after) }
-
-  claim circles.count(circle => not is_among(circle, after))
-    < circles.count(circle => not is_among(circle, before))
 }
 
 spec fn untraveled_from(wheel: Int, traveled: Set<(Int, Int)>, wheel_count: Size) -> Int {
