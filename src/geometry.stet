@@ -18,6 +18,9 @@ pub type PointKey = (u64, u64)
 // Adding 0 turns -0 into 0.
 pub fn key_of(point: Point) -> PointKey { ((point.x + 0.0).bits(), (point.y + 0.0).bits()) }
 
+// Points go by x, and then y.
+pub fn comes_first(a: Point, b: Point) -> Bool { (a.x < b.x) | ((a.x == b.x) & (a.y <= b.y)) }
+
 pub fn distance(a: Point, b: Point) -> F64 { (b - a).length() }
 
 pub fn path_length(path: [Point]) -> F64 {

@@ -1,6 +1,6 @@
 // Circles to keep clear, and what it means for a path to enter one.
 
-import ./geometry { Point, distance }
+import ./geometry { Point, comes_first, distance }
 
 // A path may touch a rim. To allow for rounding, only this fraction of the radius counts as inside.
 pub const inner_fraction = 0.999999
@@ -17,20 +17,24 @@ pub fn Circle.has_within(self, reach: F64, other: Circle) -> Bool {
   (other.center - @center).length_squared() <= (reach + other.radius) * (reach + other.radius)
 }
 
+// It's measured from the same end either way, so that a path is clear exactly if its reverse is.
+pub fn Circle.cuts_segment(self, a: Point, b: Point) -> Bool {
+  (first, last) = if comes_first(a, b) { (a, b) } else { (b, a) }
+  @holds(geometry.nearest_on_segment(@center, first, last))
+}
+
 pub fn Circle.cuts(self, path: [Point]) -> Bool {
   claim result == not @misses(path)
 
   for i in 1..path.size {
-    if @holds(geometry.nearest_on_segment(@center, path[i - 1], path[i])) { return true }
+    if @cuts_segment(path[i - 1], path[i]) { return true }
   }
 
   false
 }
 
 pub spec fn Circle.misses(self, path: [Point]) -> Bool {
-  every i in 1..path.size {
-    not @holds(geometry.nearest_on_segment(@center, path[i - 1], path[i]))
-  }
+  every i in 1..path.size { not @cuts_segment(path[i - 1], path[i]) }
 }
 
 // Returns the part of the circle that a link between these points has to keep out of. The link's

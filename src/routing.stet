@@ -8,7 +8,7 @@ part proofs/routing
 import ./fan { Fan }
 import ./field { Field }
 import ./obstacle { Circle }
-import ./geometry { Point, distance, joins, path_length }
+import ./geometry { Point, comes_first, distance, joins, path_length }
 import ./wheel { Wheel }
 
 // The first two wheels are the route's ends. Each circle then has two.
@@ -42,7 +42,7 @@ pub fn shortest(from: Point, to: Point, field: Field, max_length: F64) -> List<P
   if in_way.is_empty() { return [from, to] }
 
   // Both directions make the same search, so that a tie goes to the same side for both.
-  is_forward = (from.x, from.y) <= (to.x, to.y)
+  is_forward = comes_first(from, to)
   (first, last) = if is_forward { (from, to) } else { (to, from) }
   there = try detour(first, last, field, in_way, max_length)
 

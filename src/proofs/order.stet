@@ -46,11 +46,11 @@ proof fn misses_alike(circle: Circle, path: [Point]) {
   claim without_minus_zero(circle).misses(path) == circle.misses(path)
 
   prove every i in 1..path.size {
-    without_minus_zero(circle)
-        .holds(nearest_on_segment(circle.center + Point.zero(), path[i - 1], path[i]))
-      == circle.holds(nearest_on_segment(circle.center, path[i - 1], path[i]))
+    without_minus_zero(circle).cuts_segment(path[i - 1], path[i])
+      == circle.cuts_segment(path[i - 1], path[i])
   } by {
     has_same_nearest(circle.center, path[i - 1], path[i])
+    has_same_nearest(circle.center, path[i], path[i - 1])
   }
 }
 
