@@ -116,17 +116,6 @@ pub fn bundle(
     }
   }
 
-  // Exact copies of a link get exactly the same curve.
-  claim if succeeds {
-    every a, first in links {
-      every b, second in links {
-        if identical(span_of(first, points), span_of(second, points)) {
-          identical(result.curves[a].points, result.curves[b].points)
-        }
-      }
-    }
-  }
-
   // A blocked link is straight, and in no bundle.
   claim if succeeds {
     every curve in result.curves {
@@ -224,12 +213,6 @@ pub fn bundle(
   spans = spans_of(points, links)
   order = Order(spans)
   obstacles = distinct(circles)
-  prove every path: List<Point> {
-    if path.size >= 2 { is_clear(path, obstacles) == is_clear(path, circles) }
-  } by {
-    if path.size >= 2 { clears_alike(path, circles) }
-  }
-
   strands = strands_of(order.sorted(spans), obstacles, options.max_detour)
   prove every i, link in links {
     identical(
@@ -240,6 +223,19 @@ pub fn bundle(
 
   prove every i, link in links {
     identical(strands[order.ranks[i]].line, line_of(link, points))
+      and identical(
+        strands[order.ranks[i]].max_length,
+        options.max_detour * distance(points[link.from], points[link.to]),
+      )
+      and identical(strands[order.ranks[i]].weight, link.weight)
+  }
+
+  prove every i, link in links {
+    if is_clear([points[link.from], points[link.to]], circles) {
+      strands[order.ranks[i]].route.size == 2
+    }
+  } by {
+    clears_alike([points[link.from], points[link.to]], circles)
   }
 
   prove every rank, strand in strands {
@@ -264,14 +260,36 @@ pub fn bundle(
     }
   }
 
+  prove if options.lane_gap > 0.0 {
+    every members in bundles {
+      every a in members {
+        every b in members {
+          a == b or not line_of(links[a], points).opposes(line_of(links[b], points))
+        }
+      }
+    }
+  }
+
   // The bundles, the ink and the flow map all go by the paths as they are before thinning.
   thinned = thin_curves(strands, paths, obstacles, options.tolerance)
-  Drawing {
-    curves: curves_of(strands, thinned, order.ranks, bundles),
-    bundles,
-    ink: ink.estimate(paths),
-    flow_map: flow_map_of(strands, paths, order.ranks, obstacles, options),
+  curves = curves_of(strands, thinned, order.ranks, bundles)
+  prove every i, curve in curves { strands[order.ranks[i]].allows(curve.points) }
+  prove every curve in curves { curve.is_blocked == not is_clear(curve.points, obstacles) }
+  prove every curve in curves { curve.is_blocked == not is_clear(curve.points, circles) } by {
+    clears_alike(curve.points, circles)
   }
+
+  map = flow_map_of(strands, paths, order, obstacles, options)
+  if map is some(found) {
+    prove every i, link in links {
+      layout.is_way_for(strands[order.ranks[i]], found.ways[i], lines_of(found), circles)
+    } by {
+      clears_alike(layout.traced(found.ways[i], lines_of(found), points[link.from]), circles)
+    }
+  }
+
+  prove identical(order.positions.map(i => links[i].weight), strands.map(strand => strand.weight))
+  Drawing { curves, bundles, ink: ink.estimate(paths), flow_map: map }
 }
 
 fn spans_of(points: [Point], links: [Link]) -> List<Span> {
@@ -360,6 +378,12 @@ fn curves_of(
   proved require every link: Int { membership.times_listed(link, bundles) <= 1 }
 
   claim never panics
+  claim result.size == ranks.size
+  claim every link, curve in result {
+    identical(curve.points, paths[ranks[link]])
+      and curve.is_blocked == strands[ranks[link]].is_blocked
+  }
+
   claim every curve in result {
     if curve.is_blocked { curve.bundle is none }
   }
@@ -376,17 +400,36 @@ fn curves_of(
 fn flow_map_of(
   strands: [Strand],
   paths: [List<Point>],
-  ranks: [Int],
+  order: Order,
   circles: [Circle],
   options: Options,
 ) -> FlowMap? {
-  proved require layout.are_curves(paths, strands, circles)
-  proved require every rank in ranks { 0 <= rank < strands.size }
+  proved require layout.are_curves(paths, strands, circles), order.ranks.size == strands.size
+
+  claim (result is not none) == (options.merge_distance > 0.0)
+  claim if result is some(map) {
+    map.ways.size == strands.size and every link, rank in order.ranks {
+      layout.is_way_for(strands[rank], map.ways[link], lines_of(map), circles)
+    }
+  }
+
+  claim if result is some(map) {
+    every at, stretch in map.stretches {
+      has_totals(
+        stretch,
+        at,
+        order.positions.map(i => map.ways[i]),
+        strands.map(strand => strand.weight),
+      )
+    }
+  }
 
   if not (options.merge_distance > 0.0) { return none }
   shared = sharing.share(strands, paths, circles, options)
   thinned = thin_layout(shared, strands, circles, options.tolerance)
-  flow_map.tally(thinned, strands.map(strand => strand.weight), ranks)
+  map = flow_map.tally(thinned, strands.map(strand => strand.weight), order.ranks)
+  prove identical(order.positions.map(i => map.ways[i]), thinned.ways)
+  map
 }
 
 // Returns each link's finished path.
@@ -431,10 +474,6 @@ spec fn has_partner(link: Int, points: [Point], links: [Link], min_score: F64) -
   any i, other in links {
     i != link and score(own, (points[other.from], points[other.to])) >= min_score
   }
-}
-
-spec fn span_of(link: Link, points: [Point]) -> Span {
-  Span { from: points[link.from], to: points[link.to], weight: link.weight }
 }
 
 spec fn line_of(link: Link, points: [Point]) -> Line { Line(points[link.from], points[link.to]) }

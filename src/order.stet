@@ -142,12 +142,7 @@ pub proof fn sorts_alike(a: [Span], b: [Span]) {
 // Returns each circle once, in order. Where two routes tie, that order decides between them.
 pub fn distinct(circles: [Circle]) -> List<Circle> {
   claim never panics
-  claim result.strictly_sorted(is_lesser)
-  claim every circle in result {
-    any given in circles { identical(circle, without_minus_zero(given)) }
-  }
-
-  claim every given in circles { is_among(without_minus_zero(given), result) }
+  claim is_sorted_set(result, circles)
 
   var sorted = circles.map(without_minus_zero).sorted_by(key_of)
   sorted.dedup_by(key_of)
@@ -164,3 +159,13 @@ fn key_of(circle: Circle) -> (u64, u64, u64) {
 }
 
 spec fn is_lesser(a: Circle, b: Circle) -> Bool { key_of(a) < key_of(b) }
+
+spec fn is_sorted_set(sorted: [Circle], circles: [Circle]) -> Bool {
+  opaque
+
+  sorted.strictly_sorted(is_lesser)
+    and (every circle in sorted {
+      any given in circles { identical(circle, without_minus_zero(given)) }
+    })
+    and every given in circles { is_among(without_minus_zero(given), sorted) }
+}

@@ -27,6 +27,8 @@ pub spec fn Strand.allows(self, path: [Point]) -> Bool {
 
 // Whether links that are exact copies of each other have the same items in a list.
 pub spec fn copies_match<T: Exact>(strands: [Strand], items: [T]) -> Bool {
+  opaque
+
   items.size == strands.size and every a, first in strands {
     every b, second in strands {
       if identical(first, second) { identical(items[a], items[b]) }

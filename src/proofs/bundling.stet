@@ -1,4 +1,4 @@
-// Compares two drawings, to show what the order of the input and some of the options don't change.
+// Compares drawings and curves, to show what the input's order and some options don't change.
 
 part of bundling
 
@@ -77,6 +77,37 @@ pub proof fn circles_are_a_set(
   )
 
   distinct_alike(circles, other_circles)
+}
+
+// Links with the same start, end and weight get exactly the same curve.
+pub proof fn copies_are_drawn_alike(
+  points: [Point],
+  links: [Link],
+  circles: [Circle],
+  options: Options,
+  a: Int,
+  b: Int,
+) {
+  require input.is_network(points, links, circles), input.are_in_range(options)
+  require 0 <= a < links.size, 0 <= b < links.size
+  require identical(spans_of(points, links)[a], spans_of(points, links)[b])
+
+  spec drawing = bundle(points, links, circles, options)
+  claim identical(drawing.curves[a].points, drawing.curves[b].points)
+  claim drawing.curves[a].is_blocked == drawing.curves[b].is_blocked
+
+  spec order = Order(spans_of(points, links))
+  spec sorted = order.sorted(spans_of(points, links))
+  spec obstacles = distinct(circles)
+  spec strands = strands_of(sorted, obstacles, options.max_detour)
+  spec paths = bend(strands, obstacles, options)
+  spec thinned = thin_curves(strands, paths, obstacles, options.tolerance)
+  goes_by_rank(points, links, circles, options, sorted)
+  prove order.positions[order.ranks[a]] == a and order.positions[order.ranks[b]] == b
+  prove identical(sorted[order.ranks[a]], sorted[order.ranks[b]])
+  prove identical(strands[order.ranks[a]], strands[order.ranks[b]])
+  prove copies_match(strands, thinned)
+  prove identical(thinned[order.ranks[a]], thinned[order.ranks[b]])
 }
 
 // Asking for a flow map changes no curve, no bundle and no ink.

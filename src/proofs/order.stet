@@ -15,10 +15,11 @@ pub proof fn distinct_alike(a: [Circle], b: [Circle]) {
 }
 
 pub proof fn clears_alike(path: [Point], circles: [Circle]) {
-  require 2 <= path.size <= 1 << 48
+  claim if 2 <= path.size <= 1 << 48 {
+    is_clear(path, distinct(circles)) == is_clear(path, circles)
+  }
 
-  claim is_clear(path, distinct(circles)) == is_clear(path, circles)
-
+  if not (2 <= path.size <= 1 << 48) { return }
   prove every circle in circles {
     without_minus_zero(circle).obstructs(path) == circle.obstructs(path)
   } by {
