@@ -79,9 +79,11 @@ fn detour(from: Point, to: Point, field: Field, in_way: [Int], max_length: F64) 
       return if path_length(trimmed) <= max_length { trimmed } else { path }
     }
 
+    spec before = met.has
     wanted = 2 * met.circles.size
     met.add(new, field)
     met.add_neighbors(field, wanted)
+    proof fewer_are_unmet(before, met.has, new[0])
   }
 }
 

@@ -164,6 +164,13 @@ pub proof fn tolerance_only_drops_points(
   spec paths = bend(strands, obstacles, options)
   prove identical(paths, bend(strands, obstacles, Options { ..options, tolerance: 0.0 }))
   prove layout.are_curves(paths, strands, obstacles)
+
+  // These steps only make the proof quicker.
+  spec ranks = Order(spans_of(points, links)).ranks
+  spec thinned = thin_curves(strands, paths, obstacles, options.tolerance)
+  prove every link, curve in full.curves { identical(curve.points, paths[ranks[link]]) }
+  prove every link, curve in drawing.curves { identical(curve.points, thinned[ranks[link]]) }
+  prove every link, curve in drawing.curves { curve.bundle == full.curves[link].bundle }
 }
 
 // All that's drawn is worked out from the sorted links.

@@ -42,6 +42,15 @@ proof fn fewer_are_untraveled(
   prove identical(all[tangent.0], tangent.0)
 }
 
+proof fn fewer_are_unmet(before: [Bool], after: [Bool], new: Int) {
+  require after.size == before.size, 0 <= new < before.size, not before[new], after[new]
+  require every at, had in before {
+    if had { after[at] }
+  }
+
+  claim after.count(has => not has) < before.count(has => not has)
+}
+
 spec fn untraveled_from(wheel: Int, traveled: Set<(Int, Int)>, wheel_count: Size) -> Int {
   range_list(0, wheel_count).count(other => not traveled.has((wheel, other)))
 }
