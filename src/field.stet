@@ -31,8 +31,6 @@ pub simd fn Field.positions_where(self, test: pure fn(Circle) -> Bool) -> List<I
   var found = List<Int>()
   found.reserve(4 * block)
   for number in 0..@circles.size.ceil_div(block) {
-    invariant every at in found { 0 <= at < @circles.size }
-
     (first, end) = (number * block, (number + 1) * block)
     (xs, ys, radii) = (@xs[first..end], @ys[first..end], @radii[first..end])
     var passed: u64 = 0

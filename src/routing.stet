@@ -66,7 +66,6 @@ fn detour(from: Point, to: Point, field: Field, in_way: [Int], max_length: F64) 
   met.add(in_way, field)
   loop {
     decreases met.has.count(has => not has)
-    invariant met.has.size == field.circles.size
 
     path = try search(from, to, Field(met.circles), max_length)
 

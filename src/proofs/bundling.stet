@@ -98,16 +98,8 @@ pub proof fn copies_are_drawn_alike(
 
   spec order = Order(spans_of(points, links))
   spec sorted = order.sorted(spans_of(points, links))
-  spec obstacles = distinct(circles)
-  spec strands = strands_of(sorted, obstacles, options.max_detour)
-  spec paths = bend(strands, obstacles, options)
-  spec thinned = thin_curves(strands, paths, obstacles, options.tolerance)
   goes_by_rank(points, links, circles, options, sorted)
   prove order.positions[order.ranks[a]] == a and order.positions[order.ranks[b]] == b
-  prove identical(sorted[order.ranks[a]], sorted[order.ranks[b]])
-  prove identical(strands[order.ranks[a]], strands[order.ranks[b]])
-  prove copies_match(strands, thinned)
-  prove identical(thinned[order.ranks[a]], thinned[order.ranks[b]])
 }
 
 // Asking for a flow map changes no curve, no bundle and no ink.

@@ -8,6 +8,7 @@ pub proof fn distinct_alike(a: [Circle], b: [Circle]) {
 
   claim identical(distinct(a), distinct(b))
 
+  // They have the same members, and a set has just one sorted order.
   prove every circle in distinct(a) { is_among(circle, distinct(b)) }
   prove every circle in distinct(b) { is_among(circle, distinct(a)) }
 
