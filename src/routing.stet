@@ -105,6 +105,8 @@ fn without_stubs(path: [Point], circles: [Circle]) -> List<Point> {
 fn Met.add(edit self, positions: [Int], field: Field) {
   proved require @has.size == field.circles.size, every at in positions { 0 <= at < @has.size }
 
+  claim @circles.size >= (old @circles).size
+    and identical(@circles[..(old @circles).size], old @circles)
   claim @has.size == old @has.size
     and every at, had in old @has { @has[at] == (had or positions.has(at)) }
 
@@ -119,6 +121,8 @@ fn Met.add(edit self, positions: [Int], field: Field) {
 fn Met.add_neighbors(edit self, field: Field, wanted: Int) {
   proved require @has.size == field.circles.size
 
+  claim @circles.size >= (old @circles).size
+    and identical(@circles[..(old @circles).size], old @circles)
   claim @has.size == old @has.size and every at, had in old @has {
     if had { @has[at] }
   }
