@@ -1,11 +1,11 @@
 # Notes
 
 ## Open questions
-- **Should lanes keep their whole gap beside a circle?** The ticket's case 5 has a link and its
-  reverse "about 4 apart" beside a circle, at a lane gap of 4. But the ticket also says that every
+- **Should lanes keep their whole gap beside a circle?** The ticket "Five faults" has a link and its
+  reverse "about 4 apart" beside a circle, at a lane gap of 4 (case 5). But it also says that every
   other rule stays, and by the rule below, lanes narrow to half the gap there. I kept that rule, so
-  they're 2 apart, as they are when the circle is just off their line. The whole gap would move the
-  outer lane farther out, at every circle in every drawing with lanes.
+  they're 2 apart. The whole gap would move the outer lane farther out, at every circle in every
+  drawing with lanes.
 
 ## Rules that must always hold
 1. My endpoints never move.
@@ -38,7 +38,8 @@
 - A curve may touch a circle's rim, and to allow for rounding, dip a millionth of the radius inside.
   For a margin, pass a larger circle.
 - A circle that's shrunk to a link's end is like any other, so these rules go by its new radius.
-  A link that ends where rings overlap heavily can be shut in by them, and is then blocked.
+  A link that ends where rings overlap can be shut in by them, and is then blocked. On clustered
+  points that can be most of the links, and README.md says how to see and avoid it.
 - Before any attraction or lanes, a link's way around circles is its reverse's way backward, apart
   from rounding. Either side may win a tie.
 - Arcs are drawn as segments, which are up to 0.4% longer, and that counts against the detour limit.
@@ -60,11 +61,16 @@
 - `score` doesn't check its points. For ones that `bundle` would refuse, it can return NaN.
 - A link with more than 96 partners is attracted by a sample of about that many.
 - Moving a network, or scaling it along with its circles, lane gap and tolerance, changes its curves
-  only by rounding, unless that tips a tie.
+  only by rounding, unless that tips a tie. A grid has many ties, so it can look quite different.
+- There's no limit on how sharp a corner is. A link of weight 0 can pass right through a partner's
+  ends.
+- A curve can have the same point twice in a row, mostly at weight 0. A small tolerance drops the
+  repeat.
 - Two links are opposite if their directions are more than a right angle apart.
-- With lanes, each link that meets a compatible one keeps to its right when y points up, which is
-  its left on a screen. Lanes narrow toward their ends, to half the gap beside a circle, and to
+- With lanes, each link that runs with a compatible one keeps to its right when y points up, which
+  is its left on a screen. Lanes narrow toward their ends, to half the gap beside a circle, and to
   nothing if the detour limit leaves no room.
+- Two compatible links that only cross may get lanes or not, depending on just where they cross.
 - Compatible links that already lie along each other are bundled, even at strength 0. A link is in
   just one bundle, so two that run together may each be put with others. But links between the same
   two places share a bundle if they're drawn as one line at tolerance 0, unless lanes part them.

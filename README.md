@@ -59,7 +59,7 @@ whatever the weights, no part of a link is attracted from farther away than `str
 link's straight length.
 
 Lanes move each link to its right from wherever it is. So at low strength they can bring together
-two opposite links that haven't gathered.
+two opposite links that haven't gathered. Beside a circle, they narrow to half their gap.
 
 `bundle` fails with a `Problem` if a link names a missing point, an option is out of range, a weight
 or a radius is negative, or a number is NaN or beyond 1e100.
@@ -79,10 +79,26 @@ or a radius is negative, or a number is NaN or beyond 1e100.
   cell or are within half a cell. `ink.saved()` is the fraction saved.
 - **`flow_map`** is none unless `merge_distance` is above 0.
 
-On four cores, 5000 links take about a second, and 2 to 8 seconds among hundreds of circles
-(test/large.stet), or 17 if some end inside a long wall of them. Among thousands they take 10 to 30,
-and longer the more the circles crowd. Every pair is scored, so far larger networks take time by the
-square.
+**Overlapping rings can block most of a network,** since they shut in the points of a cluster. With
+a ring of radius 20 on each of the demo's points, 1398 of its 2000 trips are blocked, and the ink
+saved falls from 0.76 to 0.08. The call still succeeds, so check
+`drawing.curves.count(curve => curve.is_blocked)`. To avoid it, use smaller rings, or keep each
+one's radius under half the distance to the nearest other point. Rings of radius 5 block none of
+those trips. A higher `max_detour` hardly helps.
+
+## How long it takes
+List your circles in any order, and with any repeats. That changes nothing in the drawing, and
+10,000 repeats add about 10 ms. On four cores, 5000 links take (test/large.stet, test/circles.stet):
+
+| Among | Seconds |
+|-|-|
+| No circles, or a few dozen | about 1 |
+| Hundreds that are scattered, or form a wall that some links meet | 1 to 3 |
+| 400 rings that nearly touch | about 6, or 11 if they do |
+| 900 that trace a lake, which every link goes around | 3 to 13, by how closely they follow the shore |
+| 3000 that are scattered | 6 to 15, and longer the more they crowd |
+
+Every pair of links is scored, so far larger networks take time by the square.
 
 ## Flow maps
 Bundled curves lie on top of each other, so they don't show how busy a trunk is. A flow map merges
@@ -148,7 +164,7 @@ lane gap, or lanes may seem to touch. In the demo, which is 1000 wide, 2000 curv
 
 | Tolerance | 0 | 0.1 | 0.25 | 0.5 | 1 | 2 |
 |-|-|-|-|-|-|-|
-| Points | 63,665 | 42,997 | 34,875 | 27,949 | 21,243 | 15,400 |
+| Points | 62,689 | 43,001 | 34,884 | 27,956 | 21,240 | 15,402 |
 
 A flow map gains less, since its stretches are short and each keeps its ends.
 
@@ -178,6 +194,8 @@ works as it says:
 - Reordering the links or renumbering the points changes no link's curve or way, nor which links
   are bundled together, the ink, or the stretches and their totals. Only exact copies of a link may
   trade places.
+- Reordering or repeating the circles changes nothing in the drawing.
+- Links with the same start, end and weight get exactly the same curve.
 - There's a flow map exactly if `merge_distance` is above 0, and it changes no curve, bundle or ink.
 - Each stretch lists exactly the links whose ways take it, once each and in order. Its totals are
   the sums of the weights of those that go in each direction.
@@ -205,13 +223,16 @@ against separate versions:
 The rules would also hold if nothing were ever routed around a circle, bundled, shared or thinned.
 
 **Only tested:**
-- that the search finds a way around the circles when there is one
+- that the search finds a way around the circles when there is one, and that it's the same way for a
+  link and its reverse
 - that links gather, that those which run together are bundled, and that copies share a bundle
+  unless they're blocked or compatible with nothing
+- that links, or circles, which differ only by 0 and -0 count as copies
 - that each member of a bundle runs beside another for a third of the way
 - that no link is attracted from beyond `strength` times its length, and that one of weight 0
   attracts none
-- that adding a link which is compatible with no other changes no other curve or bundle. It
-  shouldn't change other stretches either, but in a large crowd it can (REVIEWS.md).
+- that adding a link which is compatible with no other changes no other curve or bundle, and that
+  neither it nor a blocked one changes any other stretch
 - that curves are smooth. The tests hold pairs of equally heavy links to turns of 21 degrees, and
   small networks to 35. No limit is promised, and crowds and very unequal weights give sharper
   corners. Among many circles, a few curves turn by more than a right angle, or even double back.

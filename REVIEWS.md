@@ -1,4 +1,6 @@
 # Reviews
+These say what was found at the time. Each point has since been mended, or else accepted as a limit
+that README.md or NOTES.md gives.
 
 ## 2027-01-09, at 783df13
 I found two bugs. Neither loses traffic, or breaks a numbered rule in NOTES.md. Options are the
