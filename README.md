@@ -98,7 +98,8 @@ List your circles in any order, and with any repeats. That changes nothing in th
 | 900 that trace a lake, which every link goes around | 3 to 13, by how closely they follow the shore |
 | 3000 that are scattered | 6 to 15, and longer the more they crowd |
 
-Every pair of links is scored, so far larger networks take time by the square.
+A development build takes up to twice as long. Every pair of links is scored, so far larger networks
+take time by the square.
 
 ## Flow maps
 Bundled curves lie on top of each other, so they don't show how busy a trunk is. A flow map merges

@@ -4,8 +4,8 @@
 // one to that circle runs into it, unless it's short enough to end first. So the search only has to
 // look at the wheels in a thin fan, and at those that are close by.
 
+import ./field { Field }
 import ./geometry { Point, distance }
-import ./obstacle { Circle }
 import ./wheel { Tangent, Wheel, max_backlash, sure_fraction }
 
 // A tangent is long if it's over this multiple of the distance to the next circle.
@@ -55,18 +55,25 @@ pub fn Fan.new(wheel: Wheel, first: Point) -> Fan {
   Fan { wheel, first, last, middle, spread, toward, long_squared: long * long }
 }
 
-// A quick test, which rules out most of the circles whose wheels are both hidden.
-pub inline fn Fan.may_show(self, circle: Circle) -> Bool {
-  @may_show_wheel(circle.center, circle.radius) | @may_show_wheel(circle.center, -circle.radius)
-}
+// Returns the positions of the circles that the route might go on to. This is a quick test, which
+// rules out most of those that are hidden.
+pub fn Fan.circles_in(self, field: Field) -> List<Int> {
+  claim every at in result { 0 <= at < field.circles.size }
 
-inline fn Fan.may_show_wheel(self, center: Point, radius: F64) -> Bool {
-  (offset, step) = (center - @wheel.center, @wheel.radius - radius)
-  (squared, ahead) = (offset.length_squared(), @middle.dot(offset))
+  if @toward == Point.zero() { return List.filled_by(field.circles.size, at => at) }
 
-  // This is how far a line in the middle of the fan is from touching that wheel.
-  miss = Point { x: if ahead < 0.0 { ahead } else { 0.0 }, y: @middle.cross(offset) + step }
-  (miss.length_squared() <= @spread * @spread * squared) | (squared - step * step <= @long_squared)
+  (center, radius) = (@wheel.center, @wheel.radius)
+  field.positions_where(circle => {
+    offset = circle.center - center
+    (squared, ahead) = (offset.length_squared(), @middle.dot(offset))
+
+    // This is how far a line in the middle of the fan is from touching the circle, on either side.
+    aside = (@middle.cross(offset) + radius).abs() - circle.radius
+    behind = if ahead < 0.0 { ahead } else { 0.0 }
+    both_radii = radius.abs() + circle.radius
+    (aside * aside + behind * behind <= @spread * @spread * squared)
+      | (squared - both_radii * both_radii <= @long_squared)
+  })
 }
 
 // Whether a shortest route has no need of this tangent.

@@ -19,7 +19,9 @@ pub type PointKey = (u64, u64)
 pub fn key_of(point: Point) -> PointKey { ((point.x + 0.0).bits(), (point.y + 0.0).bits()) }
 
 // Points go by x, and then y.
-pub fn comes_first(a: Point, b: Point) -> Bool { (a.x < b.x) | ((a.x == b.x) & (a.y <= b.y)) }
+pub inline fn comes_first(a: Point, b: Point) -> Bool {
+  (a.x < b.x) | ((a.x == b.x) & (a.y <= b.y))
+}
 
 pub fn distance(a: Point, b: Point) -> F64 { (b - a).length() }
 
@@ -30,7 +32,7 @@ pub fn path_length(path: [Point]) -> F64 {
 }
 
 // Returns the point of the segment from `a` to `b` that's nearest to `point`.
-pub fn nearest_on_segment(point: Point, a: Point, b: Point) -> Point {
+pub inline fn nearest_on_segment(point: Point, a: Point, b: Point) -> Point {
   along = (point - a).dot(b - a)
   full = (b - a).length_squared()
   if along <= 0.0 { a } else if along >= full { b } else { a.mix(b, along / full) }

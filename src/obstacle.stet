@@ -7,18 +7,18 @@ pub const inner_fraction = 0.999999
 
 pub data Circle { center: Point, radius: F64 }
 
-pub fn Circle.holds(self, point: Point) -> Bool {
+pub inline fn Circle.holds(self, point: Point) -> Bool {
   inner = @radius * inner_fraction
   (point - @center).length_squared() < inner * inner
 }
 
 // Whether the other circle comes within a distance of this one's center.
-pub fn Circle.has_within(self, reach: F64, other: Circle) -> Bool {
+pub inline fn Circle.has_within(self, reach: F64, other: Circle) -> Bool {
   (other.center - @center).length_squared() <= (reach + other.radius) * (reach + other.radius)
 }
 
 // It's measured from the same end either way, so that a path is clear exactly if its reverse is.
-pub fn Circle.cuts_segment(self, a: Point, b: Point) -> Bool {
+pub inline fn Circle.cuts_segment(self, a: Point, b: Point) -> Bool {
   (first, last) = if comes_first(a, b) { (a, b) } else { (b, a) }
   @holds(geometry.nearest_on_segment(@center, first, last))
 }
@@ -98,7 +98,7 @@ pub fn box_around(path: [Point]) -> (Point, Point) {
 }
 
 // Whether the square around the circle overlaps a box. It has no branches, to suit a Field.
-pub fn Circle.reaches(self, low: Point, high: Point) -> Bool {
+pub inline fn Circle.reaches(self, low: Point, high: Point) -> Bool {
   (before, after) = (low - @center, @center - high)
   (before.x < @radius) & (before.y < @radius) & (after.x < @radius) & (after.y < @radius)
 }

@@ -246,7 +246,7 @@ fn next_stops(stop: Stop, at: Int, wheels: [Wheel], field: Field, max_length: F6
 
   here = wheels[stop.wheel]
   fan = Fan(here, stop.heading)
-  shown = field.positions_where(circle => fan.may_show(circle))
+  shown = fan.circles_in(field)
   var targets: List<Int> = [goal], nexts = List<Stop>()
   targets.reserve(2 * shown.size)
   for circle in shown { targets.extend([2 * circle + 2, 2 * circle + 3]) }

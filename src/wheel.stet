@@ -90,11 +90,15 @@ pub fn Wheel.is_arc_clear(self, from: Point, to: Point) -> Bool {
 }
 
 pub inline fn Wheel.neighbor_blocks(self, tangent: Tangent) -> Bool {
-  @neighbors.any(circle => tangent.surely_enters(circle))
+  for circle in @neighbors {
+    if tangent.surely_enters(circle) { return true }
+  }
+
+  false
 }
 
 // Returns where a line with this heading touches the wheel.
-pub fn Wheel.touch(self, heading: Point) -> Point {
+pub inline fn Wheel.touch(self, heading: Point) -> Point {
   if @radius == 0.0 { @center } else { @center - heading.perpendicular() * @radius }
 }
 

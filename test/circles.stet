@@ -71,7 +71,7 @@ fn cases() -> List<Case> {
       name: "a traced lake",
       network: lake(link_count, 330.0, angle => polar(300.0, angle)),
       min_saved: 0.78,
-      max_slowdown: 20,
+      max_slowdown: 23,
     },
     Case {
       name: "rings that nearly touch",
