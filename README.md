@@ -95,7 +95,7 @@ List your circles in any order, and with any repeats. That changes nothing in th
 | No circles, or a few dozen | about 1 |
 | Hundreds that are scattered, or form a wall that some links meet | 1 to 3 |
 | 400 rings that nearly touch | about 6, or 11 if they do |
-| 900 that trace a lake, which every link goes around | 3 to 13, by how closely they follow the shore |
+| 900 that trace a lake, which every link goes around | 3 to 14, by how closely they follow the shore |
 | 3000 that are scattered | 6 to 15, and longer the more they crowd |
 
 A development build takes up to twice as long. Every pair of links is scored, so far larger networks
@@ -152,7 +152,7 @@ apart from the ramps, and straight ones that cross at 20 degrees or more don't. 
 two close curves can end up on different trunks, since a trunk may be in reach of only one of them.
 
 On four cores, a flow map of 5000 links adds about a second at a merge distance of a few pixels or
-more, and up to five at a fraction of a pixel (test/flow.stet).
+more, and up to five at a fraction of a pixel (test/flow.stet), or if they all follow a traced shore.
 
 ## Fewer points
 Most curves have 33 points, even where they run straight. With `Options { tolerance: 0.5 }`, each
@@ -177,7 +177,7 @@ A flow map gains less, since its stretches are short and each keeps its ends.
   curve, each may be off by the tolerance. Corners get sharper too.
 
 On four cores, thinning 5000 links adds about 10 ms, or up to 0.2 s with a flow map among hundreds
-of circles (test/thinning.stet).
+of circles (test/thinning.stet). If they all follow a traced shore, it adds up to a second.
 
 ## What's proved
 These hold for every call of `bundle`, given enough memory and time, and that Stet's own library
