@@ -152,7 +152,8 @@ apart from the ramps, and straight ones that cross at 20 degrees or more don't. 
 two close curves can end up on different trunks, since a trunk may be in reach of only one of them.
 
 On four cores, a flow map of 5000 links adds about a second at a merge distance of a few pixels or
-more, and up to five at a fraction of a pixel (test/flow.stet), or if they all follow a traced shore.
+more, and up to five at a fraction of a pixel (test/flow.stet), or if they all follow a traced
+shore.
 
 ## Fewer points
 Most curves have 33 points, even where they run straight. With `Options { tolerance: 0.5 }`, each
