@@ -88,6 +88,18 @@ test "a link that starts a hair inside one circle, and well inside another, isn'
   expect not draw([stroke], Options {}, [lake, pond]).curves[0].is_blocked
 }
 
+test "a link is shut in by rings that overlap around its start, and gets out between smaller ones" {
+  (start, end) = (at(0.0, 0.0), at(100.0, 30.0))
+  points = [start, at(10.0, 0.0), at(0.0, 10.0), at(-10.0, 0.0), at(0.0, -10.0), end]
+  curves = [8.0, 4.9].map(radius => {
+    rings = points.map(center => Circle { center, radius })
+    draw([Stroke { from: start, to: end }], Options { max_detour: 100.0 }, rings).curves[0]
+  })
+
+  expect curves[0].is_blocked and curves[0].points == [start, end]
+  expect not curves[1].is_blocked and 104.6 < curves[1].length() < 104.7
+}
+
 fn is_blocked(circles: [Circle], max_detour: F64) -> Bool {
   draw([eastward(0.0)], Options { max_detour }, circles).curves[0].is_blocked
 }

@@ -116,3 +116,33 @@ test "blocked links each have a straight stretch of their own" {
   expect map.stretches.map(stretch => stretch.links) == [[0], [1]]
   expect map.stretches.all(stretch => stretch.points == [at(0.0, 0.0), at(100.0, 0.0)])
 }
+
+// Each link is just its two ends, in no bundle, with a stretch of its own.
+fn expect_to_run_alone(strokes: [Stroke], options: Options) {
+  (drawing, map) = (draw(strokes, options), map_of(strokes, options))
+  expect drawing.bundles.is_empty() and map.stretches.size == strokes.size
+  for link, stroke in strokes {
+    expect drawing.curves[link].points == [stroke.from, stroke.to]
+    expect map.ways[link].map(step => map.stretches[step.stretch].links) == [[link]]
+  }
+}
+
+test "two links of no weight stay apart, but copies of one share a bundle and a stretch" {
+  expect_to_run_alone([eastward(0.0, 0.0), eastward(10.0, 0.0)], merging)
+
+  copies = [eastward(0.0, 0.0), eastward(0.0, 0.0)]
+  expect draw(copies, merging).bundles == [[0, 1]]
+  expect map_of(copies).stretches.map(stretch => (stretch.links, east_and_west(stretch)))
+    == [([0, 1], (0.0, 0.0))]
+}
+
+test "copies run alone if they're shorter than 1e-100, and otherwise share a bundle and a stretch" {
+  options = Options { merge_distance: 1.0 }
+  too_short = Stroke { from: at(0.0, 0.0), to: at(1e-101, 0.0) }
+  expect_to_run_alone([too_short, too_short], options)
+
+  copies = List.filled(2, Stroke { from: at(0.0, 0.0), to: at(1e-99, 0.0) })
+  expect draw(copies, options).bundles == [[0, 1]]
+  expect map_of(copies, options).stretches.map(stretch => (stretch.links, east_and_west(stretch)))
+    == [([0, 1], (2.0, 0.0))]
+}

@@ -43,6 +43,16 @@ test "two links that meet on a line of the grid save about as much as two that m
   expect beside > 0.25 and on_line.is_near(beside, 0.05)
 }
 
+test "one very long link hides the ink that others save, and leaves their curves alone" {
+  pair = draw([eastward(0.0), eastward(10.0)])
+  expect pair.ink.saved().is_near(0.35, 0.01)
+
+  long = Stroke { from: at(0.0, 1000.0), to: at(0.0, 1e6) }
+  drawing = draw([eastward(0.0), eastward(10.0), long])
+  expect drawing.curves[..2] == pair.curves and drawing.bundles == pair.bundles
+  expect drawing.ink.saved() == 0.0
+}
+
 // Round coordinates put bundles on the grid's lines, and along its diagonals.
 test "the ink is the length of line that can be seen, wherever the grid falls" (seed: Int) {
   var rng = random.new(seed)

@@ -62,5 +62,22 @@ test "a detour limit that even a straight link would break, or that isn't finite
   expect bundle([], [], options: Options { max_detour }) fails :bad_max_detour
 }
 
+test "problems are reported in turn, each by its position in the caller's own list" {
+  var points = [at(0.0, 0.0), at(F64.nan(), 0.0)]
+  var links = [Link { from: 0, to: 0, weight: -1.0 }, Link { from: 0, to: 5 }]
+  ring = Circle { center: at(9.0, 0.0), radius: 1.0 }
+  var circles = [ring, ring, Circle { center: at(0.0, 0.0), radius: -1.0 }]
+  options = Options { strength: 2.0 }
+  expect bundle(points, links, circles, options) fails :bad_point(1)
+  points[1].x = 1.0
+  expect bundle(points, links, circles, options) fails :missing_point(1)
+  links[1].to = 1
+  expect bundle(points, links, circles, options) fails :bad_weight(0)
+  links[0].weight = 1.0
+  expect bundle(points, links, circles, options) fails :bad_circle(2)
+  circles[2].radius = 1.0
+  expect bundle(points, links, circles, options) fails :bad_strength
+}
+
 expect "{Problem.missing_point(3)}" == "link 3 ends at a point that isn't in the list"
 expect "{Problem.bad_tolerance}" == "tolerance has to be from 0 to 1e100"

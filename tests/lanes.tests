@@ -1,4 +1,5 @@
 import bundling { Circle, Options }
+import ./audit
 import ./helpers { Stroke, at, draw, eastward, height_at_middle, westward }
 
 test "each direction keeps to its right, in a bundle of its own" {
@@ -20,6 +21,15 @@ test "a link and its reverse are parted, even at no strength" {
 test "links that never met aren't moved onto each other" {
   curves = draw([eastward(2.0), westward(-2.0)], Options { strength: 0.0, lane_gap: 4.0 }).curves
   expect curves.map(height_at_middle) == [2.0, -2.0]
+}
+
+test "opposite links that each move to their right can end up on one line, but in no bundle" {
+  drawing = draw([eastward(0.4), westward(-0.4)], Options { strength: 0.0, lane_gap: 0.8 })
+  for curve in drawing.curves {
+    expect audit.gap(curve.points[curve.points.size / 2], at(50.0, 0.0)) <= 0.001
+  }
+
+  expect drawing.bundles.is_empty()
 }
 
 test "lanes keep half their gap where they pass a circle" {

@@ -53,6 +53,18 @@ test "curves that are thinned until they part are still a bundle, and save the s
   expect drawing.ink == draw(pair()).ink and drawing.ink.saved().is_near(0.35, 0.01)
 }
 
+test "a link of no weight repeats points at its partner's ends, and a small tolerance drops them" {
+  short = Stroke { from: at(15.0, 5.0), to: at(85.0, 5.0) }
+  strokes = [eastward(0.0, 0.0), short]
+  full = draw(strokes).curves
+  expect full[0].points.size == 33 and full[0].points.chunks_by(point => point).size < 33
+  expect full[1].points == [short.from, short.to]
+
+  curves = thinned(strokes, Options { tolerance: 0.001 }).curves
+  expect curves[0].points == [at(0.0, 0.0), short.from, short.to, at(100.0, 0.0)]
+  expect curves[1].points == [short.from, short.to]
+}
+
 test "lanes stay apart" {
   drawing = thinned([eastward(0.0), westward(0.0)], Options { lane_gap: 4.0, tolerance: 0.1 })
   expect sizes_in(drawing).all(size => size <= 12)
