@@ -1,5 +1,6 @@
 // A list of circles that's quick to search. It has a column for each of their numbers, so that a
-// test can run on several at once.
+// test can run on several at once. That takes a copy, so a list that's only searched once is left
+// to `obstacle.cutting`.
 
 import ./geometry { Point }
 import ./obstacle { Circle }
@@ -48,8 +49,27 @@ pub simd fn Field.positions_where(self, test: pure fn(Circle) -> Bool) -> List<I
   found
 }
 
+// Whether any of the circles cuts a path.
+pub inline fn Field.cuts(self, path: [Point]) -> Bool {
+  require path.size >= 2
+
+  @positions_near(path).any(at => @circles[at].cuts(path))
+}
+
+// Returns the positions of the circles that cut a path. Those that are marked in `skipped` aren't
+// tested.
+pub fn Field.positions_cutting(self, path: [Point], skipped: [Bool] = []) -> List<Int> {
+  require path.size >= 2
+
+  claim every at in result {
+    0 <= at < @circles.size and @circles[at].cuts(path) and skipped.get(at) != true
+  }
+
+  @positions_near(path).filter(at => skipped.get(at) != true and @circles[at].cuts(path))
+}
+
 // Returns the positions of the circles that reach the box around a path, so no other cuts it.
-pub fn Field.near(self, path: [Point]) -> List<Int> {
+fn Field.positions_near(self, path: [Point]) -> List<Int> {
   require path.size >= 2
 
   claim every at in result { 0 <= at < @circles.size }

@@ -38,7 +38,7 @@ pub fn shortest(from: Point, to: Point, field: Field, max_length: F64) -> List<P
     result is some(path) and path.size == 2
   }
 
-  in_way = field.near([from, to]).filter(at => field.circles[at].cuts([from, to]))
+  in_way = field.positions_cutting([from, to])
   if in_way.is_empty() { return [from, to] }
 
   // Both directions make the same search, so that a tie goes to the same side for both.
@@ -72,7 +72,7 @@ fn detour(from: Point, to: Point, field: Field, in_way: [Int], max_length: F64) 
     // The search measures true arcs, and the segments that stand for them are slightly longer.
     if not (path_length(path) <= max_length) { return none }
 
-    new = field.near(path).filter(at => not met.has[at] and field.circles[at].cuts(path))
+    new = field.positions_cutting(path, skipped: met.has)
     if new.is_empty() {
       trimmed = without_stubs(path, met.circles)
       return if path_length(trimmed) <= max_length { trimmed } else { path }
@@ -200,7 +200,7 @@ fn search(from: Point, to: Point, field: Field, max_length: F64) -> List<Point>?
 
       // If only the arc is cut, another route may still take the tangent.
       here = wheels[tangent.0]
-      is_cut = is_tangent_cut(here, wheels[stop.wheel], stop.heading, field)
+      is_cut = field.cuts([here.touch(stop.heading), wheels[stop.wheel].touch(stop.heading)])
       if not is_cut and not here.is_arc_clear(stops[previous].heading, stop.heading) { continue }
 
       spec before = traveled
@@ -266,11 +266,6 @@ fn next_stops(stop: Stop, at: Int, wheels: [Wheel], field: Field, max_length: F6
   }
 
   nexts
-}
-
-fn is_tangent_cut(here: Wheel, there: Wheel, heading: Point, field: Field) -> Bool {
-  line = [here.touch(heading), there.touch(heading)]
-  field.near(line).any(at => field.circles[at].cuts(line))
 }
 
 // Returns the arcs that lead from the first stop to the last.
