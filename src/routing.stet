@@ -5,6 +5,7 @@
 
 part proofs/routing
 
+import ./belt
 import ./fan { Fan }
 import ./field { Field }
 import ./obstacle { Circle }
@@ -14,9 +15,6 @@ import ./wheel { Wheel }
 // The first two wheels are the route's ends. Each circle then has two.
 const start = 0
 const goal = 1
-
-// As a fraction of a radius, this is well under the depth to which a path may dip into a circle.
-const max_stub = 1e-7
 
 // A route that has just reached a wheel. Its last leg went around the wheel of the stop `previous`,
 // and then along a tangent.
@@ -67,16 +65,14 @@ fn detour(from: Point, to: Point, field: Field, in_way: [Int], max_length: F64) 
   loop {
     decreases met.has.count(has => not has)
 
-    path = try search(from, to, Field(met.circles), max_length)
+    arcs = try search(from, to, Field(met.circles), max_length)
+    path = try belt.path_along(from, arcs, to, met.circles)
 
     // The search measures true arcs, and the segments that stand for them are slightly longer.
     if not (path_length(path) <= max_length) { return none }
 
     new = field.positions_cutting(path, skipped: met.has)
-    if new.is_empty() {
-      trimmed = without_stubs(path, met.circles)
-      return if path_length(trimmed) <= max_length { trimmed } else { path }
-    }
+    if new.is_empty() { return belt.without_stubs(path, met.circles, max_length) }
 
     spec before = met.has
     wanted = 2 * met.circles.size
@@ -84,22 +80,6 @@ fn detour(from: Point, to: Point, field: Field, in_way: [Int], max_length: F64) 
     met.add_neighbors(field, wanted)
     proof fewer_are_unmet(before, met.has, new[0])
   }
-}
-
-// A route that ends on a rim also touches it there, at a place that differs only by rounding. That
-// leaves a stub which could point anywhere, as would an arrowhead that's drawn along it.
-fn without_stubs(path: [Point], circles: [Circle]) -> List<Point> {
-  require path.size >= 2
-
-  claim joins(result, path[0], path[path.size - 1]) and result.size <= path.size
-
-  smallest = circles.min_by(circle => circle.radius) else return path
-  (from, to) = (path[0], path[path.size - 1])
-  kept = path[1..path.size - 1].filter(point => {
-    min(distance(from, point), distance(point, to)) > max_stub * smallest.radius
-  })
-
-  [from] + kept + [to]
 }
 
 fn Met.add(edit self, positions: [Int], field: Field) {
@@ -154,11 +134,10 @@ pub fn through(points: [Point], circles: [Circle], max_length: F64) -> List<Poin
   path
 }
 
-// Returns the shortest route around all of these circles.
-fn search(from: Point, to: Point, field: Field, max_length: F64) -> List<Point>? {
+// Returns the arcs of the shortest route around all of these circles.
+fn search(from: Point, to: Point, field: Field, max_length: F64) -> List<List<Point>>? {
   claim never panics
   claim terminates
-  claim if result is some(path) { joins(path, from, to) and avoids(path, field.circles) }
 
   var wheels: List<Wheel> = [Wheel.at_point(from), Wheel.at_point(to)]
   for done, circle in field.circles {
@@ -211,9 +190,7 @@ fn search(from: Point, to: Point, field: Field, max_length: F64) -> List<Point>?
 
     visits[stop.wheel].push(stops.size)
     stops.push(stop)
-    if stop.wheel == goal {
-      return route_along(from, arcs_to_last(stops, wheels), to, field.circles)
-    }
+    if stop.wheel == goal { return arcs_to_last(stops, wheels) }
 
     for next in next_stops(stop, stops.size - 1, wheels, field, max_length) {
       queue.push(next, is_more_promising)
@@ -287,22 +264,4 @@ fn arcs_to_last(stops: [Stop], wheels: [Wheel]) -> List<List<Point>> {
 
   arcs.reverse()
   arcs
-}
-
-// An arc's two ends are on the straight lines between corners, and along a wall they'd be most of
-// the route's points. But where rims meet, leaving them out can take it a hair too deep.
-fn route_along(from: Point, arcs: [List<Point>], to: Point, circles: [Circle]) -> List<Point>? {
-  claim if result is some(path) { joins(path, from, to) and avoids(path, circles) }
-
-  for trim in [1, 0] {
-    var path: List<Point> = [from]
-    for arc in arcs {
-      for k in trim..arc.size - trim { path.push(arc[k]) }
-    }
-
-    path.push(to)
-    if not circles.any(circle => circle.cuts(path)) { return path }
-  }
-
-  none
 }

@@ -2,10 +2,6 @@
 
 part of routing
 
-spec fn avoids(path: [Point], circles: [Circle]) -> Bool {
-  every circle in circles { circle.misses(path) }
-}
-
 // Whether each stop that follows another follows an earlier one.
 spec fn are_chained(stops: [Stop]) -> Bool {
   every at, stop in stops {
