@@ -24,18 +24,18 @@ test "a link follows the nearer of two roads" {
   expect roads_taken(laid) == [[1]]
 }
 
-test "it follows a road backward, unless roads are one-way" {
+test "a link follows a road backward, unless roads are one-way" {
   laid = roads_along([[at(100.0, 1.0), at(0.0, 1.0)]])
   expect roads_taken(laid) == [[0]]
   expect roads_taken(laid, are_one_way: true).is_empty()
 }
 
-test "it doesn't follow a road that only crosses its curve" {
+test "a link doesn't follow a road that only crosses its curve" {
   rise = each(15.0, 50.0, 1000.0)
   expect roads_taken(roads_along([[at(0.0, -rise), at(100.0, rise)]])).is_empty()
 }
 
-test "it changes roads by a junction if there is one, and otherwise by a ramp" {
+test "a link changes roads by a junction if there is one, and otherwise by a ramp" {
   var laid = roads_along([[at(0.0, 1.0), at(60.0, 1.0)], [at(30.0, -1.0), at(100.0, -1.0)]])
   expect roads_taken(laid) == [[0], [1]]
 

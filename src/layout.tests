@@ -11,7 +11,7 @@ const over_the_top = [(0, true), (1, false)]
 
 test "a way is sound if it's unbroken and within its limits" { expect is_sound_way(over_the_top) }
 
-test "one that's broken, stops short or takes a line twice isn't" {
+test "a way isn't sound if it's broken, stops short or takes a line twice" {
   expect not is_sound_way([], 9.0)
   expect not is_sound_way([(0, true)], 9.0)
   expect not is_sound_way([(1, false)], 9.0)
@@ -20,7 +20,7 @@ test "one that's broken, stops short or takes a line twice isn't" {
   expect not is_sound_way([(0, true), (0, false), (0, true), (1, false)], 9.0)
 }
 
-test "nor is one that's too long, or that enters a circle" {
+test "a way isn't sound if it's too long, or enters a circle" {
   expect not is_sound_way(over_the_top, max_detour: 1.2499999)
   expect not is_sound_way(over_the_top, circles: [Circle { center: at(4.0, 3.5), radius: 1.0 }])
 }

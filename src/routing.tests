@@ -121,7 +121,9 @@ test "a route is clear, and no longer than a plain search's" (seed: Int) {
   expect path_length(path) <= plain_length(at(-10.0, 0.0), at(10.0, 0.0), all) * 1.004
 }
 
-test "that also holds for circles that touch, coincide and line up" (seed: Int) {
+test "a route among circles that touch or coincide is clear, and as short as a plain search's" (
+  seed: Int,
+) {
   var rng = random.new(seed), all = List<Circle>()
   for _ in 0..rng.between(4, 12) {
     (x, y) = (2 * rng.between(-3, 3), 2 * rng.between(-3, 3))

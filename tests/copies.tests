@@ -15,7 +15,7 @@ test "in a crowd that's listed twice, each link is drawn and bundled with its co
   expect drawing.ink.saved() >= 0.7
 }
 
-test "so is the one link of a crowd that has a copy" {
+test "the one link of a crowd that has a copy is drawn and bundled with it" {
   set_time_limit(120s)
   once = weave(250)
   drawing = Network { ..once, links: once.links + [once.links[122]] }.draw()
@@ -49,13 +49,15 @@ test "copies are drawn as one in any small network" (seed: Int) {
   expect_copies_as_one(base, seed)
 }
 
-test "and in crowds whose partners are sampled" {
+test "copies are drawn as one in crowds whose partners are sampled" {
   set_time_limit(120s)
   seed = each(0..5)
   expect_copies_as_one(if seed == 0 { weave(200) } else { crowd_of(seed) }, seed)
 }
 
-test "and where links are only just longer than their coordinates' rounding" (seed: Int) {
+test "copies are drawn as one if they're barely longer than their coordinates' rounding" (
+  seed: Int,
+) {
   var rng = random.new(seed)
   origin = pick(edit rng, [1e14, 1e15, 1e16])
   points = List.filled_by(6, _ => at(origin + rng.float() * 20.0, origin + rng.float() * 20.0))

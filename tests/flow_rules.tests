@@ -33,12 +33,12 @@ test "every flow map keeps the rules" (seed: Int) {
   expect_sound_map(merged_at_random(network_of(seed), seed))
 }
 
-test "so does one whose links wind among walls, or end inside circles" (seed: Int) {
+test "a flow map keeps the rules if its links wind among walls, or end inside circles" (seed: Int) {
   expect_sound_map(merged_at_random(maze_of(seed), seed))
   expect_sound_map(merged_at_random(shores_of(seed), seed))
 }
 
-test "so does one whose links are at their detour limits" (seed: Int) {
+test "a flow map keeps the rules if its links are at their detour limits" (seed: Int) {
   var rng = random.new(seed)
   options = Options { max_detour: pick(edit rng, [1.0001, 1.003, 1.02]) }
   expect_sound_map(merged_at_random(Network { ..hub_network(seed, 2, 12), options }, seed))
@@ -56,12 +56,12 @@ test "sizes that are wildly apart still give unbroken ways" (seed: Int) {
   }
 }
 
-test "networks in which a bridge once cut a corner of its curve" {
+test "a flow map keeps the rules where a bridge once cut a corner of its curve" {
   seed = each(101012, 201198, 209039, 304824)
   expect_sound_map(merged_at_random(network_of(seed), seed))
 }
 
-test "networks in which a curve doubles back through a point" {
+test "a flow map keeps the rules where a curve doubles back through a point" {
   expect_sound_map(merged_at_random(network_of(311023), 311023))
   expect_sound_map(merged_at_random(shores_of(1506), 1506))
 }
@@ -221,7 +221,7 @@ test "the order of the links and points changes no stretch or total" (seed: Int)
   expect_same_map_in_any_order(merged_at_random(network_of(seed), seed), seed)
 }
 
-test "nor does it when they're thinned" (seed: Int) {
+test "the order of the links and points changes no thinned stretch or total" (seed: Int) {
   expect_same_map_in_any_order(with_tolerance(merged_at_random(shores_of(seed), seed), 2.0), seed)
 }
 
@@ -263,7 +263,7 @@ test "a link that's blocked, or compatible with no other, changes no other stret
   expect_loner_to_change_nothing(network, network.points[from], network.points[to])
 }
 
-test "that also holds in a crowd" {
+test "in a crowd, a link that's blocked or compatible with no other changes no other stretch" {
   set_time_limit(120s)
   circles: List<Circle> = [Circle { center: at(50.0, 30.0), radius: 16.0 }]
   options = Options { max_detour: 1.03, merge_distance: each(0.05, 1.0), tolerance: each(0.0, 0.5) }
@@ -302,7 +302,7 @@ const loners = [
 
 // The crowd is so large that its links can't consider every road. Weights decide where in their
 // order the loners come.
-test "nor do loners of any kind or weight, in a crowd that's too large to search in full" {
+test "loners of any kind or weight change no stretch of a crowd that's too large to search in full" {
   set_time_limit(120s)
   var rng = random.new(each(0..3))
   crowd = weave(rng.between(1000, 1500))

@@ -52,7 +52,7 @@ test "a thousand links are drawn the same in reverse, or shuffled" {
   expect_same_drawing(network, drawing, shuffled(network, 1))
 }
 
-test "that also holds with lanes and a circle" {
+test "a thousand links with lanes and a circle are drawn the same in reverse, or shuffled" {
   set_time_limit(120s)
   circles: List<Circle> = [Circle { center: at(500.0, 500.0), radius: 60.0 }]
   network = Network { ..weave(), circles, options: Options { lane_gap: 6.0 } }
@@ -169,7 +169,7 @@ test "a link that's compatible with no other changes nothing for the rest" (
   expect_stray_to_change_nothing(network, from, to, seed)
 }
 
-test "that also holds in a crowd, wherever the link lies" {
+test "a link that's compatible with no other changes nothing for a crowd, wherever it lies" {
   set_time_limit(120s)
   seed = each(0..3)
   from = at(each(-5.0, 6.0, 96.0), 6.0)
@@ -224,13 +224,13 @@ test "tripling or moving a thousand links doesn't change their curves" {
   expect_same_curves_when_moved(weave(), scale, shift)
 }
 
-test "that also holds for a crowd with copies, circles and lanes" {
+test "scaling or moving a crowd with copies, circles and lanes doesn't change its curves" {
   set_time_limit(120s)
   (scale, shift) = each((1.5, 0.0), (0.001, -7.3), (1.0, 1e6))
   expect_same_curves_when_moved(crowd_with_copies(each(0..4)), scale, shift)
 }
 
-test "and for a crowd of parallel links" {
+test "scaling and moving a crowd of parallel links doesn't change their curves" {
   set_time_limit(120s)
   span = each(at(1000.0, 0.0), at(600.0, 800.0))
   points = List.filled_by(400, i => at(0.0, F64(i / 2) * 2.0) + span * F64(i % 2))

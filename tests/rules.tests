@@ -85,11 +85,11 @@ test "sizes that are wildly apart in one network still give finite curves" (seed
   expect drawing.ink.saved().is_finite()
 }
 
-test "a network whose links were once bundled for under a third of the way" {
+test "a network whose links were once bundled for under a third of the way keeps the rules" {
   network = network_of(65667074)
   expect audit.check(network, network.draw()) succeeds
 }
 
-test "a network in which rounding once left a blocked link bent or bundled" {
+test "a blocked link that rounding once left bent or bundled is straight, and in no bundle" {
   expect are_blocked_links_left_alone(wild_network(1379016495259).draw())
 }

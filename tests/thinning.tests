@@ -65,7 +65,7 @@ test "a link of no weight repeats points at its partner's ends, and a small tole
   expect curves[1].points == [short.from, short.to]
 }
 
-test "lanes stay apart" {
+test "thinned lanes stay apart" {
   drawing = thinned([eastward(0.0), westward(0.0)], Options { lane_gap: 4.0, tolerance: 0.1 })
   expect sizes_in(drawing).all(size => size <= 12)
   expect comes_within(drawing.curves[0].points, at(50.0, -2.0), 0.11)

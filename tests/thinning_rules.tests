@@ -24,12 +24,14 @@ test "every thinned drawing keeps the rules" (seed: Int) {
   expect_sound_thinning(thinned_at_random(network_of(seed), seed))
 }
 
-test "so does one whose links wind among walls, or end inside circles" (seed: Int) {
+test "a thinned drawing keeps the rules if its links wind among walls, or end inside circles" (
+  seed: Int,
+) {
   set_time_limit(120s)
   expect_sound_thinning(thinned_at_random(each(maze_of(seed), shores_of(seed)), seed))
 }
 
-test "so does a crowd" {
+test "a thinned crowd keeps the rules" {
   set_time_limit(120s)
   crowd = crowd_of(each(0..4))
   options = Options { ..crowd.options, merge_distance: 1.0, tolerance: each(0.1, 1e100) }
@@ -53,12 +55,12 @@ test "sizes that are wildly apart still only lose points" (seed: Int) {
   expect_exact_limits(thinned_at_random(wild_network(seed), seed))
 }
 
-test "networks whose segments were once too short for the audit to measure" {
+test "curves whose segments were once too short for the audit to measure only lose points" {
   seed = each(338, 3005, 108618, 301049)
   expect_exact_limits(thinned_at_random(wild_network(seed), seed))
 }
 
-test "networks in which thinning would take a curve over its detour limit, by rounding" {
+test "a curve keeps its detour limit where thinning would round it over" {
   seed = each(847, 2421, 101449)
   expect_exact_limits(thinned_at_random(network_of(seed), seed))
 }
