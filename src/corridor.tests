@@ -1,6 +1,5 @@
 import random
-
-fn at(x: F64, y: F64) -> Point { Point { x, y } }
+import /tests/helpers { at }
 
 fn corridor_of(path: [Point], merge_distance: F64, circles: [Circle] = []) -> Corridor {
   Corridor(Strand(path[0], path[path.size - 1], 1.0, circles, 100.0), path, merge_distance)

@@ -1,4 +1,4 @@
-fn at(x: F64, y: F64) -> Point { Point { x, y } }
+import /tests/helpers { at }
 
 // It repeats its corner, as a curve may.
 fn elbow() -> Course {

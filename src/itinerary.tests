@@ -2,8 +2,7 @@ import ./geometry { Point }
 import ./roads { Roads, segments_of }
 import ./runs { runs_of }
 import ./strand { Strand }
-
-fn at(x: F64, y: F64) -> Point { Point { x, y } }
+import /tests/helpers { at }
 
 fn roads_along(paths: [List<Point>]) -> Roads {
   var laid = Roads()

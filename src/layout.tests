@@ -1,4 +1,4 @@
-fn at(x: F64, y: F64) -> Point { Point { x, y } }
+import /tests/helpers { at }
 
 // A way from (0, 0) to (8, 0) may go by (4, 3). The second line runs backward.
 fn is_sound_way(steps: [(Int, Bool)], max_detour: F64 = 1.25, circles: [Circle] = []) -> Bool {

@@ -1,7 +1,6 @@
 import math { pi }
 import random
-
-fn at(x: F64, y: F64) -> Point { Point { x, y } }
+import /tests/helpers { at }
 
 fn circle_at(x: F64, y: F64, radius: F64) -> Circle { Circle { center: at(x, y), radius } }
 

@@ -1,6 +1,5 @@
 import ./layout { Step }
-
-fn at(x: F64, y: F64) -> Point { Point { x, y } }
+import /tests/helpers { at }
 
 test "a point goes if it's no farther than the tolerance from its segment" {
   (unit, origin) = each((1.0, 0.0), (1.0, 1e15), (1e-200, 0.0))

@@ -2,8 +2,8 @@ import bundling { Circle, Curve, Link, Options, Point }
 import random
 import ./audit { Network, arc_allowance, plain_way_around }
 import ./helpers {
-  Stroke, at, draw, eastward, height_at_middle, lattice_of, maze_of, network_of, network_with,
-  ringed_grid, shores_of, westward,
+  Stroke, at, draw, eastward, height_at_middle, lattice_of, maze_of, coarse_network,
+  network_of_strokes, ringed_grid, shores_of, westward,
 }
 
 test "a lone link goes around a circle, even at no strength" {
@@ -192,7 +192,7 @@ test "on a grid of ringed points, each link takes its reverse's way" {
 }
 
 test "any link's way around circles is its reverse's way backward" (seed: Int) {
-  network = each(lattice_of(seed), network_of(seed), maze_of(seed), shores_of(seed))
+  network = each(lattice_of(seed), coarse_network(seed), maze_of(seed), shores_of(seed))
   options = Options { strength: 0.0, max_detour: network.options.max_detour }
   expect_reverses_to_run_alike(Network { ..network, options })
 }
@@ -202,7 +202,7 @@ test "a line that only just clears a circle does so both ways" {
   (a, b) =
     (at(-11.068466216645309, 28.152711925191465), at(-18.469828278594957, 25.116293043034972))
   circle = Circle { center: at(-15.52825120905463, 28.484841149260344), radius: 2.0 }
-  network = network_with([Stroke { from: a, to: b }], Options { strength: 0.0 }, [circle])
+  network = network_of_strokes([Stroke { from: a, to: b }], Options { strength: 0.0 }, [circle])
   expect not with_reverses(network).draw().curves.any(curve => curve.is_blocked)
   expect_reverses_to_run_alike(network)
 }

@@ -1,7 +1,9 @@
 import bundling { Drawing, Link, Options }
 import random
 import ./audit { Network }
-import ./helpers { at, crowd_of, lattice_of, network_of, pick, shores_of, weave, wild_network }
+import ./helpers {
+  at, two_town_crowd, lattice_of, coarse_network, pick, shores_of, weave, wild_network,
+}
 
 fn are_drawn_as_one(drawing: Drawing, a: Int, b: Int) -> Bool {
   drawing.curves[a] == drawing.curves[b] and drawing.curves[a].bundle is not none
@@ -45,14 +47,14 @@ fn expect_copies_as_one(base: Network, seed: Int) {
 }
 
 test "copies are drawn as one in any small network" (seed: Int) {
-  base = each(network_of(seed), lattice_of(seed), shores_of(seed), wild_network(seed))
+  base = each(coarse_network(seed), lattice_of(seed), shores_of(seed), wild_network(seed))
   expect_copies_as_one(base, seed)
 }
 
 test "copies are drawn as one in crowds whose partners are sampled" {
   set_time_limit(120s)
   seed = each(0..5)
-  expect_copies_as_one(if seed == 0 { weave(200) } else { crowd_of(seed) }, seed)
+  expect_copies_as_one(if seed == 0 { weave(200) } else { two_town_crowd(seed) }, seed)
 }
 
 test "copies are drawn as one if they're barely longer than their coordinates' rounding" (

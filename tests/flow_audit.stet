@@ -66,13 +66,7 @@ fn check_way(network: Network, drawing: Drawing, map: FlowMap, link: Int) fails 
 
   path = path_of(map, link)
   if path[0] != from or path[path.size - 1] != to { fail :way_unbroken }
-  if not (length_of(path) <= network.options.max_detour * gap(from, to) * (1.0 + 2e-12)) {
-    fail :within_detour
-  }
-
-  if not curve.is_blocked and enters_any(path, obstacles_of(from, to, network.circles)) {
-    fail :clear_of_circles
-  }
+  check_limits(network, link, path, curve.is_blocked)
 
   rounding = 1e-14 * (from.length() + length_of(curve.points))
   if not stays_within(path, curve.points, network.options.merge_distance + rounding) {
@@ -82,6 +76,18 @@ fn check_way(network: Network, drawing: Drawing, map: FlowMap, link: Int) fails 
   if curve.is_blocked or not may_have_free_partner(network, drawing, link) {
     own = map.stretches[way[0].stretch]
     if way.size > 1 or own.links != [link] or path != curve.points { fail :loner_shares_nothing }
+  }
+}
+
+// Checks that a path for this link keeps its detour limit, and the rule on circles.
+pub fn check_limits(network: Network, link: Int, path: [Point], is_blocked: Bool) fails Rule {
+  (from, to) = network.ends(link)
+  if not (length_of(path) <= network.options.max_detour * gap(from, to) * (1.0 + 2e-12)) {
+    fail :within_detour
+  }
+
+  if not is_blocked and enters_any(path, obstacles_of(from, to, network.circles)) {
+    fail :clear_of_circles
   }
 }
 
@@ -101,6 +107,8 @@ fn may_have_free_partner(network: Network, drawing: Drawing, link: Int) -> Bool 
 
   false
 }
+
+pub fn map_in(drawing: Drawing) -> FlowMap { drawing.flow_map else panic("a map was asked for") }
 
 // Joins the stretches of a link's way.
 pub fn path_of(map: FlowMap, link: Int) -> List<Point> fails Rule {

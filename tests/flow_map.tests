@@ -2,18 +2,18 @@
 
 import bundling { Circle, FlowMap, Options }
 import ./audit { comes_within, length_of }
-import ./flow_audit { crossing, east_and_west }
-import ./helpers { Stroke, at, draw, eastward, network_with, westward }
+import ./flow_audit { crossing, east_and_west, map_in }
+import ./helpers { Stroke, at, draw, eastward, network_of_strokes, westward }
 
 const merging = Options { merge_distance: 2.0 }
 const straight = Options { ..merging, strength: 0.0 }
 
 // Every map that's drawn here is audited too.
 fn map_of(strokes: [Stroke], options: Options = merging, circles: [Circle] = []) -> FlowMap {
-  network = network_with(strokes, options, circles)
+  network = network_of_strokes(strokes, options, circles)
   drawing = network.draw()
   expect flow_audit.check(network, drawing) succeeds
-  drawing.flow_map else panic("the audit found a map")
+  map_in(drawing)
 }
 
 test "there's no flow map unless it's asked for" {

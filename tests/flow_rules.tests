@@ -3,10 +3,10 @@
 import bundling { Circle, Drawing, FlowMap, Link, Options, Point }
 import random
 import ./audit { Network, comes_within, gap, length_of }
-import ./flow_audit { crossing, east_and_west, path_of }
+import ./flow_audit { crossing, east_and_west, map_in, path_of }
 import ./helpers {
-  Stroke, at, crowd_of, hub_network, inserted, maze_of, network_of, network_with, pick, shores_of,
-  shuffled, weave, wild_network,
+  Stroke, at, two_town_crowd, hub_network, inserted, maze_of, coarse_network, network_of_strokes,
+  pick, shores_of, shuffled, weave, wild_network,
 }
 import ./thinning_audit { with_tolerance }
 
@@ -25,12 +25,10 @@ fn merged_at_random(network: Network, seed: Int) -> Network {
   )
 }
 
-fn map_in(drawing: Drawing) -> FlowMap { drawing.flow_map else panic("a map was asked for") }
-
 fn expect_sound_map(network: Network) { expect flow_audit.check(network, network.draw()) succeeds }
 
 test "every flow map keeps the rules" (seed: Int) {
-  expect_sound_map(merged_at_random(network_of(seed), seed))
+  expect_sound_map(merged_at_random(coarse_network(seed), seed))
 }
 
 test "a flow map keeps the rules if its links wind among walls, or end inside circles" (seed: Int) {
@@ -58,23 +56,23 @@ test "sizes that are wildly apart still give unbroken ways" (seed: Int) {
 
 test "a flow map keeps the rules where a bridge once cut a corner of its curve" {
   seed = each(101012, 201198, 209039, 304824)
-  expect_sound_map(merged_at_random(network_of(seed), seed))
+  expect_sound_map(merged_at_random(coarse_network(seed), seed))
 }
 
 test "a flow map keeps the rules where a curve doubles back through a point" {
-  expect_sound_map(merged_at_random(network_of(311023), 311023))
+  expect_sound_map(merged_at_random(coarse_network(311023), 311023))
   expect_sound_map(merged_at_random(shores_of(1506), 1506))
 }
 
 test "a link whose way is pushed over its limit by rounding runs alone, and the rest still share" {
-  network = merged_at_random(network_of(8150), 8150)
+  network = merged_at_random(coarse_network(8150), 8150)
   expect_sound_map(network)
   expect map_in(network.draw()).stretches.any(stretch => stretch.links.size > 1)
 }
 
 test "links that have the same curve take the same way" {
   seed = each(121, 2487, 2803, 4012, 4122, 6585)
-  network = merged_at_random(each(network_of(seed), shores_of(seed)), seed)
+  network = merged_at_random(each(coarse_network(seed), shores_of(seed)), seed)
   drawing = network.draw()
   ways = map_in(drawing).ways
   for a, first in drawing.curves {
@@ -86,11 +84,11 @@ test "links that have the same curve take the same way" {
 
 test "a crowd's flow map keeps the rules" {
   set_time_limit(120s)
-  expect_sound_map(merged(crowd_of(each(0..4)), each(0.01, 1.0, 1e100)))
+  expect_sound_map(merged(two_town_crowd(each(0..4)), each(0.01, 1.0, 1e100)))
 }
 
 test "asking for a flow map changes nothing else" (seed: Int) {
-  network = network_of(seed)
+  network = coarse_network(seed)
   expect Drawing { ..merged_at_random(network, seed).draw(), flow_map: none } == network.draw()
 }
 
@@ -135,7 +133,7 @@ fn pair_of(seed: Int) -> Network {
     merge_distance: 0.1 * 100.0.pow(rng.float()),
   }
 
-  network_with(strokes, options, circles)
+  network_of_strokes(strokes, options, circles)
 }
 
 test "two curves share wherever they stay within half the merge distance for ten times it" (
@@ -159,7 +157,8 @@ test "straight links that cross at 20 degrees or more share at no merge distance
   rise = 50.0 * (each(20.0, 30.0, 60.0, 90.0) / 2.0).to_radians().tan()
   strokes = [rise, -rise].map(y => Stroke { from: at(0.0, -y), to: at(100.0, y) })
   merge_distance = each(1e-14, 0.01, 2.0, 10.0, 1e100)
-  network = network_with(strokes, Options { strength: 0.0, min_score: 1e-300, merge_distance })
+  network =
+    network_of_strokes(strokes, Options { strength: 0.0, min_score: 1e-300, merge_distance })
   expect map_in(network.draw()).stretches.size == 2
 }
 
@@ -194,13 +193,13 @@ test "evenly spaced links make trunks that run from end to end, with no ladders 
   set_time_limit(120s)
   strokes =
     List.filled_by(300, i => Stroke { from: at(0.0, F64(i) / 5.0), to: at(1000.0, F64(i) / 5.0) })
-  map = map_in(network_with(strokes, Options { strength: 0.0, merge_distance: 1.0 }).draw())
+  map = map_in(network_of_strokes(strokes, Options { strength: 0.0, merge_distance: 1.0 }).draw())
   expect crossing(map, 500.0).size <= 60
   expect crossing(map, 100.0) == crossing(map, 900.0)
 }
 
 // Each stretch's line and totals, and the ends and weights of the links that it carries.
-fn look_of(network: Network, map: FlowMap) -> List<(List<Point>, F64, F64, List<List<F64>>)> {
+fn stretch_looks(network: Network, map: FlowMap) -> List<(List<Point>, F64, F64, List<List<F64>>)> {
   map.stretches.map(stretch => {
     links: List<List<F64>> = stretch.links.map(link => {
       (from, to) = network.ends(link)
@@ -213,12 +212,13 @@ fn look_of(network: Network, map: FlowMap) -> List<(List<Point>, F64, F64, List<
 
 fn expect_same_map_in_any_order(network: Network, seed: Int) {
   other = shuffled(network, seed)
-  is_same = look_of(network, map_in(network.draw())) == look_of(other, map_in(other.draw()))
+  is_same =
+    stretch_looks(network, map_in(network.draw())) == stretch_looks(other, map_in(other.draw()))
   expect is_same
 }
 
 test "the order of the links and points changes no stretch or total" (seed: Int) {
-  expect_same_map_in_any_order(merged_at_random(network_of(seed), seed), seed)
+  expect_same_map_in_any_order(merged_at_random(coarse_network(seed), seed), seed)
 }
 
 test "the order of the links and points changes no thinned stretch or total" (seed: Int) {
@@ -249,7 +249,7 @@ fn expect_loner_to_change_nothing(network: Network, from: Point, to: Point) {
 
   var map = map_in(drawing)
   map.stretches.retain(stretch => stretch.links != [0])
-  is_same = look_of(larger, map) == look_of(network, map_in(network.draw()))
+  is_same = stretch_looks(larger, map) == stretch_looks(network, map_in(network.draw()))
   expect is_same
 }
 
@@ -258,7 +258,7 @@ test "a link that's blocked, or compatible with no other, changes no other stret
   a: u8,
   b: u8,
 ) {
-  network = merged_at_random(each(network_of(seed), shores_of(seed)), seed)
+  network = merged_at_random(each(coarse_network(seed), shores_of(seed)), seed)
   (from, to) = (Int(a) % network.points.size, Int(b) % network.points.size)
   expect_loner_to_change_nothing(network, network.points[from], network.points[to])
 }
@@ -268,7 +268,7 @@ test "in a crowd, a link that's blocked or compatible with no other changes no o
   circles: List<Circle> = [Circle { center: at(50.0, 30.0), radius: 16.0 }]
   options = Options { max_detour: 1.03, merge_distance: each(0.05, 1.0), tolerance: each(0.0, 0.5) }
   (from, to) = each((at(40.0, 6.0), at(45.0, 6.0)), (at(0.0, 30.0), at(100.0, 30.0)))
-  expect_loner_to_change_nothing(Network { ..crowd_of(0), circles, options }, from, to)
+  expect_loner_to_change_nothing(Network { ..two_town_crowd(0), circles, options }, from, to)
 }
 
 test "a far-off link or a loop leaves the stretches of 2000 others as they are" {
@@ -325,6 +325,6 @@ test "loners of any kind or weight change no stretch of a crowd that's too large
 
   var map = map_in(larger.draw())
   map.stretches.retain(stretch => stretch.links[0] >= loners.size)
-  is_same = look_of(larger, map) == look_of(network, map_in(network.draw()))
+  is_same = stretch_looks(larger, map) == stretch_looks(network, map_in(network.draw()))
   expect is_same
 }

@@ -1,3 +1,6 @@
+// What the tests share. A network is either written out as strokes, or generated from a seed, and
+// each generator is hard on the package in its own way.
+
 import bundling { Circle, Curve, Drawing, Link, Options, Point }
 import math { pi }
 import random
@@ -16,10 +19,11 @@ pub fn eastward(y: F64, weight: F64 = 1.0) -> Stroke {
 pub fn westward(y: F64) -> Stroke { Stroke { from: at(100.0, y), to: at(0.0, y) } }
 
 pub fn draw(strokes: [Stroke], options: Options = Options {}, circles: [Circle] = []) -> Drawing {
-  network_with(strokes, options, circles).draw()
+  network_of_strokes(strokes, options, circles).draw()
 }
 
-pub fn network_with(strokes: [Stroke], options: Options, circles: [Circle] = []) -> Network {
+// Gives each stroke two points of its own.
+pub fn network_of_strokes(strokes: [Stroke], options: Options, circles: [Circle] = []) -> Network {
   var points = List<Point>(), links = List<Link>()
   for stroke in strokes {
     links.push(Link { from: points.size, to: points.size + 1, weight: stroke.weight })
@@ -62,7 +66,7 @@ pub fn pick(edit rng: random.Rng, choices: [F64]) -> F64 { choices[rng.below(cho
 
 // Links run both ways between two towns, so most have over 96 partners, which are then sampled.
 // A few others go anywhere.
-pub fn crowd_of(seed: Int) -> Network {
+pub fn two_town_crowd(seed: Int) -> Network {
   var rng = random.new(seed), points = List<Point>(), links = List<Link>()
   for i in 0..140 {
     (a, b) = (at(rng.float(), rng.float()), at(rng.float(), rng.float()))
@@ -90,8 +94,8 @@ pub fn crowd_of(seed: Int) -> Network {
   Network { points, links, circles, options }
 }
 
-// Points lie on a coarse grid, so that loops, copies and ties are common.
-pub fn network_of(seed: Int) -> Network {
+// A few links on a coarse grid, so that loops, copies and ties are common.
+pub fn coarse_network(seed: Int) -> Network {
   var rng = random.new(seed)
   unit = pick(edit rng, [1.0, 1.0, 0.1, 1e-40, 1e40])
   origin = pick(edit rng, [0.0, 0.0, -5.0, 1e6]) * unit
@@ -213,6 +217,7 @@ fn wild_point(edit rng: random.Rng) -> Point {
   at(wild_number(edit rng), wild_number(edit rng)) * pick(edit rng, [1.0, -1.0])
 }
 
+// A few links whose coordinates, weights and options are of wildly different sizes.
 pub fn wild_network(seed: Int) -> Network {
   var rng = random.new(seed)
   points = List.filled_by(6, _ => wild_point(edit rng))

@@ -2,13 +2,14 @@ import bundling { Circle, Curve, Drawing, Link, Options, Point }
 import random
 import ./audit { Network }
 import ./helpers {
-  at, crowd_of, hub_network, inserted, lattice_of, network_of, pick, ringed_grid, shuffled, weave,
+  at, two_town_crowd, hub_network, inserted, lattice_of, coarse_network, pick, ringed_grid,
+  shuffled, weave,
 }
 
 test "the same input gives the same drawing, even in a crowd with circles and lanes" {
   set_time_limit(120s)
   network = Network {
-    ..crowd_of(0),
+    ..two_town_crowd(0),
     circles: [Circle { center: at(50.0, 6.0), radius: 3.0 }],
     options: Options { lane_gap: 1.0 },
   }
@@ -17,7 +18,7 @@ test "the same input gives the same drawing, even in a crowd with circles and la
 }
 
 // What can be seen of a link, apart from its position in the list.
-fn look_of(network: Network, drawing: Drawing, link: Int) -> List<F64> {
+fn link_look(network: Network, drawing: Drawing, link: Int) -> List<F64> {
   curve = drawing.curves[link]
   var look: List<F64> = [network.links[link].weight, if curve.is_blocked { 1.0 } else { 0.0 }]
   for point in curve.points { look.extend([point.x, point.y]) }
@@ -33,7 +34,7 @@ fn picture(network: Network, drawing: Drawing) -> List<List<List<F64>>> {
   }
 
   groups
-    .map(group => group.map(link => look_of(network, drawing, link)).sorted_by(look => look))
+    .map(group => group.map(link => link_look(network, drawing, link)).sorted_by(look => look))
     .sorted_by(looks => looks)
 }
 
@@ -71,7 +72,7 @@ test "a loop and a stray link change nothing for a thousand others" {
   expect drawing.curves[501].points == [from, to] and drawing.curves[501].bundle is none
 
   others = picture(larger, drawing).filter(looks => {
-    looks != [look_of(larger, drawing, 0)] and looks != [look_of(larger, drawing, 501)]
+    looks != [link_look(larger, drawing, 0)] and looks != [link_look(larger, drawing, 501)]
   })
 
   is_same = others == picture(network, network.draw())
@@ -85,13 +86,13 @@ test "links that are too few to be sampled are drawn the same in any order" {
 }
 
 test "a network that's full of ties and copies is drawn the same in any order" (seed: Int) {
-  network = network_of(seed)
+  network = coarse_network(seed)
   expect_same_drawing(network, network.draw(), shuffled(network, seed))
 }
 
 // Some of its links come again: as they were, reversed, or with another weight.
 fn crowd_with_copies(seed: Int) -> Network {
-  crowd = crowd_of(seed)
+  crowd = two_town_crowd(seed)
   var rng = random.new(seed)
   again = List.filled_by(40, _ => {
     link = crowd.links[rng.below(10)]
@@ -138,7 +139,7 @@ fn with_circles_relisted(network: Network, seed: Int) -> Network {
 }
 
 test "any order of the same circles, with any repeats, gives the same drawing" (seed: Int) {
-  network = each(lattice_of(seed), network_of(seed))
+  network = each(lattice_of(seed), coarse_network(seed))
   expect with_circles_relisted(network, seed).draw() == network.draw()
 }
 
@@ -163,7 +164,7 @@ test "a link that's compatible with no other changes nothing for the rest" (
   a: u8,
   b: u8,
 ) {
-  network = network_of(seed)
+  network = coarse_network(seed)
   from = network.points[Int(a) % network.points.size]
   to = network.points[Int(b) % network.points.size]
   expect_stray_to_change_nothing(network, from, to, seed)

@@ -3,10 +3,12 @@
 import bundling { Drawing, Link, Options }
 import random
 import ./audit { Network }
-import ./helpers { at, crowd_of, hub_network, maze_of, network_of, pick, shores_of, wild_network }
+import ./helpers {
+  at, two_town_crowd, hub_network, maze_of, coarse_network, pick, shores_of, wild_network,
+}
 
 test "every drawing keeps the rules" (seed: Int) {
-  network = network_of(seed)
+  network = coarse_network(seed)
   drawing = network.draw()
   expect audit.check(network, drawing) succeeds
   expect drawing.ink.saved() <= 1.0 and drawing.ink.saved().is_finite()
@@ -61,7 +63,7 @@ test "a network in which every link is given twice keeps the rules" (seed: Int) 
 
 test "a crowd whose partners are sampled keeps the rules" {
   set_time_limit(120s)
-  network = crowd_of(each(0..4))
+  network = two_town_crowd(each(0..4))
   drawing = network.draw()
   expect audit.check(network, drawing) succeeds
 
@@ -86,7 +88,7 @@ test "sizes that are wildly apart in one network still give finite curves" (seed
 }
 
 test "a network whose links were once bundled for under a third of the way keeps the rules" {
-  network = network_of(65667074)
+  network = coarse_network(65667074)
   expect audit.check(network, network.draw()) succeeds
 }
 

@@ -2,13 +2,13 @@
 
 import bundling { Circle, Drawing, FlowMap, Options }
 import ./audit { Network, comes_within }
-import ./flow_audit { path_of }
-import ./helpers { Stroke, at, draw, eastward, network_with, weave, westward }
+import ./flow_audit { map_in, path_of }
+import ./helpers { Stroke, at, draw, eastward, network_of_strokes, weave, westward }
 import ./thinning_audit { with_tolerance }
 
 // Every drawing that's thinned here is audited too.
 fn thinned(strokes: [Stroke], options: Options, circles: [Circle] = []) -> Drawing {
-  network = network_with(strokes, options, circles)
+  network = network_of_strokes(strokes, options, circles)
   drawing = network.draw()
   expect thinning_audit.check(network, drawing, with_tolerance(network, 0.0).draw()) succeeds
   drawing
@@ -83,8 +83,6 @@ test "a ring around a link's own end keeps none of its points" {
   ring = Circle { center: at(0.0, 0.0), radius: 8.0 }
   expect sizes_in(thinned(pair(), Options { tolerance: 20.0 }, [ring])) == [2, 2]
 }
-
-fn map_in(drawing: Drawing) -> FlowMap { drawing.flow_map else panic("a map was asked for") }
 
 fn points_in(map: FlowMap) -> Int { map.stretches.sum(stretch => stretch.points.size) }
 

@@ -3,8 +3,8 @@
 
 import bundling { Curve, Drawing, FlowMap, Options, Point }
 import parallel
-import ./audit { Network, enters_any, gap, gap_to_segment, length_of, obstacles_of }
-import ./flow_audit { path_of }
+import ./audit { Network, gap, gap_to_segment, length_of }
+import ./flow_audit { check_limits, path_of }
 
 pub type Rule =
   | same_bundles
@@ -15,18 +15,15 @@ pub type Rule =
   | curve_is_thinned
   | stretch_is_thinned
   | stretch_is_a_line
-  | way_unbroken
   | loner_has_its_curve
   | true_length
-  | within_detour
-  | clear_of_circles
 
 pub fn with_tolerance(network: Network, tolerance: F64) -> Network {
   Network { ..network, options: Options { ..network.options, tolerance } }
 }
 
 // Fails with the first rule that the drawing breaks. `full` is the drawing at tolerance 0.
-pub fn check(network: Network, drawing: Drawing, full: Drawing) fails Rule {
+pub fn check(network: Network, drawing: Drawing, full: Drawing) fails Rule | flow_audit.Rule {
   if drawing.bundles != full.bundles { fail :same_bundles }
   if drawing.ink != full.ink { fail :same_ink }
   if drawing.curves.size != full.curves.size { fail :only_points_go }
@@ -49,8 +46,9 @@ pub fn check(network: Network, drawing: Drawing, full: Drawing) fails Rule {
   }
 }
 
-fn check_way(network: Network, link: Int, map: FlowMap, curve: Curve, is_loner: Bool) fails Rule {
-  path = path_of(map, link) catch _ { fail :way_unbroken }
+fn check_way(network: Network, link: Int, map: FlowMap, curve: Curve, is_loner: Bool)
+    fails Rule | flow_audit.Rule {
+  path = path_of(map, link)
   check_limits(network, link, path, curve.is_blocked)
   if is_loner and path != curve.points { fail :loner_has_its_curve }
 }
@@ -76,24 +74,14 @@ fn is_alone(map: FlowMap, link: Int, curve: Curve) -> Bool {
   map.stretches[step.stretch].links == [link] and map.stretches[step.stretch].points == curve.points
 }
 
-fn check_curve(network: Network, link: Int, curve: Curve, full: Curve) fails Rule {
+fn check_curve(network: Network, link: Int, curve: Curve, full: Curve)
+    fails Rule | flow_audit.Rule {
   if (Curve { ..curve, points: full.points }) != full { fail :only_points_go }
   if not is_thinned(curve.points, full.points, network.options.tolerance) { fail :curve_is_thinned }
 
   length = length_of(curve.points)
   if not curve.length().is_near(length, length * 1e-9) { fail :true_length }
   check_limits(network, link, curve.points, curve.is_blocked)
-}
-
-fn check_limits(network: Network, link: Int, path: [Point], is_blocked: Bool) fails Rule {
-  (from, to) = network.ends(link)
-  if not (length_of(path) <= network.options.max_detour * gap(from, to) * (1.0 + 2e-12)) {
-    fail :within_detour
-  }
-
-  if not is_blocked and enters_any(path, obstacles_of(from, to, network.circles)) {
-    fail :clear_of_circles
-  }
 }
 
 // A line may pass a point twice, so this follows every position that each kept point could have.

@@ -3,7 +3,7 @@
 import bundling { Circle, Options, Point }
 import random
 import ./audit { Network, enters_any, gap, obstacles_of }
-import ./helpers { crowd_of, maze_of, network_of, pick, shores_of, weave, wild_network }
+import ./helpers { two_town_crowd, maze_of, coarse_network, pick, shores_of, weave, wild_network }
 import ./thinning_audit { is_flat, is_thinned, with_tolerance }
 
 // Most of the distances are in proportion to the network, and the rest are the extremes.
@@ -21,7 +21,7 @@ fn expect_sound_thinning(network: Network) {
 }
 
 test "every thinned drawing keeps the rules" (seed: Int) {
-  expect_sound_thinning(thinned_at_random(network_of(seed), seed))
+  expect_sound_thinning(thinned_at_random(coarse_network(seed), seed))
 }
 
 test "a thinned drawing keeps the rules if its links wind among walls, or end inside circles" (
@@ -33,7 +33,7 @@ test "a thinned drawing keeps the rules if its links wind among walls, or end in
 
 test "a thinned crowd keeps the rules" {
   set_time_limit(120s)
-  crowd = crowd_of(each(0..4))
+  crowd = two_town_crowd(each(0..4))
   options = Options { ..crowd.options, merge_distance: 1.0, tolerance: each(0.1, 1e100) }
   expect_sound_thinning(Network { ..crowd, options })
 }
@@ -62,7 +62,7 @@ test "curves whose segments were once too short for the audit to measure only lo
 
 test "a curve keeps its detour limit where thinning would round it over" {
   seed = each(847, 2421, 101449)
-  expect_exact_limits(thinned_at_random(network_of(seed), seed))
+  expect_exact_limits(thinned_at_random(coarse_network(seed), seed))
 }
 
 // Tries every segment, to find the fewest points that a curve could keep.
@@ -83,7 +83,7 @@ fn fewest_points(line: [Point], circles: [Circle], tolerance: F64) -> Int {
 
 test "each curve keeps the fewest points that it can" {
   set_time_limit(120s)
-  network = each(weave(), crowd_of(each(0..4)))
+  network = each(weave(), two_town_crowd(each(0..4)))
   tolerance = each(0.1, 2.0, 1e100)
   full = network.draw().curves
   for link, curve in with_tolerance(network, tolerance).draw().curves {
