@@ -1,49 +1,43 @@
 // Draws links among circles that are slow to route around. It prints how long each drawing
 // takes, and fails if one is wrong or slow.
 
-import bundling { Circle, Drawing, Link, Point }
+import bundling { Link, Point }
 import math { tau }
 import /tests/audit { Network }
+import /tests/networks { rings_on }
+import /tests/timing { Report, timed }
 
 const link_count = 5000
 
 // Other scripts run beside this one, so a slow time may only mean that the machine was busy.
 const max_tries = 3
 
-// Its time is compared with that of 5000 links and no circles, so that it suits any machine.
+// `max_slowdown` is a multiple of the time of 5000 links and no circles.
 data Case { name: Text, network: Network, min_saved: F64, max_slowdown: Int }
-
-fn timed(name: Str, network: Network) -> (Drawing, Duration) {
-  start = Clock.monotonic()
-  drawing = network.draw()
-  elapsed = Clock.monotonic() - start
-  Console.print("{name}: {elapsed}, {drawing.ink.saved().to_fixed(3)} saved")
-  (drawing, elapsed)
-}
 
 fn square_of_points(side: Size, spacing: F64) -> List<Point> {
   List.filled_by(side * side, k => Point { x: F64(k % side), y: F64(k / side) } * spacing)
 }
 
-fn rings_on(points: [Point], radius: F64) -> List<Circle> {
-  points.map(center => Circle { center, radius })
-}
-
 // A caller who reads a table of trips may add a ring on both ends of each.
-fn are_repeats_free() -> Bool {
+fn check_repeats(edit report: Report) {
   points = square_of_points(5, 100.0)
   links = List.filled_by(link_count, i => Link { from: i % 25, to: i / 25 % 25 })
   once = Network { points, links, circles: rings_on(points, 20.0) }
   ends = links.flat_map(link => [points[link.from], points[link.to]])
   repeated = Network { ..once, circles: rings_on(ends, 20.0) }
+  name = "25 rings, listed 400 times"
   for _ in 0..max_tries {
     (expected, time_once) = timed("25 rings", once)
-    (drawing, elapsed) = timed("25 rings, listed 400 times", repeated)
-    if drawing != expected { return false }
-    if elapsed <= time_once + 1s { return true }
+    (drawing, elapsed) = timed(name, repeated)
+    if drawing != expected {
+      return report.add_fault(name, "should be drawn as if listed once")
+    }
+
+    if elapsed <= time_once + 1s { return }
   }
 
-  false
+  report.add_fault(name, "should add at most a second")
 }
 
 fn polar(radius: F64, angle: F64) -> Point { Point { x: angle.cos(), y: angle.sin() } * radius }
@@ -64,7 +58,10 @@ fn close_rings(count: Size, radius: F64) -> Network {
   Network { points, links, circles: rings_on(points, radius) }
 }
 
-// The first two are at full size. The rest vary where the links end, and how the circles meet.
+// The first two are at full size. A search that tried every circle from every other took about 92
+// and 32 times the plain time for them, in a development build. Their limits of 23 and 8 are a
+// quarter of that, which is what the owner asked for. The rest have a tenth of the links, and vary
+// where those end and how the circles meet.
 fn cases() -> List<Case> {
   [
     Case {
@@ -110,34 +107,25 @@ fn cases() -> List<Case> {
   ]
 }
 
-fn is_quick(case: Case) -> Bool {
+fn check(edit report: Report, case: Case) {
   without_circles = Network { ..close_rings(link_count, 0.0), circles: [] }
   for _ in 0..max_tries {
     (drawing, elapsed) = timed(case.name, case.network)
-    if drawing.ink.saved() < case.min_saved or drawing.curves.any(curve => curve.is_blocked) {
-      return false
+    report.check_ink(case.name, drawing, case.min_saved)
+    if drawing.curves.any(curve => curve.is_blocked) {
+      report.add_fault(case.name, "should have no blocked link")
     }
 
     (_, time_without) = timed("  5000 links and no circles", without_circles)
-    if elapsed <= time_without * case.max_slowdown { return true }
+    if elapsed <= time_without * case.max_slowdown { return }
   }
 
-  false
+  report.add_fault(case.name, "should take at most {case.max_slowdown} times the plain time")
 }
 
 fn main() -> u8 {
-  var code: u8 = 0
-  if not are_repeats_free() {
-    Console.print("repeats should change nothing, and add at most a second")
-    code = 1
-  }
-
-  for case in cases() {
-    if not is_quick(case) {
-      Console.print("{case.name} should be unblocked, well bundled and quick")
-      code = 1
-    }
-  }
-
-  code
+  var report = Report()
+  check_repeats(edit report)
+  for case in cases() { check(edit report, case) }
+  report.exit_code()
 }

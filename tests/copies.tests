@@ -1,9 +1,8 @@
 import bundling { Drawing, Link, Options }
 import random
 import ./audit { Network }
-import ./helpers {
-  at, two_town_crowd, lattice_of, coarse_network, pick, shores_of, weave, wild_network,
-}
+import ./helpers { at, coarse_network, lattice_of, pick, shores_of, two_town_crowd, wild_network }
+import ./networks { weave }
 
 fn are_drawn_as_one(drawing: Drawing, a: Int, b: Int) -> Bool {
   drawing.curves[a] == drawing.curves[b] and drawing.curves[a].bundle is not none

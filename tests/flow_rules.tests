@@ -5,9 +5,10 @@ import random
 import ./audit { Network, comes_within, gap, length_of }
 import ./flow_audit { crossing, east_and_west, map_in, path_of }
 import ./helpers {
-  Stroke, at, two_town_crowd, hub_network, inserted, maze_of, coarse_network, network_of_strokes,
-  pick, shores_of, shuffled, weave, wild_network,
+  Stroke, at, coarse_network, hub_network, inserted, maze_of, network_of_strokes, pick, shores_of,
+  shuffled, two_town_crowd, wild_network,
 }
+import ./networks { weave }
 import ./thinning_audit { with_tolerance }
 
 fn merged(network: Network, merge_distance: F64) -> Network {

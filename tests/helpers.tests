@@ -5,6 +5,7 @@ import bundling { Circle, Curve, Drawing, Link, Options, Point }
 import math { pi }
 import random
 import ./audit { Network }
+import ./networks { rings_on }
 
 pub fn at(x: F64, y: F64) -> Point { Point { x, y } }
 
@@ -143,16 +144,6 @@ pub fn inserted(network: Network, position: Int, from: Point, to: Point) -> Netw
   Network { ..network, points: network.points + [from, to], links }
 }
 
-// Links that cross a square from west to east at all slants.
-pub fn weave(link_count: Size = 1000) -> Network {
-  var points = List<Point>()
-  for i in 0..link_count {
-    points.extend([at(0.0, F64(37 * i % 1000)), at(1000.0, F64(91 * i % 997))])
-  }
-
-  Network { points, links: List.filled_by(link_count, i => Link { from: 2 * i, to: 2 * i + 1 }) }
-}
-
 // A few links share their ends, or nearly do. The walls across their way slant forward or back, so
 // that some routes turn by far more than a right angle.
 pub fn maze_of(seed: Int) -> Network {
@@ -245,7 +236,7 @@ pub fn ringed_grid(link_count: Size) -> Network {
   Network {
     points,
     links: List.filled_by(link_count, i => Link { from: 37 * i % 100, to: 91 * i % 97 }),
-    circles: points.map(center => Circle { center, radius: 10.0 }),
+    circles: rings_on(points, 10.0),
   }
 }
 
@@ -258,7 +249,7 @@ pub fn lattice_of(seed: Int) -> Network {
   Network {
     points,
     links: List.filled_by(4, _ => Link { from: rng.below(25), to: rng.below(25) }),
-    circles: points.filter(_ => rng.below(4) > 0).map(center => Circle { center, radius }),
+    circles: rings_on(points.filter(_ => rng.below(4) > 0), radius),
     options: Options { max_detour: pick(edit rng, [1.1, 1.5, 3.0]), merge_distance: 1.0 },
   }
 }

@@ -2,9 +2,10 @@ import bundling { Circle, Curve, Drawing, Link, Options, Point }
 import random
 import ./audit { Network }
 import ./helpers {
-  at, two_town_crowd, hub_network, inserted, lattice_of, coarse_network, pick, ringed_grid,
-  shuffled, weave,
+  at, coarse_network, hub_network, inserted, lattice_of, pick, ringed_grid, shuffled,
+  two_town_crowd,
 }
+import ./networks { weave }
 
 test "the same input gives the same drawing, even in a crowd with circles and lanes" {
   set_time_limit(120s)

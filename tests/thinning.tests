@@ -3,7 +3,8 @@
 import bundling { Circle, Drawing, FlowMap, Options }
 import ./audit { Network, comes_within }
 import ./flow_audit { map_in, path_of }
-import ./helpers { Stroke, at, draw, eastward, network_of_strokes, weave, westward }
+import ./helpers { Stroke, at, draw, eastward, network_of_strokes, westward }
+import ./networks { weave }
 import ./thinning_audit { with_tolerance }
 
 // Every drawing that's thinned here is audited too.

@@ -3,7 +3,8 @@
 import bundling { Circle, Options, Point }
 import random
 import ./audit { Network, enters_any, gap, obstacles_of }
-import ./helpers { two_town_crowd, maze_of, coarse_network, pick, shores_of, weave, wild_network }
+import ./helpers { coarse_network, maze_of, pick, shores_of, two_town_crowd, wild_network }
+import ./networks { weave }
 import ./thinning_audit { is_flat, is_thinned, with_tolerance }
 
 // Most of the distances are in proportion to the network, and the rest are the extremes.
