@@ -7,6 +7,7 @@ part src/proofs/bundling
 import parallel
 import ./src/attraction
 import ./src/obstacle { is_among, is_clear }
+import ./src/circle_set { clears_alike, distinct, distinct_alike }
 import ./src/compatibility { Line }
 import ./src/flow_map { has_totals, lines_of, lists_takers }
 import ./src/geometry { distance, joins }
@@ -15,7 +16,7 @@ import ./src/input
 import ./src/lanes
 import ./src/layout
 import ./src/membership { Tracks, are_together }
-import ./src/order { Order, Span, clears_alike, distinct, distinct_alike, sorts_alike }
+import ./src/order { Order, Span, sorts_alike }
 import ./src/partners { are_compatible, draws_of, is_alone, partners_of }
 import ./src/sharing
 import ./src/strand { Strand, copies_match, way_around }

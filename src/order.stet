@@ -1,13 +1,10 @@
-// Puts links and circles in an order of their own, so that the caller's can't change the picture.
+// Puts links in an order of their own, so that the caller's can't change the picture.
 //
 // Sums round by the order of their terms, ties go to the earlier link, and the ink depends on what
 // was drawn first. So the work is all done on sorted links, and only its result is put back.
 
-part proofs/order
-
-import ./geometry { Point, distance, nearest_on_segment }
+import ./geometry { Point }
 import ./membership { are_together, times_listed }
-import ./obstacle { Circle, is_among, is_clear }
 
 // A link, apart from how it and its points are numbered.
 pub data Span { from: Point, to: Point, weight: F64 }
@@ -137,35 +134,4 @@ pub proof fn sorts_alike(a: [Span], b: [Span]) {
   prove every x: Span {
     every y: Span { comes_before(x, y) or comes_before(y, x) or identical(x, y) }
   }
-}
-
-// Returns each circle once, in order. Where two routes tie, that order decides between them.
-pub fn distinct(circles: [Circle]) -> List<Circle> {
-  claim never panics
-  claim is_sorted_set(result, circles)
-
-  var sorted = circles.map(without_minus_zero).sorted_by(key_of)
-  sorted.dedup_by(key_of)
-  sorted
-}
-
-// Adding 0 turns -0 into 0.
-fn without_minus_zero(circle: Circle) -> Circle {
-  Circle { ..circle, center: circle.center + Point.zero() }
-}
-
-fn key_of(circle: Circle) -> (u64, u64, u64) {
-  (circle.center.x.ordered_bits(), circle.center.y.ordered_bits(), circle.radius.ordered_bits())
-}
-
-spec fn is_lesser(a: Circle, b: Circle) -> Bool { key_of(a) < key_of(b) }
-
-spec fn is_sorted_set(sorted: [Circle], circles: [Circle]) -> Bool {
-  opaque
-
-  sorted.strictly_sorted(is_lesser)
-    and (every circle in sorted {
-      any given in circles { identical(circle, without_minus_zero(given)) }
-    })
-    and every given in circles { is_among(without_minus_zero(given), sorted) }
 }

@@ -1,6 +1,6 @@
 // Shows that the distinct circles depend only on which were given, and keep out the same paths.
 
-part of order
+part of circle_set
 
 pub proof fn distinct_alike(a: [Circle], b: [Circle]) {
   require every circle in a { is_among(circle, b) }
