@@ -3,6 +3,7 @@
 part proofs/circle_set
 
 import ./geometry { Point, distance, nearest_on_segment }
+import ./numbers { without_minus_zero }
 import ./obstacle { Circle, is_among, is_clear }
 
 // Returns each circle once, in order. Where two routes tie, that order decides between them.
@@ -10,14 +11,18 @@ pub fn distinct(circles: [Circle]) -> List<Circle> {
   claim never panics
   claim is_sorted_set(result, circles)
 
-  var sorted = circles.map(without_minus_zero).sorted_by(sort_key_of)
+  var sorted = circles.map(normalized).sorted_by(sort_key_of)
   sorted.dedup_by(sort_key_of)
   sorted
 }
 
-// Adding 0 turns -0 into 0.
-fn without_minus_zero(circle: Circle) -> Circle {
-  Circle { ..circle, center: circle.center + Point.zero() }
+// Circles whose centers differ only by 0 and -0 are repeats.
+fn normalized(circle: Circle) -> Circle {
+  Circle { ..circle, center: normalized_center(circle.center) }
+}
+
+fn normalized_center(center: Point) -> Point {
+  Point { x: without_minus_zero(center.x), y: without_minus_zero(center.y) }
 }
 
 fn sort_key_of(circle: Circle) -> (u64, u64, u64) {
@@ -31,7 +36,7 @@ spec fn is_sorted_set(sorted: [Circle], circles: [Circle]) -> Bool {
 
   sorted.strictly_sorted(is_lesser)
     and (every circle in sorted {
-      any given in circles { identical(circle, without_minus_zero(given)) }
+      any given in circles { identical(circle, normalized(given)) }
     })
-    and every given in circles { is_among(without_minus_zero(given), sorted) }
+    and every given in circles { is_among(normalized(given), sorted) }
 }

@@ -1,6 +1,7 @@
 // Points, circles and paths. A path is a list of two or more points, joined by straight segments.
 
 import vectors
+import ./numbers { without_minus_zero }
 
 pub type Point = vectors.Vec2<F64>
 
@@ -15,8 +16,9 @@ pub spec fn joins(path: [Point], from: Point, to: Point) -> Bool {
 // Points have the same key exactly if they're equal.
 pub type PointKey = (u64, u64)
 
-// Adding 0 turns -0 into 0.
-pub fn key_of(point: Point) -> PointKey { ((point.x + 0.0).bits(), (point.y + 0.0).bits()) }
+pub fn key_of(point: Point) -> PointKey {
+  (without_minus_zero(point.x).bits(), without_minus_zero(point.y).bits())
+}
 
 // Points go by x, and then y.
 pub inline fn comes_first(a: Point, b: Point) -> Bool {

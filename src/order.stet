@@ -9,9 +9,13 @@ import ./membership { are_together, times_listed }
 // A link, apart from how it and its points are numbered.
 pub data Span { from: Point, to: Point, weight: F64 }
 
-// Only exact copies have the same key. Between the same places the heaviest link comes first, so
-// that one of weight 0 doesn't change the draws of the rest.
-fn Span.key(self) -> (u64, u64, u64, u64, u64) {
+// Only links that are identical, bit for bit, have the same key. Unlike `Strand.is_copy_of`, it
+// tells 0 from -0. A curve keeps the very bits of its ends, so if such copies tied, the caller's
+// order would decide which of them comes first, and whose ends a shared stretch gets.
+//
+// Between the same places the heaviest link comes first, so that one of weight 0 doesn't change the
+// draws of the rest.
+fn Span.sort_key(self) -> (u64, u64, u64, u64, u64) {
   (
     @from.x.ordered_bits(),
     @from.y.ordered_bits(),
@@ -35,7 +39,7 @@ pub fn Order.new(spans: [Span]) -> Order {
   claim result.positions.size == spans.size
   claim is_permutation(result.sorted(spans), spans) and result.sorted(spans).sorted(comes_before)
 
-  positions = List.filled_by(spans.size, i => i).sorted_by(i => spans[i].key())
+  positions = List.filled_by(spans.size, i => i).sorted_by(i => spans[i].sort_key())
   var ranks = List.filled(spans.size, 0)
   for rank, position in positions { ranks[position] = rank }
   spec all = List.filled_by(spans.size, i => i)
@@ -123,9 +127,9 @@ pub spec fn Order.are_same_links(self, positions: [Int], ranks: [Int]) -> Bool {
     }
 }
 
-spec fn comes_before(a: Span, b: Span) -> Bool { a.key() < b.key() }
+spec fn comes_before(a: Span, b: Span) -> Bool { a.sort_key() < b.sort_key() }
 
-// The same links have just one sorted order, since only exact copies tie.
+// The same links have just one sorted order, since only identical ones tie.
 pub proof fn sorts_alike(a: [Span], b: [Span]) {
   require is_permutation(a, b)
 

@@ -2,13 +2,11 @@
 
 import splitmix
 import ./compatibility { Line }
+import ./numbers { golden_ratio, without_minus_zero }
 import ./strand { Strand }
 
 // A link with more partners than this is attracted by a sample of about this many.
 const sample_size = 96
-
-// The multiples of this number, without their whole parts, spread evenly from 0 to 1.
-pub const golden_ratio = 1.618033988749895
 
 // Draws go by ratios that are rounded this finely, which hides the errors of moving or scaling. It
 // isn't a round number, so that round coordinates don't fall on the edge between two steps.
@@ -85,8 +83,7 @@ fn Parallel.hash(self) -> u32 {
   u32.wrap(hash)
 }
 
-// Adding 0 turns -0 into 0.
-fn rounded(ratio: F64) -> u64 { ((ratio * steps_per_unit).round() + 0.0).bits() }
+fn rounded(ratio: F64) -> u64 { without_minus_zero((ratio * steps_per_unit).round()).bits() }
 
 // Returns the other links that are compatible with this one, and that have some weight.
 // If there are many, it returns a sample that pulls about as they all would.

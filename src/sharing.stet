@@ -8,8 +8,9 @@ import ./geometry { Point }
 import ./input { Options }
 import ./itinerary
 import ./layout { Layout, are_curves, is_sound }
+import ./numbers { golden_ratio }
 import ./obstacle { Circle }
-import ./partners { are_compatible, golden_ratio }
+import ./partners { are_compatible }
 import ./ramps
 import ./roads { Leg, Roads, segments_of }
 import ./runs { Run, runs_of }

@@ -3,7 +3,7 @@
 import ./obstacle { Circle, is_clear }
 import ./compatibility { Line }
 import ./field { Field }
-import ./geometry { Point, distance, joins, key_of, path_length }
+import ./geometry { Point, distance, joins, path_length }
 import ./routing
 
 // Each try halves the range in which the most bent path that fits can lie.
@@ -25,7 +25,7 @@ pub spec fn Strand.allows(self, path: [Point]) -> Bool {
   joins(path, @line.from, @line.to) and (path.size == 2 or path_length(path) <= @max_length)
 }
 
-// Whether links that are exact copies of each other have the same items in a list.
+// Whether copies that are identical, bit for bit, have the same items in a list.
 pub spec fn copies_match<T: Exact>(strands: [Strand], items: [T]) -> Bool {
   opaque
 
@@ -67,10 +67,10 @@ pub fn Strand.new(
 
 pub fn Strand.is_loop(self) -> Bool { @line.from == @line.to }
 
+// Copies have an equal start, end and weight. They look the same even if one has -0 where the other
+// has 0, so they have to be drawn alike. Only their ranks tell those apart, as order.stet explains.
 pub fn Strand.is_copy_of(self, other: Strand) -> Bool {
-  key_of(@line.from) == key_of(other.line.from)
-    and key_of(@line.to) == key_of(other.line.to)
-    and (@weight + 0.0).bits() == (other.weight + 0.0).bits()
+  @line.from == other.line.from and @line.to == other.line.to and @weight == other.weight
 }
 
 // Returns the shortest clear path, or none if that would be over `max_length`.

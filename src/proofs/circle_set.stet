@@ -22,7 +22,7 @@ pub proof fn clears_alike(path: [Point], circles: [Circle]) {
 
   if not (2 <= path.size <= 1 << 48) { return }
   prove every circle in circles {
-    without_minus_zero(circle).obstructs(path) == circle.obstructs(path)
+    normalized(circle).obstructs(path) == circle.obstructs(path)
   } by {
     obstructs_alike(circle, path)
   }
@@ -31,24 +31,21 @@ pub proof fn clears_alike(path: [Point], circles: [Circle]) {
 proof fn obstructs_alike(circle: Circle, path: [Point]) {
   require 2 <= path.size <= 1 << 48
 
-  claim without_minus_zero(circle).obstructs(path) == circle.obstructs(path)
+  claim normalized(circle).obstructs(path) == circle.obstructs(path)
 
   (from, to) = (path[0], path[path.size - 1])
-  center = circle.center + Point.zero()
+  center = normalized_center(circle.center)
   prove identical(distance(center, from), distance(circle.center, from))
   prove identical(distance(center, to), distance(circle.center, to))
-  prove identical(
-    without_minus_zero(circle).shrunk_for(from, to),
-    without_minus_zero(circle.shrunk_for(from, to)),
-  )
+  prove identical(normalized(circle).shrunk_for(from, to), normalized(circle.shrunk_for(from, to)))
   misses_alike(circle.shrunk_for(from, to), path)
 }
 
 proof fn misses_alike(circle: Circle, path: [Point]) {
-  claim without_minus_zero(circle).misses(path) == circle.misses(path)
+  claim normalized(circle).misses(path) == circle.misses(path)
 
   prove every i in 1..path.size {
-    without_minus_zero(circle).cuts_segment(path[i - 1], path[i])
+    normalized(circle).cuts_segment(path[i - 1], path[i])
       == circle.cuts_segment(path[i - 1], path[i])
   } by {
     has_same_nearest(circle.center, path[i - 1], path[i])
@@ -57,9 +54,12 @@ proof fn misses_alike(circle: Circle, path: [Point]) {
 }
 
 proof fn has_same_nearest(point: Point, a: Point, b: Point) {
-  claim identical(nearest_on_segment(point + Point.zero(), a, b), nearest_on_segment(point, a, b))
+  claim identical(
+    nearest_on_segment(normalized_center(point), a, b),
+    nearest_on_segment(point, a, b),
+  )
 
-  prove identical((point + Point.zero() - a).dot(b - a) + 0.0, (point - a).dot(b - a) + 0.0)
+  prove identical((normalized_center(point) - a).dot(b - a) + 0.0, (point - a).dot(b - a) + 0.0)
   prove (point - a).dot(b - a) == 0.0
-    or identical((point + Point.zero() - a).dot(b - a), (point - a).dot(b - a))
+    or identical((normalized_center(point) - a).dot(b - a), (point - a).dot(b - a))
 }
