@@ -470,6 +470,7 @@ pub fn score(a: (Point, Point), b: (Point, Point)) -> F64 {
   compatibility.score(Line(a.0, a.1), Line(b.0, b.1))
 }
 
+// This goes by scores alone, as SPEC.md does, so a blocked link counts too.
 spec fn has_partner(link: Int, points: [Point], links: [Link], min_score: F64) -> Bool {
   own = (points[links[link].from], points[links[link].to])
   any i, other in links {

@@ -7,7 +7,7 @@ import math { pi }
 import parallel
 import ./geometry { Point, joins }
 import ./membership { Tracks }
-import ./partners { is_alone, stand_in }
+import ./partners { is_alone, last_compatible_copy }
 import ./strand { Strand, copies_match }
 
 const segments = 32
@@ -37,8 +37,8 @@ pub fn separate(
 
   tracks = Tracks(strands, paths, min_score)
   parallel.filled_by(strands.size, i => {
-    itself = stand_in(strands[i], strands, min_score) else return paths[i]
-    if tracks.meets_another(itself) {
+    if last_compatible_copy(strands[i], strands, min_score) is some(itself)
+        and tracks.meets_another(itself) {
       strands[i].fit(keep_right(paths[i], gap / 2.0))
     } else {
       paths[i]

@@ -20,17 +20,31 @@ pub inline fn are_compatible(a: Strand, b: Strand, min_score: F64) -> Bool {
   compatibility.score(a.line, b.line) >= min_score and not a.is_blocked and not b.is_blocked
 }
 
-// Whether no other link is compatible with this one.
+// Whether no other link is compatible with this one, where blocked links don't count.
 pub spec fn is_alone(link: Int, strands: [Strand], min_score: F64) -> Bool {
   every i, other in strands {
     i == link or not are_compatible(strands[link], other, min_score)
   }
 }
 
-// Returns the position that a link takes as its own when it looks at the rest. That's its last
-// copy's, so all copies see the same links in the same order. There's none if it's compatible with
-// nothing, not even a copy.
-pub fn stand_in(own: Strand, strands: [Strand], min_score: F64) -> Int? {
+// Whether this link and some other are compatible, and neither is blocked.
+pub fn has_unblocked_partner(link: Int, strands: [Strand], min_score: F64) -> Bool {
+  for i, other in strands {
+    if i != link and are_compatible(strands[link], other, min_score) { return true }
+  }
+
+  false
+}
+
+// A link that's blocked or a loop is compatible with nothing, not even itself.
+fn can_have_partners(strand: Strand, min_score: F64) -> Bool {
+  are_compatible(strand, strand, min_score)
+}
+
+// Returns the position of the last copy that's compatible with a link, which may be the link
+// itself. A link takes that position as its own when it looks at the rest, so that all of its
+// copies see the same links in the same order.
+pub fn last_compatible_copy(own: Strand, strands: [Strand], min_score: F64) -> Int? {
   strands.find_last_where(other => other.is_copy_of(own) and are_compatible(own, other, min_score))
 }
 
@@ -96,10 +110,12 @@ pub fn partners_of(own: Strand, strands: [Strand], draws: [F64], min_score: F64)
 
   claim every partner in result { partner.link < strands.size }
 
-  itself = stand_in(own, strands, min_score) else return []
+  if not can_have_partners(own, min_score) { return [] }
+
+  itself = last_compatible_copy(own, strands, min_score)
   var partners = List<Partner>()
   for i, other in strands {
-    if i == itself or not are_compatible(own, other, min_score) { continue }
+    if itself == i or not are_compatible(own, other, min_score) { continue }
     pull = compatibility.score(own.line, other.line) * other.weight
     if pull > 0.0 {
       partners.push(Partner { link: i, pull, is_opposite: own.line.opposes(other.line) })

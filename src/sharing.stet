@@ -10,7 +10,7 @@ import ./itinerary
 import ./layout { Layout, are_curves, is_sound }
 import ./numbers { golden_ratio }
 import ./obstacle { Circle }
-import ./partners { are_compatible }
+import ./partners { has_unblocked_partner }
 import ./ramps
 import ./roads { Leg, Roads, segments_of }
 import ./runs { Run, runs_of }
@@ -49,7 +49,7 @@ pub fn share(
   claim result.is_sound_for(strands, circles)
 
   var corridors = parallel.filled_by(strands.size, i => {
-    if has_partner(i, strands, options.min_score) {
+    if has_unblocked_partner(i, strands, options.min_score) {
       Corridor(strands[i], paths[i], options.merge_distance)
     } else {
       none
@@ -153,12 +153,4 @@ fn queue_of(strands: [Strand], corridors: [Corridor?]) -> List<Sharer> {
   }
 
   keyed.sorted_by(((_, key)) => key).map(((sharer, _)) => sharer)
-}
-
-fn has_partner(link: Int, strands: [Strand], min_score: F64) -> Bool {
-  for i, other in strands {
-    if i != link and are_compatible(strands[link], other, min_score) { return true }
-  }
-
-  false
 }
