@@ -6,19 +6,19 @@ part src/proofs/bundling
 
 import parallel
 import ./src/attraction
-import ./src/obstacle { is_among, is_clear }
 import ./src/circle_set { clears_alike, distinct, distinct_alike }
 import ./src/compatibility { Line }
-import ./src/flow_map { has_totals, lines_of, lists_takers }
+import ./src/flow/flow_map { has_totals, lines_of, lists_takers }
+import ./src/flow/layout
+import ./src/flow/sharing
 import ./src/geometry { distance, joins }
 import ./src/ink
 import ./src/input
 import ./src/lanes
-import ./src/layout
 import ./src/membership { Tracks, are_together }
+import ./src/obstacle { is_among, is_clear }
 import ./src/order { Order, Span, sorts_alike }
 import ./src/partners { are_compatible, draws_of, is_alone, partners_of }
-import ./src/sharing
 import ./src/strand { Strand, copies_match, way_around }
 import ./src/thinning { is_thinned, thin_curves, thin_layout }
 

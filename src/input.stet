@@ -1,7 +1,7 @@
 // What a caller passes in, and the reasons for refusing it.
 
-import ./obstacle { Circle }
 import ./geometry { Point }
+import ./obstacle { Circle }
 
 // Distances are squared and multiplied, which would overflow for much larger numbers.
 const max_magnitude = 1e100

@@ -1,9 +1,9 @@
 // One link's limits, and how a path is made to fit them.
 
-import ./obstacle { Circle, is_clear }
 import ./compatibility { Line }
 import ./field { Field }
 import ./geometry { Point, distance, joins, path_length }
+import ./obstacle { Circle, is_clear }
 import ./routing
 
 // Each try halves the range in which the most bent path that fits can lie.

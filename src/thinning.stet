@@ -1,11 +1,10 @@
 // Drops the points of a line that nobody could see.
 
 import parallel
-import ./flow_map { takers_of }
+import ./flow/flow_map { takers_of }
+import ./flow/layout { Layout, are_curves }
 import ./geometry { Point, joins, path_length }
-import ./layout { Layout, are_curves }
 import ./obstacle { Circle, is_clear }
-import ./sharing { check_ways }
 import ./strand { Strand, copies_match }
 
 // How many times the ways are checked before thinning them is given up.
@@ -73,7 +72,7 @@ pub fn thin_layout(
 
   var draft = Layout { lines: thin_lines(full, strands, circles, tolerance), ways: full.ways }
   for _ in 0..max_tries {
-    are_sound = check_ways(draft, strands, circles)
+    are_sound = layout.check_ways(draft, strands, circles)
     if not are_sound.has(false) { return draft }
     for link, way in full.ways {
       if are_sound[link] { continue }

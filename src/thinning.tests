@@ -1,4 +1,4 @@
-import ./layout { Step }
+import ./flow/layout { Step }
 import /tests/helpers { at }
 
 test "a point goes if it's no farther than the tolerance from its segment" {

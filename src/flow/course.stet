@@ -1,6 +1,6 @@
 // A path whose places go by their distance along it.
 
-import ./geometry { Point, distance }
+import ../geometry { Point, distance }
 
 // A place keeps its point, so that everything which meets there meets exactly.
 pub data Place { along: F64, point: Point }

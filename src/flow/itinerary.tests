@@ -1,7 +1,7 @@
-import ./geometry { Point }
+import ../geometry { Point }
+import ../strand { Strand }
 import ./roads { Roads, segments_of }
 import ./runs { runs_of }
-import ./strand { Strand }
 import /tests/helpers { at }
 
 fn roads_along(paths: [List<Point>]) -> Roads {

@@ -1,8 +1,9 @@
 // The lines of a flow map, and the way that each link takes along them.
 
-import ./geometry { Point, path_length }
-import ./obstacle { Circle, is_clear }
-import ./strand { Strand }
+import parallel
+import ../geometry { Point, path_length }
+import ../obstacle { Circle, is_clear }
+import ../strand { Strand }
 
 // Cutting a line can lengthen it by rounding, so a way may exceed its limit by this fraction.
 pub const length_allowance = 1e-12
@@ -44,8 +45,18 @@ pub fn unshared(strands: [Strand], paths: [List<Point>], circles: [Circle]) -> L
   Layout { lines, ways }
 }
 
+// Returns whether each link's way is sound.
+pub fn check_ways(draft: Layout, strands: [Strand], circles: [Circle]) -> List<Bool> {
+  proved require draft.ways.size == strands.size
+
+  claim never panics
+  claim terminates
+
+  parallel.filled_by(strands.size, i => is_sound(draft.ways[i], draft.lines, strands[i], circles))
+}
+
 // Whether a link's way is unbroken, and keeps the detour limit and the rule on circles.
-pub fn is_sound(way: [Step], lines: [List<Point>], strand: Strand, circles: [Circle]) -> Bool {
+fn is_sound(way: [Step], lines: [List<Point>], strand: Strand, circles: [Circle]) -> Bool {
   claim never panics
   claim terminates
   claim if result { is_way_for(strand, way, lines, circles) }

@@ -2,8 +2,8 @@
 // if their curves are all but the same. Planned by itself, it might lay a second ramp beside the
 // first, or find no room for a way that only just fitted.
 
+import ../geometry { Point, PointKey, distance, key_of }
 import ./corridor { Corridor, spare_width }
-import ./geometry { Point, PointKey, distance, key_of }
 import ./roads { Leg, Move }
 
 data Planned { curve: List<Point>, legs: List<Leg> }

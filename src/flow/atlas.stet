@@ -3,8 +3,8 @@
 // Segments are filed in a grid. Its lines are closest where the curves are thickest, so it suits a
 // drawing of any shape, and its size doesn't depend on how small the merge distance is.
 
+import ../geometry { Point, PointKey, key_of }
 import ./corridor { Corridor, search_width }
-import ./geometry { Point, PointKey, key_of }
 import ./roads { Leg, Road, segments_of }
 
 // The grid has at most this many rows, and as many columns.

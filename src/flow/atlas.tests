@@ -1,6 +1,6 @@
 import random
+import ../strand { Strand }
 import ./roads { Roads }
-import ./strand { Strand }
 
 test "with few roads, every segment that a link could use is found" (seed: Int) {
   var rng = random.new(seed)

@@ -1,8 +1,8 @@
 // Joins a link's rides to its curve by ramps, and keeps the whole way within the link's limits.
 
+import ../geometry { Point, distance, path_length }
 import ./corridor { Corridor }
 import ./course { Place }
-import ./geometry { Point, distance, path_length }
 import ./itinerary { Ride }
 import ./layout { length_allowance }
 import ./roads { Leg, Move }

@@ -3,8 +3,8 @@
 // A link lays a road wherever it doesn't follow an earlier one, and takes all of that road. So
 // wherever a leg ends, its link parts from the road's own, and that's a true end of a stretch.
 
+import ../geometry { Point }
 import ./course { Course, Place }
-import ./geometry { Point }
 import ./layout { Layout, Step }
 
 // A place on a road, which is given by its number.

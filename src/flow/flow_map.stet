@@ -1,6 +1,6 @@
 // What a flow map holds, and how each stretch's traffic is added up.
 
-import ./geometry { Point }
+import ../geometry { Point }
 import ./layout { Layout, Step, are_distinct_lines }
 
 pub data Stretch {

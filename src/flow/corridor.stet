@@ -1,9 +1,9 @@
 // The area around a link's curve that its way has to keep to.
 
+import ../geometry { Point, is_near_segment }
+import ../obstacle { Circle }
+import ../strand { Strand }
 import ./course { Course }
-import ./geometry { Point, is_near_segment }
-import ./obstacle { Circle }
-import ./strand { Strand }
 
 // However large the merge distance is, a link reaches no farther than this fraction of its curve's
 // length. At a tenth or more, that never parts curves which run together for ten merge distances.

@@ -2,19 +2,19 @@
 // have laid where those run beside its curve, and lays its own elsewhere.
 
 import parallel
+import ../geometry { Point }
+import ../input { Options }
+import ../numbers { golden_ratio }
+import ../obstacle { Circle }
+import ../partners { has_unblocked_partner }
+import ../strand { Strand }
 import ./atlas { Atlas }
 import ./corridor { Corridor }
-import ./geometry { Point }
-import ./input { Options }
 import ./itinerary
-import ./layout { Layout, are_curves, is_sound }
-import ./numbers { golden_ratio }
-import ./obstacle { Circle }
-import ./partners { has_unblocked_partner }
+import ./layout { Layout, are_curves }
 import ./ramps
 import ./roads { Leg, Roads, segments_of }
 import ./runs { Run, runs_of }
-import ./strand { Strand }
 import ./twins { Twins }
 
 // Most of the time goes to finding the roads near each link. This many links do that at once, and
@@ -58,7 +58,7 @@ pub fn share(
 
   for _ in 0..max_tries {
     draft = lay_roads(strands, paths, corridors, options.lane_gap > 0.0)
-    are_sound = check_ways(draft, strands, circles)
+    are_sound = layout.check_ways(draft, strands, circles)
     if not are_sound.has(false) { return draft }
     for i, is_kept in are_sound {
       if not is_kept { corridors[i] = none }
@@ -66,15 +66,6 @@ pub fn share(
   }
 
   layout.unshared(strands, paths, circles)
-}
-
-pub fn check_ways(draft: Layout, strands: [Strand], circles: [Circle]) -> List<Bool> {
-  proved require draft.ways.size == strands.size
-
-  claim never panics
-  claim terminates
-
-  parallel.filled_by(strands.size, i => is_sound(draft.ways[i], draft.lines, strands[i], circles))
 }
 
 // A link that has no corridor runs alone. It goes after the rest, so it can't change their ways.

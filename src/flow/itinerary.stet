@@ -4,8 +4,8 @@
 // and old road next to nothing. Getting on or off a road costs a ramp, except at a junction that's
 // there already, so links change trunks where earlier ones did, and don't build ladders.
 
+import ../geometry { distance }
 import ./corridor { Corridor }
-import ./geometry { distance }
 import ./roads { Leg }
 import ./runs { Run, Stop }
 

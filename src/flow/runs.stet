@@ -1,8 +1,8 @@
 // Finds the parts of earlier roads that run beside a link's curve.
 
+import ../geometry { Point, distance }
 import ./corridor { Corridor }
 import ./course { Place }
-import ./geometry { Point, distance }
 import ./roads { Leg }
 
 // A run that's shorter than this fraction of the curve only touches it.
