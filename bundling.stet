@@ -8,6 +8,7 @@ import parallel
 import ./src/attraction
 import ./src/circle_set { clears_alike, distinct, distinct_alike }
 import ./src/compatibility { Line }
+import ./src/flow/flow { flow_map_of }
 import ./src/flow/flow_map { has_totals, lines_of, lists_takers }
 import ./src/flow/layout
 import ./src/flow/sharing
@@ -395,42 +396,6 @@ fn curves_of(
     bundle: places[i],
     is_blocked: strands[ranks[i]].is_blocked,
   })
-}
-
-// The strands and paths go by rank, and the result by position.
-fn flow_map_of(
-  strands: [Strand],
-  paths: [List<Point>],
-  order: Order,
-  circles: [Circle],
-  options: Options,
-) -> FlowMap? {
-  proved require layout.are_curves(paths, strands, circles), order.ranks.size == strands.size
-
-  claim (result is not none) == (options.merge_distance > 0.0)
-  claim if result is some(map) {
-    map.ways.size == strands.size and every link, rank in order.ranks {
-      layout.is_way_for(strands[rank], map.ways[link], lines_of(map), circles)
-    }
-  }
-
-  claim if result is some(map) {
-    every at, stretch in map.stretches {
-      has_totals(
-        stretch,
-        at,
-        order.positions.map(i => map.ways[i]),
-        strands.map(strand => strand.weight),
-      )
-    }
-  }
-
-  if not (options.merge_distance > 0.0) { return none }
-  shared = sharing.share(strands, paths, circles, options)
-  thinned = thin_layout(shared, strands, circles, options.tolerance)
-  map = flow_map.tally(thinned, strands.map(strand => strand.weight), order.ranks)
-  prove identical(order.positions.map(i => map.ways[i]), thinned.ways)
-  map
 }
 
 // Returns each link's finished path.

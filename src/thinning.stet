@@ -36,6 +36,7 @@ pub fn thin_curves(
 }
 
 // Dropping a point from a straight run can lengthen it by rounding, so the limits are tested again.
+// A curve has to keep its detour limit exactly. Only a way in a flow map has an allowance.
 fn thin_curve(strand: Strand, path: [Point], circles: [Circle], tolerance: F64) -> List<Point> {
   proved require path.size >= 2
 
@@ -47,8 +48,8 @@ fn thin_curve(strand: Strand, path: [Point], circles: [Circle], tolerance: F64) 
   claim is_clear(result, circles) or identical(result, path)
 
   thinned = thin(path, obstacle.near(strand.obstacles, path), tolerance)
-  is_short_enough = thinned.size == 2 or path_length(thinned) <= strand.max_length
-  if is_short_enough and is_clear(thinned, circles) { thinned } else { copy path }
+  keeps_exact_limit = thinned.size == 2 or path_length(thinned) <= strand.max_length
+  if keeps_exact_limit and is_clear(thinned, circles) { thinned } else { copy path }
 }
 
 // Returns a layout in which every way has been checked again. One that rounding has taken over a

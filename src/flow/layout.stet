@@ -68,6 +68,7 @@ fn is_sound(way: [Step], lines: [List<Point>], strand: Strand, circles: [Circle]
   is_short_enough(path, strand.max_length) and (strand.is_blocked or is_clear(path, circles))
 }
 
+// Whether a way keeps its detour limit, with the allowance that a curve doesn't have.
 pub fn is_short_enough(path: [Point], max_length: F64) -> Bool {
   length = path_length(path)
   path.size == 2 or length <= max_length or length <= max_length * (1.0 + length_allowance)
