@@ -46,64 +46,110 @@ data RunStop { run: Int, stop: Stop }
 // What a run costs for each length of the curve, and for each length that it adds to the way.
 data Fare { rate: F64, detour_rate: F64 }
 
+// The cheapest ways that are known, as far along the curve as the sweep has got.
+type Sweep {
+  corridor: read Corridor,
+  runs: [Run],
+  // Each run has a fare, and a rider once it has begun.
+  fares: List<Fare>,
+  riders: List<Rider?>,
+  // The runs that have begun, in order of where they end.
+  open: List<Int>,
+  hops: List<Hop>,
+  walker: Walker,
+}
+  claim @fares.size == @runs.size and @riders.size == @runs.size
+  claim every run in @open { 0 <= run < @runs.size }
+
 // Returns the rides in order. The runs have to be in order, by road and then along it.
 pub fn rides_of(corridor: Corridor, runs: [Run]) -> List<Ride> {
   claim never panics
   claim terminates
 
+  var sweep = Sweep(corridor, runs)
+  for group in stops_of(runs).chunks_by(at => at.stop.place.point) { sweep.pass(group) }
+  rides_up_to(sweep.walker.previous, sweep.hops)
+}
+
+fn Sweep.new(corridor: Corridor, runs: [Run]) -> Sweep {
   slack = max(corridor.max_length - corridor.curve.length(), 0.0)
   detour_rate = min(max(2.0 * corridor.reach / slack, min_detour_rate), max_detour_rate)
-  fares = runs.map(run => Fare { rate: edge_rate * run.gap / corridor.reach, detour_rate })
+  Sweep {
+    corridor,
+    runs,
+    fares: runs.map(run => Fare { rate: edge_rate * run.gap / corridor.reach, detour_rate }),
+    riders: List.filled(runs.size, none),
+    open: [],
+    hops: [],
+    walker: Walker { saving: 0.0, previous: none },
+  }
+}
 
-  // `open` has the runs that have begun, in order of where they end.
-  var riders = List<Rider?>.filled(runs.size, none), open = List<Int>()
-  var hops = List<Hop>(), walker = Walker { saving: 0.0, previous: none }
-  for group in stops_of(runs).chunks_by(at => at.stop.place.point) {
-    here = group[0].stop
-    var best = walker.getting_on(here, corridor)
+// Passes the stops that are at one point. A link gets onto their runs either by a ramp from its
+// curve, or by turning off the run that's the cheapest way to get there.
+fn Sweep.pass(edit self, group: [RunStop]) {
+  proved require group.size >= 1, every at in group { 0 <= at.run < @runs.size }
 
-    var arrival: Hop? = none, least = F64.infinity()
-    for at in group {
-      rider = riders[at.run] else continue
-      cost = rider.cost_at(at.stop, fares[at.run])
-      if cost < least and rider.hop_to(at.stop, runs[at.run]) is some(hop) {
-        (arrival, least) = (hop, cost)
-      }
+  here = group[0].stop
+  var best = @walker.getting_on(here, @corridor)
+  if @cheapest_arrival(group) is some((hop, cost)) {
+    previous = @hops.size
+    @hops.push(hop)
+    turning = cost + turn_cost * @corridor.reach
+    if turning < best.cost {
+      best = Rider { ..best, cost: turning, previous, follows_ramp: false }
     }
 
-    if arrival is some(hop) {
-      previous = hops.size
-      hops.push(hop)
-      turning = least + turn_cost * corridor.reach
-      if turning < best.cost {
-        best = Rider { ..best, cost: turning, previous, follows_ramp: false }
-      }
+    @try_getting_off(here, cost, previous)
+  }
 
-      saving = here.along - least - ramp_cost(here, corridor)
-      if saving > walker.saving {
-        walker = Walker { saving, previous }
-        beside = corridor.curve.at(here.along).point
-        for run in open.last_items(max_changes) {
-          if runs[run].last.along <= here.along { continue }
+  for at in group { @try_getting_on(at.run, Rider { ..best, entry: at.stop }) }
+}
 
-          place = runs[run].leg.nearest(beside)
-          entry = Stop { place, along: here.along, gap: distance(beside, place.point) }
-          offer(edit riders[run], walker.getting_on(entry, corridor), fares[run])
-        }
-      }
-    }
+// Returns the last hop of the cheapest way that rides up to any of these stops, and that way's
+// cost.
+inline fn Sweep.cheapest_arrival(self, group: [RunStop]) -> (Hop, F64)? {
+  proved require every at in group { 0 <= at.run < @runs.size }
 
-    for at in group {
-      if riders[at.run] is none {
-        end = runs[at.run].last.along
-        open.insert(open.partition_point(run => runs[run].last.along <= end), at.run)
-      }
-
-      offer(edit riders[at.run], Rider { ..best, entry: at.stop }, fares[at.run])
+  var arrival: Hop? = none, least = F64.infinity()
+  for at in group {
+    rider = @riders[at.run] else continue
+    cost = rider.cost_at(at.stop, @fares[at.run])
+    if cost < least and rider.hop_to(at.stop, @runs[at.run]) is some(hop) {
+      (arrival, least) = (hop, cost)
     }
   }
 
-  rides_up_to(walker.previous, hops)
+  (try arrival, least)
+}
+
+// Takes a ramp back to the curve, if that saves the most so far. The link may then change to any of
+// the runs that lead the farthest, which needn't have a stop here.
+inline fn Sweep.try_getting_off(edit self, here: Stop, cost: F64, previous: Int) {
+  saving = here.along - cost - ramp_cost(here, @corridor)
+  if not (saving > @walker.saving) { return }
+
+  @walker = Walker { saving, previous }
+  beside = @corridor.curve.at(here.along).point
+  for run in @open.last_items(max_changes) {
+    if @runs[run].last.along <= here.along { continue }
+
+    place = @runs[run].leg.nearest(beside)
+    entry = Stop { place, along: here.along, gap: distance(beside, place.point) }
+    offer(edit @riders[run], @walker.getting_on(entry, @corridor), @fares[run])
+  }
+}
+
+// Offers a rider to a run, which begins if it has had none.
+inline fn Sweep.try_getting_on(edit self, run: Int, rider: Rider) {
+  proved require 0 <= run < @runs.size
+
+  if @riders[run] is none {
+    end = @runs[run].last.along
+    @open.insert(@open.partition_point(other => @runs[other].last.along <= end), run)
+  }
+
+  offer(edit @riders[run], rider, @fares[run])
 }
 
 // Returns each run's ends, and the places where other runs meet it, in order along the curve.
