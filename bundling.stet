@@ -2,26 +2,22 @@
 
 pub module
 
-part src/proofs/bundling
+part src/positions, src/proofs/bundling
 
-import parallel
-import ./src/attraction
-import ./src/circle_set { clears_alike, distinct, distinct_alike }
+import ./src/bending { bend, strands_of }
+import ./src/circle_set { clears_alike, distinct }
 import ./src/compatibility { Line }
 import ./src/flow/flow { flow_map_of }
 import ./src/flow/flow_map { has_totals, lines_of, lists_takers }
 import ./src/flow/layout
-import ./src/flow/sharing
 import ./src/geometry { distance, joins }
 import ./src/ink
 import ./src/input
-import ./src/lanes
-import ./src/membership { Tracks, are_together }
-import ./src/obstacle { is_among, is_clear }
-import ./src/order { Order, Span, sorts_alike }
-import ./src/partners { are_compatible, draws_of, is_alone, partners_of }
-import ./src/strand { Strand, copies_match, way_around }
-import ./src/thinning { is_thinned, thin_curves, thin_layout }
+import ./src/obstacle { is_clear }
+import ./src/order { Order, spans_of }
+import ./src/partners { is_alone }
+import ./src/strand { Strand, way_around }
+import ./src/thinning { thin_curves }
 
 // This is std's `Vec2<F64>`, with the fields `x` and `y`.
 pub type Point = geometry.Point
@@ -294,139 +290,6 @@ pub fn bundle(
   Drawing { curves, bundles, ink: ink.estimate(paths), flow_map: map }
 }
 
-fn spans_of(points: [Point], links: [Link]) -> List<Span> {
-  proved require every link in links { 0 <= link.from < points.size and 0 <= link.to < points.size }
-
-  links.map(link => Span { from: points[link.from], to: points[link.to], weight: link.weight })
-}
-
-fn strands_of(spans: [Span], circles: [Circle], max_detour: F64) -> List<Strand> {
-  claim never panics
-
-  parallel.map(spans, span => Strand(span.from, span.to, span.weight, circles, max_detour))
-}
-
-// The strands and paths go by rank, and the result by position.
-fn bundles_of(
-  strands: [Strand],
-  paths: [List<Point>],
-  order: Order,
-  options: Options,
-) -> List<List<Int>> {
-  proved require paths.size == strands.size, order.ranks.size == strands.size
-  proved require every path in paths { path.size >= 2 }
-
-  claim never panics
-  claim terminates
-  claim every link: Int { membership.times_listed(link, result) <= 1 }
-  claim every a in 0..strands.size {
-    every b in 0..strands.size {
-      are_together(a, b, result) == are_together(
-        order.ranks[a],
-        order.ranks[b],
-        Tracks(strands, paths, options.min_score).bundles(options.lane_gap > 0.0),
-      )
-    }
-  }
-
-  claim every members in result {
-    members.size >= 2 and every link in members { 0 <= link < strands.size }
-  }
-
-  claim every members in result {
-    every a in members {
-      any b in members {
-        a != b and are_paired(strands[order.ranks[a]], strands[order.ranks[b]], options.min_score)
-      }
-    }
-  }
-
-  claim if options.lane_gap > 0.0 {
-    every members in result {
-      every a in members {
-        every b in members {
-          a == b or not strands[order.ranks[a]].line.opposes(strands[order.ranks[b]].line)
-        }
-      }
-    }
-  }
-
-  groups = Tracks(strands, paths, options.min_score).bundles(options.lane_gap > 0.0)
-  prove every members in groups {
-    every a in members {
-      any b in members {
-        a != b and are_paired(strands[a], strands[b], options.min_score)
-      }
-    }
-  }
-
-  order.relisted(groups)
-}
-
-// The strands and paths go by rank, and the bundles and the result by position.
-fn curves_of(
-  strands: [Strand],
-  paths: [List<Point>],
-  ranks: [Int],
-  bundles: [List<Int>],
-) -> List<Curve> {
-  proved require paths.size == strands.size, every rank in ranks { 0 <= rank < strands.size }
-  proved require every members in bundles {
-    every link in members {
-      0 <= link < ranks.size and not strands[ranks[link]].is_blocked
-    }
-  }
-
-  proved require every link: Int { membership.times_listed(link, bundles) <= 1 }
-
-  claim never panics
-  claim result.size == ranks.size
-  claim every link, curve in result {
-    identical(curve.points, paths[ranks[link]])
-      and curve.is_blocked == strands[ranks[link]].is_blocked
-  }
-
-  claim every curve in result {
-    if curve.is_blocked { curve.bundle is none }
-  }
-
-  places = membership.places_in(bundles, ranks.size)
-  List.filled_by(ranks.size, i => Curve {
-    points: paths[ranks[i]],
-    bundle: places[i],
-    is_blocked: strands[ranks[i]].is_blocked,
-  })
-}
-
-// Returns each link's finished path.
-fn bend(strands: [Strand], circles: [Circle], options: Options) -> List<List<Point>> {
-  proved require every strand in strands { strand.allows(strand.route) }
-
-  claim result.size == strands.size
-  claim every i, strand in strands { strand.allows(result[i]) }
-  claim every i, strand in strands {
-    is_clear(result[i], circles) or identical(result[i], strand.route)
-  }
-
-  claim every i, strand in strands {
-    if is_alone(i, strands, options.min_score) { identical(result[i], strand.route) }
-  }
-
-  claim copies_match(strands, result)
-
-  draws = draws_of(strands, options.min_score)
-  partners = parallel.map(strands, strand => partners_of(strand, strands, draws, options.min_score))
-  var paths = attraction.attract(strands, partners, options.strength)
-  if options.lane_gap > 0.0 {
-    paths = lanes.separate(strands, paths, options.min_score, options.lane_gap)
-  }
-
-  // Rounding can let a bent path into a circle that's tiny for its place. Its route was tested.
-  parallel.filled_by(strands.size, i => {
-    if is_clear(paths[i], circles) { paths[i] } else { strands[i].route }
-  })
-}
-
 // Scores two links, each given by its two ends, from 0 to 1. The score is the product of:
 // - direction: the squared cosine of the angle between them
 // - length: the shorter length divided by the longer
@@ -448,8 +311,4 @@ spec fn line_of(link: Link, points: [Point]) -> Line { Line(points[link.from], p
 spec fn are_partners(a: Link, b: Link, points: [Point], min_score: F64) -> Bool {
   (first, second) = ((points[a.from], points[a.to]), (points[b.from], points[b.to]))
   score(first, second) >= min_score or score(second, first) >= min_score
-}
-
-spec fn are_paired(a: Strand, b: Strand, min_score: F64) -> Bool {
-  are_compatible(a, b, min_score) or are_compatible(b, a, min_score)
 }

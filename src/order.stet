@@ -4,10 +4,17 @@
 // was drawn first. So the work is all done on sorted links, and only its result is put back.
 
 import ./geometry { Point }
+import ./input { Link }
 import ./membership { are_together, times_listed }
 
 // A link, apart from how it and its points are numbered.
 pub data Span { from: Point, to: Point, weight: F64 }
+
+pub fn spans_of(points: [Point], links: [Link]) -> List<Span> {
+  proved require every link in links { 0 <= link.from < points.size and 0 <= link.to < points.size }
+
+  links.map(link => Span { from: points[link.from], to: points[link.to], weight: link.weight })
+}
 
 // Only links that are identical, bit for bit, have the same key. Unlike `Strand.is_copy_of`, it
 // tells 0 from -0. A curve keeps the very bits of its ends, so if such copies tied, the caller's

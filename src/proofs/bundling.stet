@@ -2,6 +2,12 @@
 
 part of bundling
 
+import ../circle_set { distinct_alike }
+import ../flow/sharing
+import ../obstacle { is_among }
+import ../order { Span, sorts_alike }
+import ../thinning { is_thinned, thin_layout }
+
 // If two networks have the same links in any order, then those can be matched one to one, so that
 // each has the same ends, weight, curve and companions as its match. The ink is the same too, as
 // are the flow map's stretches and totals, and each link's way.
