@@ -2,10 +2,10 @@
 
 pub module
 
-part src/positions, src/proofs/bundling
+part src/positions, src/proofs/bundling, src/proofs/stages
 
 import ./src/bending { bend, strands_of }
-import ./src/circle_set { clears_alike, distinct }
+import ./src/circle_set { distinct }
 import ./src/compatibility { Line }
 import ./src/flow/flow { flow_map_of }
 import ./src/flow/flow_map { has_totals, lines_of, lists_takers }
@@ -13,10 +13,9 @@ import ./src/flow/layout
 import ./src/geometry { distance, joins }
 import ./src/ink
 import ./src/input
-import ./src/obstacle { is_clear }
+import ./src/obstacle
 import ./src/order { Order, spans_of }
-import ./src/partners { is_alone }
-import ./src/strand { Strand, way_around }
+import ./src/strand { way_around }
 import ./src/thinning { thin_curves }
 
 // This is std's `Vec2<F64>`, with the fields `x` and `y`.
@@ -208,85 +207,23 @@ pub fn bundle(
   input.check_network(points, links, circles)
   input.check_options(options)
 
+  // Sort the links and the circles, so that the caller's order can't change the picture.
   spans = spans_of(points, links)
   order = Order(spans)
-  obstacles = distinct(circles)
-  strands = strands_of(order.sorted(spans), obstacles, options.max_detour)
-  prove every i, link in links {
-    identical(
-      strands[order.ranks[i]],
-      Strand(points[link.from], points[link.to], link.weight, obstacles, options.max_detour),
-    )
-  }
+  sorted_circles = distinct(circles)
 
-  prove every i, link in links {
-    identical(strands[order.ranks[i]].line, line_of(link, points))
-      and identical(
-        strands[order.ranks[i]].max_length,
-        options.max_detour * distance(points[link.from], points[link.to]),
-      )
-      and identical(strands[order.ranks[i]].weight, link.weight)
-  }
-
-  prove every i, link in links {
-    if is_clear([points[link.from], points[link.to]], circles) {
-      strands[order.ranks[i]].route.size == 2
-    }
-  } by {
-    clears_alike([points[link.from], points[link.to]], circles)
-  }
-
-  prove every rank, strand in strands {
-    identical(strand.line, line_of(links[order.positions[rank]], points))
-  }
-
-  prove every i in 0..links.size {
-    if not has_partner(i, points, links, options.min_score) {
-      is_alone(order.ranks[i], strands, options.min_score)
-    }
-  }
-
-  paths = bend(strands, obstacles, options)
-  bundles = bundles_of(strands, paths, order, options)
-
-  // This step only makes the proof of compatible members quicker.
-  prove every a in 0..links.size {
-    every b in 0..links.size {
-      if are_paired(strands[order.ranks[a]], strands[order.ranks[b]], options.min_score) {
-        are_partners(links[a], links[b], points, options.min_score)
-      }
-    }
-  }
-
-  prove if options.lane_gap > 0.0 {
-    every members in bundles {
-      every a in members {
-        every b in members {
-          a == b or not line_of(links[a], points).opposes(line_of(links[b], points))
-        }
-      }
-    }
-  }
+  // Route each link around the circles, and then bend it toward its partners.
+  strands = strands_of(order.sorted(spans), sorted_circles, options.max_detour)
+  proof strands_match_links(points, links, circles, options, order, strands)
+  paths = bend(strands, sorted_circles, options)
 
   // The bundles, the ink and the flow map all go by the paths as they are before thinning.
-  thinned = thin_curves(strands, paths, obstacles, options.tolerance)
+  bundles = bundles_of(strands, paths, order, options)
+  thinned = thin_curves(strands, paths, sorted_circles, options.tolerance)
   curves = curves_of(strands, thinned, order.ranks, bundles)
-  prove every i, curve in curves { strands[order.ranks[i]].allows(curve.points) }
-  prove every curve in curves { curve.is_blocked == not is_clear(curve.points, obstacles) }
-  prove every curve in curves { curve.is_blocked == not is_clear(curve.points, circles) } by {
-    clears_alike(curve.points, circles)
-  }
+  map = flow_map_of(strands, paths, order, sorted_circles, options)
+  proof given_circles_are_kept(circles, order, strands, curves, map)
 
-  map = flow_map_of(strands, paths, order, obstacles, options)
-  if map is some(found) {
-    prove every i, link in links {
-      layout.is_way_for(strands[order.ranks[i]], found.ways[i], lines_of(found), circles)
-    } by {
-      clears_alike(layout.traced(found.ways[i], lines_of(found), points[link.from]), circles)
-    }
-  }
-
-  prove identical(order.positions.map(i => links[i].weight), strands.map(strand => strand.weight))
   Drawing { curves, bundles, ink: ink.estimate(paths), flow_map: map }
 }
 

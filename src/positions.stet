@@ -5,6 +5,7 @@ part of bundling
 
 import ./membership { Tracks, are_together }
 import ./partners { are_compatible }
+import ./strand { Strand }
 
 // The strands and paths go by rank, and the result by position.
 fn bundles_of(
@@ -88,6 +89,12 @@ fn curves_of(
 
   claim every curve in result {
     if curve.is_blocked { curve.bundle is none }
+  }
+
+  claim every link, curve in result {
+    every at: Int {
+      (curve.bundle == at) == (0 <= at < bundles.size and bundles[at].has(link))
+    }
   }
 
   places = membership.places_in(bundles, ranks.size)

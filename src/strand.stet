@@ -2,7 +2,8 @@
 
 import ./compatibility { Line }
 import ./field { Field }
-import ./geometry { Point, distance, joins, path_length }
+import ./geometry { Point, distance, joins, key_of, path_length }
+import ./numbers { without_minus_zero }
 import ./obstacle { Circle, is_clear }
 import ./routing
 
@@ -54,7 +55,7 @@ pub fn Strand.new(
   line = Line(from, to)
   max_length = max_detour * line.length
   obstacles = obstacle.within_reach(circles, from, to, max_length)
-  found = way_around(from, to, circles, max_length)
+  found = route_among(obstacles, from, to, circles, max_length)
   Strand {
     line,
     weight,
@@ -70,16 +71,30 @@ pub fn Strand.is_loop(self) -> Bool { @line.from == @line.to }
 // Copies have an equal start, end and weight. They look the same even if one has -0 where the other
 // has 0, so they have to be drawn alike. Only their ranks tell those apart, as order.stet explains.
 pub fn Strand.is_copy_of(self, other: Strand) -> Bool {
-  @line.from == other.line.from and @line.to == other.line.to and @weight == other.weight
+  key_of(@line.from) == key_of(other.line.from)
+    and key_of(@line.to) == key_of(other.line.to)
+    and without_minus_zero(@weight).bits() == without_minus_zero(other.weight).bits()
 }
 
-// Returns the shortest clear path, or none if that would be over `max_length`.
-pub fn way_around(from: Point, to: Point, circles: [Circle], max_length: F64) -> List<Point>? {
+// The shortest clear path, or none if that would be over `max_length`.
+pub spec fn way_around(from: Point, to: Point, circles: [Circle], max_length: F64) -> List<Point>? {
+  route_among(obstacle.within_reach(circles, from, to, max_length), from, to, circles, max_length)
+}
+
+// Searches among a link's obstacles, and then tests the route against all of the circles.
+fn route_among(
+  obstacles: [Circle],
+  from: Point,
+  to: Point,
+  circles: [Circle],
+  max_length: F64,
+) -> List<Point>? {
+  proved require identical(obstacles, obstacle.within_reach(circles, from, to, max_length))
+
   claim if result is some(path) { joins(path, from, to) and is_clear(path, circles) }
   claim if result is some(path) { path.size == 2 or path_length(path) <= max_length }
   claim if is_clear([from, to], circles) { result is some(path) and path.size == 2 }
 
-  obstacles = obstacle.within_reach(circles, from, to, max_length)
   path = try routing.shortest(from, to, Field(obstacles), max_length)
   if is_clear(path, circles) { path } else { none }
 }

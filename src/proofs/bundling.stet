@@ -157,15 +157,15 @@ pub proof fn tolerance_only_drops_points(
 
   // Both drawings are made from the same paths.
   spec sorted = Order(spans_of(points, links)).sorted(spans_of(points, links))
-  spec obstacles = distinct(circles)
-  spec strands = strands_of(sorted, obstacles, options.max_detour)
-  spec paths = bend(strands, obstacles, options)
-  prove identical(paths, bend(strands, obstacles, Options { ..options, tolerance: 0.0 }))
-  prove layout.are_curves(paths, strands, obstacles)
+  spec sorted_circles = distinct(circles)
+  spec strands = strands_of(sorted, sorted_circles, options.max_detour)
+  spec paths = bend(strands, sorted_circles, options)
+  prove identical(paths, bend(strands, sorted_circles, Options { ..options, tolerance: 0.0 }))
+  prove layout.are_curves(paths, strands, sorted_circles)
 
   // These steps only make the proof quicker.
   spec ranks = Order(spans_of(points, links)).ranks
-  spec thinned = thin_curves(strands, paths, obstacles, options.tolerance)
+  spec thinned = thin_curves(strands, paths, sorted_circles, options.tolerance)
   prove every link, curve in full.curves { identical(curve.points, paths[ranks[link]]) }
   prove every link, curve in drawing.curves { identical(curve.points, thinned[ranks[link]]) }
   prove every link, curve in drawing.curves { curve.bundle == full.curves[link].bundle }
@@ -184,10 +184,10 @@ proof fn goes_by_rank(
 
   spec drawing = bundle(points, links, circles, options)
   spec positions = Order(spans_of(points, links)).positions
-  spec obstacles = distinct(circles)
-  spec strands = strands_of(sorted, obstacles, options.max_detour)
-  spec paths = bend(strands, obstacles, options)
-  spec thinned = thin_curves(strands, paths, obstacles, options.tolerance)
+  spec sorted_circles = distinct(circles)
+  spec strands = strands_of(sorted, sorted_circles, options.max_detour)
+  spec paths = bend(strands, sorted_circles, options)
+  spec thinned = thin_curves(strands, paths, sorted_circles, options.tolerance)
   spec groups = Tracks(strands, paths, options.min_score).bundles(options.lane_gap > 0.0)
   claim every rank in 0..links.size {
     identical(spans_of(points, links)[positions[rank]], sorted[rank])
@@ -203,10 +203,10 @@ proof fn goes_by_rank(
 
   claim identical(drawing.ink, ink.estimate(paths))
 
-  spec full = sharing.share(strands, paths, obstacles, options)
-  spec shared = thin_layout(full, strands, obstacles, options.tolerance)
-  claim layout.are_curves(paths, strands, obstacles)
-  claim if layout.are_curves(paths, strands, obstacles) and drawing.flow_map is some(map) {
+  spec full = sharing.share(strands, paths, sorted_circles, options)
+  spec shared = thin_layout(full, strands, sorted_circles, options.tolerance)
+  claim layout.are_curves(paths, strands, sorted_circles)
+  claim if layout.are_curves(paths, strands, sorted_circles) and drawing.flow_map is some(map) {
     identical(lines_of(map), shared.lines)
       and (every rank in 0..links.size { identical(map.ways[positions[rank]], shared.ways[rank]) })
       and every at, stretch in map.stretches {
@@ -215,7 +215,7 @@ proof fn goes_by_rank(
   }
 
   // These steps only make the proof quicker.
-  prove layout.are_curves(paths, strands, obstacles)
+  prove layout.are_curves(paths, strands, sorted_circles)
   prove drawing.curves.size == links.size
   prove every link, rank in Order(spans_of(points, links)).ranks {
     drawing.curves[link].is_blocked == strands[rank].is_blocked
