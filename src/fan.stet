@@ -57,7 +57,7 @@ pub fn Fan.new(wheel: Wheel, first: Point) -> Fan {
 
 // Returns the positions of the circles that the route might go on to. This is a quick test, which
 // rules out most of those that are hidden.
-pub fn Fan.circles_in(self, field: Field) -> List<Int> {
+pub fn Fan.positions_in(self, field: Field) -> List<Int> {
   claim every at in result { 0 <= at < field.circles.size }
 
   if @toward == Point.zero() { return List.filled_by(field.circles.size, at => at) }

@@ -1,4 +1,4 @@
-// Points, circles and paths. A path is a list of two or more points, joined by straight segments.
+// Points and paths. A path is a list of two or more points, joined by straight segments.
 
 import vectors
 import ./numbers { without_minus_zero }

@@ -75,7 +75,7 @@ fn Tracks.stay_beside(self, a: Int, b: Int) -> Bool {
   geometry.fraction_beside(@paths[short], @paths[long], gap) >= min_shared
 }
 
-// Whether any part of this link is beside a compatible one.
+// Whether this link is beside a compatible one, at any of the places that are compared.
 pub fn Tracks.meets_another(self, link: Int) -> Bool {
   for other in 0..@strands.size {
     if @shared(link, other) > 0.0 { return true }

@@ -77,7 +77,8 @@ pub fn near(circles: [Circle], path: [Point]) -> List<Circle> {
   circles.filter(circle => circle.reaches(low, high))
 }
 
-// Returns the circles that cut a path. Most are ruled out by the box around it.
+// Returns the circles that cut a path. Most are ruled out by the box around it. For a list that's
+// searched many times, `Field.positions_cutting` is quicker.
 pub fn cutting(circles: [Circle], path: [Point]) -> List<Circle> {
   require path.size >= 2
 

@@ -155,7 +155,7 @@ fn Search.onward(self, field: Field, max_length: F64) -> List<Visit> {
   visit = @visits[previous]
   here = @wheels[visit.wheel]
   fan = Fan(here, visit.heading)
-  shown = fan.circles_in(field)
+  shown = fan.positions_in(field)
   var targets: List<Int> = [goal], nexts = List<Visit>()
   targets.reserve(2 * shown.size)
   for circle in shown { targets.extend(wheels_around(circle)) }

@@ -35,7 +35,7 @@ pub type Wheel {
   pub readonly radius: F64,
   // No other circles can cut one of its arcs. Among many, these cut most of its tangents too.
   pub readonly neighbors: List<Circle>,
-  // Even those are too far off to cut an arc.
+  // Whether even those are too far off to cut an arc.
   pub readonly is_free: Bool,
   pinches: List<Point>,
 }

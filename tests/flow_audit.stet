@@ -1,5 +1,5 @@
-// Checks a flow map against the rules in NOTES.md, for the tests and the scripts. Like audit.stet,
-// it shares no code with the package.
+// Checks a flow map against the rules in NOTES.md and README.md, for the tests and the scripts.
+// Like audit.stet, it shares no code with the package.
 
 import bundling { Drawing, FlowMap, Point, Stretch }
 import parallel

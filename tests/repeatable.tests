@@ -27,7 +27,7 @@ fn link_look(network: Network, drawing: Drawing, link: Int) -> List<F64> {
 }
 
 // Groups the links' looks by bundle, and sorts them. So two drawings have the same picture exactly
-// if each link has the same curve and companions in both, where only exact copies may trade places.
+// if each link has the same curve and companions in both, where only copies may trade places.
 fn picture(network: Network, drawing: Drawing) -> List<List<List<F64>>> {
   var groups = copy drawing.bundles
   for link, curve in drawing.curves {

@@ -1,4 +1,4 @@
-// Tries the rules in NOTES.md on generated networks.
+// Tries the rules in NOTES.md and README.md on generated networks.
 
 import bundling { Drawing, Link, Options }
 import random
