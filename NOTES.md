@@ -25,6 +25,7 @@
 ## Other rules that a user would notice
 
 ### Attraction
+- Compatible links are split into up to 32 segments, and attract each other for 32 rounds.
 - The limit on how far away a link is attracted from is measured both from where each part of it is,
   and from the path that it would take alone. So a partner can't lead it farther off bit by bit.
 - A link of weight 0 follows the partners within that limit, and can pass right through their ends.
@@ -64,6 +65,16 @@
   hide what the rest save.
 
 ### Flow maps
+- A link's *reach* is the merge distance, or an eighth of its curve's length if that's less. The
+  heaviest links go first, and each later one follows an earlier one's line where both of these
+  hold:
+  - The line stays within about 0.9 of the reach, for long enough to be worth a ramp on and off.
+    That takes from one reach, if they coincide, to about six.
+  - It comes within about half the reach, or else runs beside a quarter of the curve.
+- So two curves that stay within half the merge distance for ten times that distance share there,
+  apart from the ramps, and straight ones that cross at 20 degrees or more don't. Among three or
+  more, two close curves can end up on different trunks, as a trunk may be in reach of only one.
+- Every stretch carries a link. Where sharing would break one of a link's limits, it runs alone.
 - The more links there are, the fewer places each may join a trunk at: 12 among 5000 links, and 62
   among 1000. Where thousands of lines lie close but unmerged, a link may also overlook some.
 - Links whose curves are at their detour limits share less, since a ramp usually adds length.
@@ -72,8 +83,8 @@
 - Moving or scaling a network can move the junctions of its flow map.
 
 ### Thinning
-- A stretch keeps the points that any of its links needs to get around a circle. One that ends where
-  it starts is never thinned to a single place.
+- A line keeps the points that it needs to get around a circle, and a stretch those that any of its
+  links needs. A stretch that ends where it starts is never thinned to a single place.
 - If rounding would take a thinned curve or way over a limit, it keeps all of its points. If that
   still happens to some way after eight tries, no stretch is thinned.
 - Where several choices keep equally few points, a line takes its longest segments first, so the
