@@ -149,7 +149,7 @@ fn outruns(visit: Visit, other: Visit, wheel: Wheel) -> Bool {
 fn Search.onward(self, field: Field, max_length: F64) -> List<Visit> {
   proved require @wheels.size == wheel_count(field.circles.size)
 
-  claim every next in result { @knows_ends_of(next) }
+  claim every next in result { @knows_ends_of(next) and next.previous == @visits.size - 1 }
 
   previous = @visits.size - 1
   visit = @visits[previous]
