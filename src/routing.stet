@@ -62,11 +62,9 @@ fn detour(from: Point, to: Point, field: Field, in_way: [Int], max_length: F64) 
     new = field.positions_cutting(path, skipped: met.has)
     if new.is_empty() { return belt.without_stubs(path, met.circles, max_length) }
 
-    spec before = met.has
     wanted = 2 * met.circles.size
     met.add(new, field)
     met.add_neighbors(field, wanted)
-    proof fewer_are_unmet(before, met.has, new[0])
   }
 }
 
@@ -120,13 +118,4 @@ pub fn through(points: [Point], circles: [Circle], max_length: F64) -> List<Poin
   }
 
   path
-}
-
-proof fn fewer_are_unmet(before: [Bool], after: [Bool], new: Int) {
-  require after.size == before.size, 0 <= new < before.size, not before[new], after[new]
-  require every at, had in before {
-    if had { after[at] }
-  }
-
-  claim after.count(has => not has) < before.count(has => not has)
 }

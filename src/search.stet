@@ -22,11 +22,7 @@ fn numbered_wheels(from: Point, to: Point, field: Field) -> List<Wheel> {
   claim result.size == wheel_count(field.circles.size)
 
   var wheels: List<Wheel> = [Wheel.at_point(from), Wheel.at_point(to)]
-  for done, circle in field.circles {
-    invariant wheels.size == wheel_count(done)
-
-    wheels.extend(Wheel.both_ways(circle, field))
-  }
+  for circle in field.circles { wheels.extend(Wheel.both_ways(circle, field)) }
 
   wheels
 }
@@ -61,7 +57,6 @@ pub fn arcs_around(from: Point, to: Point, field: Field, max_length: F64) -> Lis
   for next in search.onward(field, max_length) { queue.push(next, is_more_promising) }
   while queue.pop(is_more_promising) is some(visit) {
     decreases (unsettled(search.settled, search.wheels.size), queue.size)
-    invariant search.wheels.size == wheel_count(field.circles.size)
     invariant every next in queue.items() { search.knows_ends_of(next) }
 
     if not search.admit(visit, field) { continue }

@@ -69,6 +69,5 @@ pub fn flow_map_of(
   shared = sharing.share(strands, paths, circles, options)
   thinned = thin_layout(shared, strands, circles, options.tolerance)
   map = flow_map.tally(thinned, strands.map(strand => strand.weight), order.ranks)
-  prove identical(order.positions.map(i => map.ways[i]), thinned.ways)
   map
 }

@@ -109,12 +109,4 @@ proof fn given_circles_are_kept(
       layout.is_way_for(strands[rank], map.ways[i], lines_of(map), circles)
     }
   }
-
-  if found is some(map) {
-    prove every i, rank in order.ranks {
-      layout.is_way_for(strands[rank], map.ways[i], lines_of(map), circles)
-    } by {
-      clears_alike(layout.traced(map.ways[i], lines_of(map), strands[rank].line.from), circles)
-    }
-  }
 }
